@@ -1,0 +1,21 @@
+// The four things that tell one kind of device from another.
+
+pub table Facet | label: Str {
+  system        | "System"
+  browser       | "Browser"
+  reader        | "Card reader"
+  task          | "Task"
+}
+
+pub data Combination { system: Text, browser: Text, reader: Text, task: Text }
+
+pub fn Combination.value(self, facet: Facet) -> Str {
+  match facet {
+    :system => @system
+    :browser => @browser
+    :reader => @reader
+    :task => @task
+  }
+}
+
+pub fn Combination.label(self) -> Text { "{@system} · {@browser} · {@reader} · {@task}" }
