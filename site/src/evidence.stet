@@ -35,8 +35,8 @@ fn most_that_could_fail(devices: Int, testers: Int, failed: Int, confidence: Con
 
   // The margin settles an exact tie on the side of caution, whichever way the floats round.
   least_chance = F64(100 - confidence.percent) / 100.0 * (1.0 - 1e-6)
-  var high = failed + devices - testers
-  var low = min(failed + 1, high)
+  still_to_come = devices - testers
+  var low = failed + min(1, still_to_come), high = failed + still_to_come
   while low < high {
     middle = high - (high - low) / 2
     if chance_of_so_few(devices, middle, testers, failed) >= least_chance {

@@ -1,0 +1,69 @@
+// Chooses the devices that should get the update next.
+import ./rollout { Group, Rollout }
+
+pub type Limit = Int where 0 <= it <= 10_000, "Enter a whole number from 0 to 10,000."
+pub type Target = Int where 1 <= it <= 100, "Enter a whole number from 1 to 100."
+
+// A request for new testers, which can only come from a group's devices that are still to come.
+pub data Ask { group: Group, devices: Int } where 1 <= devices <= group.devices - group.testers
+
+pub type Wave { pub readonly limit: Limit, pub readonly asks: List<Ask> }
+  claim @asks.sum(ask => ask.devices) <= @limit
+  // Two asks of one group could add up to more than it has.
+  claim every later in 0..@asks.size {
+    every earlier in 0..later { @asks[earlier].group.id != @asks[later].group.id }
+  }
+
+pub fn Wave.size(self) -> Int { @asks.sum(ask => ask.devices) }
+
+// How many more testers a group needs. One where the update has failed needs a fix instead.
+fn shortfall(group: Group, target: Target) -> Int {
+  claim 0 <= result <= group.still_to_come()
+  claim if group.testers == 0 { result >= 1 }
+
+  if group.failed > 0 { return 0 }
+  max(0, min(target, group.devices) - group.testers)
+}
+
+// Untested groups come first, and then the larger ones.
+fn urgency(group: Group) -> (Bool, Int) { (group.testers > 0, -group.devices) }
+
+// Brings groups up to `target` testers each, in order of urgency, until the wave is full.
+pub fn propose(rollout: Rollout, limit: Limit, target: Target) -> Wave {
+  claim result.limit == limit
+  claim every ask in result.asks {
+    rollout.groups.get(ask.group.id) == ask.group and ask.devices <= shortfall(ask.group, target)
+  }
+
+  // The update is never sent where it's already known to fail.
+  claim every ask in result.asks { ask.group.failed == 0 }
+
+  // An untested group is only left out of a full wave, and only for untested groups as large.
+  claim every group in rollout.groups {
+    if group.testers == 0 and not result.asks.any(ask => ask.group.id == group.id) {
+      result.size() == limit and every ask in result.asks {
+        ask.group.testers == 0 and ask.group.devices >= group.devices
+      }
+    }
+  }
+
+  queue = rollout.groups.sorted_by(urgency)
+  var asks = List<Ask>(), room: Int = limit
+  for at, group in queue {
+    invariant room >= 0 and asks.sum(ask => ask.devices) + room == limit
+    invariant every ask in asks { queue[..at].has(ask.group) }
+    invariant every passed in queue[..at] {
+      if passed.testers == 0 and not asks.any(ask => ask.group.id == passed.id) {
+        room == 0 and every ask in asks {
+          ask.group.testers == 0 and ask.group.devices >= passed.devices
+        }
+      }
+    }
+
+    devices = min(room, shortfall(group, target))
+    if devices > 0 { asks.push(Ask { group, devices }) }
+    room -= devices
+  }
+
+  Wave { limit, asks }
+}
