@@ -1,0 +1,71 @@
+// Two made-up fleets. Each has faults hidden in it, which its pilot happened to miss.
+import csv
+import random
+import ./combination { Combination }
+import ./rollout { Rollout, Trial }
+import ./wave { Wave }
+
+const city_rows: Str = embed "samples/city.csv"
+const hospital_rows: Str = embed "samples/hospital.csv"
+
+pub table Sample | title: Str              | rows: Str {
+  city           | "Harbor City staff"     | city_rows
+  hospital       | "St. Brigid's Hospital" | hospital_rows
+}
+
+data Row {
+  system: Text,
+  browser: Text,
+  reader: Text,
+  task: Text,
+  devices: Int,
+  testers: Int,
+  typical_sign_ins: Int,
+  faulty_percent: Int,
+}
+
+Row is csv.Csv
+
+// A row's position is also its group's id.
+fn Sample.read(self) -> List<Row> {
+  csv.decode<Row>(@rows, ',') catch _ { panic("a sample isn't valid CSV") }
+}
+
+// The rollout as it stands after the pilot, in which nothing went wrong.
+pub fn Sample.pilot(self) -> Rollout {
+  var rollout = Rollout(), rng = random.new(1)
+  for row in @read() {
+    combination = Combination {
+      system: row.system,
+      browser: row.browser,
+      reader: row.reader,
+      task: row.task,
+    }
+
+    id = rollout.add_group(combination, row.devices) catch _ { panic("a sample repeats a group") }
+    for _ in 0..row.testers {
+      sign_ins = row.typical_sign_ins / 2 + rng.below(row.typical_sign_ins) + 1
+      add_tester(edit rollout, id, Trial { sign_ins, failures: 0 })
+    }
+  }
+
+  rollout
+}
+
+// Gives the update to a wave's devices. A device fares the same whichever wave it's in.
+pub fn Sample.run(self, edit rollout: Rollout, wave: Wave) {
+  rows = @read()
+  for ask in wave.asks {
+    id = ask.group.id
+    for _ in 0..ask.devices {
+      var rng = random.stream(id, rollout.groups[id].testers)
+      is_faulty = rng.below(100) < rows[id].faulty_percent
+      add_tester(edit rollout, id, Trial { sign_ins: 1 + rng.below(12), failures: Int(is_faulty) })
+    }
+  }
+}
+
+fn add_tester(edit rollout: Rollout, id: Size, trial: Trial) {
+  device = "device-{(rollout.testers.size + 1).zero_pad(4)}"
+  rollout.record(device, id, trial) catch _ { panic("a sample has more testers than devices") }
+}

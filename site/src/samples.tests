@@ -1,0 +1,19 @@
+import ./wave
+
+test "each pilot is clean, and its first wave finds a fault" {
+  sample = each(Sample.city, Sample.hospital)
+  var rollout = sample.pilot()
+  expect rollout.groups.all(group => group.failed == 0)
+
+  before = rollout.testers.size
+  sample.run(edit rollout, wave.propose(rollout, 100, 10))
+  expect rollout.testers.size == before + 100
+  expect rollout.groups.any(group => group.failed > 0)
+}
+
+test "only groups with a hidden fault ever fail" {
+  var rollout = Sample.city.pilot()
+  Sample.city.run(edit rollout, wave.propose(rollout, 10_000, 100))
+  failing = rollout.groups.filter(group => group.failed > 0)
+  expect failing.map(group => group.devices) == [1240, 260, 130, 960]
+}
