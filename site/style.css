@@ -36,9 +36,30 @@ body { background: var(--paper); }
 
 [data-standing="unknown"] {
   --fill: repeating-linear-gradient(135deg, var(--hatch) 0 2px, var(--under-hatch) 2px 6px);
-  --hatch: light-dark(#f0b550, #8a5c14);
-  --under-hatch: light-dark(#fbdfa6, #553a10);
+  --hatch: light-dark(#f4c168, #775012);
+  --under-hatch: light-dark(#fce3b0, #553a10);
   --on-fill: light-dark(#432500, #ffeecb);
 }
 
 .swatch { display: inline-block; flex: none; width: 0.85rem; height: 0.85rem; border-radius: 3px; }
+
+.board { display: grid; gap: 1rem; }
+
+.panel {
+  display: flex;
+  flex-direction: column;
+  gap: 0.75rem;
+  min-width: 0;
+  padding: 1rem;
+  border: 1px solid var(--border);
+  border-radius: 12px;
+  background: var(--card);
+}
+
+.panel > header { display: flex; flex-wrap: wrap; align-items: start; justify-content: space-between; gap: 0.5rem 1rem; }
+.panel hgroup { flex: 1 1 14rem; }
+.panel h2 { font: 700 1.15rem / 1.25 var(--font-serif); }
+.panel hgroup p { margin: 0.1rem 0 0; font-size: 0.8rem; color: var(--muted-foreground); }
+
+label.inline { display: flex; align-items: center; gap: 0.5rem; font-size: 0.8rem; font-weight: 400; white-space: nowrap; color: var(--muted-foreground); }
+label.inline select { width: auto; }

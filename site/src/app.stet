@@ -1,4 +1,6 @@
 // A rollout dashboard that shows which devices a pilot says nothing about.
+import widgets/tooltips
+import ./fleet_map { FleetMap }
 import ./headline { Headline }
 
 view Page() {
@@ -10,6 +12,10 @@ view Page() {
     </header>
     <main>
       <Headline/>
+      <div class="board">
+        <FleetMap/>
+      </div>
     </main>
+    <tooltips.Tooltips/>
   </div>
 }

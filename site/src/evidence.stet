@@ -95,3 +95,14 @@ pub fn Assessed.standing(self) -> Standing {
   if most * 100 <= @group.devices * 10 { return :strong }
   if most * 100 <= @group.devices * 30 { :fair } else { :thin }
 }
+
+// The ceiling as a failure rate, in tenths of a percent. It's rounded up, so it never flatters.
+pub fn Assessed.worst_rate(self) -> Int? {
+  claim (result is none) == (@group.testers == 0)
+  claim if result is some(rate) and @ceiling is :at_most(most) {
+    (rate - 1) * @group.devices < most * 1000 <= rate * @group.devices
+  }
+
+  :at_most(most) = @ceiling else return none
+  (most * 1000).ceil_div(@group.devices)
+}

@@ -1,4 +1,5 @@
 // Puts figures into words, without rounding a risk away.
+import ./evidence { Assessed }
 import ./tally { Tally }
 
 // A share to the nearest percent. It's only 0% for none, and only 100% for all.
@@ -7,6 +8,23 @@ pub fn share(part: Int, whole: Int) -> Text {
   percent = (part * 200 + whole) / (whole * 2)
   if percent == 0 { return "<1%" }
   if percent == 100 and part < whole { ">99%" } else { "{percent}%" }
+}
+
+// How high a group's failure rate could be. Every view gets its words for that from here.
+pub fn worst_rate(assessed: Assessed) -> Text {
+  claim (result == "Unknown") == (assessed.group.testers == 0)
+
+  rate = assessed.worst_rate() else return "Unknown"
+  if rate >= 100 { "≤ {rate.ceil_div(10)}%" } else { "≤ {rate / 10}.{rate % 10}%" }
+}
+
+// A whole group in one line, for a tooltip or a screen reader.
+pub fn summary(assessed: Assessed) -> Text {
+  group = assessed.group
+  trials = if group.testers == 0 { "no testers" } else { group.testers.with_noun("tester") }
+  failures = if group.failed > 0 { ", {group.failed.with_commas()} failed" } else { "" }
+  counts = "{group.devices.with_noun("device")}, {trials}{failures}"
+  "{group.combination.label()}: {counts}. Failure rate: {worst_rate(assessed)}"
 }
 
 // The page's headline: how the pilot went, and then what it leaves open.

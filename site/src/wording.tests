@@ -1,5 +1,5 @@
 import ./evidence
-import ./helpers { rollout_of }
+import ./helpers { group_of, rollout_of }
 
 expect share(0, 0) == "0%"
 expect share(1, 3) == "33%"
@@ -7,6 +7,18 @@ expect share(2, 3) == "67%"
 expect share(1, 1000) == "<1%"
 expect share(999, 1000) == ">99%"
 expect share(7, 7) == "100%"
+
+fn rate_for(devices: Int, testers: Int) -> Text {
+  worst_rate(evidence.assess(group_of(devices, testers), :usual))
+}
+
+test "a failure rate is rounded up" {
+  expect rate_for(500, 0) == "Unknown"
+  expect rate_for(3, 2) == "≤ 34%"        // That's 1 in 3.
+  expect rate_for(4000, 100) == "≤ 2.9%"  // That's 116 in 4,000.
+  expect rate_for(4000, 3999) == "≤ 0.1%"
+  expect rate_for(12, 12) == "≤ 0.0%"
+}
 
 fn verdict_for(counts: [(Int, Int, Int)]) -> (Text, Text) {
   verdict(Tally.of(rollout_of(counts).groups.map(group => evidence.assess(group, :usual))))

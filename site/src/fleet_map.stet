@@ -1,0 +1,85 @@
+// Every combination as a tile, whose area is its devices and whose color is its standing.
+import ./combination { Facet }
+import ./dashboard
+import ./evidence { Assessed, Standing }
+import ./tally { Segment }
+import ./treemap { Rect }
+import ./wording
+
+// These only guide the tiles' shapes. Their areas are in proportion at any width.
+const usual_width = 680.0
+const total_height = 490.0
+
+pub view FleetMap() {
+  var facet = Facet.system
+
+  <section class="panel fleet-map" aria-labelledby="map-title">
+    <header>
+      <hgroup>
+        <h2 id="map-title">"The whole fleet"</h2>
+        <p>
+          "A tile is one combination. Its size is its devices, and its number is how high its failure rate could still be."
+        </p>
+      </hgroup>
+      <label class="inline">
+        "Arrange by"
+        <select value={edit @facet}>
+          for choice in Facet.all { <option value={choice.name}>{choice.label}</option> }
+        </select>
+      </label>
+    </header>
+    <div class="bands">
+      for segment in tally.segments(dashboard.groups, @facet) {
+        <Band segment={segment} facet={@facet}/>
+      }
+    </div>
+    <Legend/>
+  </section>
+}
+
+view Band(segment: Segment, facet: Facet) {
+  live height = total_height * F64(segment.devices()) / F64(dashboard.fleet.devices)
+  live places = treemap.tiles(segment.groups.map(it => it.group.devices), usual_width / @height)
+
+  <div class="band">
+    <h3>{segment.value} " " <small>{segment.devices().with_noun("device")}</small></h3>
+    <div class="tiles" style.height="{@height}px">
+      for at, assessed in segment.groups key assessed.group.id {
+        <Tile assessed={assessed} place={@places[at]} arranged_by={facet}/>
+      }
+    </div>
+  </div>
+}
+
+view Tile(assessed: Assessed, place: Rect, arranged_by: Facet) {
+  live others = Facet.all.filter(facet => facet != arranged_by)
+  live details = @others.map(facet => assessed.group.combination.value(facet)).join(" · ")
+
+  <button
+    class="plain tile"
+    data-standing={assessed.standing().name}
+    data-tip={wording.summary(assessed)}
+    aria-label={wording.summary(assessed)}
+    style.left="{place.left}%"
+    style.top="{place.top}%"
+    style.width="{place.width}%"
+    style.height="{place.height}%"
+  >
+    <span class="caption">
+      <strong>{wording.worst_rate(assessed)}</strong>
+      <span>{@details}</span>
+    </span>
+  </button>
+}
+
+view Legend() {
+  <ul class="legend">
+    for standing in Standing.all {
+      <li>
+        <span class="swatch" data-standing={standing.name}></span>
+        <strong>{standing.label}</strong>
+        <small>{standing.meaning}</small>
+      </li>
+    }
+  </ul>
+}
