@@ -18,4 +18,6 @@ pub fn Combination.value(self, facet: Facet) -> Str {
   }
 }
 
-pub fn Combination.label(self) -> Text { "{@system} · {@browser} · {@reader} · {@task}" }
+pub fn Combination.values(self) -> List<Text> { [@system, @browser, @reader, @task] }
+
+pub fn Combination.label(self) -> Text { @values().join(" · ") }

@@ -1,0 +1,149 @@
+// Reads and writes a rollout as CSV. A row either counts a combination's devices, or reports
+// sign-ins by one tester.
+import csv
+import unicode
+import ./combination { Combination }
+import ./rollout { Refusal, Rollout, Trial }
+
+pub const columns: List<Text> = [
+  "system", "browser", "reader", "task", "devices", "tester", "sign_ins", "failures",
+]
+
+// These keep the page responsive, and its sums far from overflowing.
+pub const max_bytes = 5_000_000
+const max_groups = 1000
+const max_count = 10_000_000
+
+// Why a file can't be used, in a sentence for the person who chose it.
+pub data Problem { message: Text }
+
+fn problem_at(line: Int, message: Str) -> Problem { Problem { message: "Line {line}: {message}" } }
+
+data Count { line: Int, combination: Combination, devices: Int }
+data Report { line: Int, combination: Combination, tester: Text, trial: Trial }
+
+type Rows {
+  counts: List<Count> = [],
+  reports: List<Report> = [],
+  spellings: Map<(Text, Text), Text> = Map(),
+}
+
+pub fn parse(text: Str) -> Rollout fails Problem {
+  rows = read_rows(text) catch csv.ParseError(error) {
+    fail problem_at(error.line, "this isn't valid CSV ({error.kind.message()}).")
+  }
+
+  if rows.counts.is_empty() { fail Problem { message: "No row has a count of devices." } }
+  if rows.counts.size > max_groups {
+    fail Problem { message: "There are more than {max_groups.with_commas()} combinations." }
+  }
+
+  var rollout = Rollout(), ids = Map<Combination, Size>()
+  for count in rows.counts {
+    ids[count.combination] = rollout.add_group(count.combination, count.devices) catch refusal {
+      fail problem_at(count.line, explain(refusal))
+    }
+  }
+
+  for report in rows.reports {
+    id = ids.get(report.combination) else fail problem_at(
+      report.line,
+      "no row counts any devices for {report.combination.label()}.",
+    )
+    rollout.record(report.tester, id, report.trial) catch refusal {
+      fail problem_at(report.line, explain(refusal))
+    }
+  }
+
+  rollout
+}
+
+table explain(refusal: Refusal) -> Str {
+  :counted_twice    => "an earlier row already counts this combination's devices."
+  :in_another_group => "an earlier row has this tester in another combination."
+  :too_many_testers => "this combination has more testers than devices."
+}
+
+fn read_rows(text: Str) -> Rows {
+  if text.is_blank() { fail Problem { message: "The file is empty." } }
+  separator = csv.guess_separator(text)
+  repaired = csv.repair(text, separator)
+  var reader = csv.named_reader(repaired, separator)
+  reader.rename_columns(name => name.trim().lower_ascii())
+  missing = columns.filter(column => not reader.names.has(column))
+  if not missing.is_empty() { fail problem_at(1, "the header lacks {missing.join(", ")}.") }
+
+  var rows = Rows {}
+  while reader.next() {
+    if reader.row.any(text_in_cell => not text_in_cell.is_blank()) { rows.add(reader) }
+  }
+
+  rows
+}
+
+// A row that counts no devices, or reports no sign-ins, adds nothing.
+fn Rows.add(edit self, row: csv.Reader) {
+  combination = Combination {
+    system: @name(row, "system"),
+    browser: @name(row, "browser"),
+    reader: @name(row, "reader"),
+    task: @name(row, "task"),
+  }
+
+  is_count = not cell(row, "devices").is_empty()
+  is_report = ["tester", "sign_ins", "failures"].any(column => not cell(row, column).is_empty())
+  if is_count == is_report {
+    fail problem_at(row.line, "fill in either devices, or else tester, sign_ins and failures.")
+  }
+
+  if is_count {
+    devices = number(row, "devices")
+    if devices > 0 { @counts.push(Count { line: row.line, combination, devices }) }
+    return
+  }
+
+  tester = @name(row, "tester")
+  (sign_ins, failures) = (number(row, "sign_ins"), number(row, "failures"))
+  if failures > sign_ins {
+    fail problem_at(row.line, "there are more failures than sign-ins.")
+  }
+
+  if sign_ins == 0 { return }
+  @reports.push(Report { line: row.line, combination, tester, trial: Trial { sign_ins, failures } })
+}
+
+// Returns a name as its column first spelled it, so that "LT-7" and "lt-7" are one tester.
+fn Rows.name(edit self, row: csv.Reader, column: Str) -> Text {
+  typed = cell(row, column)
+  if typed.is_empty() { fail problem_at(row.line, "{column} is blank.") }
+  @spellings.get_or_insert((column, unicode.name_key(typed)), typed)
+}
+
+fn number(row: csv.Reader, column: Str) -> Int {
+  if cell(row, column).bytes.parse_digits(10) is some(count) and count <= max_count { return count }
+  fail problem_at(
+    row.line,
+    "{column} has to be a whole number from 0 to {max_count.with_commas()}.",
+  )
+}
+
+fn cell(row: csv.Reader, column: Str) -> Text {
+  written = row.get(column) else panic("the header has every column")
+  unicode.trim(csv.unescape_formula(written))
+}
+
+// Writes a file that `parse` reads back.
+pub fn write(rollout: Rollout) -> Text {
+  var out = csv.Writer.for_people(',')
+  out.write_row(columns)
+  for group in rollout.groups {
+    out.write_row(group.combination.values() + ["{group.devices}", "", "", ""])
+  }
+
+  for name, tester in rollout.testers {
+    values = rollout.groups[tester.group].combination.values()
+    out.write_row(values + ["", name, "{tester.trial.sign_ins}", "{tester.trial.failures}"])
+  }
+
+  out.take_text()
+}

@@ -1,0 +1,93 @@
+import ./helpers { rollout_of }
+import ./samples { Sample }
+
+const header = "system,browser,reader,task,devices,tester,sign_ins,failures"
+
+fn file_of(rows: [Str]) -> Text { "{header}\n{rows.join("\n")}\n" }
+
+// Each group's devices, testers, failed testers and sign-ins.
+fn figures(text: Str) -> List<(Int, Int, Int, Int)> {
+  parse(text).groups.map(group => (group.devices, group.testers, group.failed, group.sign_ins))
+}
+
+fn complaint(text: Str) -> Text {
+  _ = parse(text) catch problem { return problem.message }
+  "accepted"
+}
+
+test "a tester is one tester, however its rows are spelled and wherever they are" {
+  text = file_of([
+    "Mac,Safari,USB,Desk,,LT-7,5,0",
+    "Mac,Safari,USB,Desk,40,,,",
+    " mac ,SAFARI,usb,desk,, lt-7 ,2,1",
+    "Mac,Safari,USB,Desk,,LT-8,1,0",
+  ])
+  expect figures(text) == [(40, 2, 1, 8)]
+  expect parse(text).groups[0].combination.label() == "Mac · Safari · USB · Desk"
+}
+
+test "a device with no sign-ins isn't a tester, and a combination with no devices isn't a group" {
+  expect figures(file_of(["a,b,c,d,9,,,", "a,b,c,d,,idle,0,0", "a,b,c,e,0,,,", ",,,,,,,"]))
+    == [(9, 0, 0, 0)]
+}
+
+test "a spreadsheet's own way of saving is read" {
+  text = "\u{feff}Task;System;Browser;Reader;Notes;Devices;Tester;Sign_ins;Failures\r\nd;a;b;c;hi;9;;;\r\n"
+  expect figures(text) == [(9, 0, 0, 0)]
+  expect parse(text).groups[0].combination.label() == "a · b · c · d"
+}
+
+test "a row that can't be right is refused, with its line" {
+  (row, reason) = each(
+    ("a,b,c,d,5,,,", "an earlier row already counts this combination's devices."),
+    ("a,b,c,e,,one,1,0", "an earlier row has this tester in another combination."),
+    ("a,b,c,d,,two,1,0", "this combination has more testers than devices."),
+    ("a,b,c,f,,two,1,0", "no row counts any devices for a · b · c · f."),
+    ("a,b,c,e,,two,1,2", "there are more failures than sign-ins."),
+    ("a,b,c,e,,two,1,", "failures has to be a whole number from 0 to 10,000,000."),
+    ("a,b,c,f,-1,,,", "devices has to be a whole number from 0 to 10,000,000."),
+    ("a,b,c,f,10000001,,,", "devices has to be a whole number from 0 to 10,000,000."),
+    ("a,b,c,f,5,,,3", "fill in either devices, or else tester, sign_ins and failures."),
+    ("a,b,c,f,,,,", "fill in either devices, or else tester, sign_ins and failures."),
+    ("a,b,c,e,,,1,0", "tester is blank."),
+    ("a, ,c,f,5,,,", "browser is blank."),
+  )
+  expect complaint(file_of(["a,b,c,d,1,,,", "a,b,c,e,9,,,", "a,b,c,d,,one,1,0", row]))
+    == "Line 5: {reason}"
+}
+
+test "a file that isn't usage counts is refused" {
+  expect complaint(" \n") == "The file is empty."
+  expect complaint(header) == "No row has a count of devices."
+  expect complaint("system,browser,reader,task,devices,tester\n")
+    == "Line 1: the header lacks sign_ins, failures."
+  expect complaint(file_of(["a,b,c"])).starts_with("Line 2: this isn't valid CSV")
+}
+
+test "there can be 1,000 combinations, and no more" {
+  var text = file_of([])
+  for number in 0..1000 { text.add("a,b,c,{number},1,,,\n") }
+  expect complaint(text) == "accepted"
+  expect complaint("{text}a,b,c,d,1,,,\n") == "There are more than 1,000 combinations."
+}
+
+test "what's written is read back" {
+  rollout = each(Sample.city.pilot(), rollout_of([(9, 4, 2), (3, 0, 0)]))
+  expect parse(write(rollout)) == rollout
+}
+
+test "a name can't run as a formula, and still reads back" {
+  rollout = parse(file_of([`=1+1,"b, c",c,d,2,,,`, `=1+1,"b, c",c,d,,@x,1,0`]))
+  expect write(rollout).contains("'=1+1")
+  expect parse(write(rollout)) == rollout
+}
+
+test "no rows make it panic" (rows: List<[u8; 8]>) {
+  cells: List<Str> = ["", "", "", "0", "1", "2", "a", "A", "\"", "99999999999999999999"]
+  var text = file_of(["a,a,a,a,2,,,"])
+  for row in rows {
+    text.add("a,a,a,{row[3..].map(pick => cells[pick % 10]).join(",")}\n")
+  }
+
+  expect not complaint(text).is_empty()
+}
