@@ -63,3 +63,10 @@ body { background: var(--paper); }
 
 label.inline { display: flex; align-items: center; gap: 0.5rem; font-size: 0.8rem; font-weight: 400; white-space: nowrap; color: var(--muted-foreground); }
 label.inline select { width: auto; }
+
+.source-title { max-width: 11rem; overflow: hidden; white-space: nowrap; text-overflow: ellipsis; }
+
+dialog h2 { font: 700 1.35rem / 1.25 var(--font-serif); }
+dialog.reading { width: min(40rem, 100vw - 2rem); max-width: none; }
+dialog pre { flex: none; overflow-x: auto; font-size: 0.78rem; }
+dialog .drop-zone { padding-block: 1.5rem; }

@@ -2,14 +2,11 @@
 import widgets/tooltips
 import ./fleet_map { FleetMap }
 import ./headline { Headline }
+import ./top_bar { TopBar }
 
 view Page() {
   <div class="page">
-    <header class="top-bar">
-      <span class="wordmark">
-        <span class="swatch" data-standing="unknown"></span>"Who the Pilot Missed"
-      </span>
-    </header>
+    <TopBar/>
     <main>
       <Headline/>
       <div class="board">

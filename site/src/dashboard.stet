@@ -1,10 +1,28 @@
 // What the page has open, and everything that follows from it.
 import ./evidence { Confidence }
+import ./rollout { Rollout }
 import ./samples { Sample }
 import ./tally { Tally }
 
-pub var rollout = Sample.city.pilot()
+pub type Source = sample(Sample) | file(name: Text)
+
+pub fn Source.title(self) -> Text {
+  match self {
+    :sample(sample) => sample.title
+    :file(name) => name
+  }
+}
+
+pub var source = Source.sample(:city)
+pub var current = Sample.city.pilot()
 pub var confidence = Confidence.usual
 
-pub live groups = @rollout.groups.map(group => evidence.assess(group, @confidence))
+pub live groups = @current.groups.map(group => evidence.assess(group, @confidence))
 pub live fleet = Tally.of(@groups)
+
+pub fn open(chosen: Source, rollout: Rollout) {
+  @source = chosen
+  @current = rollout
+}
+
+pub fn set_confidence(chosen: Confidence) { @confidence = chosen }

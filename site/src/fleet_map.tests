@@ -1,4 +1,5 @@
 import test_tabs { css, open_tab }
+import ./clinic { open_clinic }
 
 with test_tabs
 
@@ -16,4 +17,27 @@ test "the map has a tile for each combination, and can be arranged by any facet"
     "Tap pad 2,065 devices",
     "Bluetooth sled 1,601 devices",
   ]
+}
+
+test "each tile gives its group's ceiling, or says that it's unknown at any confidence" {
+  tab = open_clinic()
+  expect tab.texts(css(".tile strong")) == ["≤ 9.0%", "≤ 95%", "Unknown", "Unknown", "≤ 70%"]
+  expect tab.texts(css(".tile[data-standing=strong] .caption span")) == ["Edge · Slot · Desk"]
+  expect tab.attribute(css(".tile[data-standing=failing]"), "data-tip")
+    == "Mac · Safari · USB · Desk: 20 devices, 4 testers, 1 failed. Failure rate: ≤ 70%"
+
+  tab.type("Confidence", "strict")
+  expect tab.texts(css(".tile strong")) == ["≤ 14%", "≤ 98%", "Unknown", "Unknown", "≤ 80%"]
+  expect tab.count(css(".tile[data-standing=strong]")) == 0
+
+  // The last tile is too small for a caption, so it says so by its hatching and its tooltip.
+  expect tab.attribute(css(".band:last-child .tile[data-standing=unknown]"), "data-tip")
+    == "Pad · Safari · Sled · Counter: 2 devices, no testers. Failure rate: Unknown"
+}
+
+test "tiles in different bands are drawn to one scale" {
+  tab = open_clinic()
+  large = tab.bounding_box(css(".tile[data-standing=strong]"))
+  small = tab.bounding_box(css(".tile[data-standing=failing]"))
+  expect (large.width * large.height / (small.width * small.height)).is_near(5.0, 0.02)
 }

@@ -5,12 +5,12 @@ import unicode
 import ./combination { Combination }
 import ./rollout { Refusal, Rollout, Trial }
 
-pub const columns: List<Text> = [
+const columns: List<Text> = [
   "system", "browser", "reader", "task", "devices", "tester", "sign_ins", "failures",
 ]
 
 // These keep the page responsive, and its sums far from overflowing.
-pub const max_bytes = 5_000_000
+pub const max_megabytes = 5
 const max_groups = 1000
 const max_count = 10_000_000
 

@@ -1,0 +1,45 @@
+import test_tabs { css, open_tab, role }
+import ./clinic { choose_file, open_clinic, open_counts }
+
+with test_tabs
+
+test "a file replaces the sample, and each of its devices counts once" {
+  tab = open_clinic()
+  expect tab.count(css("dialog")) == 0
+  expect tab.texts(css("#source")) == ["clinic.csv"]
+  expect tab.texts(css(".figures .amount")) == ["1,160", "30", "3", "40"]
+  expect tab.texts(css("h1")) == [
+    "The update has failed for 1 tester. Nothing is known about 24% of the devices still to come.",
+  ]
+}
+
+test "a bad file is explained, changes nothing, and can be followed by a good one" {
+  tab = open_counts("{example}\nmacOS,Safari,USB reader,Desk sign-in,,MAC-018,1,2")
+  expect tab.texts(css("dialog .alert"))
+    == ["clinic.csv wasn't opened. Line 5: there are more failures than sign-ins."]
+  expect tab.count(css(".tile")) == 41
+
+  choose_file(tab, "photo.csv", [0xff, 0xd8, 0xff])
+  expect tab.is_visible("photo.csv wasn't opened. It isn't UTF-8 text.")
+  choose_file(tab, "huge.csv", "a".repeat(5_000_001))
+  expect tab.is_visible("huge.csv wasn't opened. It's larger than 5 MB.")
+  tab.drop_files(css(".drop-zone"), ["photo.csv", "clinic.csv"])
+  expect tab.is_visible("Choose just one file.")
+
+  choose_file(tab, "example.csv", example)
+  expect tab.texts(css(".figures .amount")) == ["26", "1", "1", "280"]
+}
+
+test "the counts that are downloaded open again as the same fleet" {
+  tab = open_tab("/")
+  tab.click(css("#source"))
+  tab.click("St. Brigid's Hospital")
+  figures = tab.texts(css(".figures .amount"))
+  expect figures[1..] == ["170", "10", "4,108"]
+
+  tab.click("Open a file")
+  tab.click("Download the counts on screen")
+  choose_file(tab, "again.csv", tab.downloads()[0].body)
+  expect tab.texts(css("#source")) == ["again.csv"]
+  expect tab.texts(css(".figures .amount")) == figures
+}
