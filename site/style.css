@@ -7,6 +7,9 @@
   --radius: 8px;
   --paper: light-dark(#f7f4ee, #151413);
   --unknown-ink: light-dark(#a04e00, #f5b651);
+  --strong: light-dark(#1f5f7a, #86c5dd);
+  --fair: light-dark(#7db2c6, #36748c);
+  --hatch: light-dark(#f4c168, #775012);
 }
 
 body { background: var(--paper); }
@@ -29,21 +32,31 @@ body { background: var(--paper); }
 
 /* Each standing has one fill, in every chart. Unknown is hatched, so it can't pass for a rate. */
 [data-standing] { background: var(--fill); color: var(--on-fill); }
-[data-standing="strong"] { --fill: light-dark(#1f5f7a, #86c5dd); --on-fill: light-dark(#fff, #0c1e26); }
-[data-standing="fair"] { --fill: light-dark(#7db2c6, #36748c); --on-fill: light-dark(#0c2530, #fff); }
+[data-standing="strong"] { --fill: var(--strong); --on-fill: light-dark(#fff, #0c1e26); }
+[data-standing="fair"] { --fill: var(--fair); --on-fill: light-dark(#0c2530, #fff); }
 [data-standing="thin"] { --fill: light-dark(#cfe1e7, #2b434d); --on-fill: light-dark(#16323e, #e2eff4); }
 [data-standing="failing"] { --fill: light-dark(#bd332b, #c93d34); --on-fill: #fff; }
 
 [data-standing="unknown"] {
   --fill: repeating-linear-gradient(135deg, var(--hatch) 0 2px, var(--under-hatch) 2px 6px);
-  --hatch: light-dark(#f4c168, #775012);
   --under-hatch: light-dark(#fce3b0, #553a10);
   --on-fill: light-dark(#432500, #ffeecb);
 }
 
 .swatch { display: inline-block; flex: none; width: 0.85rem; height: 0.85rem; border-radius: 3px; }
 
-.board { display: grid; gap: 1rem; }
+.bar { display: flex; height: 10px; }
+.bar > * { transition: width 0.3s; }
+
+/* At this size the usual hatching is too faint. */
+.bar [data-standing="unknown"], .swatch[data-standing="unknown"] { --hatch: light-dark(#e39a1f, #c98a25); }
+
+.board { display: grid; grid-template-columns: minmax(0, 1fr); gap: 1rem; }
+
+@media (width >= 75rem) {
+  .board { grid-template-columns: minmax(18.5rem, 1fr) minmax(0, 2.1fr) minmax(19rem, 1fr); }
+  .board > .comparison { order: -1; }
+}
 
 .panel {
   display: flex;

@@ -1,5 +1,6 @@
 // A rollout dashboard that shows which devices a pilot says nothing about.
 import widgets/tooltips
+import ./comparison_charts { ComparisonCharts, SelectionBar }
 import ./fleet_map { FleetMap }
 import ./headline { Headline }
 import ./top_bar { TopBar }
@@ -11,8 +12,10 @@ view Page() {
       <Headline/>
       <div class="board">
         <FleetMap/>
+        <ComparisonCharts/>
       </div>
     </main>
+    <SelectionBar/>
     <tooltips.Tooltips/>
   </div>
 }

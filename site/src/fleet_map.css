@@ -16,6 +16,7 @@
   transition: opacity 0.2s;
 }
 
+.tile.faded { opacity: 0.16; }
 .tile:hover, .tile:focus-visible { z-index: 1; outline: 2px solid var(--foreground); outline-offset: -2px; }
 
 .caption { position: absolute; inset: 4px 5px; display: none; font-size: 11px; line-height: 14px; }

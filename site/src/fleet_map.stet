@@ -57,6 +57,7 @@ view Tile(assessed: Assessed, place: Rect, arranged_by: Facet) {
 
   <button
     class="plain tile"
+    class.faded={not dashboard.selected.includes(assessed.group.combination)}
     data-standing={assessed.standing().name}
     data-tip={wording.summary(assessed)}
     aria-label={wording.summary(assessed)}

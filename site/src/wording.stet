@@ -21,10 +21,21 @@ pub fn worst_rate(assessed: Assessed) -> Text {
 // A whole group in one line, for a tooltip or a screen reader.
 pub fn summary(assessed: Assessed) -> Text {
   group = assessed.group
-  trials = if group.testers == 0 { "no testers" } else { group.testers.with_noun("tester") }
-  failures = if group.failed > 0 { ", {group.failed.with_commas()} failed" } else { "" }
-  counts = "{group.devices.with_noun("device")}, {trials}{failures}"
+  counts = head_count(group.devices, group.testers, group.failed)
   "{group.combination.label()}: {counts}. Failure rate: {worst_rate(assessed)}"
+}
+
+// Several groups in one line.
+pub fn tally_summary(name: Str, part: Tally) -> Text {
+  if part.devices == 0 { return "{name}: no devices" }
+  counts = head_count(part.devices, part.testers, part.failed)
+  "{name}: {counts}. Unknown: {share(part.unknown_devices, part.devices)}"
+}
+
+fn head_count(devices: Int, testers: Int, failed: Int) -> Text {
+  trials = if testers == 0 { "no testers" } else { testers.with_noun("tester") }
+  failures = if failed > 0 { ", {failed.with_commas()} failed" } else { "" }
+  "{devices.with_noun("device")}, {trials}{failures}"
 }
 
 // The page's headline: how the pilot went, and then what it leaves open.

@@ -1,0 +1,61 @@
+import test_tabs { BrowserTab, css }
+import ./clinic { open_clinic }
+
+with test_tabs
+
+// Each row of a chart, as its name, its share of the pilot and its share of the fleet.
+fn chart(tab: BrowserTab, facet: Str) -> List<Text> {
+  parts = tab.texts(css("[data-facet={facet}] :is(.name, .share)"))
+  parts.chunks(3).map(row => row.join(" "))
+}
+
+fn choose(tab: BrowserTab, value: Str) { tab.click(css(".chart-row .name", text: value)) }
+
+test "each chart sets the share of testers against the share of devices" {
+  tab = open_clinic()
+  expect chart(tab, "system") == ["Win 87% 74%", "Mac 13% 25%", "Pad none 1%"]
+  expect chart(tab, "browser") == ["Edge 87% 85%", "Safari 13% 15%"]
+  expect chart(tab, "reader") == ["Slot 83% 54%", "USB 17% 45%", "Sled none 1%"]
+  expect chart(tab, "task") == ["Desk 100% 84%", "Counter none 16%"]
+}
+
+test "the bars are as long as their figures say" {
+  tab = open_clinic()
+  for (part, width) in [
+    (".pilot", "86.67%"), ("[data-standing=strong]", "50%"), ("[data-standing=thin]", "20%"),
+    ("[data-standing=unknown]", "4%"),
+  ] {
+    bar = css("[data-facet=system] .chart-row:first-child {part}")
+    expect tab.attribute(bar, "style") == "width: {width};"
+  }
+}
+
+test "choosing a row narrows the other charts and the map" {
+  tab = open_clinic()
+  choose(tab, "USB")
+  expect chart(tab, "system") == ["Win 20% 44%", "Mac 80% 56%", "Pad none none"]
+  expect chart(tab, "reader") == ["Slot 83% 54%", "USB 17% 45%", "Sled none 1%"]
+  expect tab.count(css(".tile:not(.faded)")) == 3
+  expect tab.is_visible("USB: 90 devices, 5 testers, 1 failed. Unknown: 33%")
+
+  choose(tab, "Sled")
+  choose(tab, "Counter")
+  expect tab.is_visible("USB or Sled · Counter: 32 devices, no testers. Unknown: 100%")
+  expect chart(tab, "system") == ["Win none none", "Mac none 94%", "Pad none 6%"]
+
+  choose(tab, "USB")
+  expect tab.count(css(".tile:not(.faded)")) == 1
+  tab.click("Show everyone")
+  expect tab.count(css(".tile:not(.faded)")) == 6
+}
+
+test "a selection can match nothing, and doesn't outlive its fleet" {
+  tab = open_clinic()
+  choose(tab, "Pad")
+  choose(tab, "Edge")
+  expect tab.is_visible("Pad · Edge: no devices")
+
+  tab.click(css("#source"))
+  tab.click("Harbor City staff")
+  expect tab.count(css(".tile:not(.faded)")) == 41 and not tab.is_visible("Show everyone")
+}
