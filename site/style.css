@@ -45,6 +45,18 @@ body { background: var(--paper); }
 
 .swatch { display: inline-block; flex: none; width: 0.85rem; height: 0.85rem; border-radius: 3px; }
 
+.pin {
+  flex: none;
+  padding-inline: 5px;
+  border-radius: 8px;
+  background: var(--foreground);
+  color: var(--background);
+  font-size: 10.5px;
+  font-weight: 700;
+  line-height: 16px;
+  text-align: center;
+}
+
 .bar { display: flex; height: 10px; }
 .bar > * { transition: width 0.3s; }
 
@@ -52,6 +64,11 @@ body { background: var(--paper); }
 .bar [data-standing="unknown"], .swatch[data-standing="unknown"] { --hatch: light-dark(#e39a1f, #c98a25); }
 
 .board { display: grid; grid-template-columns: minmax(0, 1fr); gap: 1rem; }
+
+@media (46rem <= width < 75rem) {
+  .board { grid-template-columns: minmax(0, 1fr) minmax(0, 1fr); }
+  .board > .fleet-map { grid-column: 1 / -1; }
+}
 
 @media (width >= 75rem) {
   .board { grid-template-columns: minmax(18.5rem, 1fr) minmax(0, 2.1fr) minmax(19rem, 1fr); }

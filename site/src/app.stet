@@ -4,6 +4,7 @@ import ./comparison_charts { ComparisonCharts, SelectionBar }
 import ./fleet_map { FleetMap }
 import ./headline { Headline }
 import ./top_bar { TopBar }
+import ./wave_panel { WavePanel }
 
 view Page() {
   <div class="page">
@@ -13,6 +14,7 @@ view Page() {
       <div class="board">
         <FleetMap/>
         <ComparisonCharts/>
+        <WavePanel/>
       </div>
     </main>
     <SelectionBar/>

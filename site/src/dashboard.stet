@@ -4,6 +4,8 @@ import ./rollout { Rollout }
 import ./samples { Sample }
 import ./selection { Choice, Selection }
 import ./tally { Tally }
+import ./wave
+import ./wave_limits
 
 pub type Source = sample(Sample) | file(name: Text)
 
@@ -22,6 +24,14 @@ pub var selected = Selection {}
 pub live groups = @current.groups.map(group => evidence.assess(group, @confidence))
 pub live fleet = Tally.of(@groups)
 pub live selected_groups = @selected.narrow(@groups)
+
+pub live proposed = match (wave_limits.limit, wave_limits.target) {
+  (some(limit), some(target)) => wave.propose(@current, limit, target)
+  else => wave.propose(@current, 0, 1)
+}
+
+pub live forecast =
+  @proposed.if_all_pass(@current.groups).map(group => evidence.assess(group, @confidence))
 
 pub fn open(chosen: Source, rollout: Rollout) {
   @source = chosen

@@ -8,7 +8,7 @@ import ./wording
 
 // These only guide the tiles' shapes. Their areas are in proportion at any width.
 const usual_width = 680.0
-const total_height = 490.0
+const total_height = 540.0
 
 pub view FleetMap() {
   var facet = Facet.system
@@ -53,7 +53,7 @@ view Band(segment: Segment, facet: Facet) {
 
 view Tile(assessed: Assessed, place: Rect, arranged_by: Facet) {
   live others = Facet.all.filter(facet => facet != arranged_by)
-  live details = @others.map(facet => assessed.group.combination.value(facet)).join(" · ")
+  live asked = dashboard.proposed.asked_of(assessed.group.id)
 
   <button
     class="plain tile"
@@ -68,8 +68,11 @@ view Tile(assessed: Assessed, place: Rect, arranged_by: Facet) {
   >
     <span class="caption">
       <strong>{wording.worst_rate(assessed)}</strong>
-      <span>{@details}</span>
+      <span class="details">
+        for facet in @others { <span>{assessed.group.combination.value(facet)}</span> }
+      </span>
     </span>
+    if @asked > 0 { <span class="pin">"+{@asked}"</span> }
   </button>
 }
 
@@ -82,5 +85,10 @@ view Legend() {
         <small>{standing.meaning}</small>
       </li>
     }
+    <li>
+      <span class="pin">"+"</span>
+      <strong>"Next wave"</strong>
+      <small>"devices to add"</small>
+    </li>
   </ul>
 }

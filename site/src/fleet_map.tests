@@ -22,7 +22,7 @@ test "the map has a tile for each combination, and can be arranged by any facet"
 test "each tile gives its group's ceiling, or says that it's unknown at any confidence" {
   tab = open_clinic()
   expect tab.texts(css(".tile strong")) == ["≤ 9.0%", "≤ 95%", "Unknown", "Unknown", "≤ 70%"]
-  expect tab.texts(css(".tile[data-standing=strong] .caption span")) == ["Edge · Slot · Desk"]
+  expect tab.texts(css(".tile[data-standing=strong] .details span")) == ["Edge", "Slot", "Desk"]
   expect tab.attribute(css(".tile[data-standing=failing]"), "data-tip")
     == "Mac · Safari · USB · Desk: 20 devices, 4 testers, 1 failed. Failure rate: ≤ 70%"
 

@@ -4,6 +4,7 @@ import csv
 import unicode
 import ./combination { Combination }
 import ./rollout { Refusal, Rollout, Trial }
+import ./wave { Wave }
 
 const columns: List<Text> = [
   "system", "browser", "reader", "task", "devices", "tester", "sign_ins", "failures",
@@ -143,6 +144,18 @@ pub fn write(rollout: Rollout) -> Text {
   for name, tester in rollout.testers {
     values = rollout.groups[tester.group].combination.values()
     out.write_row(values + ["", name, "{tester.trial.sign_ins}", "{tester.trial.failures}"])
+  }
+
+  out.take_text()
+}
+
+// Writes a wave as a list for whoever recruits its testers.
+pub fn write_wave(wave: Wave) -> Text {
+  var out = csv.Writer.for_people(',')
+  out.write_row(["system", "browser", "reader", "task", "devices", "testers", "new_testers"])
+  for ask in wave.asks {
+    counts = [ask.group.devices, ask.group.testers, ask.devices].map(count => "{count}")
+    out.write_row(ask.group.combination.values() + counts)
   }
 
   out.take_text()

@@ -1,8 +1,11 @@
 // Chooses the devices that should get the update next.
 import ./rollout { Group, Rollout }
 
-pub type Limit = Int where 0 <= it <= 10_000, "Enter a whole number from 0 to 10,000."
-pub type Target = Int where 1 <= it <= 100, "Enter a whole number from 1 to 100."
+pub const max_limit = 10_000
+pub const max_target = 100
+
+pub type Limit = Int where 0 <= it <= max_limit
+pub type Target = Int where 1 <= it <= max_target
 
 // A request for new testers, which can only come from a group's devices that are still to come.
 pub data Ask { group: Group, devices: Int } where 1 <= devices <= group.devices - group.testers
@@ -66,4 +69,13 @@ pub fn propose(rollout: Rollout, limit: Limit, target: Target) -> Wave {
   }
 
   Wave { limit, asks }
+}
+
+pub fn Wave.asked_of(self, id: Size) -> Int {
+  @asks.sum(ask => if ask.group.id == id { ask.devices } else { 0 })
+}
+
+// The groups as they would stand if the wave ran and none of its devices failed.
+pub fn Wave.if_all_pass(self, groups: [Group]) -> List<Group> {
+  groups.map(group => Group { ..group, testers: group.testers + @asked_of(group.id) })
 }

@@ -1,6 +1,7 @@
 // Puts figures into words, without rounding a risk away.
 import ./evidence { Assessed }
 import ./tally { Tally }
+import ./wave { Wave }
 
 // A share to the nearest percent. It's only 0% for none, and only 100% for all.
 pub fn share(part: Int, whole: Int) -> Text {
@@ -32,7 +33,7 @@ pub fn tally_summary(name: Str, part: Tally) -> Text {
   "{name}: {counts}. Unknown: {share(part.unknown_devices, part.devices)}"
 }
 
-fn head_count(devices: Int, testers: Int, failed: Int) -> Text {
+pub fn head_count(devices: Int, testers: Int, failed: Int) -> Text {
   trials = if testers == 0 { "no testers" } else { testers.with_noun("tester") }
   failures = if failed > 0 { ", {failed.with_commas()} failed" } else { "" }
   "{devices.with_noun("device")}, {trials}{failures}"
@@ -56,4 +57,23 @@ pub fn verdict(fleet: Tally) -> (Text, Text) {
 
   missed = share(fleet.unknown_devices, fleet.still_to_come())
   (outcome, "Nothing is known about {missed} of the devices still to come.")
+}
+
+// What a wave would do, or why it's empty.
+pub fn wave_summary(wave: Wave) -> Text {
+  if wave.limit == 0 { return "Raise the size limit to plan a wave." }
+  if wave.asks.is_empty() {
+    return "There's nobody to add. Each combination has the testers that you asked for, has no devices left, or has already failed."
+  }
+
+  untested = wave.asks.count(ask => ask.group.testers == 0)
+  topped_up = wave.asks.size - untested
+  first_trials = "give {untested.with_noun("combination")} a first trial"
+  effect = match (untested, topped_up) {
+    (_, 0) => first_trials
+    (0, _) => "top up {topped_up.with_noun("combination")}"
+    else => "{first_trials}, and top up {topped_up.with_commas()} more"
+  }
+
+  "{wave.size().with_noun("device")} would {effect}."
 }

@@ -1,0 +1,62 @@
+import test_tabs { BrowserTab, css }
+import ./clinic { open_clinic }
+
+with test_tabs
+
+fn asked(tab: BrowserTab) -> List<Text> { tab.texts(css(".asks .pin")) }
+
+test "the wave lists the untested combinations by size, and then tops up the others" {
+  tab = open_clinic()
+  expect tab.texts(css(".asks .who > span")) == [
+    "Mac · Edge · USB · Counter",
+    "Win · Safari · Slot · Desk",
+    "Pad · Safari · Sled · Counter",
+    "Win · Edge · USB · Desk",
+  ]
+  expect asked(tab) == ["+10", "+8", "+2", "+9"]
+  expect tab.texts(css(".tile .pin")) == ["+9", "+8", "+10", "+2"]
+  expect tab.is_visible("29 devices would give 3 combinations a first trial, and top up 1 more.")
+}
+
+test "the wave and its forecast follow the limits" {
+  tab = open_clinic()
+  tab.type("Size limit", "13")
+  expect asked(tab) == ["+10", "+3"]
+  expect tab.is_visible("13 devices would give 2 combinations a first trial.")
+  expect tab.texts(css(".outlook strong")) == ["40 unknown", "2 unknown"]
+
+  // Ten passes in 30 devices would leave 6 that could fail, so those 30 would be partly tested.
+  expect tab.attribute(css(".outlook:last-child [data-standing=fair]"), "style") == "width: 15%;"
+  expect tab.count(css(".tile[data-standing=unknown]")) == 3
+
+  tab.type("Testers per combination slider", "1")
+  expect asked(tab) == ["+1", "+1", "+1"] and tab.value("Testers per combination") == "1"
+  tab.type("Size limit slider", "0")
+  expect asked(tab).is_empty() and tab.is_visible("Raise the size limit to plan a wave.")
+}
+
+test "there's no wave while a limit makes no sense" {
+  tab = open_clinic()
+  for typed in ["", "-4", "2.5", "many", "10001"] {
+    tab.type("Size limit", typed)
+    expect asked(tab).is_empty() and tab.is_visible("Give a size limit from 0 to 10,000.")
+  }
+
+  tab.type("Size limit slider", "12")
+  expect asked(tab) == ["+10", "+2"] and tab.value("Size limit") == "12"
+  tab.type("Testers per combination", "0")
+  expect asked(tab).is_empty() and tab.is_visible("Give from 1 to 100 testers per combination.")
+}
+
+test "the list that's downloaded is the wave on screen" {
+  tab = open_clinic()
+  tab.type("Size limit", "21")
+  tab.click("Download list")
+  expect tab.downloads()[0].body.utf8_lossy().lines() == [
+    "system,browser,reader,task,devices,testers,new_testers",
+    "Mac,Edge,USB,Counter,30,0,10",
+    "Win,Safari,Slot,Desk,8,0,8",
+    "Pad,Safari,Sled,Counter,2,0,2",
+    "Win,Edge,USB,Desk,40,1,1",
+  ]
+}
