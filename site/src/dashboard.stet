@@ -1,7 +1,8 @@
 // What the page has open, and everything that follows from it.
+import extra/undo
 import ./evidence { Confidence }
 import ./rollout { Rollout }
-import ./samples { Sample }
+import ./samples { Outcome, Sample }
 import ./selection { Choice, Selection }
 import ./tally { Tally }
 import ./wave
@@ -16,11 +17,18 @@ pub fn Source.title(self) -> Text {
   }
 }
 
+// A rollout, and how each wave that has been run on it went.
+data Progress { rollout: Rollout, outcomes: List<Outcome> = [] }
+
+var progress = Progress { rollout: Sample.city.pilot() }
+var history = undo.History<Progress>.new()
+
 pub var source = Source.sample(:city)
-pub var current = Sample.city.pilot()
 pub var confidence = Confidence.usual
 pub var selected = Selection {}
 
+pub live current = @progress.rollout
+pub live outcomes = @progress.outcomes
 pub live groups = @current.groups.map(group => evidence.assess(group, @confidence))
 pub live fleet = Tally.of(@groups)
 pub live selected_groups = @selected.narrow(@groups)
@@ -35,9 +43,23 @@ pub live forecast =
 
 pub fn open(chosen: Source, rollout: Rollout) {
   @source = chosen
-  @current = rollout
+  @progress = Progress { rollout }
+  @history.clear()
   @selected = Selection {}
 }
+
+// Only a made-up fleet can be given made-up results.
+pub fn run_wave() {
+  :sample(sample) = @source else return
+  next = copy @proposed
+  if next.asks.is_empty() { return }
+  @history.change(edit @progress, it => {
+    outcome = sample.run(edit it.rollout, next)
+    it.outcomes.push(outcome)
+  })
+}
+
+pub fn undo_wave() { @history.undo(edit @progress) }
 
 pub fn set_confidence(chosen: Confidence) { @confidence = chosen }
 

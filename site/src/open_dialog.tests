@@ -8,9 +8,8 @@ test "a file replaces the sample, and each of its devices counts once" {
   expect tab.count(css("dialog")) == 0
   expect tab.texts(css("#source")) == ["clinic.csv"]
   expect tab.texts(css(".figures .amount")) == ["1,160", "30", "3", "40"]
-  expect tab.texts(css("h1")) == [
-    "The update has failed for 1 tester. Nothing is known about 24% of the devices still to come.",
-  ]
+  expect tab.texts(css("h1"))
+    == ["1 tester failed. Nothing is known about 24% of the devices still to come."]
 }
 
 test "a bad file is explained, changes nothing, and can be followed by a good one" {

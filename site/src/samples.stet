@@ -52,8 +52,11 @@ pub fn Sample.pilot(self) -> Rollout {
   rollout
 }
 
+// How a wave went.
+pub data Outcome { devices: Int, failed: Int, failing_groups: Int }
+
 // Gives the update to a wave's devices. A device fares the same whichever wave it's in.
-pub fn Sample.run(self, edit rollout: Rollout, wave: Wave) {
+pub fn Sample.run(self, edit rollout: Rollout, wave: Wave) -> Outcome {
   rows = @read()
   for ask in wave.asks {
     id = ask.group.id
@@ -62,6 +65,14 @@ pub fn Sample.run(self, edit rollout: Rollout, wave: Wave) {
       is_faulty = rng.below(100) < rows[id].faulty_percent
       add_tester(edit rollout, id, Trial { sign_ins: 1 + rng.below(12), failures: Int(is_faulty) })
     }
+  }
+
+  // A wave never includes a group that had failed before, so all of these failures are new.
+  failures = wave.asks.map(ask => rollout.groups[ask.group.id].failed)
+  Outcome {
+    devices: wave.size(),
+    failed: failures.sum(),
+    failing_groups: failures.count(it => it > 0),
   }
 }
 

@@ -6,14 +6,16 @@ test "each pilot is clean, and its first wave finds a fault" {
   expect rollout.groups.all(group => group.failed == 0)
 
   before = rollout.testers.size
-  sample.run(edit rollout, wave.propose(rollout, 100, 10))
+  outcome = sample.run(edit rollout, wave.propose(rollout, 100, 10))
   expect rollout.testers.size == before + 100
-  expect rollout.groups.any(group => group.failed > 0)
+  expect outcome.devices == 100 and outcome.failed > 0
+  expect outcome.failed == rollout.testers.count((_, tester) => tester.has_failed())
+  expect outcome.failing_groups == rollout.groups.count(group => group.failed > 0)
 }
 
 test "only groups with a hidden fault ever fail" {
   var rollout = Sample.city.pilot()
-  Sample.city.run(edit rollout, wave.propose(rollout, 10_000, 100))
+  _ = Sample.city.run(edit rollout, wave.propose(rollout, 10_000, 100))
   failing = rollout.groups.filter(group => group.failed > 0)
   expect failing.map(group => group.devices) == [1240, 260, 130, 960]
 }

@@ -6,7 +6,14 @@
 .outlook :global(.bar) { height: 14px; overflow: hidden; border-radius: 3px; }
 
 .actions { display: flex; flex-wrap: wrap; gap: 0.5rem; }
-.actions button { flex: 1 1 auto; }
+.actions button { flex: 1 1 auto; padding-inline: 0.5rem; font-size: 0.85rem; }
+
+.wave { outline: none; }
+
+.last-outcome { display: flex; align-items: center; justify-content: space-between; gap: 0.5rem; font-size: 0.8rem; font-weight: 600; }
+.last-outcome:not(:has(p)) { position: absolute; }
+.last-outcome p { margin: 0; }
+.last-outcome button { flex: none; }
 
 .asks { max-height: 24rem; margin: 0; padding: 0; overflow-y: auto; list-style: none; }
 .asks li { display: flex; align-items: center; gap: 0.6rem; margin: 0; padding-block: 0.35rem; border-top: 1px solid var(--border); }

@@ -13,7 +13,7 @@ import ./wording
 pub view WavePanel() {
   live proposed = dashboard.proposed
 
-  <section class="panel wave" aria-labelledby="wave-title">
+  <section class="panel wave" aria-labelledby="wave-title" tabindex="-1">
     <header>
       <hgroup>
         <h2 id="wave-title">"The next wave"</h2>
@@ -28,8 +28,21 @@ pub view WavePanel() {
         <Outlook label="If they all pass" groups={dashboard.forecast}/>
       </div>
       <div class="actions">
+        if dashboard.source is :sample(_) {
+          // The second half of a double click would run a wave that nobody has seen.
+          <button
+            class="primary"
+            data-tip="Plays it out on this made-up fleet, which has hidden faults"
+            on.click={if event.click_count < 2 { dashboard.run_wave() }}
+          >
+            <Icon name={icons.play}/>"Run this wave"
+          </button>
+        }
         <button on.click={download_wave()}><Icon name={icons.download}/>"Download list"</button>
       </div>
+    }
+    <LastOutcome/>
+    if not @proposed.asks.is_empty() {
       <ol class="asks" aria-label="Devices to ask for" tabindex="0">
         for ask in @proposed.asks key ask.group.id { <AskRow ask={ask}/> }
       </ol>
@@ -43,6 +56,17 @@ view Outlook(label: Str, groups: List<Assessed>) {
   <div class="outlook">
     <p><span>{label}</span><strong>"{@fleet.unknown_devices.with_commas()} unknown"</strong></p>
     <StandingBar groups={groups} whole={@fleet.devices}/>
+  </div>
+}
+
+view LastOutcome() {
+  <div class="last-outcome" role="status">
+    if dashboard.outcomes.last() is some(outcome) {
+      <p class.danger={outcome.failed > 0}>
+        {wording.outcome_summary(dashboard.outcomes.size, outcome)}
+      </p>
+      <button class="small" on.click={dashboard.undo_wave()}>"Undo"</button>
+    }
   </div>
 }
 

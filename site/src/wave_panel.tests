@@ -1,4 +1,4 @@
-import test_tabs { BrowserTab, css }
+import test_tabs { BrowserTab, css, open_tab }
 import ./clinic { open_clinic }
 
 with test_tabs
@@ -59,4 +59,46 @@ test "the list that's downloaded is the wave on screen" {
     "Pad,Safari,Sled,Counter,2,0,2",
     "Win,Edge,USB,Desk,40,1,1",
   ]
+}
+
+fn figures(tab: BrowserTab) -> List<Text> { tab.texts(css(".figures .amount"))[1..] }
+
+test "running a wave does what its forecast said, and finds the hidden faults" {
+  tab = open_tab("/")
+  expect tab.texts(css(".outlook strong")) == ["7,650 unknown", "1,850 unknown"]
+  tab.click("Run this wave")
+  expect figures(tab) == ["425", "25", "1,850"]
+  expect tab.count(css(".tile[data-standing=failing]")) == 3
+
+  // Which devices fail is up to chance, so they're counted from the downloaded rows.
+  tab.click("Open a file")
+  tab.click("Download the counts on screen")
+  tab.click("Close")
+  failed = tab.downloads()[0].body.utf8_lossy().lines().count(row => row.ends_with(",1"))
+  expect tab.is_visible("Wave 1 ran on 100 devices, and {failed} failed, in 3 combinations.")
+  expect tab.is_visible("{failed} testers failed.")
+}
+
+test "waves can be run until nobody is left to add, and undone one at a time" {
+  tab = open_tab("/")
+  tab.type("Size limit", "200")
+  tab.double_click("Run this wave")
+  expect figures(tab) == ["525", "35", "240"]
+  tab.click("Run this wave")
+  expect figures(tab) == ["632", "41", "0"]
+  expect not tab.is_visible("Run this wave") and tab.has_text(css(".promise"), "nobody to add")
+
+  tab.click("Undo")
+  expect figures(tab)[0] == "525" and tab.has_text(css(".last-outcome"), "Wave 1 ran on 200")
+  tab.click("Undo")
+  expect figures(tab) == ["325", "15", "7,650"] and not tab.is_visible("Undo")
+}
+
+test "another fleet starts with no waves, and a real one can't be given made-up results" {
+  tab = open_tab("/")
+  tab.click("Run this wave")
+  tab.click(css("#source"))
+  tab.click("St. Brigid's Hospital")
+  expect not tab.is_visible("Undo") and figures(tab)[0] == "170"
+  expect not open_clinic().is_visible("Run this wave")
 }

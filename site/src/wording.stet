@@ -1,5 +1,6 @@
 // Puts figures into words, without rounding a risk away.
 import ./evidence { Assessed }
+import ./samples { Outcome }
 import ./tally { Tally }
 import ./wave { Wave }
 
@@ -48,7 +49,7 @@ pub fn verdict(fleet: Tally) -> (Text, Text) {
   outcome = if fleet.failed == 0 {
     "The pilot is clean."
   } else {
-    "The update has failed for {fleet.failed.with_noun("tester")}."
+    "{fleet.failed.with_noun("tester")} failed."
   }
 
   if fleet.unknown_devices == 0 {
@@ -76,4 +77,10 @@ pub fn wave_summary(wave: Wave) -> Text {
   }
 
   "{wave.size().with_noun("device")} would {effect}."
+}
+
+pub fn outcome_summary(number: Int, outcome: Outcome) -> Text {
+  ran = "Wave {number} ran on {outcome.devices.with_noun("device")}"
+  if outcome.failed == 0 { return "{ran}, and none failed." }
+  "{ran}, and {outcome.failed.with_commas()} failed, in {outcome.failing_groups.with_noun("combination")}."
 }

@@ -32,5 +32,5 @@ test "the verdict's share is of the devices still to come, and not of the whole 
 test "a pilot is only called clean if it has testers and none of them failed" {
   expect verdict_for([(80, 0, 0)]).0 == "Nobody has tried the update."
   expect verdict_for([(80, 5, 1)])
-    == ("The update has failed for 1 tester.", "Every combination has at least one tester.")
+    == ("1 tester failed.", "Every combination has at least one tester.")
 }
