@@ -60,6 +60,12 @@ body { background: var(--paper); }
 .bar { display: flex; height: 10px; }
 .bar > * { transition: width 0.3s; }
 
+.rate { display: grid; grid-template-columns: minmax(4rem, 1fr) 4rem; align-items: center; gap: 0.5rem; }
+.rate > :last-child { font-weight: 600; text-align: end; font-variant-numeric: tabular-nums; }
+.track { overflow: hidden; border-radius: 2px; box-shadow: 0 0 0 1px var(--border); }
+
+.standing { padding: 0.1rem 0.6rem; border-radius: 1rem; font-size: 0.78rem; font-weight: 600; white-space: nowrap; }
+
 /* At this size the usual hatching is too faint. */
 .bar [data-standing="unknown"], .swatch[data-standing="unknown"] { --hatch: light-dark(#e39a1f, #c98a25); }
 

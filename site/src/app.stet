@@ -1,7 +1,9 @@
 // A rollout dashboard that shows which devices a pilot says nothing about.
 import widgets/tooltips
 import ./comparison_charts { ComparisonCharts, SelectionBar }
+import ./dashboard
 import ./fleet_map { FleetMap }
+import ./group_sheet { GroupSheet }
 import ./headline { Headline }
 import ./top_bar { TopBar }
 import ./wave_panel { WavePanel }
@@ -18,6 +20,7 @@ view Page() {
       </div>
     </main>
     <SelectionBar/>
+    if dashboard.inspected is some(assessed) { <GroupSheet assessed={assessed}/> }
     <tooltips.Tooltips/>
   </div>
 }

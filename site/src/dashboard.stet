@@ -26,10 +26,12 @@ var history = undo.History<Progress>.new()
 pub var source = Source.sample(:city)
 pub var confidence = Confidence.usual
 pub var selected = Selection {}
+var inspected_id: Size? = none
 
 pub live current = @progress.rollout
 pub live outcomes = @progress.outcomes
 pub live groups = @current.groups.map(group => evidence.assess(group, @confidence))
+pub live inspected = @groups.first_where(it => it.group.id == @inspected_id)
 pub live fleet = Tally.of(@groups)
 pub live selected_groups = @selected.narrow(@groups)
 
@@ -46,6 +48,7 @@ pub fn open(chosen: Source, rollout: Rollout) {
   @progress = Progress { rollout }
   @history.clear()
   @selected = Selection {}
+  @inspected_id = none
 }
 
 // Only a made-up fleet can be given made-up results.
@@ -62,6 +65,8 @@ pub fn run_wave() {
 pub fn undo_wave() { @history.undo(edit @progress) }
 
 pub fn set_confidence(chosen: Confidence) { @confidence = chosen }
+
+pub fn inspect(id: Size?) { @inspected_id = id }
 
 pub fn toggle(choice: Choice) { @selected.toggle(choice) }
 

@@ -106,3 +106,16 @@ pub fn Assessed.worst_rate(self) -> Int? {
   :at_most(most) = @ceiling else return none
   (most * 1000).ceil_div(@group.devices)
 }
+
+// How a group would stand after a few, some or many more testers, if none of them failed.
+pub fn prospects(group: Group, confidence: Confidence) -> List<Assessed> {
+  if group.failed > 0 { return [] }
+  var found = List<Assessed>(), testers = group.testers
+  for more in [3, 10, 30, 100] {
+    if testers == group.devices { break }
+    testers = group.testers + min(more, group.still_to_come())
+    found.push(assess(Group { ..group, testers }, confidence))
+  }
+
+  found
+}

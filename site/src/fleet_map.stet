@@ -61,6 +61,7 @@ view Tile(assessed: Assessed, place: Rect, arranged_by: Facet) {
     data-standing={assessed.standing().name}
     data-tip={wording.summary(assessed)}
     aria-label={wording.summary(assessed)}
+    on.click={dashboard.inspect(assessed.group.id)}
     style.left="{place.left}%"
     style.top="{place.top}%"
     style.width="{place.width}%"

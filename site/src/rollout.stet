@@ -93,6 +93,16 @@ pub fn Rollout.record(edit self, device: Str, id: Size, trial: Trial) {
   @groups[id].sign_ins += trial.sign_ins
 }
 
+// A group's testers by name, with the most sign-ins first.
+pub fn Rollout.busiest_first(self, id: Size) -> List<(Text, Trial)> {
+  var found = List<(Text, Trial)>()
+  for name, tester in @testers {
+    if tester.group == id { found.push((name, tester.trial)) }
+  }
+
+  found.sorted_by(((_, trial)) => -trial.sign_ins)
+}
+
 fn Trial.plus(self, other: Trial) -> Trial {
   Trial { sign_ins: @sign_ins + other.sign_ins, failures: @failures + other.failures }
 }

@@ -2,6 +2,7 @@
 import browser
 import icons { Icon }
 import ./bars { StandingBar }
+import ./combination_name { CombinationName }
 import ./dashboard
 import ./evidence { Assessed }
 import ./tally { Tally }
@@ -74,7 +75,7 @@ view AskRow(ask: Ask) {
   <li class.faded={not dashboard.selected.includes(ask.group.combination)}>
     <span class="pin">"+{ask.devices}"</span>
     <span class="who">
-      <span>{ask.group.combination.label()}</span>
+      <CombinationName combination={ask.group.combination}/>
       <small>{wording.head_count(ask.group.devices, ask.group.testers, ask.group.failed)}</small>
     </span>
   </li>

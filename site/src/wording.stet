@@ -1,5 +1,5 @@
 // Puts figures into words, without rounding a risk away.
-import ./evidence { Assessed }
+import ./evidence { Assessed, Confidence }
 import ./samples { Outcome }
 import ./tally { Tally }
 import ./wave { Wave }
@@ -25,6 +25,19 @@ pub fn summary(assessed: Assessed) -> Text {
   group = assessed.group
   counts = head_count(group.devices, group.testers, group.failed)
   "{group.combination.label()}: {counts}. Failure rate: {worst_rate(assessed)}"
+}
+
+// What a group's evidence says, in full sentences.
+pub fn finding(assessed: Assessed, confidence: Confidence) -> Text {
+  group = assessed.group
+  devices = group.devices.with_noun("device")
+  :at_most(most) = assessed.ceiling
+    else return "It has {devices} and no testers, so the pilot says nothing about it."
+
+  failed = if group.failed == 0 { "none" } else { group.failed.with_commas() }
+  tried = "{group.testers.with_commas()} of its {devices} tried the update, and {failed} failed."
+  if group.still_to_come() == 0 { return "{tried} There's nobody left to test." }
+  "{tried} With {confidence.percent}% confidence, no more than {most.with_commas()} would fail in all."
 }
 
 // Several groups in one line.

@@ -1,0 +1,1 @@
+.combination > span { display: inline-block; overflow-wrap: anywhere; }

@@ -1,0 +1,13 @@
+import ./combination { Combination }
+
+// A combination's label, which wraps between its values and not inside them.
+pub view CombinationName(combination: Combination) {
+  <span class="combination">
+    for at, value in combination.values() key at {
+      if at > 0 { " " }
+      <span>
+        {value} if at < 3 { " ·" }
+      </span>
+    }
+  </span>
+}

@@ -1,0 +1,79 @@
+// One combination in full: its ceiling, who tested it, and what more testers would show.
+import icons { Icon }
+import widgets/dialog
+import ./bars { RateBar }
+import ./combination_name { CombinationName }
+import ./dashboard
+import ./evidence { Assessed }
+import ./rollout { Group }
+import ./wording
+
+const listed_testers = 6
+
+pub view GroupSheet(assessed: Assessed) {
+  live group = assessed.group
+  live asked = dashboard.proposed.asked_of(@group.id)
+
+  <dialog.Sheet
+    side={:right}
+    class="group-sheet"
+    aria-labelledby="group-title"
+    on.close={dashboard.inspect(none)}
+  >
+    <header>
+      <span class="standing" data-standing={assessed.standing().name}>
+        {assessed.standing().label}
+      </span>
+      <button class="ghost icon" aria-label="Close" on.click={dashboard.inspect(none)}>
+        <Icon name={icons.x}/>
+      </button>
+    </header>
+    <h2 id="group-title"><CombinationName combination={@group.combination}/></h2>
+    <p class="finding">{wording.finding(assessed, dashboard.confidence)}</p>
+    if @asked > 0 {
+      <p>"The next wave adds {@asked.with_noun("tester")} here."</p>
+    }
+    <Prospects assessed={assessed}/>
+    if @group.testers > 0 { <Testers group={@group}/> }
+  </dialog.Sheet>
+}
+
+view Prospects(assessed: Assessed) {
+  <section class="prospects">
+    <h3>"How high its failure rate could be"</h3>
+    <div class="line"><span>"Now"</span><RateBar assessed={assessed}/></div>
+    for later in evidence.prospects(assessed.group, dashboard.confidence) key later.group.testers {
+      <div class="line">
+        <span>"If {(later.group.testers - assessed.group.testers).with_commas()} more pass"</span>
+        <RateBar assessed={later}/>
+      </div>
+    }
+  </section>
+}
+
+view Testers(group: Group) {
+  live testers = dashboard.current.busiest_first(group.id)
+  live most = @testers.first()?.1.sign_ins else 0
+
+  <section class="testers">
+    <h3>"{group.sign_ins.with_noun("sign-in")} from {group.testers.with_noun("tester")}"</h3>
+    for (name, trial) in @testers[..min(listed_testers, @testers.size)] key name {
+      <div class="line">
+        <span>{name}</span>
+        <span class="rate">
+          <span class="bar">
+            <span class="sign-ins" style.width="{bars.percent_of(trial.sign_ins, @most)}%"></span>
+          </span>
+          <span>{trial.sign_ins.with_commas()}</span>
+        </span>
+        if trial.failures > 0 {
+          <small class="danger">"{trial.failures.with_commas()} failed"</small>
+        }
+      </div>
+    }
+    <p class="muted">
+      if @testers.size > listed_testers { "These are the {listed_testers} busiest. " }
+      "A device counts as one tester, however often it signs in."
+    </p>
+  </section>
+}
