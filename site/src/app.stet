@@ -4,6 +4,7 @@ import ./comparison_charts { ComparisonCharts, SelectionBar }
 import ./dashboard
 import ./fleet_map { FleetMap }
 import ./group_sheet { GroupSheet }
+import ./group_table { GroupTable }
 import ./headline { Headline }
 import ./top_bar { TopBar }
 import ./wave_panel { WavePanel }
@@ -18,6 +19,7 @@ view Page() {
         <ComparisonCharts/>
         <WavePanel/>
       </div>
+      <GroupTable key={dashboard.source.title()}/>
     </main>
     <SelectionBar/>
     if dashboard.inspected is some(assessed) { <GroupSheet assessed={assessed}/> }

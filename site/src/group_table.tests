@@ -1,0 +1,48 @@
+import test_tabs { BrowserTab, css }
+import ./clinic { open_clinic }
+
+with test_tabs
+
+fn rows(tab: BrowserTab) -> List<Text> {
+  tab.texts(css("tbody td")).chunks(11).map(cells => cells.join("|"))
+}
+
+fn devices(tab: BrowserTab) -> List<Text> { tab.texts(css("tbody td:nth-child(5)")) }
+
+test "the table gives each combination's figures, largest first" {
+  expect rows(open_clinic()) == [
+    "Win|Edge|Slot|Desk|100|250|25|0|Well tested|≤ 9.0%|–",
+    "Win|Edge|USB|Desk|40|902|1|0|Barely tested|≤ 95%|+9",
+    "Mac|Edge|USB|Counter|30|0|0|–|Unknown|Unknown|+10",
+    "Mac|Safari|USB|Desk|20|8|4|1|Failures seen|≤ 70%|–",
+    "Win|Safari|Slot|Desk|8|0|0|–|Unknown|Unknown|+8",
+    "Pad|Safari|Sled|Counter|2|0|0|–|Unknown|Unknown|+2",
+  ]
+}
+
+test "an unknown rate never sorts among the safe ones" {
+  tab = open_clinic()
+  tab.click("Failure rate could be")
+  expect devices(tab)[..3] == ["100", "20", "40"]
+}
+
+test "the table follows the charts, and a row opens its combination" {
+  tab = open_clinic()
+  tab.click(css(".chart-row .name", text: "Mac"))
+  expect devices(tab) == ["30", "20"]
+  tab.click("Inspect Mac · Safari · USB · Desk")
+  expect tab.is_visible("8 sign-ins from 4 testers")
+  tab.click("Close")
+
+  tab.click(css(".chart-row .name", text: "Sled"))
+  expect tab.is_visible("No combination matches the selection.")
+}
+
+test "a search doesn't outlive its fleet" {
+  tab = open_clinic()
+  tab.type(css("input[type=search]"), "sled")
+  expect devices(tab) == ["2"]
+  tab.click(css("#source"))
+  tab.click("St. Brigid's Hospital")
+  expect devices(tab)[..2] == ["1,150", "880"]
+}
