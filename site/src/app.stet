@@ -1,5 +1,6 @@
 // A rollout dashboard that shows which devices a pilot says nothing about.
 import widgets/tooltips
+import ./blind_spot_cards { BlindSpotCards }
 import ./comparison_charts { ComparisonCharts, SelectionBar }
 import ./dashboard
 import ./fleet_map { FleetMap }
@@ -19,6 +20,7 @@ view Page() {
         <ComparisonCharts/>
         <WavePanel/>
       </div>
+      <BlindSpotCards/>
       <GroupTable key={dashboard.source.title()}/>
     </main>
     <SelectionBar/>

@@ -1,0 +1,29 @@
+import test_tabs { css, open_tab }
+import ./clinic { open_clinic, open_counts }
+
+with test_tabs
+
+test "a pair is only a blind spot if each half has testers and the two together have none" {
+  tab = open_clinic()
+  expect tab.texts(css(".spot strong")) == ["Mac + Edge", "Win + Safari", "Safari + Slot"]
+  expect tab.texts(css(".spot:first-child :is(.missed, small)"))
+    == ["30 devices, no testers", "Mac: 4 testers", "Edge: 26 testers"]
+}
+
+test "a blind spot adds up all of its combinations, and selects them" {
+  tab = open_tab("/")
+  expect tab.texts(css(".spot:first-child :is(strong, .missed)"))
+    == ["Chrome + Shared counter", "2,110 devices, no testers"]
+
+  tab.click(css(".spot:first-child"))
+  expect tab.texts(css("tbody td:nth-child(5)")) == ["1,240", "720", "150"]
+  expect tab.count(css(".tile:not(.faded)")) == 3
+  tab.click(css(".spot:first-child"))
+  expect tab.count(css(".tile:not(.faded)")) == 41
+}
+
+test "a fleet with no pilot has no such pairs" {
+  tab = open_counts("system,browser,reader,task,devices,tester,sign_ins,failures\na,b,c,d,5,,,")
+  expect tab.is_visible("There are no pairs in use that testers have only tried apart.")
+  expect tab.texts(css("h1")) == ["Nobody has tried the update. Every device is unknown."]
+}
