@@ -30,6 +30,19 @@ body { background: var(--paper); }
 .wordmark { display: flex; align-items: center; gap: 0.55rem; margin-right: auto; font: 700 1.15rem var(--font-serif); }
 .wordmark .swatch { width: 1.2rem; height: 1.2rem; }
 
+.tagline { margin-left: 0.4rem; font: 0.82rem var(--font-sans); color: var(--muted-foreground); }
+.top-bar .badge { background: var(--card); color: var(--muted-foreground); }
+
+@media (width < 64rem) {
+  .tagline { display: none; }
+}
+
+@media (width < 46rem) {
+  .top-bar > label { order: -1; }
+  .wordmark { order: -2; gap: 0.4rem; font-size: 1.05rem; }
+  .top-bar #source { flex: 1 1 12rem; }
+}
+
 /* Each standing has one fill, in every chart. Unknown is hatched, so it can't pass for a rate. */
 [data-standing] { background: var(--fill); color: var(--on-fill); }
 [data-standing="strong"] { --fill: var(--strong); --on-fill: light-dark(#fff, #0c1e26); }
@@ -60,7 +73,7 @@ body { background: var(--paper); }
 .bar { display: flex; height: 10px; }
 .bar > * { transition: width 0.3s; }
 
-.rate { display: grid; grid-template-columns: minmax(4rem, 1fr) 4rem; align-items: center; gap: 0.5rem; }
+.rate { display: grid; grid-template-columns: minmax(6rem, 1fr) 4.2rem; align-items: center; gap: 0.5rem; }
 .rate > :last-child { font-weight: 600; text-align: end; font-variant-numeric: tabular-nums; }
 .track { overflow: hidden; border-radius: 2px; box-shadow: 0 0 0 1px var(--border); }
 

@@ -7,6 +7,7 @@ import ./fleet_map { FleetMap }
 import ./group_sheet { GroupSheet }
 import ./group_table { GroupTable }
 import ./headline { Headline }
+import ./method { Method }
 import ./top_bar { TopBar }
 import ./wave_panel { WavePanel }
 
@@ -23,6 +24,7 @@ view Page() {
       <BlindSpotCards/>
       <GroupTable key={dashboard.source.title()}/>
     </main>
+    <Method/>
     <SelectionBar/>
     if dashboard.inspected is some(assessed) { <GroupSheet assessed={assessed}/> }
     <tooltips.Tooltips/>

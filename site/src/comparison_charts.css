@@ -36,7 +36,7 @@
 
 .chart-row:hover { background: var(--secondary); }
 .chart-row[aria-pressed="true"] { background: var(--selected); box-shadow: inset 0 0 0 1px var(--ring); }
-.chart-row.faded > * { opacity: 0.45; }
+.chart-row.faded > :global(*) { opacity: 0.45; }
 .name { grid-row: span 2; overflow: hidden; font-size: 0.8rem; white-space: nowrap; text-overflow: ellipsis; }
 .chart-row .bar:has(.pilot) { height: 4px; }
 .share { font-size: 0.68rem; line-height: 12px; text-align: end; font-variant-numeric: tabular-nums; }

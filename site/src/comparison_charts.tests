@@ -36,11 +36,13 @@ test "choosing a row narrows the other charts and the map" {
   expect chart(tab, "system") == ["Win 20% 44%", "Mac 80% 56%", "Pad none none"]
   expect chart(tab, "reader") == ["Slot 83% 54%", "USB 17% 45%", "Sled none 1%"]
   expect tab.count(css(".tile:not(.faded)")) == 3
-  expect tab.is_visible("USB: 90 devices, 5 testers, 1 failed. Unknown: 33%")
+  expect tab.is_visible("USB: 90 devices, 5 testers, 1 failed. 33% of the devices are unknown.")
 
   choose(tab, "Sled")
   choose(tab, "Counter")
-  expect tab.is_visible("USB or Sled · Counter: 32 devices, no testers. Unknown: 100%")
+  expect tab.is_visible(
+    "USB or Sled · Counter: 32 devices, no testers. 100% of the devices are unknown."
+  )
   expect chart(tab, "system") == ["Win none none", "Mac none 94%", "Pad none 6%"]
 
   choose(tab, "USB")

@@ -69,11 +69,11 @@ fn log_factorial(number: Int) -> F64 { (F64(number) + 1.0).ln_gamma() }
 
 // The classes that the charts color by, from the most reassuring to the least.
 pub table Standing | label: Str      | meaning: Str {
-  strong           | "Well tested"   | "10% or less could fail"
-  fair             | "Partly tested" | "up to 30% could fail"
-  thin             | "Barely tested" | "over 30% could fail"
-  failing          | "Failures seen" | "a tester has failed"
-  unknown          | "Unknown"       | "no trials at all"
+  strong           | "Well tested"   | "Up to 10% may fail"
+  fair             | "Partly tested" | "Up to 30%"
+  thin             | "Barely tested" | "Over 30%"
+  failing          | "Failures seen" | "A tester failed"
+  unknown          | "Unknown"       | "No trials"
 }
 
 // A group, with what its evidence says.

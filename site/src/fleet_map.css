@@ -27,9 +27,10 @@
 .tile:has(.pin) .details { max-height: round(down, 100cqh - 38px, 1lh); }
 
 /* A tile says as much as it has room for. */
-@container (width >= 48px) and (height >= 20px) { .caption { display: block; } }
-@container (width < 64px) { [data-standing="unknown"] .caption strong { font-size: 9px; } }
-@container (width >= 72px) { .details { display: flex; } }
+@container (width >= 42px) and (height >= 20px) { .caption { display: block; } }
+@container (width < 52px) { .caption { inset-inline: 3px 0; } .caption strong { font-size: 11px; } }
+@container (width < 64px) { [data-standing="unknown"] .caption strong { font-size: 9px; letter-spacing: -0.3px; } }
+@container (width >= 72px) or ((width >= 56px) and (height >= 80px)) { .details { display: flex; } }
 @container (height >= 62px) { .details { flex-flow: column; } .details span { flex: none; } }
 @container (width < 32px) or (height < 22px) { .tile .pin { width: 6px; height: 6px; padding: 0; font-size: 0; } }
 
@@ -45,7 +46,7 @@
   .caption strong { margin-bottom: 4px; font-size: 16px; }
 }
 
-.legend { display: flex; flex-wrap: wrap; justify-content: space-between; gap: 0.4rem 0.6rem; margin: 0; padding: 0; list-style: none; }
-.legend li { display: grid; grid-template-columns: auto 1fr; align-items: center; gap: 0 0.35rem; margin: 0; font-size: 0.75rem; }
+.legend { display: flex; flex-wrap: wrap; justify-content: space-between; gap: 0.4rem; margin: 0; padding: 0; list-style: none; }
+.legend li { display: grid; grid-template-columns: auto 1fr; align-items: center; gap: 0 0.3rem; margin: 0; font-size: 0.72rem; }
 .legend .pin { padding-inline: 4px; }
 .legend small { grid-column: 1 / -1; font-size: 0.72rem; color: var(--muted-foreground); }

@@ -89,7 +89,7 @@ view Legend() {
     <li>
       <span class="pin">"+"</span>
       <strong>"Next wave"</strong>
-      <small>"devices to add"</small>
+      <small>"New testers"</small>
     </li>
   </ul>
 }

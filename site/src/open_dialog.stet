@@ -57,7 +57,7 @@ pub view OpenDialog(on.close) {
     <pre>{example}</pre>
     <footer>
       <button on.click={download_counts()}>
-        <Icon name={icons.download}/>"Download the counts on screen"
+        <Icon name={icons.download}/>"Download this fleet's counts"
       </button>
       <button on.click={on.close()}>"Close"</button>
     </footer>

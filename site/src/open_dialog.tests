@@ -37,7 +37,7 @@ test "the counts that are downloaded open again as the same fleet" {
   expect figures[1..] == ["170", "10", "4,108"]
 
   tab.click("Open a file")
-  tab.click("Download the counts on screen")
+  tab.click("Download this fleet's counts")
   choose_file(tab, "again.csv", tab.downloads()[0].body)
   expect tab.texts(css("#source")) == ["again.csv"]
   expect tab.texts(css(".figures .amount")) == figures

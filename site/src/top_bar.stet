@@ -13,6 +13,7 @@ pub view TopBar() {
     <span class="wordmark">
       <span class="swatch" data-standing="unknown"></span>
       "Who the Pilot Missed"
+      <small class="tagline">"A rollout of new sign-in software"</small>
     </span>
     <label class="inline">
       "Confidence"

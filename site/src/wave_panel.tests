@@ -72,7 +72,7 @@ test "running a wave does what its forecast said, and finds the hidden faults" {
 
   // Which devices fail is up to chance, so they're counted from the downloaded rows.
   tab.click("Open a file")
-  tab.click("Download the counts on screen")
+  tab.click("Download this fleet's counts")
   tab.click("Close")
   failed = tab.downloads()[0].body.utf8_lossy().lines().count(row => row.ends_with(",1"))
   expect tab.is_visible("Wave 1 ran on 100 devices, and {failed} failed, in 3 combinations.")

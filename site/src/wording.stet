@@ -44,7 +44,7 @@ pub fn finding(assessed: Assessed, confidence: Confidence) -> Text {
 pub fn tally_summary(name: Str, part: Tally) -> Text {
   if part.devices == 0 { return "{name}: no devices" }
   counts = head_count(part.devices, part.testers, part.failed)
-  "{name}: {counts}. Unknown: {share(part.unknown_devices, part.devices)}"
+  "{name}: {counts}. {share(part.unknown_devices, part.devices)} of the devices are unknown."
 }
 
 pub fn head_count(devices: Int, testers: Int, failed: Int) -> Text {
