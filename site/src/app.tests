@@ -26,3 +26,27 @@ test "nothing that someone clicks or types makes the page panic" {
   set_time_limit(120s)
   open_tab("/").run_random_steps(80)
 }
+
+// The most combinations that a file may have, and nearly the most bytes. The first combination is
+// as large as can be, and has 50,000 testers, half of whom failed.
+fn largest_file() -> Text {
+  var text = "system,browser,reader,task,devices,tester,sign_ins,failures\n"
+  for id in 0..1000 {
+    combination = "System {id % 10},Browser {id / 10 % 5},Reader {id / 50 % 4},Task {id / 200}"
+    text.add("{combination},{10_000_000 / (id + 1)},,,\n")
+    testers = if id == 0 { 50_000 } else if id <= 500 { 100 } else { 0 }
+    for number in 0..testers {
+      text.add("{combination},,{id}-{number},2,{Int(id == 0 and number % 2 == 0)}\n")
+    }
+  }
+
+  text
+}
+
+test "the largest file opens, and the page still answers" {
+  set_time_limit(120s)
+  tab = open_counts(largest_file())
+  expect tab.texts(css(".figures .amount"))[..3] == ["200,000", "100,000", "501"]
+  tab.type("Size limit", "10000")
+  expect tab.is_visible("4,990 devices would give 499 combinations a first trial.")
+}

@@ -40,8 +40,7 @@ pub live proposed = match (wave_limits.limit, wave_limits.target) {
   else => wave.propose(@current, 0, 1)
 }
 
-pub live forecast =
-  @proposed.if_all_pass(@current.groups).map(group => evidence.assess(group, @confidence))
+pub live forecast = @proposed.if_all_pass(@groups, @confidence)
 
 pub fn open(chosen: Source, rollout: Rollout) {
   @source = chosen

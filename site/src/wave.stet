@@ -1,4 +1,5 @@
 // Chooses the devices that should get the update next.
+import ./evidence { Assessed, Confidence }
 import ./rollout { Group, Rollout }
 
 pub const max_limit = 10_000
@@ -76,6 +77,15 @@ pub fn Wave.asked_of(self, id: Size) -> Int {
 }
 
 // The groups as they would stand if the wave ran and none of its devices failed.
-pub fn Wave.if_all_pass(self, groups: [Group]) -> List<Group> {
-  groups.map(group => Group { ..group, testers: group.testers + @asked_of(group.id) })
+pub fn Wave.if_all_pass(
+  self,
+  take groups: List<Assessed>,
+  confidence: Confidence,
+) -> List<Assessed> {
+  for ask in @asks {
+    passed = Group { ..ask.group, testers: ask.group.testers + ask.devices }
+    groups[ask.group.id] = evidence.assess(passed, confidence)
+  }
+
+  groups
 }
