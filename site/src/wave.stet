@@ -22,8 +22,9 @@ pub fn Wave.size(self) -> Int { @asks.sum(ask => ask.devices) }
 
 // How many more testers a group needs. One where the update has failed needs a fix instead.
 fn shortfall(group: Group, target: Target) -> Int {
-  claim 0 <= result <= group.still_to_come()
-  claim if group.testers == 0 { result >= 1 }
+  claim 0 <= result <= group.devices - group.testers
+  claim if group.testers == 0 { result == min(target, group.devices) }
+  claim if result > 0 { group.testers + result <= target }
 
   if group.failed > 0 { return 0 }
   max(0, min(target, group.devices) - group.testers)
@@ -37,6 +38,12 @@ pub fn propose(rollout: Rollout, limit: Limit, target: Target) -> Wave {
   claim result.limit == limit
   claim every ask in result.asks {
     rollout.groups.get(ask.group.id) == ask.group and ask.devices <= shortfall(ask.group, target)
+  }
+
+  // Only the last group can get less than it needs, and only because the wave is full.
+  claim every at, ask in result.asks {
+    ask.devices == shortfall(ask.group, target)
+      or (at == result.asks.size - 1 and result.size() == limit)
   }
 
   // The update is never sent where it's already known to fail.
@@ -56,6 +63,10 @@ pub fn propose(rollout: Rollout, limit: Limit, target: Target) -> Wave {
   for at, group in queue {
     invariant room >= 0 and asks.sum(ask => ask.devices) + room == limit
     invariant every ask in asks { queue[..at].has(ask.group) }
+    invariant every place, ask in asks {
+      ask.devices == shortfall(ask.group, target) or (place == asks.size - 1 and room == 0)
+    }
+
     invariant every passed in queue[..at] {
       if passed.testers == 0 and not asks.any(ask => ask.group.id == passed.id) {
         room == 0 and every ask in asks {
