@@ -35,6 +35,9 @@ test "choosing a row narrows the other charts and the map" {
   choose(tab, "USB")
   expect chart(tab, "system") == ["Win 20% 44%", "Mac 80% 56%", "Pad none none"]
   expect chart(tab, "reader") == ["Slot 83% 54%", "USB 17% 45%", "Sled none 1%"]
+  windows = "[data-facet=system] .chart-row:first-child"
+  expect tab.attribute(css("{windows} .pilot"), "style") == "width: 20%;"
+  expect tab.attribute(css("{windows} [data-standing=thin]"), "style") == "width: 44.44%;"
   expect tab.count(css(".tile:not(.faded)")) == 3
   expect tab.is_visible("USB: 90 devices, 5 testers, 1 failed. 33% of the devices are unknown.")
 

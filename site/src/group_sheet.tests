@@ -22,6 +22,7 @@ test "an untested group is unknown, and shows what testers would add" {
     "If 30 more pass: ≤ 0.0%",
   ]
   expect lines(tab, "testers").is_empty()
+  expect tab.attribute(css(".prospects [data-standing=unknown]"), "style") == "width: 100%;"
 
   tab.press("escape")
   expect tab.count(css("dialog")) == 0
@@ -46,8 +47,17 @@ test "a failing group shows its failures, and promises nothing" {
   expect lines(tab, "prospects") == ["Now: ≤ 70%"]
   expect lines(tab, "testers") == ["mac-1: 5", "mac-2: 1", "mac-3: 1", "mac-4: 1"]
   expect tab.texts(css(".testers small")) == ["3 failed"]
+  expect tab.attribute(css(".testers .line:last-of-type .sign-ins"), "style") == "width: 20%;"
 
   tab.click("Close")
   inspect(tab, "Win · Edge · Slot")
   expect tab.is_visible("250 sign-ins from 25 testers") and lines(tab, "testers").size == 6
+}
+
+test "the finding and the prospects follow the confidence" {
+  tab = open_clinic()
+  tab.type("Confidence", "strict")
+  inspect(tab, "Win · Edge · USB")
+  expect tab.has_text(css(".finding"), "With 99% confidence, no more than 39 would fail")
+  expect lines(tab, "prospects")[..2] == ["Now: ≤ 98%", "If 3 more pass: ≤ 65%"]
 }

@@ -14,6 +14,12 @@ test "the wave lists the untested combinations by size, and then tops up the oth
     "Win · Edge · USB · Desk",
   ]
   expect asked(tab) == ["+10", "+8", "+2", "+9"]
+  expect tab.texts(css(".asks small")) == [
+    "30 devices, no testers",
+    "8 devices, no testers",
+    "2 devices, no testers",
+    "40 devices, 1 tester",
+  ]
   expect tab.texts(css(".tile .pin")) == ["+9", "+8", "+10", "+2"]
   expect tab.is_visible("29 devices would give 3 combinations a first trial, and top up 1 more.")
 }
@@ -33,6 +39,17 @@ test "the wave and its forecast follow the limits" {
   expect asked(tab) == ["+1", "+1", "+1"] and tab.value("Testers per combination") == "1"
   tab.type("Size limit slider", "0")
   expect asked(tab).is_empty() and tab.is_visible("Raise the size limit to plan a wave.")
+}
+
+test "the forecast follows the confidence" {
+  tab = open_clinic()
+  tab.type("Size limit", "8")
+
+  // Eight passes in 30 devices leave 8 that could fail at 95%, and 11 at 99%.
+  barely_tested = css(".outlook:last-child [data-standing=thin]")
+  expect tab.attribute(barely_tested, "style") == "width: 20%;"
+  tab.type("Confidence", "strict")
+  expect tab.attribute(barely_tested, "style") == "width: 35%;"
 }
 
 test "there's no wave while a limit makes no sense" {
