@@ -27,7 +27,14 @@ body { background: var(--paper); }
   border-bottom: 1px solid var(--border);
 }
 
-.wordmark { display: flex; align-items: center; gap: 0.55rem; margin-right: auto; font: 700 1.15rem var(--font-serif); }
+.wordmark {
+  display: flex;
+  align-items: center;
+  gap: 0.55rem;
+  margin-right: auto;
+  font: 700 1.15rem var(--font-serif);
+}
+
 .wordmark .swatch { width: 1.2rem; height: 1.2rem; }
 
 .tagline { margin-left: 0.4rem; font: 0.82rem var(--font-sans); color: var(--muted-foreground); }
@@ -47,7 +54,12 @@ body { background: var(--paper); }
 [data-standing] { background: var(--fill); color: var(--on-fill); }
 [data-standing="strong"] { --fill: var(--strong); --on-fill: light-dark(#fff, #0c1e26); }
 [data-standing="fair"] { --fill: var(--fair); --on-fill: light-dark(#0c2530, #fff); }
-[data-standing="thin"] { --fill: light-dark(#cfe1e7, #2b434d); --on-fill: light-dark(#16323e, #e2eff4); }
+
+[data-standing="thin"] {
+  --fill: light-dark(#cfe1e7, #2b434d);
+  --on-fill: light-dark(#16323e, #e2eff4);
+}
+
 [data-standing="failing"] { --fill: light-dark(#bd332b, #c93d34); --on-fill: #fff; }
 
 [data-standing="unknown"] {
@@ -73,14 +85,28 @@ body { background: var(--paper); }
 .bar { display: flex; height: 10px; }
 .bar > * { transition: width 0.3s; }
 
-.rate { display: grid; grid-template-columns: minmax(6rem, 1fr) 4.2rem; align-items: center; gap: 0.5rem; }
+.rate {
+  display: grid;
+  grid-template-columns: minmax(6rem, 1fr) 4.2rem;
+  align-items: center;
+  gap: 0.5rem;
+}
+
 .rate > :last-child { font-weight: 600; text-align: end; font-variant-numeric: tabular-nums; }
 .track { overflow: hidden; border-radius: 2px; box-shadow: 0 0 0 1px var(--border); }
 
-.standing { padding: 0.1rem 0.6rem; border-radius: 1rem; font-size: 0.78rem; font-weight: 600; white-space: nowrap; }
+.standing {
+  padding: 0.1rem 0.6rem;
+  border-radius: 1rem;
+  font-size: 0.78rem;
+  font-weight: 600;
+  white-space: nowrap;
+}
 
 /* At this size the usual hatching is too faint. */
-.bar [data-standing="unknown"], .swatch[data-standing="unknown"] { --hatch: light-dark(#e39a1f, #c98a25); }
+.bar [data-standing="unknown"], .swatch[data-standing="unknown"] {
+  --hatch: light-dark(#e39a1f, #c98a25);
+}
 
 .board { display: grid; grid-template-columns: minmax(0, 1fr); gap: 1rem; }
 
@@ -105,12 +131,28 @@ body { background: var(--paper); }
   background: var(--card);
 }
 
-.panel > header { display: flex; flex-wrap: wrap; align-items: start; justify-content: space-between; gap: 0.5rem 1rem; }
+.panel > header {
+  display: flex;
+  flex-wrap: wrap;
+  align-items: start;
+  justify-content: space-between;
+  gap: 0.5rem 1rem;
+}
+
 .panel hgroup { flex: 1 1 14rem; }
 .panel h2 { font: 700 1.15rem / 1.25 var(--font-serif); }
 .panel hgroup p { margin: 0.1rem 0 0; font-size: 0.8rem; color: var(--muted-foreground); }
 
-label.inline { display: flex; align-items: center; gap: 0.5rem; font-size: 0.8rem; font-weight: 400; white-space: nowrap; color: var(--muted-foreground); }
+label.inline {
+  display: flex;
+  align-items: center;
+  gap: 0.5rem;
+  font-size: 0.8rem;
+  font-weight: 400;
+  white-space: nowrap;
+  color: var(--muted-foreground);
+}
+
 label.inline select { width: auto; }
 
 .source-title { max-width: 11rem; overflow: hidden; white-space: nowrap; text-overflow: ellipsis; }

@@ -18,7 +18,13 @@
   gap: 0.4rem 1.5rem;
 }
 
-.chart h3 { padding-block: 0.3rem 0.1rem; border-top: 1px solid var(--border); font-size: 0.8rem; font-weight: 600; }
+.chart h3 {
+  padding-block: 0.3rem 0.1rem;
+  border-top: 1px solid var(--border);
+  font-size: 0.8rem;
+  font-weight: 600;
+}
+
 .rows { max-height: 14rem; margin-inline: -0.4rem; overflow-y: auto; }
 
 .chart-row {
@@ -35,11 +41,31 @@
 }
 
 .chart-row:hover { background: var(--secondary); }
-.chart-row[aria-pressed="true"] { background: var(--selected); box-shadow: inset 0 0 0 1px var(--ring); }
+
+.chart-row[aria-pressed="true"] {
+  background: var(--selected);
+  box-shadow: inset 0 0 0 1px var(--ring);
+}
+
 .chart-row.faded > :global(*) { opacity: 0.45; }
-.name { grid-row: span 2; overflow: hidden; font-size: 0.8rem; white-space: nowrap; text-overflow: ellipsis; }
+
+.name {
+  grid-row: span 2;
+  overflow: hidden;
+  font-size: 0.8rem;
+  white-space: nowrap;
+  text-overflow: ellipsis;
+}
+
 .chart-row .bar:has(.pilot) { height: 4px; }
-.share { font-size: 0.68rem; line-height: 12px; text-align: end; font-variant-numeric: tabular-nums; }
+
+.share {
+  font-size: 0.68rem;
+  line-height: 12px;
+  text-align: end;
+  font-variant-numeric: tabular-nums;
+}
+
 .of-pilot { font-weight: 600; }
 .of-fleet { color: var(--muted-foreground); }
 

@@ -26,7 +26,13 @@ h1 em { color: var(--unknown-ink); }
 .figures > div { padding-left: 0.9rem; border-left: 1px solid var(--border); }
 .figures dt { font-size: 0.8rem; font-weight: 600; color: var(--foreground); }
 .figures dd { margin: 0; font-size: 0.78rem; color: var(--muted-foreground); }
-.figures .amount { font: 400 1.9rem / 1.2 var(--font-serif); font-variant-numeric: lining-nums; color: var(--foreground); }
+
+.figures .amount {
+  font: 400 1.9rem / 1.2 var(--font-serif);
+  font-variant-numeric: lining-nums;
+  color: var(--foreground);
+}
+
 .figures > :last-child .amount { color: var(--unknown-ink); }
 
 @media (width < 44rem) {

@@ -1,7 +1,19 @@
-.promise { margin: 0; padding-top: 0.75rem; border-top: 1px solid var(--border); font: 1.05rem / 1.3 var(--font-serif); }
+.promise {
+  margin: 0;
+  padding-top: 0.75rem;
+  border-top: 1px solid var(--border);
+  font: 1.05rem / 1.3 var(--font-serif);
+}
 
 .forecast { display: grid; gap: 0.5rem; }
-.outlook p { display: flex; justify-content: space-between; margin: 0 0 0.15rem; font-size: 0.78rem; }
+
+.outlook p {
+  display: flex;
+  justify-content: space-between;
+  margin: 0 0 0.15rem;
+  font-size: 0.78rem;
+}
+
 .outlook strong { color: var(--unknown-ink); }
 .outlook :global(.bar) { height: 14px; overflow: hidden; border-radius: 3px; }
 
@@ -10,13 +22,30 @@
 
 .wave { outline: none; }
 
-.last-outcome { display: flex; align-items: center; justify-content: space-between; gap: 0.5rem; font-size: 0.8rem; font-weight: 600; }
+.last-outcome {
+  display: flex;
+  align-items: center;
+  justify-content: space-between;
+  gap: 0.5rem;
+  font-size: 0.8rem;
+  font-weight: 600;
+}
+
 .last-outcome:not(:has(p)) { position: absolute; }
 .last-outcome p { margin: 0; }
 .last-outcome button { flex: none; }
 
 .asks { max-height: 24rem; margin: 0; padding: 0; overflow-y: auto; list-style: none; }
-.asks li { display: flex; align-items: center; gap: 0.6rem; margin: 0; padding-block: 0.35rem; border-top: 1px solid var(--border); }
+
+.asks li {
+  display: flex;
+  align-items: center;
+  gap: 0.6rem;
+  margin: 0;
+  padding-block: 0.35rem;
+  border-top: 1px solid var(--border);
+}
+
 .asks li.faded { opacity: 0.4; }
 .asks .pin { min-width: 2.1rem; }
 .who { display: grid; min-width: 0; font-size: 0.78rem; line-height: 1.3; overflow-wrap: anywhere; }
