@@ -19,7 +19,11 @@ pub data Trial { sign_ins: Int, failures: Int } where sign_ins >= 1 and 0 <= fai
 // A device that has tried the update, with all of its trials added up.
 pub data Tester { group: Size, trial: Trial }
 
-pub fn Tester.has_failed(self) -> Bool { @trial.failures > 0 }
+pub fn Tester.has_failed(self) -> Bool {
+  claim result == (@trial.failures != 0)
+
+  @trial.failures > 0
+}
 
 pub type Refusal = counted_twice | in_another_group | too_many_testers
 
@@ -36,6 +40,10 @@ pub type Rollout { pub readonly groups: List<Group>, pub readonly testers: Map<T
   }
   claim every id, group in @groups {
     group.failed == @testers.values().count(tester => tester.group == id and tester.has_failed())
+  }
+  claim every id, group in @groups {
+    group.sign_ins
+      == @testers.values().sum(tester => if tester.group == id { tester.trial.sign_ins } else { 0 })
   }
 
 pub fn Rollout.new() -> Rollout { Rollout { groups: [], testers: Map() } }
@@ -79,6 +87,30 @@ pub fn Rollout.record(edit self, device: Str, id: Size, trial: Trial) {
 
   claim if succeeds and trial.failures > 0 { @groups[id].failed > 0 }
 
+  // The device is remembered under its own name, with these sign-ins added to its earlier ones.
+  spec earlier = (old @testers).get(device)
+  claim if succeeds {
+    @testers.get(device) is some(tester)
+      and tester.group == id
+      and tester.trial.sign_ins == (earlier?.trial.sign_ins else 0) + trial.sign_ins
+      and tester.trial.failures == (earlier?.trial.failures else 0) + trial.failures
+  }
+
+  // Nobody else is added, forgotten or changed, and nor is any other group.
+  claim every other: Text {
+    other == device or @testers.get(other) == (old @testers).get(other)
+  }
+
+  claim every at, before in old @groups {
+    @groups[at].combination == before.combination and (at == id or @groups[at] == before)
+  }
+
+  // Only a device's first failure adds a failed tester, so a clean trial never does.
+  spec is_first_failure = trial.failures > 0 and (earlier?.trial.failures else 0) == 0
+  claim if succeeds {
+    @groups[id].failed == old @groups[id].failed + Int(is_first_failure)
+  }
+
   if @testers.get(device) is some(known) {
     if known.group != id { fail Refusal.in_another_group }
     if trial.failures > 0 and not known.has_failed() { @groups[id].failed += 1 }
@@ -91,6 +123,24 @@ pub fn Rollout.record(edit self, device: Str, id: Size, trial: Trial) {
   }
 
   @groups[id].sign_ins += trial.sign_ins
+}
+
+// A rule about two calls, which is only here to be proved. Whatever a device reports the first
+// time, its next report is accepted and adds no tester.
+pub fn is_counted_once(
+  take rollout: Rollout,
+  device: Str,
+  id: Size,
+  first: Trial,
+  next: Trial,
+) -> Bool {
+  require id < rollout.groups.size
+  claim result
+
+  rollout.record(device, id, first) catch _ { return true }
+  before = (rollout.testers.size, rollout.groups[id].testers)
+  rollout.record(device, id, next) catch _ { return false }
+  (rollout.testers.size, rollout.groups[id].testers) == before
 }
 
 // A group's testers by name, with the most sign-ins first.

@@ -40,3 +40,19 @@ test "a combination is counted only once" {
   var rollout = two_groups()
   expect rollout.add_group(kiosk, 7) fails Refusal.counted_twice
 }
+
+test "a device is known again, however busy it was at first" {
+  var rollout = two_groups()
+  rollout.record("k", 0, Trial { sign_ins: each(1, 6000, 10_000_000), failures: 0 })
+  rollout.record("k", 0, passed)
+  expect rollout.testers.keys() == ["k"] and rollout.groups[0].testers == 1
+}
+
+test "a group's testers are listed with the busiest first, and nobody else's" {
+  var rollout = two_groups()
+  rollout.record("quiet", 0, Trial { sign_ins: 2, failures: 1 })
+  rollout.record("kiosk", 1, Trial { sign_ins: 900, failures: 0 })
+  for _ in 0..3 { rollout.record("busy", 0, passed) }
+  expect rollout.busiest_first(0)
+    == [("busy", Trial { sign_ins: 3, failures: 0 }), ("quiet", Trial { sign_ins: 2, failures: 1 })]
+}
