@@ -1,4 +1,5 @@
 // What a group's testers do and don't say about the rest of it.
+import ./chance
 import ./rollout { Group }
 
 pub table Confidence | percent: Int {
@@ -18,6 +19,16 @@ pub fn ceiling(group: Group, confidence: Confidence) -> Ceiling {
   // A group is never called faultless while one of its devices has yet to try the update.
   claim if result == :at_most(0) { group.testers == group.devices and group.failed == 0 }
 
+  // It never flatters: the testers' results rule out every number of faulty devices above it.
+  claim if result is :at_most(most) {
+    every faulty in most + 1..=group.devices {
+      chance.is_ruled_out(group.devices, faulty, group.testers, group.failed, confidence.percent)
+    }
+  }
+
+  // Nor does it make a group look better than its own testers.
+  claim if result is :at_most(most) { most * group.testers >= group.failed * group.devices }
+
   if group.testers == 0 { return :unknown }
   :at_most(most_that_could_fail(group.devices, group.testers, group.failed, confidence))
 }
@@ -30,42 +41,38 @@ pub proof fn sign_ins_are_not_evidence(group: Group, sign_ins: Int, confidence: 
 // This is the exact upper confidence bound for drawing without replacement, except that it always
 // allows for one more failure while any device is still to come.
 fn most_that_could_fail(devices: Int, testers: Int, failed: Int, confidence: Confidence) -> Int {
-  require 0 <= failed <= testers <= devices
+  require 0 <= failed <= testers <= devices, testers > 0
   claim min(failed + 1, failed + devices - testers) <= result <= failed + devices - testers
+  claim result * testers >= failed * devices
+  claim every faulty in result + 1..=devices {
+    chance.is_ruled_out(devices, faulty, testers, failed, confidence.percent)
+  }
 
-  // The margin settles an exact tie on the side of caution, whichever way the floats round.
-  least_chance = F64(100 - confidence.percent) / 100.0 * (1.0 - 1e-6)
+  percent = confidence.percent
   still_to_come = devices - testers
-  var low = failed + min(1, still_to_come), high = failed + still_to_come
+  at_testers_rate = (failed * devices).ceil_div(testers)
+  var low = max(failed + min(1, still_to_come), at_testers_rate), high = failed + still_to_come
+  proof chance.passes_are_sound(devices, high + 1, testers, failed, percent)
   while low < high {
+    invariant at_testers_rate <= low <= high
+    invariant chance.is_ruled_out(devices, high + 1, testers, failed, percent)
+
     middle = high - (high - low) / 2
-    if chance_of_so_few(devices, middle, testers, failed) >= least_chance {
-      low = middle
-    } else {
+    if chance.rules_out(devices, middle, testers, failed, percent) {
       high = middle - 1
+    } else {
+      low = middle
     }
+  }
+
+  prove every faulty in low + 1..=devices {
+    chance.is_ruled_out(devices, faulty, testers, failed, percent)
+  } by {
+    chance.more_are_ruled_out(devices, low + 1, faulty, testers, failed, percent)
   }
 
   low
 }
-
-// The chance that testers picked at random would include no more than `failed` faulty devices.
-fn chance_of_so_few(devices: Int, faulty: Int, testers: Int, failed: Int) -> F64 {
-  sound = devices - faulty
-  all_ways = log_choose(devices, testers)
-  var chance = 0.0
-  for found in max(0, testers - sound)..=failed {
-    chance += (log_choose(faulty, found) + log_choose(sound, testers - found) - all_ways).exp()
-  }
-
-  chance
-}
-
-fn log_choose(total: Int, picked: Int) -> F64 {
-  log_factorial(total) - log_factorial(picked) - log_factorial(total - picked)
-}
-
-fn log_factorial(number: Int) -> F64 { (F64(number) + 1.0).ln_gamma() }
 
 // The classes that the charts color by, from the most reassuring to the least.
 pub table Standing | label: Str      | meaning: Str {
