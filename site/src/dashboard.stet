@@ -30,7 +30,7 @@ var inspected_id: Size? = none
 
 pub live current = @progress.rollout
 pub live outcomes = @progress.outcomes
-pub live groups = @current.groups.map(group => evidence.assess(group, @confidence))
+pub live groups = evidence.assess_all(@current, @confidence)
 pub live inspected = @groups.first_where(it => it.group.id == @inspected_id)
 pub live fleet = Tally.of(@groups)
 pub live selected_groups = @selected.narrow(@groups)

@@ -1,6 +1,6 @@
 // What a group's testers do and don't say about the rest of it.
 import ./chance
-import ./rollout { Group }
+import ./rollout { Group, Rollout }
 
 pub table Confidence | percent: Int {
   loose              | 90
@@ -86,6 +86,7 @@ pub table Standing | label: Str      | meaning: Str {
 // A group, with what its evidence says.
 pub type Assessed { pub readonly group: Group, pub readonly ceiling: Ceiling }
   claim (@ceiling == :unknown) == (@group.testers == 0)
+  claim if @ceiling is :at_most(most) { @group.failed <= most <= @group.devices }
 
 pub fn assess(group: Group, confidence: Confidence) -> Assessed {
   claim result.group == group and result.ceiling == ceiling(group, confidence)
@@ -93,9 +94,23 @@ pub fn assess(group: Group, confidence: Confidence) -> Assessed {
   Assessed { group, ceiling: ceiling(group, confidence) }
 }
 
+// Each group of a rollout, in its order.
+pub fn assess_all(rollout: Rollout, confidence: Confidence) -> List<Assessed> {
+  claim result.map(it => it.group) == rollout.groups
+  claim every it in result { it.ceiling == ceiling(it.group, confidence) }
+
+  rollout.groups.map(group => assess(group, confidence))
+}
+
 pub fn Assessed.standing(self) -> Standing {
   claim (result == :unknown) == (@group.testers == 0)
   claim (result == :failing) == (@group.failed > 0)
+
+  // The colors keep the legend's promises of "Up to 10%" and "Up to 30%".
+  claim if @ceiling is :at_most(most) and @group.failed == 0 {
+    (result == :strong) == (most * 10 <= @group.devices)
+      and (result == :thin) == (most * 10 > @group.devices * 3)
+  }
 
   :at_most(most) = @ceiling else return :unknown
   if @group.failed > 0 { return :failing }

@@ -11,7 +11,11 @@ pub data Group {
   sign_ins: Int = 0,
 } where devices >= 1 and 0 <= failed <= testers <= devices
 
-pub fn Group.still_to_come(self) -> Int { @devices - @testers }
+pub fn Group.still_to_come(self) -> Int {
+  claim result + @testers == @devices
+
+  @devices - @testers
+}
 
 // What one device did, in one sign-in or in many.
 pub data Trial { sign_ins: Int, failures: Int } where sign_ins >= 1 and 0 <= failures <= sign_ins
@@ -45,6 +49,10 @@ pub type Rollout { pub readonly groups: List<Group>, pub readonly testers: Map<T
     group.sign_ins
       == @testers.values().sum(tester => if tester.group == id { tester.trial.sign_ins } else { 0 })
   }
+  // Nor is any tester left out of the whole fleet's figures, or counted in two groups.
+  claim @groups.sum(group => group.testers) == @testers.size
+  claim @groups.sum(group => group.failed) == @testers.values().count(Tester.has_failed)
+  claim @groups.sum(group => group.sign_ins) == @testers.values().sum(it => it.trial.sign_ins)
 
 pub fn Rollout.new() -> Rollout { Rollout { groups: [], testers: Map() } }
 

@@ -2,6 +2,7 @@
 // group vouch for an untested one.
 import ./combination { Facet }
 import ./evidence { Assessed, Standing }
+import ./rollout { Rollout, Tester }
 
 pub data Tally {
   groups: Int,
@@ -14,9 +15,19 @@ pub data Tally {
 }
 
 pub fn Tally.of(groups: [Assessed]) -> Tally {
+  claim result.groups == groups.size
+  claim result.devices == groups.sum(it => it.group.devices)
+  claim result.testers == groups.sum(it => it.group.testers)
+  claim result.failed == groups.sum(it => it.group.failed)
+  claim result.sign_ins == groups.sum(it => it.group.sign_ins)
   claim result.unknown_groups == groups.count(it => it.group.testers == 0)
   claim result.unknown_devices
     == groups.sum(it => if it.group.testers == 0 { it.group.devices } else { 0 })
+
+  // No total hides a failure or an untested group.
+  claim (result.failed == 0) == every it in groups { it.group.failed == 0 }
+  claim (result.unknown_devices == 0) == every it in groups { it.group.testers > 0 }
+  claim result.unknown_devices <= result.devices - result.testers
 
   Tally {
     groups: groups.size,
@@ -29,9 +40,24 @@ pub fn Tally.of(groups: [Assessed]) -> Tally {
   }
 }
 
-pub fn Tally.still_to_come(self) -> Int { @devices - @testers }
+// The headline counts devices by name: each that has tried the update once, and each that has ever
+// failed once.
+pub proof fn headline_counts_devices(rollout: Rollout, groups: [Assessed]) {
+  require groups.map(it => it.group) == rollout.groups
+  claim Tally.of(groups).testers == rollout.testers.size
+  claim Tally.of(groups).failed == rollout.testers.values().count(Tester.has_failed)
+  claim Tally.of(groups).sign_ins == rollout.testers.values().sum(it => it.trial.sign_ins)
+}
+
+pub fn Tally.still_to_come(self) -> Int {
+  claim result + @testers == @devices
+
+  @devices - @testers
+}
 
 pub fn devices_with(groups: [Assessed], standing: Standing) -> Int {
+  claim result == groups.filter(it => it.standing() == standing).sum(it => it.group.devices)
+
   groups.sum(it => if it.standing() == standing { it.group.devices } else { 0 })
 }
 
@@ -42,8 +68,34 @@ pub fn Segment.devices(self) -> Int { @groups.sum(it => it.group.devices) }
 
 // Splits groups by a facet. The largest segment comes first, as does each one's largest group.
 pub fn segments(groups: [Assessed], facet: Facet) -> List<Segment> {
+  // Each group is in the segment of its own value, so none is missing from the map or a chart.
+  claim every it in groups {
+    any segment in result { segment.groups.has(it) }
+  }
+
+  claim every segment in result {
+    every it in segment.groups {
+      groups.has(it) and it.group.combination.value(facet) == segment.value
+    }
+  }
+
+  claim result.sum(segment => segment.groups.size) == groups.size
+
   var by_value = Map<Text, List<Assessed>>()
-  for assessed in groups.sorted_by(it => -it.group.devices) {
+  largest_first = groups.sorted_by(it => -it.group.devices)
+  for at, assessed in largest_first {
+    invariant every it in largest_first[..at] {
+      by_value.get(it.group.combination.value(facet)) is some(members) and members.has(it)
+    }
+
+    invariant every value, members in by_value {
+      every it in members {
+        groups.has(it) and it.group.combination.value(facet) == value
+      }
+    }
+
+    invariant by_value.values().sum(members => members.size) == at
+
     by_value.get_or_insert(assessed.group.combination.value(facet), []).push(assessed)
   }
 

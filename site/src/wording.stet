@@ -6,6 +6,9 @@ import ./wave { Wave }
 
 // A share to the nearest percent. It's only 0% for none, and only 100% for all.
 pub fn share(part: Int, whole: Int) -> Text {
+  claim if 0 <= part <= whole { (result == "0%") == (part == 0) }
+  claim if 0 < part <= whole { (result == "100%") == (part == whole) }
+
   if part == 0 { return "0%" }
   percent = (part * 200 + whole) / (whole * 2)
   if percent == 0 { return "<1%" }
@@ -15,6 +18,13 @@ pub fn share(part: Int, whole: Int) -> Text {
 // How high a group's failure rate could be. Every view gets its words for that from here.
 pub fn worst_rate(assessed: Assessed) -> Text {
   claim (result == "Unknown") == (assessed.group.testers == 0)
+
+  // Its figure is the ceiling, rounded up to a whole percent or to a tenth.
+  claim if assessed.ceiling is :at_most(most) {
+    tenths = (most * 1000).ceil_div(assessed.group.devices)
+    whole = (most * 100).ceil_div(assessed.group.devices)
+    result == "≤ {whole}%" or result == "≤ {tenths / 10}.{tenths % 10}%"
+  }
 
   rate = assessed.worst_rate() else return "Unknown"
   if rate >= 100 { "≤ {rate.ceil_div(10)}%" } else { "≤ {rate / 10}.{rate % 10}%" }
@@ -55,6 +65,11 @@ pub fn head_count(devices: Int, testers: Int, failed: Int) -> Text {
 
 // The page's headline: how the pilot went, and then what it leaves open.
 pub fn verdict(fleet: Tally) -> (Text, Text) {
+  claim (result.0 == "The pilot is clean.") == (fleet.testers != 0 and fleet.failed == 0)
+  claim (result.0 == "Nobody has tried the update.") == (fleet.testers == 0)
+  claim (result.1 == "Every combination has at least one tester.")
+    == (fleet.testers != 0 and fleet.unknown_devices == 0)
+
   if fleet.testers == 0 {
     return ("Nobody has tried the update.", "Every device is unknown.")
   }

@@ -21,7 +21,7 @@ test "a failure rate is rounded up" {
 }
 
 fn verdict_for(counts: [(Int, Int, Int)]) -> (Text, Text) {
-  verdict(Tally.of(rollout_of(counts).groups.map(group => evidence.assess(group, :usual))))
+  verdict(Tally.of(evidence.assess_all(rollout_of(counts), :usual)))
 }
 
 test "the verdict's share is of the devices still to come, and not of the whole fleet" {
@@ -33,4 +33,9 @@ test "a pilot is only called clean if it has testers and none of them failed" {
   expect verdict_for([(80, 0, 0)]).0 == "Nobody has tried the update."
   expect verdict_for([(80, 5, 1)])
     == ("1 tester failed.", "Every combination has at least one tester.")
+}
+
+test "the verdict adds up the failed testers of every group" {
+  expect verdict_for([(80, 5, 2), (9, 0, 0), (4000, 1200, 1001), (3, 3, 0)])
+    == ("1,003 testers failed.", "Nothing is known about <1% of the devices still to come.")
 }
