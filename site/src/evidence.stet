@@ -131,6 +131,13 @@ pub fn Assessed.worst_rate(self) -> Int? {
 
 // How a group would stand after a few, some or many more testers, if none of them failed.
 pub fn prospects(group: Group, confidence: Confidence) -> List<Assessed> {
+  claim result.is_empty() == (group.failed > 0 or group.testers == group.devices)
+  claim every later in result {
+    later.group.testers > group.testers
+      and Group { ..later.group, testers: group.testers } == group
+      and later.ceiling == ceiling(later.group, confidence)
+  }
+
   if group.failed > 0 { return [] }
   var found = List<Assessed>(), testers = group.testers
   for more in [3, 10, 30, 100] {

@@ -1,4 +1,5 @@
 import ./helpers { rollout_of }
+import ./rollout { Trial }
 
 // Each ask, as its group's id and its number of devices.
 fn asked(counts: [(Int, Int, Int)], limit: Limit, target: Target) -> List<(Int, Int)> {
@@ -27,4 +28,41 @@ test "groups of one size keep their order" {
 test "a wave can be empty" {
   expect asked([], 100, 10).is_empty()
   expect asked([(40, 0, 0)], 0, 10).is_empty()
+}
+
+type Few = Int where 0 <= it <= 12
+
+test "a forecast is what the page would show once the wave's devices had passed" (
+  shapes: List<(Few, Few, Bool)>,
+  limit: u8,
+  target: Target,
+  confidence: Confidence,
+) {
+  var rollout = rollout_of(
+    shapes.map(
+      ((testers, spare, has_failed)) => (
+        testers + spare * spare + 1,
+        Int(testers),
+        min(testers, Int(has_failed)),
+      )
+    )
+  )
+  wave = propose(rollout, limit, target)
+  forecast = wave.if_all_pass(evidence.assess_all(rollout, confidence), confidence)
+
+  for ask in wave.asks {
+    for number in 0..ask.devices {
+      rollout.record("new {ask.group.id}-{number}", ask.group.id, Trial {
+        sign_ins: 1,
+        failures: 0,
+      })
+    }
+  }
+
+  expect forecast.map(figures) == evidence.assess_all(rollout, confidence).map(figures)
+}
+
+// All but the sign-ins, which can't be foreseen.
+fn figures(it: Assessed) -> (Group, evidence.Ceiling) {
+  (Group { ..it.group, sign_ins: 0 }, it.ceiling)
 }
