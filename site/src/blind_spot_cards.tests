@@ -22,6 +22,15 @@ test "a blind spot adds up all of its combinations, and selects them" {
   expect tab.count(css(".tile:not(.faded)")) == 41
 }
 
+// These were counted separately, from samples/city.csv.
+test "only the four largest are shown, whatever is selected, and the rest are counted" {
+  tab = open_tab("/")
+  tab.click(css(".chart-row .name", text: "Safari"))
+  expect tab.texts(css(".spot .missed")).map(line => line.cut(' ').0)
+    == ["2,110", "1,950", "1,775", "1,240"]
+  expect tab.has_text(css("[aria-labelledby=spots-title]"), "These are the largest 4 of 25.")
+}
+
 test "a fleet with no pilot has no such pairs" {
   tab = open_counts("system,browser,reader,task,devices,tester,sign_ins,failures\na,b,c,d,5,,,")
   expect tab.is_visible("There are no pairs in use that testers have only tried apart.")
