@@ -142,11 +142,26 @@ pub fn write(rollout: Rollout) -> Text {
   }
 
   for name, tester in rollout.testers {
-    values = rollout.groups[tester.group].combination.values()
-    out.write_row(values + ["", name, "{tester.trial.sign_ins}", "{tester.trial.failures}"])
+    for part in split_into_rows(tester.trial) {
+      values = rollout.groups[tester.group].combination.values()
+      out.write_row(values + ["", name, "{part.sign_ins}", "{part.failures}"])
+    }
   }
 
   out.take_text()
+}
+
+// A tester's rows can add up to more than any one row may hold.
+fn split_into_rows(total: Trial) -> List<Trial> {
+  var parts = List<Trial>(), sign_ins = total.sign_ins, failures = total.failures
+  while sign_ins > 0 {
+    part = Trial { sign_ins: min(sign_ins, max_count), failures: min(failures, max_count) }
+    parts.push(part)
+    sign_ins -= part.sign_ins
+    failures -= part.failures
+  }
+
+  parts
 }
 
 // Writes a wave as a list for whoever recruits its testers.

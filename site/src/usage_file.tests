@@ -91,3 +91,70 @@ test "no rows make it panic" (rows: List<[u8; 8]>) {
 
   expect not complaint(text).is_empty()
 }
+
+test "a busy device is still one tester when it reports again" {
+  expect figures(file_of(["a,b,c,d,9,,,", "a,b,c,d,,k,6000,0", "a,b,c,d,,k,1,0"]))
+    == [(9, 1, 0, 6001)]
+}
+
+test "a name is one tester in any case, with any spaces around it, however its accents are typed" {
+  names = ["Zoé", "ZOÉ", "zoe\u{301}", "\u{a0}zoé\t", "\"zoé\"", "Zoe"]
+  rows = names.map(name => "a,b,c,d,,{name},1,0")
+  expect parse(file_of(["a,b,c,d,9,,,", rows.join("\n")])).testers.keys() == ["Zoé", "Zoe"]
+}
+
+test "a tester with more sign-ins than one row may hold survives a download" {
+  rollout = parse(file_of(["a,b,c,d,9,,,", "a,b,c,d,,k,1,1", "a,b,c,d,,k,10000000,10000000"]))
+  expect write(rollout).ends_with(",k,10000000,10000000\r\na,b,c,d,,k,1,1\r\n")
+  expect parse(write(rollout)) == rollout
+}
+
+// With only two groups and four devices, rows often name the same one.
+type Device = ash | birch | cedar | elm
+type Devices = Int where 1 <= it <= 3
+type SignIns = Int where 0 <= it <= 10_000_000
+
+data Line { device: Device, is_shouted: Bool, strays: u8, sign_ins: SignIns, failures: SignIns }
+
+// Now and then a row has a device in the other group.
+fn Line.group(self) -> Int { (Int(@device == :elm) + Int(@strays == 7)) % 2 }
+
+fn Line.text(self) -> Text {
+  name = if @is_shouted { " {@device.name.upper_ascii()} " } else { "{@device.name}" }
+  "a,b,c,{@group()},,{name},{@sign_ins},{min(@failures, @sign_ins)}"
+}
+
+// The figures, or none if the file has to be refused, worked out from the README alone.
+fn expected_figures(sizes: [Int], lines: [Line]) -> List<(Int, Int, Int, Int)>? {
+  trials = lines.filter(line => line.sign_ins > 0)
+  if trials.any(a => trials.any(b => a.device == b.device and a.group() != b.group())) {
+    return none
+  }
+
+  var groups = List<(Int, Int, Int, Int)>()
+  for id, devices in sizes {
+    own = trials.filter(line => line.group() == id)
+    testers = Device.all.count(device => own.any(line => line.device == device))
+    failed =
+      Device.all.count(device => own.any(line => line.device == device and line.failures > 0))
+    if testers > devices { return none }
+    groups.push((devices, testers, failed, own.sum(line => line.sign_ins)))
+  }
+
+  groups
+}
+
+test "any file's figures match a plain count of its rows, and survive a download" (
+  first: Devices,
+  second: Devices,
+  lines: List<Line>,
+) {
+  reports = lines.map(line => line.text()).join("\n")
+  text = file_of(["a,b,c,0,{first},,,", reports, "a,b,c,1,{second},,,"])
+  if expected_figures([first, second], lines) is some(expected) {
+    expect figures(text) == expected
+    expect parse(write(parse(text))) == parse(text)
+  } else {
+    expect complaint(text).starts_with("Line ")
+  }
+}
