@@ -42,6 +42,20 @@ pub live proposed = match (wave_limits.limit, wave_limits.target) {
 
 pub live forecast = @proposed.if_all_pass(@groups, @confidence)
 
+// The proofs are about one call each. These say that the page makes those calls with what's on
+// screen, and the page tests check them after each event.
+tested claim @proposed.asks.sum(ask => ask.devices) <= (wave_limits.limit else 0)
+
+tested claim every ask in @proposed.asks {
+  ask.group == @current.groups[ask.group.id]
+    and ask.group.testers + ask.devices <= (wave_limits.target else 0)
+}
+
+tested claim @fleet.testers == @current.testers.size and @fleet.groups == @current.groups.size
+tested claim Tally.of(@forecast).testers == @fleet.testers + @proposed.size()
+tested claim every it in @groups { it.ceiling == evidence.ceiling(it.group, @confidence) }
+tested claim every it in @forecast { it.ceiling == evidence.ceiling(it.group, @confidence) }
+
 pub fn open(chosen: Source, rollout: Rollout) {
   @source = chosen
   @progress = Progress { rollout }
