@@ -61,7 +61,6 @@ pub fn rules_out(devices: Int, faulty: Int, testers: Int, failed: Int, percent: 
   // The ways to find no more failures than were seen, rounded up.
   var so_few = unit
   for found in fewest..failed {
-    invariant so_few >= 0
     invariant so_few * ways(faulty, sound, testers, found)
       >= unit * ways_up_to(faulty, sound, testers, found)
 
@@ -136,6 +135,4 @@ pub proof fn more_are_ruled_out(
 pub proof fn passes_are_sound(devices: Int, faulty: Int, testers: Int, failed: Int, percent: Int) {
   require 0 <= failed <= testers <= devices, faulty > failed + devices - testers, percent < 100
   claim is_ruled_out(devices, faulty, testers, failed, percent)
-
-  none_below(faulty, devices - faulty, testers, failed)
 }

@@ -54,7 +54,7 @@ fn most_that_could_fail(devices: Int, testers: Int, failed: Int, confidence: Con
   var low = max(failed + min(1, still_to_come), at_testers_rate), high = failed + still_to_come
   proof chance.passes_are_sound(devices, high + 1, testers, failed, percent)
   while low < high {
-    invariant at_testers_rate <= low <= high
+    // The search only gives up numbers that the results rule out.
     invariant chance.is_ruled_out(devices, high + 1, testers, failed, percent)
 
     middle = high - (high - low) / 2

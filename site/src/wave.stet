@@ -96,18 +96,6 @@ pub fn propose(rollout: Rollout, limit: Limit, target: Target) -> Wave {
     }
 
     invariant every passed in queue[..at] {
-      if passed.testers == 0 and not asks.any(ask => ask.group.id == passed.id) {
-        room == 0 and every ask in asks {
-          ask.group.testers == 0 and ask.group.devices >= passed.devices
-        }
-      }
-    }
-
-    invariant every later in 0..asks.size {
-      every earlier in 0..later { may_precede(asks[earlier].group, asks[later].group) }
-    }
-
-    invariant every passed in queue[..at] {
       if shortfall(passed, target) > 0 and not asks.any(ask => ask.group.id == passed.id) {
         room == 0 and every ask in asks { may_precede(ask.group, passed) }
       }
@@ -161,8 +149,6 @@ pub fn Wave.if_all_pass(
     invariant every later in at..@asks.size {
       groups.get(@asks[later].group.id)?.group == @asks[later].group
     }
-
-    invariant unknown_devices(groups) + newly_tested(@asks[..at]) == unknown_devices(old groups)
 
     passed = Group { ..ask.group, testers: ask.group.testers + ask.devices }
     groups[ask.group.id] = evidence.assess(passed, confidence)

@@ -11,8 +11,6 @@ proof fn choose_ratio(total: Int, picked: Int) {
   claim choose(total, picked + 1) * (picked + 1) == choose(total, picked) * (total - picked)
 
   if total > 0 {
-    pascal(total, picked)
-    pascal(total, picked + 1)
     choose_ratio(total - 1, picked)
     if picked > 0 { choose_ratio(total - 1, picked - 1) }
   }
@@ -24,6 +22,8 @@ proof fn ways_ratio(faulty: Int, sound: Int, testers: Int, found: Int) {
     == ways(faulty, sound, testers, found) * ((faulty - found) * (testers - found))
 
   choose_ratio(faulty, found)
+
+  // To pick one more faulty device is to pick one fewer sound one.
   choose_ratio(sound, testers - found - 1)
 }
 
@@ -47,7 +47,6 @@ proof fn one_more_faulty(faulty: Int, sound: Int, testers: Int, found: Int) {
 
   if found >= 0 {
     one_more_faulty(faulty, sound, testers, found - 1)
-    pascal(faulty + 1, found)
     pascal(sound, testers - found)
   }
 }
@@ -87,6 +86,4 @@ proof fn settles(so_few: Int, more: Int, seen: Int, up_to_seen: Int, all: Int, p
   claim up_to_seen * 100 < all * (100 - percent)
 
   mul_monotonic(so_few * percent + 1, more * (100 - percent), seen)
-  mul_monotonic(unit * up_to_seen, so_few * seen, percent)
-  mul_monotonic(more * seen, unit * (all - up_to_seen), 100 - percent)
 }
