@@ -22,28 +22,53 @@ It's written in Stet, whose pages are experimental. It has only been tried in Ch
 
 ## The rules that it keeps
 
+### Testers and totals
+
 | Rule | Proved | Only tested |
 |-|-|-|
 | A group with no trials is shown as unknown | A group has no rate, is classed as unknown and is labeled "Unknown" exactly when it has no testers. The totals of unknown groups and devices count just those groups. | That each view draws these. |
-| Repeated sign-ins by one device are one tester | A group's testers and failed testers are counts of distinct device names. Signing in again never adds a tester or takes back a failure, and the number of sign-ins never changes a ceiling. | Reading the file, including that `LT-7` and `lt-7` are one name. The totals of sign-ins. |
-| A wave never exceeds its size limit | Its requests add up to no more than the limit that it was given. | That it's given the limit on screen, and that the list and the download match it. |
-| A wave never asks for more devices than a group contains | It asks each group at most once, for no more than the devices that aren't testers yet. | |
-| The largest untested groups come first | An untested group is only left out of a full wave, all of whose groups are untested and at least as large. Each untested group in the wave gets the testers per combination, or all its devices, except that the last may get fewer if the wave is full. | The order of the list, and the topping up of tested groups. |
-| A wave avoids known failures | It includes no group in which a tester has failed. | |
-| A ceiling stays within the facts | It's at least the failures seen, and at most those plus the devices still to come. It's zero only if every device has passed. Turning it into tenths of a percent rounds up. | Its actual value, which is compared with exact counting for every group of up to 25 devices, and for a few large ones. Rounding it up again for its label. |
+| Repeated sign-ins by one device are one tester | A device is remembered under its own name, with its sign-ins and failures added up, and a group's testers and failed testers are counts of those names. A device's next report in its group is always accepted, and adds no tester. The number of sign-ins never changes a ceiling. | Reading the file, including that `LT-7` and `lt-7` are one name. Generated files are compared with a plain count of their rows, and are written out and read back. |
+| A report changes only its own device | Only a device's first failure adds a failed tester, so a clean trial never does, and none takes a failure back. Every other tester and group stays as it was, and a refused report changes nothing. | |
+| The headline counts the whole fleet | Its testers, failed testers and sign-ins are those of all the named devices, each counted once. It says "The pilot is clean" exactly when there are testers and none has failed, and "Every combination has at least one tester" only when that's so. | That it's given the whole fleet, and the numbers in its sentences. |
+| No group is left off a chart | Splitting groups by system, browser, reader or task puts each under its own value, and adds none. A share reads 0% only for none, and 100% only for all. | Which groups a selection keeps, the other shares, and the sizes of bars and tiles. |
+| The pairs that were tried apart are all found | A pair is listed exactly when it's in use and each half has testers, but no tester has both. Each is listed once, with the right counts, and those with the most devices come first. | That the cards show the first four. |
 
-The proofs are about calls that return, and none is about what a view draws. Page tests read back the figures, bars and lists for a small fleet that's worked out in `site/src/clinic.tests`.
+### Ceilings
+
+| Rule | Proved | Only tested |
+|-|-|-|
+| A ceiling never flatters a group | Every higher number of faulty devices is ruled out: with that many, more than 90%, 95% or 99% of the ways to pick the testers would have found more failures. As a rate, it's never below the testers' own. | That it's no higher than it has to be. It's compared with exact counting for every group of up to 25 devices, and for fixed and generated groups of up to 10 million. |
+| A ceiling stays within the facts | It's at least the failures seen, and at most those plus the devices still to come. It's zero only if every device has passed. | |
+| Its label and color don't flatter either | The label is the ceiling rounded up, to a whole percent or a tenth. A group is classed "Failures seen" exactly when a tester has failed. Any other with testers is "Well tested" up to 10%, "Partly tested" up to 30%, and "Barely tested" over that. | Which of the two roundings is used, and the sentence in a group's sheet. |
+
+### Waves
+
+| Rule | Proved | Only tested |
+|-|-|-|
+| A wave never exceeds its size limit | Its requests add up to no more than the limit that it was given. | That it's given the limit on screen, and that the list, its total and the download match it. |
+| A wave never asks for more devices than a group contains | It asks each group at most once, for no more than the devices that aren't testers yet. | |
+| The largest untested groups come first | The list has untested groups before tested ones, and the larger first among each. A group that needs testers is only left out of a full wave, all of whose groups come before it or tie with it. Each group in the wave is brought up to the testers per combination, or all its devices, except that the last may get fewer if the wave is full. | The order of groups that tie. |
+| A wave avoids known failures | It includes no group in which a tester has failed. | |
+| The forecast ("If they all pass") promises only what the wave would show | Each group in the wave gains just the testers that it's asked for, and gets the ceiling that those would give. Every other group stays as it is, so the unknown devices fall by just those of the groups that get a first trial. | That it matches recording a pass for each of the wave's devices, on generated fleets. |
+
+### Where the proofs stop
+
+- **They're about calls that return.** That nothing panics is only tested, up to the largest file. A ceiling's arithmetic would overflow at about 3 billion devices in a group, and a file with over 10 million in one is refused.
+- **None is about what a view draws.** Page tests read back the figures, bars and lists for a small fleet that's worked out in `site/src/clinic.tests`.
+- **None is about how the page joins the parts up.** The six `tested claim`s in `dashboard` say that the totals, ceilings, wave and forecast follow the open fleet and the settings on screen. The page tests check them after each event, random clicks included.
+- **One rule is checked at run time:** a forecast panics if its wave was planned for other groups.
+- **The proof of a ceiling counts ways to pick testers,** so it only speaks for a group whose testers are a random pick of it.
 
 ## Choices where the brief was silent
 
 - **A failure rate is a share of devices,** and a device has failed if any of its sign-ins did.
-- **A ceiling is the exact one-sided hypergeometric bound,** at 90%, 95% or 99% confidence, but allows for at least one more failure while any device is still to come. It assumes that a group's testers are a random pick of it, and the confidence is for each group alone.
+- **A ceiling is the exact one-sided hypergeometric bound,** at 90%, 95% or 99% confidence, but allows for at least one more failure while any device is still to come. It's worked out in whole numbers, rounded toward caution. It assumes that a group's testers are a random pick of it, and the confidence is for each group alone.
 - **Ceilings are never pooled.** A rate for all of macOS would let its tested groups vouch for its untested ones, so a total shows how its devices divide by evidence.
 - **A device belongs to one combination,** with its usual browser and main task. A file that has a tester in two is refused, with the line.
 
 ## The code
 
-It's all in `site/src`. The proved rules are in `rollout`, `evidence`, `wave`, `tally` and `wording`. The shared state is in `dashboard` and `wave_limits`, and `app` puts the views together, most of which have a style sheet and tests beside them.
+It's all in `site/src`. The proved rules are in `rollout`, `evidence`, `wave`, `tally`, `blind_spots` and `wording`. `chance` has the counting behind a ceiling, and its lemmas are in `proofs/chance`. The shared state is in `dashboard` and `wave_limits`, and `app` puts the views together, most of which have a style sheet and tests beside them.
 
 It uses Stet's look, data table, dialogs, menus, tooltips, uploads, icons and undo. Stet has no part for charts, so those are drawn here. Three parts that might have fitted were left:
 
