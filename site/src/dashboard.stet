@@ -56,7 +56,14 @@ tested claim Tally.of(@forecast).testers == @fleet.testers + @proposed.size()
 tested claim every it in @groups { it.ceiling == evidence.ceiling(it.group, @confidence) }
 tested claim every it in @forecast { it.ceiling == evidence.ceiling(it.group, @confidence) }
 
-pub fn open(chosen: Source, rollout: Rollout) {
+// Choosing the fleet that's already open keeps its waves.
+pub fn open_sample(sample: Sample) {
+  if @source != :sample(sample) { open(:sample(sample), sample.pilot()) }
+}
+
+pub fn open_file(name: Str, rollout: Rollout) { open(:file(name), rollout) }
+
+fn open(chosen: Source, rollout: Rollout) {
   @source = chosen
   @progress = Progress { rollout }
   @history.clear()

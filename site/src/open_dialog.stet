@@ -31,7 +31,7 @@ pub view OpenDialog(on.close) {
       return
     }
 
-    dashboard.open(:file(name), rollout)
+    dashboard.open_file(name, rollout)
     await on.close()
   }
 

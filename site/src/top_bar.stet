@@ -37,7 +37,7 @@ view SourceMenu() {
     for sample in Sample.all {
       <menus.RadioItem
         checked={dashboard.source == :sample(sample)}
-        on.click={dashboard.open(:sample(sample), sample.pilot())}
+        on.click={dashboard.open_sample(sample)}
       >
         {sample.title}
       </menus.RadioItem>
