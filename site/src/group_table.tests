@@ -1,5 +1,5 @@
 import test_tabs { BrowserTab, css }
-import ./clinic { open_clinic }
+import ./clinic { choose_file, open_clinic }
 
 with test_tabs
 
@@ -45,4 +45,19 @@ test "a search doesn't outlive its fleet" {
   tab.click(css("#source"))
   tab.click("St. Brigid's Hospital")
   expect devices(tab)[..2] == ["1,150", "880"]
+}
+
+const newer_counts = """
+  system,browser,reader,task,devices,tester,sign_ins,failures
+  Mac,Safari,USB,Desk,20,,,
+  Win,Edge,Slot,Desk,100,,,
+  Win,Edge,Slot,Desk,,laptop-1,10,0
+  """
+
+test "a search doesn't hide the rows of a newer file with the same name" {
+  tab = open_clinic()
+  tab.type(css("input[type=search]"), "sled")
+  tab.click("Open a file")
+  choose_file(tab, "clinic.csv", newer_counts)
+  expect devices(tab) == ["100", "20"]
 }
