@@ -1,5 +1,5 @@
 import test_tabs { BrowserTab, css }
-import ./clinic { choose_file, open_clinic }
+import ./clinic { choose_file, open_clinic, open_counts }
 
 with test_tabs
 
@@ -60,4 +60,21 @@ test "a search doesn't hide the rows of a newer file with the same name" {
   tab.click("Open a file")
   choose_file(tab, "clinic.csv", newer_counts)
   expect devices(tab) == ["100", "20"]
+}
+
+test "a file looks the same however the fleet before it was narrowed or sorted" {
+  name = each("clinic.csv", "other.csv")
+  tab = open_clinic()
+  tab.click("Failure rate could be")
+  tab.click("Filter by Evidence")
+  tab.click("Barely tested")
+  tab.press("escape")
+  tab.type(css("input[type=search]"), "edge")
+  tab.click(css(".chart-row .name", text: "Win"))
+  expect devices(tab) == ["40"]
+
+  tab.click("Open a file")
+  choose_file(tab, name, newer_counts)
+  shown = css("main, .selection-bar")
+  expect tab.texts(shown) == open_counts(newer_counts).texts(shown)
 }
