@@ -22,7 +22,7 @@ view Page() {
         <WavePanel/>
       </div>
       <BlindSpotCards/>
-      <GroupTable key={dashboard.source.title()}/>
+      <GroupTable key={dashboard.fleets_opened}/>
     </main>
     <Method/>
     <SelectionBar/>

@@ -24,6 +24,9 @@ var progress = Progress { rollout: Sample.city.pilot() }
 var history = undo.History<Progress>.new()
 
 pub var source = Source.sample(:city)
+
+// Tells one fleet from the next, even if their files have the same name.
+pub var fleets_opened = 0
 pub var confidence = Confidence.usual
 pub var selected = Selection {}
 var inspected_id: Size? = none
@@ -65,6 +68,7 @@ pub fn open_file(name: Str, rollout: Rollout) { open(:file(name), rollout) }
 
 fn open(chosen: Source, rollout: Rollout) {
   @source = chosen
+  @fleets_opened += 1
   @progress = Progress { rollout }
   @history.clear()
   @selected = Selection {}
