@@ -158,3 +158,12 @@ test "any file's figures match a plain count of its rows, and survive a download
     expect complaint(text).starts_with("Line ")
   }
 }
+
+test "a spreadsheet is told that a download is UTF-8, and that 10.10 is a name" {
+  rollout = parse(file_of(["10.10,b,c,Écran,9,,,", "10.10,b,c,Écran,,356938035643809,1,0"]))
+  expect write(rollout).lines()
+    == ["\u{feff}{header}", "'10.10,b,c,Écran,9,,,", "'10.10,b,c,Écran,,'356938035643809,1,0"]
+  expect parse(write(rollout)) == rollout
+  expect write_wave(wave.propose(rollout, 3, 10)).lines()
+    == ["\u{feff}system,browser,reader,task,devices,testers,new_testers", "'10.10,b,c,Écran,9,1,3"]
+}
