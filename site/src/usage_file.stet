@@ -15,6 +15,9 @@ pub const max_megabytes = 5
 const max_groups = 1000
 const max_count = 10_000_000
 
+// Without this at the start of a file, Excel garbles its accents.
+const utf8_mark = "\u{feff}"
+
 // Why a file can't be used, in a sentence for the person who chose it.
 pub data Problem { message: Text }
 
@@ -133,9 +136,10 @@ fn cell(row: csv.Reader, column: Str) -> Text {
   unicode.trim(csv.unescape_formula(written))
 }
 
-// Writes a file that `parse` reads back.
+// Writes a file that `parse` reads back. Names are written as words, so that a spreadsheet doesn't
+// turn 10.10 into 10.1.
 pub fn write(rollout: Rollout) -> Text {
-  var out = csv.Writer.for_people(',')
+  var out = csv.Writer.for_people(',', [:words, :words, :words, :words, :general, :words])
   out.write_row(columns)
   for group in rollout.groups {
     out.write_row(group.combination.values() + ["{group.devices}", "", "", ""])
@@ -148,7 +152,7 @@ pub fn write(rollout: Rollout) -> Text {
     }
   }
 
-  out.take_text()
+  utf8_mark + out.take_text()
 }
 
 // A tester's rows can add up to more than any one row may hold.
@@ -166,12 +170,12 @@ fn split_into_rows(total: Trial) -> List<Trial> {
 
 // Writes a wave as a list for whoever recruits its testers.
 pub fn write_wave(wave: Wave) -> Text {
-  var out = csv.Writer.for_people(',')
+  var out = csv.Writer.for_people(',', [:words, :words, :words, :words])
   out.write_row(["system", "browser", "reader", "task", "devices", "testers", "new_testers"])
   for ask in wave.asks {
     counts = [ask.group.devices, ask.group.testers, ask.devices].map(count => "{count}")
     out.write_row(ask.group.combination.values() + counts)
   }
 
-  out.take_text()
+  utf8_mark + out.take_text()
 }

@@ -161,9 +161,33 @@ test "any file's figures match a plain count of its rows, and survive a download
 
 test "a spreadsheet is told that a download is UTF-8, and that 10.10 is a name" {
   rollout = parse(file_of(["10.10,b,c,Écran,9,,,", "10.10,b,c,Écran,,356938035643809,1,0"]))
-  expect write(rollout).lines()
-    == ["\u{feff}{header}", "'10.10,b,c,Écran,9,,,", "'10.10,b,c,Écran,,'356938035643809,1,0"]
+  (counts, list) = (write(rollout), write_wave(wave.propose(rollout, 3, 10)))
+  expect counts.starts_with("\u{feff}") and list.starts_with("\u{feff}")
+  expect csv.rows(counts, ',')[1..].map(row => row.join("|"))
+    == ["'10.10|b|c|Écran|9|||", "'10.10|b|c|Écran||'356938035643809|1|0"]
+  expect csv.rows(list, ',')[1..].map(row => row.join("|")) == ["'10.10|b|c|Écran|9|1|3"]
+  expect parse(counts) == rollout
+}
+
+test "any name survives a download, whatever a spreadsheet would make of it" (picks: List<u8>) {
+  pieces: List<Str> = [
+    "'",
+    "=",
+    "-",
+    "@",
+    "0",
+    "7",
+    ".",
+    "E",
+    "é",
+    "true",
+    " ",
+    ",",
+    ";",
+    "\n",
+    `""`,
+  ]
+  name = `"` + picks.map(pick => pieces[pick % pieces.size]).join("") + `1"`
+  rollout = parse(file_of(["{name},b,c,{name},9,,,", "{name},b,c,{name},,{name},1,0"]))
   expect parse(write(rollout)) == rollout
-  expect write_wave(wave.propose(rollout, 3, 10)).lines()
-    == ["\u{feff}system,browser,reader,task,devices,testers,new_testers", "'10.10,b,c,Écran,9,1,3"]
 }
