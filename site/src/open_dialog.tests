@@ -42,3 +42,25 @@ test "the counts that are downloaded open again as the same fleet" {
   expect tab.texts(css("#source")) == ["again.csv"]
   expect tab.texts(css(".figures .amount")) == figures
 }
+
+// Its lines end in LF, and a download's end in CR LF.
+fn nearly_too_large() -> Text {
+  var text = "{example}\nmacOS,Edge,USB reader,Desk sign-in,9000,,,\n"
+  for number in 0..4999 {
+    text.add("macOS,Edge,USB reader,Desk sign-in,,{number.zero_pad(959)},1,0\n")
+  }
+
+  text
+}
+
+test "the counts of a file of nearly 5 MB open again once they're downloaded" {
+  set_time_limit(120s)
+  tab = open_counts(nearly_too_large())
+  expect tab.texts(css(".figures .amount")) == ["5,025", "5,000", "2", "280"]
+
+  tab.click("Open a file")
+  tab.click("Download this fleet's counts")
+  choose_file(tab, "again.csv", tab.downloads()[0].body)
+  expect tab.texts(css("dialog .alert, #source")) == ["again.csv"]
+  expect tab.texts(css(".figures .amount")) == ["5,025", "5,000", "2", "280"]
+}
