@@ -5,16 +5,21 @@ import ./rollout { Rollout }
 import ./samples { Outcome, Sample }
 import ./selection { Choice, Selection }
 import ./tally { Tally }
+import ./usage_file { Document }
 import ./wave
 import ./wave_limits
 
-pub type Source = sample(Sample) | file(name: Text)
+pub type Source = sample(Sample) | file(Document)
 
 pub fn Source.title(self) -> Text {
   match self {
     :sample(sample) => sample.title
-    :file(name) => name
+    :file(file) => file.name
   }
+}
+
+pub fn Source.document(self) -> Document? {
+  if self is :file(file) { file } else { none }
 }
 
 // A rollout, and how each wave that has been run on it went.
@@ -64,7 +69,7 @@ pub fn open_sample(sample: Sample) {
   if @source != :sample(sample) { open(:sample(sample), sample.pilot()) }
 }
 
-pub fn open_file(name: Str, rollout: Rollout) { open(:file(name), rollout) }
+pub fn open_file(file: Document, rollout: Rollout) { open(:file(file), rollout) }
 
 fn open(chosen: Source, rollout: Rollout) {
   @source = chosen

@@ -4,7 +4,8 @@ import icons { Icon }
 import uploads
 import widgets/dialog
 import ./dashboard
-import ./usage_file { Problem }
+import ./rollout { Rollout }
+import ./usage_file { Document, Problem }
 
 const example = """
   system,browser,reader,task,devices,tester,sign_ins,failures
@@ -26,12 +27,12 @@ pub view OpenDialog(on.close) {
     }
 
     name = Files.name(file)
-    rollout = usage_file.parse(await read_text(file)) catch problem {
+    (text, rollout) = (await read_counts(file)) catch problem {
       @complaint = "{name} wasn't opened. {problem.message}"
       return
     }
 
-    dashboard.open_file(name, rollout)
+    dashboard.open_file(Document { name, text }, rollout)
     await on.close()
   }
 
@@ -64,14 +65,17 @@ pub view OpenDialog(on.close) {
   </dialog.Dialog>
 }
 
-fn read_text(file: File) -> Text {
-  if Files.size(file) > usage_file.max_megabytes * 1_000_000 {
+fn read_counts(file: File) -> (Text, Rollout) {
+  if Files.size(file) > usage_file.max_bytes {
     fail Problem { message: "It's larger than {usage_file.max_megabytes} MB." }
   }
 
-  await Files.read_text(file) else fail Problem { message: "It isn't UTF-8 text." }
+  text = await Files.read_text(file) else fail Problem { message: "It isn't UTF-8 text." }
+  rollout = usage_file.parse(text)
+  (text, rollout)
 }
 
 fn download_counts() {
-  Files.download(File([usage_file.write(dashboard.current)], "usage-counts.csv"))
+  counts = usage_file.counts_file(dashboard.current, dashboard.source.document())
+  Files.download(File([counts.text], counts.name))
 }

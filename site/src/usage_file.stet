@@ -12,11 +12,15 @@ const columns: List<Text> = [
 
 // These keep the page responsive, and its sums far from overflowing.
 pub const max_megabytes = 5
+pub const max_bytes = max_megabytes * 1_000_000
 const max_groups = 1000
 const max_count = 10_000_000
 
 // Without this at the start of a file, Excel garbles its accents.
 const utf8_mark = "\u{feff}"
+
+// A file that was opened, or is to be downloaded.
+pub data Document { name: Text, text: Text }
 
 // Why a file can't be used, in a sentence for the person who chose it.
 pub data Problem { message: Text }
@@ -136,9 +140,17 @@ fn cell(row: csv.Reader, column: Str) -> Text {
   unicode.trim(csv.unescape_formula(written))
 }
 
+// The counts to download for a fleet that was read from `original`, or is made up if that's none.
+pub fn counts_file(rollout: Rollout, original: Document?) -> Document {
+  // The counts of a file that was small enough to open are small enough to open again.
+  claim if original is some(file) and file.text.size <= max_bytes { result.text.size <= max_bytes }
+
+  Document { name: "usage-counts.csv", text: write(rollout) }
+}
+
 // Writes a file that `parse` reads back. Names are written as words, so that a spreadsheet doesn't
 // turn 10.10 into 10.1.
-pub fn write(rollout: Rollout) -> Text {
+fn write(rollout: Rollout) -> Text {
   var out = csv.Writer.for_people(',', [:words, :words, :words, :words, :general, :words])
   out.write_row(columns)
   for group in rollout.groups {
