@@ -70,7 +70,9 @@ fn read_counts(file: File) -> (Text, Rollout) {
     fail Problem { message: "It's larger than {usage_file.max_megabytes} MB." }
   }
 
-  text = await Files.read_text(file) else fail Problem { message: "It isn't UTF-8 text." }
+  // Files.read_text would drop a byte-order mark, and the file may be handed back as it came.
+  bytes = await Files.read_bytes(file) else fail Problem { message: "It couldn't be read." }
+  text = bytes.utf8() else fail Problem { message: "It isn't UTF-8 text." }
   rollout = usage_file.parse(text)
   (text, rollout)
 }

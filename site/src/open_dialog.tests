@@ -45,7 +45,7 @@ test "the counts that are downloaded open again as the same fleet" {
 
 // Its lines end in LF, and a download's end in CR LF.
 fn nearly_too_large() -> Text {
-  var text = "{example}\nmacOS,Edge,USB reader,Desk sign-in,9000,,,\n"
+  var text = "\u{feff}{example}\nmacOS,Edge,USB reader,Desk sign-in,9000,,,\n"
   for number in 0..4999 {
     text.add("macOS,Edge,USB reader,Desk sign-in,,{number.zero_pad(959)},1,0\n")
   }
@@ -60,7 +60,15 @@ test "the counts of a file of nearly 5 MB open again once they're downloaded" {
 
   tab.click("Open a file")
   tab.click("Download this fleet's counts")
+  expect tab.downloads()[0].body == nearly_too_large().bytes
   choose_file(tab, "again.csv", tab.downloads()[0].body)
   expect tab.texts(css("dialog .alert, #source")) == ["again.csv"]
   expect tab.texts(css(".figures .amount")) == ["5,025", "5,000", "2", "280"]
+}
+
+test "the counts of a smaller file are written afresh, with a tester's rows added up" {
+  tab = open_clinic()
+  tab.click("Open a file")
+  tab.click("Download this fleet's counts")
+  expect tab.downloads()[0].body.utf8_lossy().lines().has("Win,Edge,USB,Desk,,kiosk,902,0")
 }

@@ -73,7 +73,7 @@ table explain(refusal: Refusal) -> Str {
 }
 
 fn read_rows(text: Str) -> Rows {
-  if text.is_blank() { fail Problem { message: "The file is empty." } }
+  if unicode.trim(text).is_empty() { fail Problem { message: "The file is empty." } }
   separator = csv.guess_separator(text)
   repaired = csv.repair(text, separator)
   var reader = csv.named_reader(repaired, separator)
@@ -145,7 +145,10 @@ pub fn counts_file(rollout: Rollout, original: Document?) -> Document {
   // The counts of a file that was small enough to open are small enough to open again.
   claim if original is some(file) and file.text.size <= max_bytes { result.text.size <= max_bytes }
 
-  Document { name: "usage-counts.csv", text: write(rollout) }
+  // Writing can add quotes and line ends. No wave is run on a file, so it still has these counts.
+  text = write(rollout)
+  if text.size > max_bytes and original is some(file) { return file }
+  Document { name: "usage-counts.csv", text }
 }
 
 // Writes a file that `parse` reads back. Names are written as words, so that a spreadsheet doesn't

@@ -58,6 +58,7 @@ test "a row that can't be right is refused, with its line" {
 
 test "a file that isn't usage counts is refused" {
   expect complaint(" \n") == "The file is empty."
+  expect complaint("\u{feff}\r\n") == "The file is empty."
   expect complaint(header) == "No row has a count of devices."
   expect complaint("system,browser,reader,task,devices,tester\n")
     == "Line 1: the header lacks sign_ins, failures."
