@@ -192,3 +192,8 @@ test "any name survives a download, whatever a spreadsheet would make of it" (pi
   rollout = parse(file_of(["{name},b,c,{name},9,,,", "{name},b,c,{name},,{name},1,0"]))
   expect parse(write(rollout)) == rollout
 }
+
+test "a heading is found with any spaces around it, as other names are" {
+  spaced = header.replace("devices", "\u{a0}Devices\u{a0}")
+  expect complaint("{spaced}\na,b,c,d,9,,,\n") == "accepted"
+}
