@@ -77,7 +77,7 @@ fn read_rows(text: Str) -> Rows {
   separator = csv.guess_separator(text)
   repaired = csv.repair(text, separator)
   var reader = csv.named_reader(repaired, separator)
-  reader.rename_columns(name => name.trim().lower_ascii())
+  reader.rename_columns(name => unicode.name_key(name))
   missing = columns.filter(column => not reader.names.has(column))
   if not missing.is_empty() { fail problem_at(1, "the header lacks {missing.join(", ")}.") }
 
