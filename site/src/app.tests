@@ -59,3 +59,22 @@ test "the largest file opens, and the page still answers" {
   tab.type("Size limit", "10000")
   expect tab.is_visible("4,990 devices would give 499 combinations a first trial.")
 }
+
+test "on a phone, Show everyone is in reach when a long name is chosen" {
+  reader = "HID_OMNIKEY_5427_CK_Gen2_contactless_reader"
+  tab = open_counts(
+    "system,browser,reader,task,devices,tester,sign_ins,failures\na,b,{reader},d,9,,,"
+  )
+  tab.resize(360, 800)
+  tab.click(css(".chart-row .name", text: reader))
+  button = tab.bounding_box("Show everyone")
+  expect button.x + button.width <= 360.0
+}
+
+test "on a phone, a group's sheet has room for its figures" {
+  tab = open_clinic()
+  tab.resize(320, 800)
+  tab.click(css(".tile[data-standing=strong]"))
+  figure = tab.bounding_box(css(".prospects .line:first-of-type .rate > :last-child"))
+  expect figure.x + figure.width <= 320.0
+}
