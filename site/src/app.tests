@@ -1,5 +1,5 @@
 import test_tabs { css, open_tab }
-import ./clinic { open_clinic, open_counts }
+import ./clinic { choose_file, open_clinic, open_counts }
 
 with test_tabs
 
@@ -77,4 +77,30 @@ test "on a phone, a group's sheet has room for its figures" {
   tab.click(css(".tile[data-standing=strong]"))
   figure = tab.bounding_box(css(".prospects .line:first-of-type .rate > :last-child"))
   expect figure.x + figure.width <= 320.0
+}
+
+test "whatever is chosen or opened fits the screen too, even with long names" {
+  width = each(320, 800)
+  long = "Windows_11_Enterprise_".repeat(4)
+  header = "system,browser,reader,task,devices,tester,sign_ins,failures"
+  tested = "{long},b,c,d,10000000,,,\n{long},b,c,d,,{long},10000000,1\na,{long},c,d,9,,,"
+  tab = open_counts("{header}\n{tested}\na,{long},c,d,,k,1,0\n{long},{long},c,d,5000000,,,")
+  tab.resize(width, 800)
+
+  tab.click(css(".spot:first-child"))
+  expect not tab.overflows_horizontally(css("html"))
+  bar = tab.bounding_box(css(".selection-bar"))
+  expect bar.x >= 0.0 and bar.x + bar.width <= F64(width)
+  expect not tab.overflows_horizontally(css(".selection-bar"))
+
+  tab.click(css(".tile[data-standing=failing]"))
+  expect not tab.overflows_horizontally(css("dialog"))
+  expect not tab.overflows_horizontally(css(".prospects"))
+  expect not tab.overflows_horizontally(css(".testers"))
+  tab.click("Close")
+
+  tab.click("Open a file")
+  choose_file(tab, "{long}.csv", "{header}\na,b,c,d,9,,,\n{long},b,c,d,,k,1,0")
+  expect tab.count(css("dialog .alert")) == 1
+  expect not tab.overflows_horizontally(css("dialog"))
 }
