@@ -139,7 +139,7 @@ body { background: var(--paper); }
   gap: 0.5rem 1rem;
 }
 
-.panel hgroup { flex: 1 1 14rem; }
+.panel hgroup { flex: 1 1 14rem; overflow-wrap: anywhere; }
 .panel h2 { font: 700 1.15rem / 1.25 var(--font-serif); }
 .panel hgroup p { margin: 0.1rem 0 0; font-size: 0.8rem; color: var(--muted-foreground); }
 
@@ -159,5 +159,6 @@ label.inline select { width: auto; }
 
 dialog h2 { font: 700 1.35rem / 1.25 var(--font-serif); }
 dialog.reading { width: min(40rem, 100vw - 2rem); max-width: none; }
+dialog .alert { overflow-wrap: anywhere; }
 dialog pre { flex: none; overflow-x: auto; font-size: 0.78rem; }
 dialog .drop-zone { padding-block: 1.5rem; }

@@ -85,5 +85,5 @@
 }
 
 .selection-bar:has(p) { padding: 0.5rem 0.5rem 0.5rem 1rem; box-shadow: 0 6px 24px #0004; }
-.selection-bar p { margin: 0; }
+.selection-bar p { margin: 0; overflow-wrap: anywhere; }
 .selection-bar button { flex: none; background: var(--background); color: var(--foreground); }

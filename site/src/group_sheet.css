@@ -21,5 +21,6 @@ section p { margin: 0; font-size: 0.8rem; }
   overflow-wrap: anywhere;
 }
 
+.line :global(.rate) { grid-template-columns: minmax(0, 1fr) 4.2rem; }
 .line small { grid-column: 2; }
 .sign-ins { min-width: 2px; background: var(--input); }

@@ -36,5 +36,7 @@ h1 em { color: var(--unknown-ink); }
 .figures > :last-child .amount { color: var(--unknown-ink); }
 
 @media (width < 44rem) {
-  .figures { width: 100%; grid-template-columns: 1fr 1fr; }
+  /* Two figures share a line, unless they're too long to. */
+  .figures { display: flex; flex-wrap: wrap; width: 100%; }
+  .figures > div { flex: 1 1 40%; }
 }
