@@ -8,17 +8,29 @@ It's written in Stet, whose pages are experimental. It has only been tried in Ch
     stet release        # writes the site to site/dist
     stet prove --thorough && stet test --thorough --scripts
 
+## Questions for the owner
+
+The brief doesn't settle these. Each says what the page does today.
+
+- **Should names that only look alike be one tester?** `LT 7` typed with one space, two spaces or a no-break space is three testers, which makes a ceiling too low if they're one device. Merging them could join devices that really differ.
+- **Should a line break inside a cell be refused?** Two stray quotes on different lines, such as ditto marks in a column of notes, are valid CSV for one long cell. The rows inside it aren't read, even one with a failure, and there's no warning. Refusing them would also refuse real notes of several lines.
+- **Should a device be able to test two combinations?** A file in which one uses two browsers, or does two tasks, is refused. Allowing it needs a rule for which group counts the device.
+- **Should a group's sheet name its failed testers first?** It lists the six busiest, so a tester that failed may be named only in the downloaded counts.
+- **Should the page ask before it drops waves?** A reload or another fleet drops them at once. They're made up, and the same settings give the same results again.
+
 ## Using it
 
 - **Read the map.** Each tile is one combination, or *group*. Its number is how high its failure rate could still be, and a hatched tile is unknown. Click one to see its testers.
 - **Narrow it down.** Choose rows in "The pilot and everyone", or a pair in "Tried apart, never together". The charts, the map and the table follow. The headline and the wave are always about the whole fleet.
 - **Plan a wave.** Set its size limit and the testers per combination, and download the list. Untested groups go first, largest first, and spare room tops up those with few testers.
-- **Run it.** The two made-up fleets have hidden faults for "Run this wave" to find. A fleet from a file is never given made-up results.
+- **Run it.** The two made-up fleets have hidden faults for "Run this wave" to find, and Undo takes back the last 1,000 waves, one at a time. A fleet from a file is never given made-up results.
 - **Open your own counts,** as a CSV file of up to 5 MB and 1,000 combinations. A row either counts a combination's devices, testers included, or reports one tester's sign-ins. Names are matched without regard to case or the spaces around them.
 
       system,browser,reader,task,devices,tester,sign_ins,failures
       macOS,Safari,USB reader,Desk sign-in,540,,,
       macOS,Safari,USB reader,Desk sign-in,,MAC-017,26,0
+
+- **Download the counts,** from "Open a file", to add to them in a spreadsheet. In both downloads, a name that looks like a number or a formula gets a `'` in front, which the page takes off again. If the counts would come to more than 5 MB, you get the file that you opened, unchanged.
 
 ## The rules that it keeps
 
@@ -28,9 +40,10 @@ It's written in Stet, whose pages are experimental. It has only been tried in Ch
 |-|-|-|
 | A group with no trials is shown as unknown | A group has no rate, is classed as unknown and is labeled "Unknown" exactly when it has no testers. The totals of unknown groups and devices count just those groups. | That each view draws these. |
 | Repeated sign-ins by one device are one tester | A device is remembered under its own name, with its sign-ins and failures added up, and a group's testers and failed testers are counts of those names. A device's next report in its group is always accepted, and adds no tester. The number of sign-ins never changes a ceiling. | Reading the file, including that `LT-7` and `lt-7` are one name. Generated files are compared with a plain count of their rows, and are written out and read back. |
+| Downloaded counts open again | The counts of a file of up to 5 MB are themselves at most 5 MB. | That they read back as the same fleet, and the size of a made-up fleet's counts. |
 | A report changes only its own device | Only a device's first failure adds a failed tester, so a clean trial never does, and none takes a failure back. Every other tester and group stays as it was, and a refused report changes nothing. | |
 | The headline counts the whole fleet | Its testers, failed testers and sign-ins are those of all the named devices, each counted once. It says "The pilot is clean" exactly when there are testers and none has failed, and "Every combination has at least one tester" only when that's so. | That it's given the whole fleet, and the numbers in its sentences. |
-| No group is left off a chart | Splitting groups by system, browser, reader or task puts each under its own value, and adds none. A share reads 0% only for none, and 100% only for all. | Which groups a selection keeps, the other shares, and the sizes of bars and tiles. |
+| No group is left off a chart | Splitting groups by system, browser, reader or task puts each under its own value, and adds none. A share reads 0% only for none, and 100% only for all. | Which groups a selection keeps, the other shares, and the sizes of bars and tiles. A tiny group's tile can be too small to see. |
 | The pairs that were tried apart are all found | A pair is listed exactly when it's in use and each half has testers, but no tester has both. Each is listed once, with the right counts, and those with the most devices come first. | That the cards show the first four. |
 
 ### Ceilings
@@ -56,6 +69,7 @@ It's written in Stet, whose pages are experimental. It has only been tried in Ch
 - **They're about calls that return.** That nothing panics is only tested, up to the largest file. A ceiling's arithmetic would overflow at about 3 billion devices in a group, and a file with over 10 million in one is refused.
 - **None is about what a view draws.** Page tests read back the figures, bars and lists for a small fleet that's worked out in `site/src/clinic.tests`.
 - **None is about how the page joins the parts up.** The six `tested claim`s in `dashboard` say that the totals, ceilings, wave and forecast follow the open fleet and the settings on screen. The page tests check them after each event, random clicks included.
+- **They take two small lookups on trust:** which of a group's four names is its system, browser, reader or task, and which percent each confidence stands for. The claims share those with the code, so only the tests would catch a slip in them.
 - **One rule is checked at run time:** a forecast panics if its wave was planned for other groups.
 - **The proof of a ceiling counts ways to pick testers,** so it only speaks for a group whose testers are a random pick of it.
 
@@ -68,10 +82,10 @@ It's written in Stet, whose pages are experimental. It has only been tried in Ch
 
 ## The code
 
-It's all in `site/src`. The proved rules are in `rollout`, `evidence`, `wave`, `tally`, `blind_spots` and `wording`. `chance` has the counting behind a ceiling, and its lemmas are in `proofs/chance`. The shared state is in `dashboard` and `wave_limits`, and `app` puts the views together, most of which have a style sheet and tests beside them.
+It's all in `site/src`. The proved rules are in `rollout`, `evidence`, `wave`, `tally`, `blind_spots`, `wording` and `usage_file`. `chance` has the counting behind a ceiling, and its lemmas are in `proofs/chance`. The shared state is in `dashboard` and `wave_limits`, and `app` puts the views together, most of which have a style sheet and tests beside them.
 
 It uses Stet's look, data table, dialogs, menus, tooltips, uploads, icons and undo. Stet has no part for charts, so those are drawn here. Three parts that might have fitted were left:
 
 - **Toasts,** since a wave's result and its Undo should stay until the next wave.
 - **MultiSelect,** since the charts' own rows are the filter.
-- **Zoomable,** since a tile that's too small to read has a tooltip and a row in the table.
+- **Zoomable,** since every tile, however small, has a row in the table.
