@@ -197,3 +197,13 @@ test "a heading is found with any spaces around it, as other names are" {
   spaced = header.replace("devices", "\u{a0}Devices\u{a0}")
   expect complaint("{spaced}\na,b,c,d,9,,,\n") == "accepted"
 }
+
+test "a byte-order mark makes no difference, however the file is laid out" {
+  (separator, ending, quote) = (each(",", ";", "\t"), each("\n", "\r\n", "\r"), each("", "\""))
+  rows = [header, "a,b,c,d,9,,,", "a,b,c,d,,k,2,1"].map(
+    row => quote + row.replace(",", "{quote}{separator}{quote}") + quote
+  )
+  for start in ["", "\u{feff}", "\u{feff}{ending}"] {
+    expect figures(start + rows.join(ending)) == [(9, 1, 1, 2)]
+  }
+}
