@@ -72,3 +72,19 @@ test "the counts of a smaller file are written afresh, with a tester's rows adde
   tab.click("Download this fleet's counts")
   expect tab.downloads()[0].body.utf8_lossy().lines().has("Win,Edge,USB,Desk,,kiosk,902,0")
 }
+
+// A combination of 40 devices, in which each of these names reports five clean sign-ins.
+fn reported_by(names: [Str]) -> Text {
+  reports = names.map(name => "Mac,Safari,USB,Desk,,{name},5,0").join("\n")
+  "system,browser,reader,task,devices,tester,sign_ins,failures\nMac,Safari,USB,Desk,40,,,\n{reports}"
+}
+
+test "one device that's typed four ways doesn't lower a ceiling, and three devices do" {
+  one = open_counts(reported_by(["LT 7", "LT  7", "LT\u{a0}7", "LT 7\u{200b}"]))
+  expect one.texts(css(".tile strong")) == ["≤ 95%"]
+  expect one.texts(css(".figures .amount"))[..2] == ["20", "1"]
+
+  three = open_counts(reported_by(["LT 7", "LT7", "LT-7"]))
+  expect three.texts(css(".tile strong")) == ["≤ 60%"]
+  expect three.texts(css(".figures .amount"))[..2] == ["15", "3"]
+}

@@ -207,3 +207,25 @@ test "a byte-order mark makes no difference, however the file is laid out" {
     expect figures(start + rows.join(ending)) == [(9, 1, 1, 2)]
   }
 }
+
+const mac_count = "Mac,Safari,USB,Desk,40,,,"
+
+test "a device is one tester, whatever space or invisible character its name was typed with" {
+  rows = ["LT 7", "LT  7", "LT\u{a0}7", "LT 7\u{200b}"].map(it => "Mac,Safari,USB,Desk,,{it},5,0")
+  text = file_of([mac_count, rows.join("\n")])
+  expect figures(text) == [(40, 1, 0, 20)]
+  expect parse(text).testers.keys() == ["LT 7"]
+}
+
+test "a name with nothing visible in it is blank" {
+  expect complaint(file_of([mac_count, "Mac,Safari,USB,Desk,,\u{200b},1,0"]))
+    == "Line 3: tester is blank."
+  expect figures(file_of(["a,b,c,d,9,\u{200b},,", "\u{ad}, ,,,,\u{200b},,"])) == [(9, 0, 0, 0)]
+}
+
+test "a second space in a system's name makes no second combination" {
+  count = "Windows 11,Edge,USB,Desk,40,,,"
+  expect figures(file_of([count, "Windows  11,Edge,USB,Desk,,PC-1,2,0"])) == [(40, 1, 0, 2)]
+  expect complaint(file_of([count, "Windows  11,Edge,USB,Desk,10,,,"]))
+    == "Line 3: an earlier row already counts this combination's devices."
+}
