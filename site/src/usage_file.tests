@@ -1,3 +1,4 @@
+import random
 import ./helpers { rollout_of }
 import ./samples { Sample }
 
@@ -228,4 +229,79 @@ test "a second space in a system's name makes no second combination" {
   expect figures(file_of([count, "Windows  11,Edge,USB,Desk,,PC-1,2,0"])) == [(40, 1, 0, 2)]
   expect complaint(file_of([count, "Windows  11,Edge,USB,Desk,10,,,"]))
     == "Line 3: an earlier row already counts this combination's devices."
+}
+
+const spaces: List<Str> = [" ", "  ", "\t", "\u{a0}", " \u{2003}", "\u{202f}", "\u{3000}"]
+
+const invisibles: List<Str> = [
+  "",
+  "\u{200b}",
+  "\u{ad}",
+  "\u{200d}",
+  "\u{200e}",
+  "\u{2060}",
+  "\u{feff}",
+  "\u{fe0f}",
+  "\u{3164}",
+  "\u{e0041}",
+]
+
+// Types `text` again with other spaces, and with invisible characters anywhere in it.
+fn retype(text: Str, edit rng: random.Rng) -> Text {
+  var typed = ""
+  for character in "{" ".repeat(rng.below(2))}{text}{" ".repeat(rng.below(2))}".chars {
+    if rng.below(3) == 0 { typed.add(invisibles[rng.below(invisibles.size)]) }
+    if character == ' ' {
+      typed.add(spaces[rng.below(spaces.size)] + " ".repeat(rng.below(2)))
+    } else {
+      typed.push_char(character)
+    }
+  }
+
+  typed + invisibles[rng.below(invisibles.size)]
+}
+
+// No two of these are the same name. Each inner list has the ways to write one of them, with and
+// without the ' that a spreadsheet needs.
+const distinct_names: List<List<Str>> = [
+  ["LT 7"],
+  ["LT7"],
+  ["LT-7"],
+  ["L T 7"],
+  ["LT_7"],
+  ["ＬＴ 7"],
+  ["Zoé", "zoe\u{301}"],
+  ["Zoe"],
+  ["t Zand"],
+  ["'t Zand"],
+  ["'"],
+  ["7", "'7"],
+  ["007", "'007"],
+  ["true", "'true"],
+  ["= x", "'= x"],
+]
+
+test "however names are spaced, a file has one group and one tester for each, and no fewer" (
+  seed: u32,
+) {
+  var rng = random.new(seed)
+  var text = "{columns.map(column => retype(column, edit rng)).join(",")}\n"
+  for spellings in distinct_names {
+    combination = [spellings[0]; 4].map(name => retype(name, edit rng)).join(",")
+    text.add("{combination},9,,,\n")
+  }
+
+  // The second round of reports is added to the counts that were downloaded after the first.
+  for round in 1..=2 {
+    for spellings in distinct_names {
+      for _ in 0..3 {
+        names = List.filled_by(5, _ => retype(spellings[rng.below(spellings.size)], edit rng))
+        text.add("{names[..4].join(",")},,{names[4]},1,0\n")
+      }
+    }
+
+    expect figures(text) == distinct_names.map(_ => (9, 1, 0, 3 * round))
+    expect parse(write(parse(text))) == parse(text)
+    text = write(parse(text))
+  }
 }
