@@ -12,7 +12,6 @@ It's written in Stet, whose pages are experimental. It has only been tried in Ch
 
 The brief doesn't settle these. Each says what the page does today.
 
-- **Should names that only look alike be one tester?** `LT 7` typed with one space, two spaces or a no-break space is three testers, which makes a ceiling too low if they're one device. Merging them could join devices that really differ.
 - **Should a line break inside a cell be refused?** Two stray quotes on different lines, such as ditto marks in a column of notes, are valid CSV for one long cell. The rows inside it aren't read, even one with a failure, and there's no warning. Refusing them would also refuse real notes of several lines.
 - **Should a device be able to test two combinations?** A file in which one uses two browsers, or does two tasks, is refused. Allowing it needs a rule for which group counts the device.
 - **Should a group's sheet name its failed testers first?** It lists the six busiest, so a tester that failed may be named only in the downloaded counts.
@@ -24,7 +23,7 @@ The brief doesn't settle these. Each says what the page does today.
 - **Narrow it down.** Choose rows in "The pilot and everyone", or a pair in "Tried apart, never together". The charts, the map and the table follow. The headline and the wave are always about the whole fleet.
 - **Plan a wave.** Set its size limit and the testers per combination, and download the list. Untested groups go first, largest first, and spare room tops up those with few testers.
 - **Run it.** The two made-up fleets have hidden faults for "Run this wave" to find, and Undo takes back the last 1,000 waves, one at a time. A fleet from a file is never given made-up results.
-- **Open your own counts,** as a CSV file of up to 5 MB and 1,000 combinations. A row either counts a combination's devices, testers included, or reports one tester's sign-ins. Names are matched without regard to case or the spaces around them.
+- **Open your own counts,** as a CSV file of up to 5 MB and 1,000 combinations. A row either counts a combination's devices, testers included, or reports one tester's sign-ins.
 
       system,browser,reader,task,devices,tester,sign_ins,failures
       macOS,Safari,USB reader,Desk sign-in,540,,,
@@ -34,12 +33,17 @@ The brief doesn't settle these. Each says what the page does today.
 
 ## The rules that it keeps
 
+### Names, files and lists
+
+- **Spacing and invisible characters never make one device into two testers, or one combination into two.** Testers, systems, browsers, readers, tasks and headings are matched without regard to case, the spaces around them, or the characters that Unicode ignores by default, such as a zero-width space or a soft hyphen. Any run of white space counts as one space. A name with nothing left is blank, and a name is shown as it was first spelled.
+- **Nothing else is merged.** `LT 7`, `LT7` and `LT-7` are three testers, and so are names whose letters only look alike. If they're really one device, its group's ceiling will be too low. An accent may be typed as one character or two, and the `'` that a spreadsheet puts before a number or a formula isn't part of a name, so `'7` is `7`.
+
 ### Testers and totals
 
 | Rule | Proved | Only tested |
 |-|-|-|
 | A group with no trials is shown as unknown | A group has no rate, is classed as unknown and is labeled "Unknown" exactly when it has no testers. The totals of unknown groups and devices count just those groups. | That each view draws these. |
-| Repeated sign-ins by one device are one tester | A device is remembered under its own name, with its sign-ins and failures added up, and a group's testers and failed testers are counts of those names. A device's next report in its group is always accepted, and adds no tester. The number of sign-ins never changes a ceiling. | Reading the file, including that `LT-7` and `lt-7` are one name. Generated files are compared with a plain count of their rows, and are written out and read back. |
+| Repeated sign-ins by one device are one tester | A device is remembered under its own name, with its sign-ins and failures added up, and a group's testers and failed testers are counts of those names. A device's next report in its group is always accepted, and adds no tester. The number of sign-ins never changes a ceiling. | Reading the file, and which spellings are one name. Generated files, some with random spaces and invisible characters, are compared with a plain count of their rows, and are written out and read back. |
 | Downloaded counts open again | The counts of a file of up to 5 MB are themselves at most 5 MB. | That they read back as the same fleet, and the size of a made-up fleet's counts. |
 | A report changes only its own device | Only a device's first failure adds a failed tester, so a clean trial never does, and none takes a failure back. Every other tester and group stays as it was, and a refused report changes nothing. | |
 | The headline counts the whole fleet | Its testers, failed testers and sign-ins are those of all the named devices, each counted once. It says "The pilot is clean" exactly when there are testers and none has failed, and "Every combination has at least one tester" only when that's so. | That it's given the whole fleet, and the numbers in its sentences. |
@@ -82,7 +86,7 @@ The brief doesn't settle these. Each says what the page does today.
 
 ## The code
 
-It's all in `site/src`. The proved rules are in `rollout`, `evidence`, `wave`, `tally`, `blind_spots`, `wording` and `usage_file`. `chance` has the counting behind a ceiling, and its lemmas are in `proofs/chance`. The shared state is in `dashboard` and `wave_limits`, and `app` puts the views together, most of which have a style sheet and tests beside them.
+It's all in `site/src`. The proved rules are in `rollout`, `evidence`, `wave`, `tally`, `blind_spots`, `wording` and `usage_file`. `names` says when two names match. `chance` has the counting behind a ceiling, and its lemmas are in `proofs/chance`. The shared state is in `dashboard` and `wave_limits`, and `app` puts the views together, most of which have a style sheet and tests beside them.
 
 It uses Stet's look, data table, dialogs, menus, tooltips, uploads, icons and undo. Stet has no part for charts, so those are drawn here. Three parts that might have fitted were left:
 

@@ -3,6 +3,7 @@
 import csv
 import unicode
 import ./combination { Combination }
+import ./names
 import ./rollout { Refusal, Rollout, Trial }
 import ./wave { Wave }
 
@@ -77,13 +78,13 @@ fn read_rows(text: Str) -> Rows {
   separator = csv.guess_separator(text)
   repaired = csv.repair(text, separator)
   var reader = csv.named_reader(repaired, separator)
-  reader.rename_columns(name => unicode.name_key(name))
+  reader.rename_columns(names.key)
   missing = columns.filter(column => not reader.names.has(column))
   if not missing.is_empty() { fail problem_at(1, "the header lacks {missing.join(", ")}.") }
 
   var rows = Rows {}
   while reader.next() {
-    if reader.row.any(text_in_cell => not text_in_cell.is_blank()) { rows.add(reader) }
+    if not reader.row.all(names.is_blank) { rows.add(reader) }
   }
 
   rows
@@ -99,7 +100,8 @@ fn Rows.add(edit self, row: csv.Reader) {
   }
 
   is_count = not cell(row, "devices").is_empty()
-  is_report = ["tester", "sign_ins", "failures"].any(column => not cell(row, column).is_empty())
+  is_report = not names.is_blank(cell(row, "tester"))
+    or ["sign_ins", "failures"].any(column => not cell(row, column).is_empty())
   if is_count == is_report {
     fail problem_at(row.line, "fill in either devices, or else tester, sign_ins and failures.")
   }
@@ -123,8 +125,8 @@ fn Rows.add(edit self, row: csv.Reader) {
 // Returns a name as its column first spelled it, so that "LT-7" and "lt-7" are one tester.
 fn Rows.name(edit self, row: csv.Reader, column: Str) -> Text {
   typed = cell(row, column)
-  if typed.is_empty() { fail problem_at(row.line, "{column} is blank.") }
-  @spellings.get_or_insert((column, unicode.name_key(typed)), typed)
+  if names.is_blank(typed) { fail problem_at(row.line, "{column} is blank.") }
+  @spellings.get_or_insert((column, names.key(typed)), typed)
 }
 
 fn number(row: csv.Reader, column: Str) -> Int {
@@ -137,7 +139,9 @@ fn number(row: csv.Reader, column: Str) -> Int {
 
 fn cell(row: csv.Reader, column: Str) -> Text {
   written = row.get(column) else panic("the header has every column")
-  unicode.trim(csv.unescape_formula(written))
+
+  // csv takes a ' off beside a tab where it wouldn't beside a space, which would split a name.
+  unicode.trim(csv.unescape_formula(written.replace("\t", " ")))
 }
 
 // The counts to download for a fleet that was read from `original`, or is made up if that's none.

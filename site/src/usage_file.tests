@@ -246,7 +246,7 @@ const invisibles: List<Str> = [
   "\u{e0041}",
 ]
 
-// Types `text` again with other spaces, and with invisible characters anywhere in it.
+// A cell in which `text` has other spaces, and invisible characters anywhere.
 fn retype(text: Str, edit rng: random.Rng) -> Text {
   var typed = ""
   for character in "{" ".repeat(rng.below(2))}{text}{" ".repeat(rng.below(2))}".chars {
@@ -258,7 +258,7 @@ fn retype(text: Str, edit rng: random.Rng) -> Text {
     }
   }
 
-  typed + invisibles[rng.below(invisibles.size)]
+  "\"{typed}{invisibles[rng.below(invisibles.size)]}\""
 }
 
 // No two of these are the same name. Each inner list has the ways to write one of them, with and
@@ -275,10 +275,13 @@ const distinct_names: List<List<Str>> = [
   ["t Zand"],
   ["'t Zand"],
   ["'"],
-  ["7", "'7"],
+  ["7", "'7", "''7"],
   ["007", "'007"],
   ["true", "'true"],
   ["= x", "'= x"],
+  ["a,=1", "a,'=1"],
+  ["a =1"],
+  ["a '=1"],
 ]
 
 test "however names are spaced, a file has one group and one tester for each, and no fewer" (
@@ -304,4 +307,9 @@ test "however names are spaced, a file has one group and one tester for each, an
     expect parse(write(parse(text))) == parse(text)
     text = write(parse(text))
   }
+}
+
+test "a name that starts with ' is the same name with a tab after that as with a space" {
+  rows = ["' x", "'\tx", "'", "'\t"].map(name => "a,b,c,d,,{name},1,0")
+  expect parse(file_of(["a,b,c,d,9,,,", rows.join("\n")])).testers.keys() == ["' x", "'"]
 }
