@@ -88,3 +88,24 @@ test "one device that's typed four ways doesn't lower a ceiling, and three devic
   expect three.texts(css(".tile strong")) == ["≤ 60%"]
   expect three.texts(css(".figures .amount"))[..2] == ["15", "3"]
 }
+
+const ditto_marks = """
+  system,browser,reader,task,devices,tester,sign_ins,failures,notes
+  Mac,Safari,USB,Desk,40,,,,
+  Mac,Safari,USB,Desk,,LT-1,5,0,new reader
+  Mac,Safari,USB,Desk,,LT-2,5,0,"
+  Mac,Safari,USB,Desk,,LT-3,5,2,"
+  """
+
+test "a file with ditto marks is refused, and opens with its failure once they're written out" {
+  tab = open_counts(ditto_marks)
+  expect tab.texts(css("dialog .alert")) == [
+    "clinic.csv wasn't opened. Line 4: a cell runs over more than one line. Look for a stray quote.",
+  ]
+  expect tab.count(css(".tile")) == 41
+
+  choose_file(tab, "mended.csv", ditto_marks.replace(`"`, `"said ""same"", twice"`))
+  expect tab.has_text(css("h1"), "1 tester failed.")
+  expect tab.texts(css(".figures .amount"))[..2] == ["15", "3"]
+  expect tab.texts(css(".tile strong")) == ["≤ 85%"]
+}

@@ -313,3 +313,21 @@ test "a name that starts with ' is the same name with a tab after that as with a
   rows = ["' x", "'\tx", "'", "'\t"].map(name => "a,b,c,d,,{name},1,0")
   expect parse(file_of(["a,b,c,d,9,,,", rows.join("\n")])).testers.keys() == ["' x", "'"]
 }
+
+const runs_over = "a cell runs over more than one line. Look for a stray quote."
+
+fn file_with_notes(second: Str, third: Str) -> Text {
+  """
+    {header},notes
+    {mac_count},
+    Mac,Safari,USB,Desk,,LT-1,5,0,new reader
+    Mac,Safari,USB,Desk,,LT-2,5,0,{second}
+    Mac,Safari,USB,Desk,,LT-3,5,2,{third}
+    """
+}
+
+test "ditto marks can't swallow a row with a failure" {
+  expect complaint(file_with_notes(`"`, `"`)) == "Line 4: {runs_over}"
+  quoted = `"said ""same"", twice"`
+  expect figures(file_with_notes(quoted, quoted)) == [(40, 3, 1, 15)]
+}
