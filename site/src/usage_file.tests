@@ -331,3 +331,56 @@ test "ditto marks can't swallow a row with a failure" {
   quoted = `"said ""same"", twice"`
   expect figures(file_with_notes(quoted, quoted)) == [(40, 3, 1, 15)]
 }
+
+table Note | cell: Str {
+  empty    | ""
+  plain    | "new reader"
+  quoted   | `"said ""same"", twice"`
+  ditto    | `"`
+  opening  | `"see below`
+  closing  | `as above"`
+}
+
+table Ending | text: Str {
+  lf         | "\n"
+  crlf       | "\r\n"
+  cr         | "\r"
+}
+
+data NotedLine { before: Note, has_failed: Bool, after: Note }
+
+test "if a file opens, each of its lines is counted, wherever its notes have quotes" (
+  heading: Note,
+  lines: [NotedLine; 3],
+  ending: Ending,
+) {
+  var rows: List<Text> = ["before,{header},{heading.cell}"]
+  for number, line in lines {
+    rows.push("{line.before.cell},a,b,c,d,,{number},1,{Int(line.has_failed)},{line.after.cell}")
+  }
+
+  text = (rows + [",a,b,c,d,9,,,,"]).join(ending.text)
+  notes = lines.flat_map(line => [line.before, line.after]) + [heading]
+  if notes.all(note => note is :empty | :plain | :quoted) or complaint(text) == "accepted" {
+    expect figures(text) == [(9, 3, lines.count(line => line.has_failed), 3)]
+  }
+}
+
+test "a line break in any cell is refused, with the line on which its row starts" {
+  (row, column) = (each(0..4), each(0..9))
+  (ending, inside) = (each(Ending.all).text, each(Ending.all).text)
+  var cells = ["{header},notes", "a,b,c,d,9,,,,", ",,,,,,,,", "a,b,c,d,,k,1,0,"].map(
+    line => line.split(',').list().map(it => Text(it))
+  )
+  cells[row][column] = "\"{cells[row][column]}{inside}\""
+
+  // A blank line comes before each row.
+  text = cells.map(it => "{ending}{it.join(",")}{ending}").join("")
+  expect complaint(text) == "Line {2 * row + 2}: {runs_over}"
+}
+
+test "a stray quote is blamed on its own line, whatever it does to the rows that it runs into" {
+  rest = each(`Mac,Safari,USB,",,LT-3,5,2,`, `Mac,Safari,USB,Desk,,LT-3,5,2,"late, twice"`)
+  text = "{header},notes\n{mac_count},\nMac,Safari,USB,Desk,,LT-2,5,0,\"\n{rest}\n"
+  expect complaint(text) == "Line 3: {runs_over}"
+}
