@@ -12,7 +12,6 @@ It's written in Stet, whose pages are experimental. It has only been tried in Ch
 
 The brief doesn't settle these. Each says what the page does today.
 
-- **Should a line break inside a cell be refused?** Two stray quotes on different lines, such as ditto marks in a column of notes, are valid CSV for one long cell. The rows inside it aren't read, even one with a failure, and there's no warning. Refusing them would also refuse real notes of several lines.
 - **Should a device be able to test two combinations?** A file in which one uses two browsers, or does two tasks, is refused. Allowing it needs a rule for which group counts the device.
 - **Should a group's sheet name its failed testers first?** It lists the six busiest, so a tester that failed may be named only in the downloaded counts.
 - **Should the page ask before it drops waves?** A reload or another fleet drops them at once. They're made up, and the same settings give the same results again.
@@ -37,6 +36,7 @@ The brief doesn't settle these. Each says what the page does today.
 
 - **Spacing and invisible characters never make one device into two testers, or one combination into two.** Testers, systems, browsers, readers, tasks and headings are matched without regard to case, the spaces around them, or the characters that Unicode ignores by default, such as a zero-width space or a soft hyphen. Any run of white space counts as one space. A name with nothing left is blank, and a name is shown as it was first spelled.
 - **Nothing else is merged.** `LT 7`, `LT7` and `LT-7` are three testers, and so are names whose letters only look alike. If they're really one device, its group's ceiling will be too low. An accent may be typed as one character or two, and the `'` that a spreadsheet puts before a number or a formula isn't part of a name, so `'7` is `7`.
+- **If a file opens, every line of it that reports a failure has been counted.** So a file with a line break inside any cell is refused, with the line on which that row starts. That includes the header, and columns that aren't read. Real notes of several lines are refused too, since they can't be told from two stray quotes that have swallowed a row.
 
 ### Testers and totals
 
@@ -44,6 +44,7 @@ The brief doesn't settle these. Each says what the page does today.
 |-|-|-|
 | A group with no trials is shown as unknown | A group has no rate, is classed as unknown and is labeled "Unknown" exactly when it has no testers. The totals of unknown groups and devices count just those groups. | That each view draws these. |
 | Repeated sign-ins by one device are one tester | A device is remembered under its own name, with its sign-ins and failures added up, and a group's testers and failed testers are counts of those names. A device's next report in its group is always accepted, and adds no tester. The number of sign-ins never changes a ceiling. | Reading the file, and which spellings are one name. Generated files, some with random spaces and invisible characters, are compared with a plain count of their rows, and are written out and read back. |
+| Every line that reports a failure is counted | | Generated files with stray quotes are compared with a count of their lines, and a line break is tried in every column and the header. |
 | Downloaded counts open again | The counts of a file of up to 5 MB are themselves at most 5 MB. | That they read back as the same fleet, and the size of a made-up fleet's counts. |
 | A report changes only its own device | Only a device's first failure adds a failed tester, so a clean trial never does, and none takes a failure back. Every other tester and group stays as it was, and a refused report changes nothing. | |
 | The headline counts the whole fleet | Its testers, failed testers and sign-ins are those of all the named devices, each counted once. It says "The pilot is clean" exactly when there are testers and none has failed, and "Every combination has at least one tester" only when that's so. | That it's given the whole fleet, and the numbers in its sentences. |

@@ -77,6 +77,10 @@ fn read_rows(text: Str) -> Rows {
   if unicode.trim(text).is_empty() { fail Problem { message: "The file is empty." } }
   separator = csv.guess_separator(text)
   repaired = csv.repair(text, separator)
+  if first_row_with_line_break(repaired, separator) is some(line) {
+    fail problem_at(line, "a cell runs over more than one line. Look for a stray quote.")
+  }
+
   var reader = csv.named_reader(repaired, separator)
   reader.rename_columns(names.key)
   missing = columns.filter(column => not reader.names.has(column))
@@ -88,6 +92,22 @@ fn read_rows(text: Str) -> Rows {
   }
 
   rows
+}
+
+// Returns the line on which that row starts. Two stray quotes make one cell of all the rows between
+// them, which can also spoil the row in other ways, so this is looked for first.
+fn first_row_with_line_break(text: Str, separator: csv.Separator) -> Int? {
+  if not text.has('"') { return none }
+  var reader = csv.reader(text, separator)
+  loop {
+    has_row = reader.next() catch error {
+      // A fault on the row's first line is no line break, and is reported when the row is read.
+      return if error.line > reader.line { reader.line } else { none }
+    }
+
+    if not has_row { return none }
+    if reader.row.any(it => it.has('\n') or it.has('\r')) { return reader.line }
+  }
 }
 
 // A row that counts no devices, or reports no sign-ins, adds nothing.

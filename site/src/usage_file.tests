@@ -186,7 +186,8 @@ test "any name survives a download, whatever a spreadsheet would make of it" (pi
     " ",
     ",",
     ";",
-    "\n",
+    "\t",
+    "\u{200b}",
     `""`,
   ]
   name = `"` + picks.map(pick => pieces[pick % pieces.size]).join("") + `1"`
