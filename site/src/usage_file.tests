@@ -385,3 +385,8 @@ test "a stray quote is blamed on its own line, whatever it does to the rows that
   text = "{header},notes\n{mac_count},\nMac,Safari,USB,Desk,,LT-2,5,0,\"\n{rest}\n"
   expect complaint(text) == "Line 3: {runs_over}"
 }
+
+test "a header that lacks a column is refused with its own line" {
+  expect complaint("\n\n{header.replace(",failures", "")}\n")
+    == "Line 3: the header lacks failures."
+}
