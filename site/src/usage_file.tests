@@ -390,3 +390,26 @@ test "a header that lacks a column is refused with its own line" {
   expect complaint("\n\n{header.replace(",failures", "")}\n")
     == "Line 3: the header lacks failures."
 }
+
+test "any refusal gives the line that's at fault, however many blank lines come before it" {
+  (above, between) = (each(0, 1, 2, 30), each(0, 3))
+  (ending, separator) = (each(Ending.all).text, each(",", ";"))
+
+  // Each file has just one fault, which is on its last line.
+  rows: List<Str> = each(
+    ["system,browser,reader,task,devices"],
+    [header + ",System"],
+    [header + `,no"tes`],
+    [header, "a,b,c"],
+    [header, `a,b,c,"d,9,,,`],
+    [header, "a,b,c,,9,,,"],
+    [header, "a,b,c,d,x,,,"],
+    [header, "a,b,c,d,9,k,1,0"],
+    [header, "a,b,c,d,9,,,", "a,b,c,d,9,,,"],
+    [header, "a,b,c,d,9,,,", "a,b,c,e,,k,1,0"],
+    [header, "a,b,c,d,9,,,", "a,b,c,d,,k,1,2"],
+    [header, "a,b,c,d,1,,,", "a,b,c,d,,k,1,0", "a,b,c,d,,j,1,0"],
+  )
+  text = ending.repeat(above) + rows.join(ending.repeat(between + 1)).replace(",", separator)
+  expect complaint(text).cut(':').0 == "Line {text.split_text(ending).list().size}"
+}
