@@ -84,7 +84,9 @@ fn read_rows(text: Str) -> Rows {
   var reader = csv.named_reader(repaired, separator)
   reader.rename_columns(names.key)
   missing = columns.filter(column => not reader.names.has(column))
-  if not missing.is_empty() { fail problem_at(1, "the header lacks {missing.join(", ")}.") }
+  if not missing.is_empty() {
+    fail problem_at(reader.line, "the header lacks {missing.join(", ")}.")
+  }
 
   var rows = Rows {}
   while reader.next() {
