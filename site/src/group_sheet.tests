@@ -1,5 +1,5 @@
 import test_tabs { BrowserTab, css }
-import ./clinic { open_clinic }
+import ./clinic { open_clinic, open_counts }
 
 with test_tabs
 
@@ -60,4 +60,41 @@ test "the finding and the prospects follow the confidence" {
   inspect(tab, "Win · Edge · USB")
   expect tab.has_text(css(".finding"), "With 99% confidence, no more than 39 would fail")
   expect lines(tab, "prospects")[..2] == ["Now: ≤ 98%", "If 3 more pass: ≤ 65%"]
+}
+
+// Opens the sheet of a group of 100 devices. Each report is a tester, its sign-ins and its
+// failures.
+fn open_sheet(reports: [Text]) -> BrowserTab {
+  var text = "system,browser,reader,task,devices,tester,sign_ins,failures\n"
+  text.add("Mac,Safari,USB,Desk,100,,,\n")
+  for report in reports { text.add("Mac,Safari,USB,Desk,,{report}\n") }
+  tab = open_counts(text)
+  inspect(tab, "Mac")
+  tab
+}
+
+fn bar_widths(tab: BrowserTab) -> List<Text> {
+  List.filled_by(tab.count(css(".sign-ins")), at => {
+    tab.attribute(css(".testers .line:nth-of-type({at + 1}) .sign-ins"), "style") else "none"
+  })
+}
+
+test "testers that failed come first, however seldom they signed in" {
+  tab = open_sheet(["A,60,0", "B,50,0", "C,40,0", "D,30,0", "E,20,0", "F,10,0", "G,4,1", "H,3,2"])
+  expect lines(tab, "testers") == ["H: 3", "G: 4", "A: 60", "B: 50", "C: 40", "D: 30"]
+  expect tab.texts(css(".testers small")) == ["2 failed", "1 failed"]
+  expect bar_widths(tab) == ["5", "6.67", "100", "83.33", "66.67", "50"].map(it => "width: {it}%;")
+  expect tab.has_text(
+    css(".testers p"),
+    "These are the 2 testers that failed, and the 4 busiest of the others.",
+  )
+}
+
+test "a sheet lists 50 testers that failed, and says how many more did" {
+  tab = open_sheet(List.filled_by(53, at => "T{at + 1},1,1") + ["kiosk,900,0"])
+  expect lines(tab, "testers") == List.filled_by(50, at => "T{at + 1}: 1")
+  expect tab.has_text(
+    css(".testers p"),
+    "These are the 50 testers with the most failures. 3 more failed, and the downloaded counts name them.",
+  )
 }
