@@ -6,9 +6,8 @@ import ./combination_name { CombinationName }
 import ./dashboard
 import ./evidence { Assessed }
 import ./rollout { Group }
+import ./tester_list
 import ./wording
-
-const listed_testers = 6
 
 pub view GroupSheet(assessed: Assessed) {
   live group = assessed.group
@@ -52,14 +51,15 @@ view Prospects(assessed: Assessed) {
 }
 
 view Testers(group: Group) {
-  live testers = dashboard.current.busiest_first(group.id)
-  live most = @testers.first()?.1.sign_ins else 0
+  live testers = tester_list.choose(dashboard.current, group.id)
+  live most = @testers.first()?.trial.sign_ins else 0
 
   <section class="testers">
     <h3>"{group.sign_ins.with_noun("sign-in")} from {group.testers.with_noun("tester")}"</h3>
-    for (name, trial) in @testers[..min(listed_testers, @testers.size)] key name {
+    for line in @testers {
+      trial = line.trial
       <div class="line">
-        <span>{name}</span>
+        <span>{line.name}</span>
         <span class="rate">
           <span class="bar">
             <span class="sign-ins" style.width="{bars.percent_of(trial.sign_ins, @most)}%"></span>
@@ -72,7 +72,7 @@ view Testers(group: Group) {
       </div>
     }
     <p class="muted">
-      if @testers.size > listed_testers { "These are the {listed_testers} busiest. " }
+      if group.testers > @testers.size { "These are the {@testers.size} busiest. " }
       "A device counts as one tester, however often it signs in."
     </p>
   </section>

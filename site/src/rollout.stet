@@ -151,16 +151,6 @@ pub fn is_counted_once(
   (rollout.testers.size, rollout.groups[id].testers) == before
 }
 
-// A group's testers by name, with the most sign-ins first.
-pub fn Rollout.busiest_first(self, id: Size) -> List<(Text, Trial)> {
-  var found = List<(Text, Trial)>()
-  for name, tester in @testers {
-    if tester.group == id { found.push((name, tester.trial)) }
-  }
-
-  found.sorted_by(((_, trial)) => -trial.sign_ins)
-}
-
 fn Trial.plus(self, other: Trial) -> Trial {
   Trial { sign_ins: @sign_ins + other.sign_ins, failures: @failures + other.failures }
 }

@@ -47,12 +47,3 @@ test "a device is known again, however busy it was at first" {
   rollout.record("k", 0, passed)
   expect rollout.testers.keys() == ["k"] and rollout.groups[0].testers == 1
 }
-
-test "a group's testers are listed with the busiest first, and nobody else's" {
-  var rollout = two_groups()
-  rollout.record("quiet", 0, Trial { sign_ins: 2, failures: 1 })
-  rollout.record("kiosk", 1, Trial { sign_ins: 900, failures: 0 })
-  for _ in 0..3 { rollout.record("busy", 0, passed) }
-  expect rollout.busiest_first(0)
-    == [("busy", Trial { sign_ins: 3, failures: 0 }), ("quiet", Trial { sign_ins: 2, failures: 1 })]
-}
