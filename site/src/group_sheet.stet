@@ -52,7 +52,7 @@ view Prospects(assessed: Assessed) {
 
 view Testers(group: Group) {
   live testers = tester_list.choose(dashboard.current, group.id)
-  live most = @testers.first()?.trial.sign_ins else 0
+  live most = @testers.map(line => line.trial.sign_ins).max() else 0
 
   <section class="testers">
     <h3>"{group.sign_ins.with_noun("sign-in")} from {group.testers.with_noun("tester")}"</h3>
@@ -72,8 +72,7 @@ view Testers(group: Group) {
       </div>
     }
     <p class="muted">
-      if group.testers > @testers.size { "These are the {@testers.size} busiest. " }
-      "A device counts as one tester, however often it signs in."
+      "{wording.listed_testers(group, @testers)} A device counts as one tester, however often it signs in."
     </p>
   </section>
 }

@@ -1,4 +1,4 @@
-import test_tabs { BrowserTab, css }
+import test_tabs { BrowserTab, css, wait }
 import ./clinic { open_clinic, open_counts }
 
 with test_tabs
@@ -97,4 +97,17 @@ test "a sheet lists 50 testers that failed, and says how many more did" {
     css(".testers p"),
     "These are the 50 testers with the most failures. 3 more failed, and the downloaded counts name them.",
   )
+}
+
+test "on a phone, the end of the longest list is in reach, and its bars keep to their tracks" {
+  tab = open_sheet(List.filled_by(53, at => "T{at + 1},{100 + at * at},{60 - at}"))
+  tab.resize(390, 800)
+  tab.scroll_by(css("dialog"), 0.0, 5000.0)
+  wait(1s)
+  sentence = tab.bounding_box(css(".testers p"))
+  expect 0.0 <= sentence.y and sentence.y + sentence.height <= 800.0
+
+  tracks = tab.bounding_boxes(css(".testers .bar"))
+  expect tracks.size == 50 and tracks.all(track => track.width == tracks[0].width)
+  expect bar_widths(tab).first() == "width: 4%;" and bar_widths(tab).last() == "width: 100%;"
 }

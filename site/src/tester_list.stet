@@ -1,11 +1,21 @@
 // Chooses the testers that a group's sheet names.
 import ./rollout { Rollout, Tester, Trial }
 
+const max_failed = 50
 const usual_lines = 6
 
 pub data Listed { key name: Text, trial: Trial }
 
+// The most failures come first, and then the most sign-ins.
+spec fn ranks_no_lower(a: Trial, b: Trial) -> Bool {
+  a.failures > b.failures or (a.failures == b.failures and a.sign_ins >= b.sign_ins)
+}
+
+// Those that failed come first, and the busiest of the others fill any of the usual lines that are
+// left. Testers that tie stay in the order of their first reports.
 pub fn choose(rollout: Rollout, id: Size) -> List<Listed> {
+  require id < rollout.groups.size
+
   // Each line is one of the group's testers, with its own figures.
   claim every line in result {
     rollout.testers.get(line.name) == Tester { group: id, trial: line.trial }
@@ -18,12 +28,50 @@ pub fn choose(rollout: Rollout, id: Size) -> List<Listed> {
     }
   }
 
-  var found = List<Listed>()
-  for name, tester in rollout.testers {
-    if tester.group == id { found.push(Listed { name, trial: tester.trial }) }
+  // The lines are in order, and no tester that's left out should have come before one of them.
+  claim every at in 1..result.size { ranks_no_lower(result[at - 1].trial, result[at].trial) }
+  claim every name, tester in rollout.testers {
+    tester.group != id
+      or result.any(line => line.name == name)
+      or result.all(line => ranks_no_lower(line.trial, tester.trial))
   }
 
-  found.sort_by(line => -line.trial.sign_ins)
-  found.truncate(usual_lines)
-  found
+  // There's a line for each tester that failed, up to 50, and at least six if it has the testers.
+  spec group = rollout.groups[id]
+  claim result.size == max(min(group.failed, 50), min(group.testers, 6))
+
+  var lines = testers_of(rollout, id)
+  lines.sort_by(line => (-line.trial.failures, -line.trial.sign_ins))
+  proof failed_come_first(lines)
+  lines.truncate(rollout.groups[id].failed.clamp(usual_lines, max_failed))
+  lines
+}
+
+// All of a group's testers, in the order of their first reports.
+fn testers_of(rollout: Rollout, id: Size) -> List<Listed> {
+  require id < rollout.groups.size
+  claim every line in result {
+    rollout.testers.get(line.name) == Tester { group: id, trial: line.trial }
+  }
+
+  claim every name, tester in rollout.testers {
+    tester.group != id or result.has(Listed { name, trial: tester.trial })
+  }
+
+  claim result.size == rollout.groups[id].testers
+  claim result.count(line => line.trial.failures > 0) == rollout.groups[id].failed
+
+  rollout.testers
+    .filter((_, tester) => tester.group == id)
+    .map((name, tester) => Listed { name, trial: tester.trial })
+}
+
+// In a list with the most failures first, those that failed fill the first places.
+proof fn failed_come_first(lines: [Listed]) {
+  require every at in 1..lines.size { lines[at - 1].trial.failures >= lines[at].trial.failures }
+
+  spec failed = lines.count(line => line.trial.failures > 0)
+  claim every at, line in lines { (line.trial.failures > 0) == (at < failed) }
+
+  if lines.size > 0 { failed_come_first(lines[..lines.size - 1]) }
 }

@@ -1,7 +1,9 @@
 // Puts figures into words, without rounding a risk away.
 import ./evidence { Assessed, Confidence }
+import ./rollout { Group }
 import ./samples { Outcome }
 import ./tally { Tally }
+import ./tester_list { Listed }
 import ./wave { Wave }
 
 // A share to the nearest percent. It's only 0% for none, and only 100% for all.
@@ -48,6 +50,33 @@ pub fn finding(assessed: Assessed, confidence: Confidence) -> Text {
   tried = "{group.testers.with_commas()} of its {devices} tried the update, and {failed} failed."
   if group.still_to_come() == 0 { return "{tried} There's nobody left to test." }
   "{tried} With {confidence.percent}% confidence, no more than {most.with_commas()} would fail in all."
+}
+
+// Which of a group's testers are in its list, and how many that failed aren't.
+pub fn listed_testers(group: Group, lines: [Listed]) -> Text {
+  failed = lines.count(line => line.trial.failures > 0)
+  passed = lines.size - failed
+  more = group.failed - failed
+  if more > 0 {
+    them = if more == 1 { "it" } else { "them" }
+    return "These are the {failed} testers with the most failures. {more.with_commas()} more failed, and the downloaded counts name {them}."
+  }
+
+  if lines.size == group.testers {
+    return if lines.size == 1 {
+      "This is its only tester."
+    } else {
+      "These are all of its testers."
+    }
+  }
+
+  if failed == 0 { return "These are the {passed} busiest." }
+  failing = if failed == 1 { "the tester that failed" } else { "the {failed} testers that failed" }
+  match passed {
+    0 => "These are {failing}."
+    1 => "These are {failing}, and the busiest of the others."
+    else => "These are {failing}, and the {passed} busiest of the others."
+  }
 }
 
 // Several groups in one line.

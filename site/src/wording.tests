@@ -39,3 +39,23 @@ test "the verdict adds up the failed testers of every group" {
   expect verdict_for([(80, 5, 2), (9, 0, 0), (4000, 1200, 1001), (3, 3, 0)])
     == ("1,003 testers failed.", "Nothing is known about <1% of the devices still to come.")
 }
+
+test "the sentence under a group's testers says which are listed" {
+  (testers, failed, sentence) = each(
+    (1, 0, "This is its only tester."),
+    (6, 2, "These are all of its testers."),
+    (50, 50, "These are all of its testers."),
+    (7, 0, "These are the 6 busiest."),
+    (7, 1, "These are the tester that failed, and the 5 busiest of the others."),
+    (7, 5, "These are the 5 testers that failed, and the busiest of the others."),
+    (7, 6, "These are the 6 testers that failed."),
+    (60, 50, "These are the 50 testers that failed."),
+    (
+      51,
+      51,
+      "These are the 50 testers with the most failures. 1 more failed, and the downloaded counts name it.",
+    ),
+  )
+  rollout = rollout_of([(100, testers, failed)])
+  expect listed_testers(rollout.groups[0], tester_list.choose(rollout, 0)) == sentence
+}
