@@ -1,5 +1,5 @@
 import test_tabs { BrowserTab, css }
-import ./clinic { open_clinic }
+import ./clinic { counts_of, open_clinic, open_counts, real_systems }
 
 with test_tabs
 
@@ -63,4 +63,24 @@ test "a selection can match nothing, and doesn't outlive its fleet" {
   tab.click(css("#source"))
   tab.click("Harbor City staff")
   expect tab.count(css(".tile:not(.faded)")) == 41 and not tab.is_visible("Show everyone")
+}
+
+test "real names can be read whole, on a laptop and on a phone" {
+  tab = open_counts(counts_of(real_systems))
+  tab.resize(each(1440, 390), 900)
+  for name in tab.texts(css(".chart-row .name")) {
+    expect not tab.overflows_horizontally(css(".chart-row .name", text: name))
+  }
+}
+
+test "a chart says that it has a ninth system, which can be read and chosen" {
+  tab = open_counts(counts_of(real_systems))
+  tab.resize(each(1440, 390), 900)
+  expect tab.texts(css(".chart .more")) == ["Show 2 more"]
+  tab.click(css(".chart .more"))
+  expect tab.texts(css("[data-facet=system] .name")) == real_systems
+  expect not tab.overflows_horizontally(css(".chart-row .name", text: real_systems[8]))
+
+  choose(tab, real_systems[8])
+  expect tab.texts(css("tbody td:first-child")) == [real_systems[8]]
 }

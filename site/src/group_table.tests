@@ -1,5 +1,5 @@
 import test_tabs { BrowserTab, css }
-import ./clinic { choose_file, open_clinic, open_counts }
+import ./clinic { choose_file, counts_of, open_clinic, open_counts, real_systems }
 
 with test_tabs
 
@@ -77,4 +77,19 @@ test "a file looks the same however the fleet before it was narrowed or sorted" 
   choose_file(tab, name, newer_counts)
   shown = css("main, .selection-bar")
   expect tab.texts(shown) == open_counts(newer_counts).texts(shown)
+}
+
+// How many lines each system's name takes. The shortest is taken to have just one.
+fn system_lines(tab: BrowserTab) -> List<F64> {
+  heights = tab.bounding_boxes(css("tbody .link")).map(box => box.height)
+  heights.map(height => (height / (heights.min() else panic("there are rows"))).round())
+}
+
+test "on a laptop, no system's name takes more than two lines, and every column is in view" {
+  tab = open_counts(counts_of(real_systems))
+  tab.resize(1440, 900)
+  expect system_lines(tab).all(lines => lines <= 2.0)
+  last = tab.bounding_box(css("thead th:last-child"))
+  panel = tab.bounding_box(css("[aria-labelledby=table-title]"))
+  expect last.x + last.width <= panel.x + panel.width
 }
