@@ -1,4 +1,4 @@
-import test_tabs { BrowserTab, css }
+import test_tabs { BoundingBox, BrowserTab, css }
 import ./clinic { counts_of, open_clinic, open_counts, real_systems }
 
 with test_tabs
@@ -83,4 +83,39 @@ test "a chart says that it has a ninth system, which can be read and chosen" {
 
   choose(tab, real_systems[8])
   expect tab.texts(css("tbody td:first-child")) == [real_systems[8]]
+}
+
+fn is_inside(inner: BoundingBox, outer: BoundingBox) -> Bool {
+  outer.x <= inner.x + 0.5
+    and inner.x + inner.width <= outer.x + outer.width + 0.5
+    and outer.y <= inner.y + 0.5
+    and inner.y + inner.height <= outer.y + outer.height + 0.5
+}
+
+test "whatever the names and the screen, each row is whole, or is counted among those not shown" {
+  set_time_limit(120s)
+  (stem, count) = each(
+    ("Win ", 7),
+    ("W".repeat(12), 8),
+    ("W".repeat(38), 3),
+    ("WWWWWWWWWW ".repeat(3), 12),
+    ("身".repeat(38), 2),
+  )
+  systems = List.filled_by(count, at => "{stem}{at.zero_pad(2)}")
+  tab = open_counts(counts_of(systems))
+  for width in [320, 800, 1200] {
+    tab.resize(width, 900)
+    list = tab.bounding_box(css("[data-facet=system] .rows"))
+    names = tab.bounding_boxes(css("[data-facet=system] .name"))
+    bars = tab.bounding_boxes(css("[data-facet=system] .bar"))
+    for at, name in names {
+      expect is_inside(name, list) and not bars.any(bar => bar.overlaps(name))
+      expect not tab.overflows_horizontally(css(".chart-row .name", text: systems[at]))
+    }
+
+    expect bars.all(bar => bar.width == bars[0].width)
+    left_out = count - names.size
+    expect tab.texts(css(".chart .more"))
+      == if left_out > 0 { ["Show {left_out} more"] } else { [] }
+  }
 }

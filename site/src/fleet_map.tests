@@ -1,5 +1,5 @@
 import test_tabs { css, open_tab }
-import ./clinic { open_clinic }
+import ./clinic { counts_of, open_clinic, open_counts }
 
 with test_tabs
 
@@ -40,4 +40,14 @@ test "tiles in different bands are drawn to one scale" {
   large = tab.bounding_box(css(".tile[data-standing=strong]"))
   small = tab.bounding_box(css(".tile[data-standing=failing]"))
   expect (large.width * large.height / (small.width * small.height)).is_near(5.0, 0.02)
+}
+
+test "the map says so when it has more bands than it shows" {
+  tab = open_counts(counts_of(List.filled_by(each(9, 10, 20), at => "System {at}")))
+  for width in [390, 1440] {
+    tab.resize(width, 900)
+    (frame, last) = (tab.bounding_box(css(".bands")), tab.bounding_box(css(".band:last-child")))
+    is_cut_off = last.y + last.height > frame.y + frame.height
+    expect tab.has_text(css(".fleet-map"), "Scroll the map") == is_cut_off
+  }
 }

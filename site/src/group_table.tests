@@ -1,4 +1,4 @@
-import test_tabs { BrowserTab, css }
+import test_tabs { BrowserTab, css, open_tab }
 import ./clinic { choose_file, counts_of, open_clinic, open_counts, real_systems }
 
 with test_tabs
@@ -92,4 +92,15 @@ test "on a laptop, no system's name takes more than two lines, and every column 
   last = tab.bounding_box(css("thead th:last-child"))
   panel = tab.bounding_box(css("[aria-labelledby=table-title]"))
   expect last.x + last.width <= panel.x + panel.width
+}
+
+test "at any width, a system's name takes at most two lines, and a short one takes one" {
+  long = open_counts(counts_of(real_systems))
+  made_up = open_tab("/")
+  for width in [800, 1024, 1200] {
+    long.resize(width, 900)
+    expect system_lines(long).all(lines => lines <= 2.0)
+    made_up.resize(width, 900)
+    expect system_lines(made_up).all(lines => lines == 1.0)
+  }
 }
