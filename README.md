@@ -37,6 +37,7 @@ The brief doesn't settle these. Each says what the page does today.
 - **Nothing else is merged.** `LT 7`, `LT7` and `LT-7` are three testers, and so are names whose letters only look alike. If they're really one device, its group's ceiling will be too low. An accent may be typed as one character or two, and the `'` that a spreadsheet puts before a number or a formula isn't part of a name, so `'7` is `7`.
 - **If a file opens, every line of it that reports a failure has been counted.** So a file with a line break inside any cell is refused, with the line on which that row starts. That includes the header, and columns that aren't read. Real notes of several lines are refused too, since they can't be told from two stray quotes that have swallowed a row.
 - **A group's sheet never names a tester that passed while it leaves out one that failed.** Testers that failed come first: most failures first, then most sign-ins, then in the order of their first reports. It lists up to 50 of them, and says how many more the downloaded counts name. If fewer than six failed, the busiest of the others fill it up to six lines. Its bars are sign-ins, to the scale of the busiest that's listed.
+- **A chart shows each name whole, and says when it goes on.** If one of its names is long, they all go above their bars. It shows its seven largest rows and any that are chosen, and a button shows the rest. A map with more than nine bands scrolls, and says so. In the table, a long name wraps, but keeps room to fit on about two lines.
 
 ### Testers and totals
 
@@ -49,7 +50,7 @@ The brief doesn't settle these. Each says what the page does today.
 | A report changes only its own device | Only a device's first failure adds a failed tester, so a clean trial never does, and none takes a failure back. Every other tester and group stays as it was, and a refused report changes nothing. | |
 | A group's sheet shows who failed | Each line is one of the group's testers, with its own figures. If one that passed is listed, so is every one that failed. They're in order of failures and then sign-ins, and nobody who's left out ranks above any of them. There's a line for each that failed, up to 50, and otherwise six, or all if it has fewer. | The order of testers that tie, that none is listed twice, the bars, and the sentence below them. |
 | The headline counts the whole fleet | Its testers, failed testers and sign-ins are those of all the named devices, each counted once. It says "The pilot is clean" exactly when there are testers and none has failed, and "Every combination has at least one tester" only when that's so. | That it's given the whole fleet, and the numbers in its sentences. |
-| No group is left off a chart | Splitting groups by system, browser, reader or task puts each under its own value, and adds none. A share reads 0% only for none, and 100% only for all. | Which groups a selection keeps, the other shares, and the sizes of bars and tiles. A tiny group's tile can be too small to see. |
+| No group is left off a chart | Splitting groups by system, browser, reader or task puts each under its own value, and adds none. A share reads 0% only for none, and 100% only for all. | Which groups a selection keeps, which rows are folded away, the other shares, and the sizes of bars and tiles. A tiny group's tile can be too small to see. |
 | The pairs that were tried apart are all found | A pair is listed exactly when it's in use and each half has testers, but no tester has both. Each is listed once, with the right counts, and those with the most devices come first. | That the cards show the first four. |
 
 ### Ceilings

@@ -1,4 +1,5 @@
 // The four things that tell one kind of device from another.
+import unicode
 
 pub table Facet | label: Str {
   system        | "System"
@@ -17,6 +18,9 @@ pub fn Combination.value(self, facet: Facet) -> Str {
     :task => @task
   }
 }
+
+// A value that's too long for one line of a narrow column.
+pub fn is_long(value: Str) -> Bool { unicode.display_width(value) > 14 }
 
 pub fn Combination.values(self) -> List<Text> { [@system, @browser, @reader, @task] }
 

@@ -16,3 +16,13 @@ pub fn compare(groups: [Assessed], facet: Facet, selection: Selection) -> Compar
     whole: Tally.of(others.narrow(groups)),
   }
 }
+
+// The first `count` rows, and any later ones that are chosen, so that a choice is never hidden.
+pub fn Comparison.first_and_chosen(self, count: Int, chosen: [Text]) -> List<Segment> {
+  var kept = List<Segment>()
+  for at, row in @rows {
+    if at < count or chosen.has(row.value) { kept.push(row) }
+  }
+
+  kept
+}

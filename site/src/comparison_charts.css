@@ -25,7 +25,8 @@
   font-weight: 600;
 }
 
-.rows { max-height: 14rem; margin-inline: -0.4rem; overflow-y: auto; }
+.rows { margin-inline: -0.4rem; }
+.more { min-height: 1.75rem; font-size: 0.8rem; }
 
 .chart-row {
   display: grid;
@@ -51,11 +52,16 @@
 
 .name {
   grid-row: span 2;
-  overflow: hidden;
   font-size: 0.8rem;
-  white-space: nowrap;
-  text-overflow: ellipsis;
+  line-height: 1.2;
+  white-space: normal;
+  overflow-wrap: anywhere;
 }
+
+/* If one name is long, each goes above its bars, which keeps the chart to one scale. */
+.long-names .chart-row { grid-template-columns: minmax(0, 1fr) 1.9rem; padding-block: 5px; }
+.long-names .chart-row + .chart-row { margin-top: 0.4rem; }
+.long-names .name { grid-row: auto; grid-column: 1 / -1; }
 
 .chart-row .bar:has(.pilot) { height: 4px; }
 

@@ -7,6 +7,8 @@ import ./selection { Choice }
 import ./tally { Segment, Tally }
 import ./wording
 
+const usual_rows = 7
+
 pub view ComparisonCharts() {
   <section class="panel comparison" aria-labelledby="comparison-title">
     <header>
@@ -20,19 +22,43 @@ pub view ComparisonCharts() {
       <span><span class="swatch everyone"></span>"Share of all devices"</span>
     </p>
     <div class="charts">
-      for facet in Facet.all { <Chart facet={facet}/> }
+      for facet in Facet.all { <Chart facet={facet} key={dashboard.fleets_opened}/> }
     </div>
   </section>
 }
 
 view Chart(facet: Facet) {
+  var shows_all = false
+
   live compared = comparison.compare(dashboard.groups, facet, dashboard.selected)
+  live shown = if @shows_all { @compared.rows } else { @usual }
+  live usual = @compared.first_and_chosen(usual_rows, dashboard.selected.values(facet))
+  live more = @compared.rows.size - @usual.size
+
+  // Folding a long chart takes its button far up the page.
+  action fold() {
+    restart if running
+
+    @shows_all = false
+    await next_draw()
+    Window.scroll_into_view("more-{facet.name}")
+  }
 
   <div class="chart" role="group" aria-label={facet.label} data-facet={facet.name}>
     <h3>{facet.label}</h3>
-    <div class="rows">
-      for row in @compared.rows { <Row facet={facet} row={row} whole={@compared.whole}/> }
+    <div class="rows" class.long-names={@compared.rows.any(row => combination.is_long(row.value))}>
+      for row in @shown { <Row facet={facet} row={row} whole={@compared.whole}/> }
     </div>
+    if @more > 0 {
+      <button
+        id="more-{facet.name}"
+        class="link more"
+        aria-expanded={@shows_all}
+        on.click={if @shows_all { fold() } else { @shows_all = true }}
+      >
+        if @shows_all { "Show fewer" } else { "Show {@more} more" }
+      </button>
+    }
   </div>
 }
 

@@ -1,5 +1,5 @@
 import test_tabs { BoundingBox, BrowserTab, css }
-import ./clinic { counts_of, open_clinic, open_counts, real_systems }
+import ./clinic { choose_file, counts_of, open_clinic, open_counts, real_systems }
 
 with test_tabs
 
@@ -118,4 +118,20 @@ test "whatever the names and the screen, each row is whole, or is counted among 
     expect tab.texts(css(".chart .more"))
       == if left_out > 0 { ["Show {left_out} more"] } else { [] }
   }
+}
+
+test "folding a chart keeps a chosen row and its button in view, and a new fleet starts folded" {
+  systems = List.filled_by(60, at => "System {at}")
+  tab = open_counts(counts_of(systems))
+  tab.resize(390, 800)
+  tab.click("Show 53 more")
+  choose(tab, "System 59")
+  tab.click("Show fewer")
+  expect tab.texts(css("[data-facet=system] .name")) == systems[..7] + ["System 59"]
+  expect 0.0 <= tab.bounding_box("Show 52 more").y < 800.0
+
+  tab.click("Show 52 more")
+  tab.click("Open a file")
+  choose_file(tab, "clinic.csv", counts_of(systems))
+  expect tab.is_visible("Show 53 more")
 }

@@ -3,10 +3,14 @@
   flex: 1;
   align-content: space-between;
   gap: 0.4rem;
+  min-height: min-content;
   max-height: 48rem;
   overflow: hidden auto;
   padding-bottom: 2px;
 }
+
+.bands.scrolls { min-height: 0; }
+.goes-on { margin: 0; font-size: 0.8rem; color: var(--muted-foreground); }
 
 .band h3 { margin-bottom: 0.1rem; font-size: 0.8rem; font-weight: 600; }
 

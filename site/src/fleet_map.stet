@@ -10,8 +10,14 @@ import ./wording
 const usual_width = 680.0
 const total_height = 540.0
 
+// Any more bands than this are too tall for the map, which then scrolls.
+const max_unscrolled = 9
+
 pub view FleetMap() {
   var facet = Facet.system
+
+  live segments = tally.segments(dashboard.groups, @facet)
+  live scrolls = @segments.size > max_unscrolled
 
   <section class="panel fleet-map" aria-labelledby="map-title">
     <header>
@@ -28,11 +34,14 @@ pub view FleetMap() {
         </select>
       </label>
     </header>
-    <div class="bands">
-      for segment in tally.segments(dashboard.groups, @facet) {
-        <Band segment={segment} facet={@facet}/>
-      }
+    <div class="bands" class.scrolls={@scrolls}>
+      for segment in @segments { <Band segment={segment} facet={@facet}/> }
     </div>
+    if @scrolls {
+      <p class="goes-on">
+        "Scroll the map to see all {@segments.size.with_noun(@facet.label.lower_ascii())}."
+      </p>
+    }
     <Legend/>
   </section>
 }

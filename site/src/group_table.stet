@@ -1,7 +1,9 @@
 // The selected combinations as a table, to sort and search.
 import fields
+import unicode
 import extra/data_table { DataTable, Query }
 import ./bars { RateBar }
+import ./combination
 import ./dashboard
 import ./evidence { Assessed }
 
@@ -95,8 +97,9 @@ pub view GroupTable() {
             aria-label="Inspect {assessed.group.combination.label()}"
             on.click={dashboard.inspect(line.id)}
           >
-            {line.system}
+            <Name value={line.system}/>
           </button>
+          "browser" | "reader" | "task" => <Name value={@table.cell_text(line, field)}/>
           "standing" => <span class="standing" data-standing={assessed.standing().name}>
             {line.standing}
           </span>
@@ -111,4 +114,14 @@ pub view GroupTable() {
       }
     </DataTable>
   </section>
+}
+
+// A short name stays on one line. A long one may wrap, but keeps enough room to fit on about two,
+// so that no column is squeezed to make way for the others.
+view Name(value: Str) {
+  live room = min(unicode.display_width(value), 40) * 3 / 5
+
+  <span class="name" class.long={combination.is_long(value)} style.min-width="min({@room}ch, 25vw)">
+    {value}
+  </span>
 }
