@@ -8,13 +8,6 @@ It's written in Stet, whose pages are experimental. It has only been tried in Ch
     stet release        # writes the site to site/dist
     stet prove --thorough && stet test --thorough --scripts
 
-## Questions for the owner
-
-The brief doesn't settle these. Each says what the page does today.
-
-- **Should a device be able to test two combinations?** A file in which one uses two browsers, or does two tasks, is refused. Allowing it needs a rule for which group counts the device.
-- **Should the page ask before it drops waves?** A reload or another fleet drops them at once. They're made up, and the same settings give the same results again.
-
 ## Using it
 
 - **Read the map.** Each tile is one combination, or *group*. Its number is how high its failure rate could still be, and a hatched tile is unknown. Click one to see its testers.
@@ -31,13 +24,15 @@ The brief doesn't settle these. Each says what the page does today.
 
 ## The rules that it keeps
 
-### Names, files and lists
+### Files, names and what's shown
 
 - **Spacing and invisible characters never make one device into two testers, or one combination into two.** Testers, systems, browsers, readers, tasks and headings are matched without regard to case, the spaces around them, or the characters that Unicode ignores by default, such as a zero-width space or a soft hyphen. Any run of white space counts as one space. A name with nothing left is blank, and a name is shown as it was first spelled.
 - **Nothing else is merged.** `LT 7`, `LT7` and `LT-7` are three testers, and so are names whose letters only look alike. If they're really one device, its group's ceiling will be too low. An accent may be typed as one character or two, and the `'` that a spreadsheet puts before a number or a formula isn't part of a name, so `'7` is `7`.
+- **A device belongs to one combination,** with its usual browser and main task. A file that has a tester in two is refused, with the line.
 - **If a file opens, every line of it that reports a failure has been counted.** So a file with a line break inside any cell is refused, with the line on which that row starts. That includes the header, and columns that aren't read. Real notes of several lines are refused too, since they can't be told from two stray quotes that have swallowed a row.
 - **A group's sheet never names a tester that passed while it leaves out one that failed.** Testers that failed come first: most failures first, then most sign-ins, then in the order of their first reports. It lists up to 50 of them, and says how many more the downloaded counts name. If fewer than six failed, the busiest of the others fill it up to six lines. Its bars are sign-ins, to the scale of the busiest that's listed.
 - **A chart shows each name whole, and says when it goes on.** If one of its names is long, they all go above their bars. It shows its seven largest rows and any that are chosen, and a button shows the rest. A map with more than nine bands scrolls, and says so. In the table, a long name wraps, but keeps room to fit on about two lines.
+- **The page doesn't ask before it drops waves,** on a reload or for another fleet. They're made up, and the same settings give the same results again.
 
 ### Testers and totals
 
@@ -85,7 +80,6 @@ The brief doesn't settle these. Each says what the page does today.
 - **A failure rate is a share of devices,** and a device has failed if any of its sign-ins did.
 - **A ceiling is the exact one-sided hypergeometric bound,** at 90%, 95% or 99% confidence, but allows for at least one more failure while any device is still to come. It's worked out in whole numbers, rounded toward caution. It assumes that a group's testers are a random pick of it, and the confidence is for each group alone.
 - **Ceilings are never pooled.** A rate for all of macOS would let its tested groups vouch for its untested ones, so a total shows how its devices divide by evidence.
-- **A device belongs to one combination,** with its usual browser and main task. A file that has a tester in two is refused, with the line.
 
 ## The code
 
