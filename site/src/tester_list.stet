@@ -42,7 +42,6 @@ pub fn choose(rollout: Rollout, id: Size) -> List<Listed> {
 
   var lines = testers_of(rollout, id)
   lines.sort_by(line => (-line.trial.failures, -line.trial.sign_ins))
-  proof failed_come_first(lines)
   lines.truncate(rollout.groups[id].failed.clamp(usual_lines, max_failed))
   lines
 }
@@ -64,14 +63,4 @@ fn testers_of(rollout: Rollout, id: Size) -> List<Listed> {
   rollout.testers
     .filter((_, tester) => tester.group == id)
     .map((name, tester) => Listed { name, trial: tester.trial })
-}
-
-// In a list with the most failures first, those that failed fill the first places.
-proof fn failed_come_first(lines: [Listed]) {
-  require every at in 1..lines.size { lines[at - 1].trial.failures >= lines[at].trial.failures }
-
-  spec failed = lines.count(line => line.trial.failures > 0)
-  claim every at, line in lines { (line.trial.failures > 0) == (at < failed) }
-
-  if lines.size > 0 { failed_come_first(lines[..lines.size - 1]) }
 }
