@@ -43,7 +43,7 @@ It's written in Stet, whose pages are experimental. It has only been tried in Ch
 | Every line that reports a failure is counted | | Generated files with stray quotes are compared with a count of their lines, and a line break is tried in every column and the header. |
 | Downloaded counts open again | The counts of a file of up to 5 MB are themselves at most 5 MB. | That they read back as the same fleet, and the size of a made-up fleet's counts. |
 | A report changes only its own device | Only a device's first failure adds a failed tester, so a clean trial never does, and none takes a failure back. Every other tester and group stays as it was, and a refused report changes nothing. | |
-| A group's sheet shows who failed | Each line is one of the group's testers, with its own figures. If one that passed is listed, so is every one that failed. They're in order of failures and then sign-ins, and nobody who's left out ranks above any of them. There's a line for each that failed, up to 50, and otherwise six, or all if it has fewer. | The order of testers that tie, that none is listed twice, the bars, and the sentence below them. |
+| A group's sheet shows who failed | Each line is one of the group's testers, with its own figures. If one that passed is listed, so is every one that failed. They're in order of failures and then sign-ins, and nobody who's left out ranks above any of them. It has as many lines as testers that failed, up to 50, but at least six if the group has that many testers. | The order of testers that tie, that none is listed twice, the bars, and the sentence below them. |
 | The headline counts the whole fleet | Its testers, failed testers and sign-ins are those of all the named devices, each counted once. It says "The pilot is clean" exactly when there are testers and none has failed, and "Every combination has at least one tester" only when that's so. | That it's given the whole fleet, and the numbers in its sentences. |
 | No group is left off a chart | Splitting groups by system, browser, reader or task puts each under its own value, and adds none. A share reads 0% only for none, and 100% only for all. | Which groups a selection keeps, which rows are folded away, the other shares, and the sizes of bars and tiles. A tiny group's tile can be too small to see. |
 | The pairs that were tried apart are all found | A pair is listed exactly when it's in use and each half has testers, but no tester has both. Each is listed once, with the right counts, and those with the most devices come first. | That the cards show the first four. |

@@ -47,8 +47,14 @@ pub fn open_clinic() -> BrowserTab {
 
 // Systems as a real inventory names them. The last has 40 characters.
 pub const real_systems: List<Text> = [
-  "Windows 11 Enterprise 23H2", "Windows 11 Enterprise 24H2", "Windows 10 Enterprise LTSC 2021",
-  "macOS 15 Sequoia", "macOS 14 Sonoma", "iPadOS 18", "ChromeOS 131", "Ubuntu 24.04 LTS",
+  "Windows 11 Enterprise 23H2",
+  "Windows 11 Enterprise 24H2",
+  "Windows 10 Enterprise LTSC 2021",
+  "macOS 15 Sequoia",
+  "macOS 14 Sonoma",
+  "iPadOS 18",
+  "ChromeOS 131",
+  "Ubuntu 24.04 LTS",
   "Windows 11 Enterprise multi-session 24H2",
 ]
 
@@ -57,7 +63,9 @@ pub fn counts_of(systems: [Text]) -> Text {
   var text = "system,browser,reader,task,devices,tester,sign_ins,failures\n"
   for at, system in systems {
     devices = 100 * (systems.size - at)
-    text.add("{system},Microsoft Edge 131,Broadcom built-in contact,Remote access VPN,{devices},,,\n")
+    text.add(
+      "{system},Microsoft Edge 131,Broadcom built-in contact,Remote access VPN,{devices},,,\n"
+    )
   }
 
   text
