@@ -20,7 +20,12 @@ It's written in Stet, whose pages are experimental. It has only been tried in Ch
       macOS,Safari,USB reader,Desk sign-in,540,,,
       macOS,Safari,USB reader,Desk sign-in,,MAC-017,26,0
 
-- **Download the counts,** from "Open a file", to add to them in a spreadsheet. In both downloads, a name that looks like a number or a formula gets a `'` in front, which the page takes off again. If the counts would come to more than 5 MB, you get the file that you opened, unchanged.
+  A tester's row may give the `build` that its sign-ins ran on, and a count's row may give the build that its combination was last `fixed_in`. Each is a whole number from 1 to 10,000,000, and is ignored on the other kind of row. A blank or missing build is 1, but is refused for a fixed combination.
+- **Add results** to a fleet from a file, with the button in "The next wave". They're a file of testers' rows, which needs no `devices` column. The page says how many testers were added, how many newly failed, and how many rows were set aside.
+- **Mark a failing group as fixed,** in its sheet. Its trials from earlier builds are set aside, and the devices that failed await a retest. Undo takes back results and fixes as it does waves.
+- **Download the counts,** from "Open a file", to keep them or to add to them in a spreadsheet. They hold every result, build and fix, and the page says when a file's fleet has changes that haven't been downloaded. In both downloads, a name that looks like a number or a formula gets a `'` in front, which the page takes off again. If nothing has changed and the counts would come to more than 5 MB, you get the file that you opened.
+
+**A fix is taken on your word.** The page can't tell that a build mends anything. It sets the failures aside as soon as you say so, and only retests can show that you were right. **And a new build could break a group whose older evidence still counts.** A fix sets aside only its own group's trials, so every other group keeps its ceiling, even if none of its testers has run the new build.
 
 ## The rules that it keeps
 
@@ -31,8 +36,18 @@ It's written in Stet, whose pages are experimental. It has only been tried in Ch
 - **A device belongs to one combination,** with its usual browser and main task. A file that has a tester in two is refused, with the line.
 - **If a file opens, every line of it that reports a failure has been counted.** So a file with a line break inside any cell is refused, with the line on which that row starts. That includes the header, and columns that aren't read. Real notes of several lines are refused too, since they can't be told from two stray quotes that have swallowed a row.
 - **A group's sheet never names a tester that passed while it leaves out one that failed.** Testers that failed come first: most failures first, then most sign-ins, then in the order of their first reports. It lists up to 50 of them, and says how many more the downloaded counts name. If fewer than six failed, the busiest of the others fill it up to six lines. Its bars are sign-ins, to the scale of the busiest that's listed.
-- **A chart shows each name whole, and says when it goes on.** If one of its names is long, they all go above their bars. It shows its seven largest rows and any that are chosen, and a button shows the rest. A map with more than nine bands scrolls, and says so. In the table, a long name wraps, but keeps room to fit on about two lines.
-- **The page doesn't ask before it drops waves,** on a reload or for another fleet. They're made up, and the same settings give the same results again.
+- **A chart shows each name whole, and says when it goes on.** If one of its names is long, they all go above their bars. It shows its seven largest rows and any that are chosen, and a button shows the rest. A map that has more bands than fit scrolls, and says so. Beside taller charts, the map grows to their height. In the table, a long name wraps, but keeps room to fit on about two lines.
+- **The page doesn't ask before it drops a fleet,** on a reload or for another fleet. A made-up fleet gives the same results again. A file's fleet has a notice for as long as it differs from what was last opened or downloaded, so an Undo after a download counts as a change too.
+
+### Results, builds and fixes
+
+- **A trial counts unless it's from a build before its own group's fix,** in whatever order results and fixes arrive. One that's *set aside*, whether it passed or failed, counts in no figure, chart, ceiling or wave. A group with no other trials is unknown.
+- **However many files and builds name it, a device is at most one tester.** One whose trials are set aside may test again, but still belongs to its combination, which can't have more named devices than it contains.
+- **The downloaded counts open as the same fleet, with the same fixes and retests.** They have a row for each device and build, and have the columns `build` and `fixed_in` once there's a fix or a build other than 1. Results or a fix that would take them over 5 MB are refused.
+- **Results are added whole, or not at all.** They're read by the rules for counts, and their names are matched with the fleet's. A count of devices, even of 0, a combination that isn't in the fleet, or a file with no sign-ins is refused. As in the counts, a row with no sign-ins adds nothing, so it isn't matched or set aside. Adding a file twice adds its sign-ins twice.
+- **A fix is in a higher build than any on which its group has failed,** and the next one is offered. So a group that has failed on build 10,000,000 can't be fixed. A `fixed_in` in the counts is taken as it stands, and failures on that build or later count.
+- **A device awaits a retest** if it failed before its group's fix, and has no trial on that build or later. The sheet names up to 50, in the order of testers that failed, going by their trials that are set aside. The headline begins with how many there are, unless a tester has failed.
+- **In a made-up fleet a fix always works.** The group's later waves run on its build, and pass. They go first to the devices that await a retest, then to the others whose trials were set aside, and then to new ones.
 
 ### Testers and totals
 
