@@ -59,7 +59,9 @@ tested claim every ask in @proposed.asks {
     and ask.group.testers + ask.devices <= (wave_limits.target else 0)
 }
 
-tested claim @fleet.testers == @current.testers.size and @fleet.groups == @current.groups.size
+tested claim @fleet.groups == @current.groups.size
+  and @fleet.testers == @current.devices.count((_, it) => @current.groups[it.group].has_tester(it))
+
 tested claim Tally.of(@forecast).testers == @fleet.testers + @proposed.size()
 tested claim every it in @groups { it.ceiling == evidence.ceiling(it.group, @confidence) }
 tested claim every it in @forecast { it.ceiling == evidence.ceiling(it.group, @confidence) }

@@ -1,5 +1,6 @@
 import ./combination { Combination }
-import ./rollout { Group, Rollout, Trial }
+import ./device { Trial }
+import ./rollout { Group, Rollout }
 
 const office = Combination { system: "Windows", browser: "Edge", reader: "Slot", task: "Desk" }
 

@@ -1,5 +1,6 @@
-// Who is in the fleet, and which of them have tried the update.
+// Who is in the fleet, which of them have tried the update, and which of those trials count.
 import ./combination { Combination }
+import ./device { Build, Device, Trial }
 
 // All the devices that share one combination. `id` is the group's place in its rollout.
 pub data Group {
@@ -9,6 +10,7 @@ pub data Group {
   testers: Int = 0,
   failed: Int = 0,
   sign_ins: Int = 0,
+  fixed_in: Build? = none,
 } where devices >= 1 and 0 <= failed <= testers <= devices
 
 pub fn Group.still_to_come(self) -> Int {
@@ -17,140 +19,237 @@ pub fn Group.still_to_come(self) -> Int {
   @devices - @testers
 }
 
-// What one device did, in one sign-in or in many.
-pub data Trial { sign_ins: Int, failures: Int } where sign_ins >= 1 and 0 <= failures <= sign_ins
+// Trials from builds before this one are set aside.
+pub fn Group.first_build(self) -> Build {
+  claim every build: Build { (build < result) == (@fixed_in is some(fix) and build < fix) }
 
-// A device that has tried the update, with all of its trials added up.
-pub data Tester { group: Size, trial: Trial }
+  @fixed_in else 1
+}
 
-pub fn Tester.has_failed(self) -> Bool {
-  claim result == (@trial.failures != 0)
+pub fn Group.has_tester(self, device: Device) -> Bool {
+  device.group == @id and device.has_tried_since(@first_build())
+}
 
-  @trial.failures > 0
+pub fn Group.has_failed_tester(self, device: Device) -> Bool {
+  device.group == @id and device.has_failed_since(@first_build())
+}
+
+fn Group.sign_ins_of(self, device: Device) -> Int {
+  if device.group == @id { device.sign_ins_since(@first_build()) } else { 0 }
 }
 
 pub type Refusal = counted_twice | in_another_group | too_many_testers
+pub type FixRefusal = not_failing | too_early(failed_on: Build)
 
-// Testers are kept by the name of their device, so no device can be here twice.
-pub type Rollout { pub readonly groups: List<Group>, pub readonly testers: Map<Text, Tester> }
+// Devices are kept by name, so none can be here twice.
+pub type Rollout {
+  pub readonly groups: List<Group>,
+  pub readonly devices: Map<Text, Device>,
+
+  // How many of each group's devices are named here, whether or not they're testers.
+  named: List<Int>,
+}
   claim every id, group in @groups { group.id == id }
   claim every later in 0..@groups.size {
     every earlier in 0..later { @groups[earlier].combination != @groups[later].combination }
   }
-  claim every _, tester in @testers { tester.group < @groups.size }
-  // A group's figures count devices, however often each of them signed in.
+  claim every _, device in @devices { device.group < @groups.size }
+  // No group has more named devices than it contains.
+  claim @named.size == @groups.size
   claim every id, group in @groups {
-    group.testers == @testers.values().count(tester => tester.group == id)
+    @named[id] == @devices.values().count(device => device.group == id)
+      and @named[id] <= group.devices
   }
-  claim every id, group in @groups {
-    group.failed == @testers.values().count(tester => tester.group == id and tester.has_failed())
+  // A group's figures count devices, however often each of them signed in, and on however many
+  // builds. They follow from its trials and its fix alone, so the order of those can't matter.
+  claim every group in @groups {
+    group.testers == @devices.values().count(device => group.has_tester(device))
   }
-  claim every id, group in @groups {
-    group.sign_ins
-      == @testers.values().sum(tester => if tester.group == id { tester.trial.sign_ins } else { 0 })
+  claim every group in @groups {
+    group.failed == @devices.values().count(device => group.has_failed_tester(device))
   }
-  // Nor is any tester left out of the whole fleet's figures, or counted in two groups.
-  claim @groups.sum(group => group.testers) == @testers.size
-  claim @groups.sum(group => group.failed) == @testers.values().count(Tester.has_failed)
-  claim @groups.sum(group => group.sign_ins) == @testers.values().sum(it => it.trial.sign_ins)
+  claim every group in @groups {
+    group.sign_ins == @devices.values().sum(device => group.sign_ins_of(device))
+  }
 
-pub fn Rollout.new() -> Rollout { Rollout { groups: [], testers: Map() } }
+pub fn Rollout.new() -> Rollout { Rollout { groups: [], devices: Map(), named: [] } }
 
 // Adds a group that nobody has tested yet, and returns its id.
-pub fn Rollout.add_group(edit self, combination: Combination, devices: Int) -> Size {
+pub fn Rollout.add_group(
+  edit self,
+  combination: Combination,
+  devices: Int,
+  fixed_in: Build? = none,
+) -> Size {
   require devices >= 1
   claim fails == any group in old @groups { group.combination == combination }
   claim if succeeds {
-    @groups == old @groups + [Group { id: result, combination, devices }]
+    @groups == old @groups + [Group { id: result, combination, devices, fixed_in }]
   }
 
-  claim if fails { identical(self, old self) } else { identical(@testers, old @testers) }
+  claim if fails { identical(self, old self) } else { identical(@devices, old @devices) }
 
   if @groups.any(group => group.combination == combination) { fail Refusal.counted_twice }
   id = @groups.size
-  @groups.push(Group { id, combination, devices })
+  @groups.push(Group { id, combination, devices, fixed_in })
+  @named.push(0)
   id
 }
 
-// Records a device's sign-ins. Only its first make it a tester.
-pub fn Rollout.record(edit self, device: Str, id: Size, trial: Trial) {
+// Records a device's sign-ins on a build. Only the first that count make it a tester.
+pub fn Rollout.record(edit self, name: Str, id: Size, trial: Trial, build: Build = 1) {
   require id < @groups.size
-  claim succeeds == match (old @testers).get(device) {
-    some(tester) => tester.group == id
-    none => old @groups[id].testers < old @groups[id].devices
+  spec known = (old @devices).get(name)
+  spec group_before = old @groups[id]
+  claim succeeds == match known {
+    some(device) => device.group == id
+    none => (old @devices).values().count(device => device.group == id) < group_before.devices
   }
 
   claim if fails { identical(self, old self) }
   claim @groups.size == old @groups.size
-  claim if succeeds {
-    @groups[id].testers == old @groups[id].testers + Int(not (old @testers).has(device))
+
+  // A trial counts unless it's from a build before its own group's fix.
+  spec counts = not (group_before.fixed_in is some(fix) and build < fix)
+  spec was_tester = known is some(device) and group_before.has_tester(device)
+  claim if not counts { @groups == old @groups }
+  claim if succeeds and counts {
+    @groups[id].testers == group_before.testers + Int(not was_tester)
+      and @groups[id].sign_ins == group_before.sign_ins + trial.sign_ins
   }
 
   // Signing in again never adds a tester to any group, and never takes back a failure.
   claim every at, before in old @groups {
     @groups[at].devices == before.devices
       and @groups[at].failed >= before.failed
-      and if (old @testers).has(device) or at != id { @groups[at].testers == before.testers }
+      and if was_tester or at != id { @groups[at].testers == before.testers }
   }
 
-  claim if succeeds and trial.failures > 0 { @groups[id].failed > 0 }
+  claim if succeeds and counts and trial.failures > 0 { @groups[id].failed > 0 }
 
-  // The device is remembered under its own name, with these sign-ins added to its earlier ones.
-  spec earlier = (old @testers).get(device)
+  // The device is remembered under its own name, with these sign-ins added to its earlier ones on
+  // that build, even if they're set aside.
+  spec earlier = known?.trials.get(build)
   claim if succeeds {
-    @testers.get(device) is some(tester)
-      and tester.group == id
-      and tester.trial.sign_ins == (earlier?.trial.sign_ins else 0) + trial.sign_ins
-      and tester.trial.failures == (earlier?.trial.failures else 0) + trial.failures
+    @devices.get(name) is some(device)
+      and device.group == id
+      and device.trials.get(build) is some(total)
+      and total.sign_ins == (earlier?.sign_ins else 0) + trial.sign_ins
+      and total.failures == (earlier?.failures else 0) + trial.failures
+      and every other: Build {
+        other == build or device.trials.get(other) == known?.trials.get(other)
+      }
   }
 
-  // Nobody else is added, forgotten or changed, and nor is any other group.
+  // Nobody else is added, forgotten or changed, and nor is any other group, or any fix.
   claim every other: Text {
-    other == device or @testers.get(other) == (old @testers).get(other)
+    other == name or identical(@devices.get(other), (old @devices).get(other))
   }
 
   claim every at, before in old @groups {
-    @groups[at].combination == before.combination and (at == id or @groups[at] == before)
+    @groups[at].combination == before.combination
+      and @groups[at].fixed_in == before.fixed_in
+      and (at == id or @groups[at] == before)
   }
 
-  // Only a device's first failure adds a failed tester, so a clean trial never does.
-  spec is_first_failure = trial.failures > 0 and (earlier?.trial.failures else 0) == 0
+  // Only a device's first failure that counts adds a failed tester, so a clean trial never does.
+  spec had_failed = known is some(device) and group_before.has_failed_tester(device)
   claim if succeeds {
-    @groups[id].failed == old @groups[id].failed + Int(is_first_failure)
+    @groups[id].failed
+      == group_before.failed + Int(counts and trial.failures > 0 and not had_failed)
   }
 
-  if @testers.get(device) is some(known) {
-    if known.group != id { fail Refusal.in_another_group }
-    if trial.failures > 0 and not known.has_failed() { @groups[id].failed += 1 }
-    @testers[device] = Tester { group: id, trial: known.trial.plus(trial) }
+  first = @groups[id].first_build()
+  var is_new_tester = true, is_new_failure = trial.failures > 0
+  if edit @devices.get(name) is some(device) {
+    if device.group != id { fail Refusal.in_another_group }
+    if device.has_tried_since(first) { is_new_tester = false }
+    if device.has_failed_since(first) { is_new_failure = false }
+    device.add(build, trial)
   } else {
-    if @groups[id].still_to_come() == 0 { fail Refusal.too_many_testers }
-    @groups[id].testers += 1
-    if trial.failures > 0 { @groups[id].failed += 1 }
-    @testers[device] = Tester { group: id, trial }
+    if @named[id] == @groups[id].devices { fail Refusal.too_many_testers }
+    @named[id] += 1
+    @devices[name] = Device(id, build, trial)
   }
 
+  if build < first { return }
+  if is_new_tester { @groups[id].testers += 1 }
+  if is_new_failure { @groups[id].failed += 1 }
   @groups[id].sign_ins += trial.sign_ins
 }
 
+// The highest build on which a group has failed, or none if it isn't failing.
+pub fn Rollout.failed_on(self, id: Size) -> Build? {
+  require id < @groups.size
+  claim (result is none) == (@groups[id].failed == 0)
+  claim if result is some(highest) {
+    every build: Build {
+      (build <= highest)
+        == any _, device in @devices { device.group == id and device.has_failed_since(build) }
+    }
+  }
+
+  if @groups[id].failed == 0 { return none }
+  var highest = @groups[id].first_build()
+  for _, device in @devices {
+    if device.group == id and device.latest_failure is some(build) { highest = max(highest, build) }
+  }
+
+  highest
+}
+
+// Takes it on trust that a build fixes a failing group, and sets its earlier trials aside.
+pub fn Rollout.fix(edit self, id: Size, build: Build) {
+  require id < @groups.size
+  claim succeeds
+    == (old @groups[id].failed > 0 and every _, device in old @devices {
+      device.group != id or not device.has_failed_since(build)
+    })
+
+  claim if fails { identical(self, old self) }
+  claim if succeeds { @groups[id].fixed_in == build and @groups[id].failed == 0 }
+
+  // No trial is forgotten, none that was set aside comes back, and other groups keep their
+  // evidence.
+  claim identical(@devices, old @devices)
+  claim @groups.size == old @groups.size
+  claim every at, before in old @groups {
+    @groups[at].combination == before.combination
+      and @groups[at].devices == before.devices
+      and @groups[at].first_build() >= before.first_build()
+      and (at == id or @groups[at] == before)
+  }
+
+  highest = @failed_on(id) else fail FixRefusal.not_failing
+  if build <= highest { fail FixRefusal.too_early(highest) }
+  fixed = Group { ..@groups[id], fixed_in: build, failed: 0 }
+  devices = @devices.values()
+  @groups[id] = Group {
+    ..fixed,
+    testers: devices.count(device => fixed.has_tester(device)),
+    sign_ins: devices.sum(device => fixed.sign_ins_of(device)),
+  }
+}
+
 // A rule about two calls, which is only here to be proved. Whatever a device reports the first
-// time, its next report is accepted and adds no tester.
+// time, its next report is accepted, and the two add at most one tester. If the first counts, the
+// next adds none.
 pub fn is_counted_once(
   take rollout: Rollout,
-  device: Str,
+  name: Str,
   id: Size,
-  first: Trial,
-  next: Trial,
+  first: (Trial, Build),
+  next: (Trial, Build),
 ) -> Bool {
   require id < rollout.groups.size
   claim result
 
-  rollout.record(device, id, first) catch _ { return true }
-  before = (rollout.testers.size, rollout.groups[id].testers)
-  rollout.record(device, id, next) catch _ { return false }
-  (rollout.testers.size, rollout.groups[id].testers) == before
-}
-
-fn Trial.plus(self, other: Trial) -> Trial {
-  Trial { sign_ins: @sign_ins + other.sign_ins, failures: @failures + other.failures }
+  at_start = rollout.groups[id].testers
+  rollout.record(name, id, first.0, build: first.1) catch _ { return true }
+  (named, between) = (rollout.devices.size, rollout.groups[id].testers)
+  rollout.record(name, id, next.0, build: next.1) catch _ { return false }
+  group = rollout.groups[id]
+  rollout.devices.size == named
+    and group.testers <= at_start + 1
+    and (first.1 < group.first_build() or group.testers == between)
 }

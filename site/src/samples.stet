@@ -2,7 +2,8 @@
 import csv
 import random
 import ./combination { Combination }
-import ./rollout { Rollout, Trial }
+import ./device { Trial }
+import ./rollout { Rollout }
 import ./wave { Wave }
 
 const city_rows: Str = embed "samples/city.csv"
@@ -77,6 +78,6 @@ pub fn Sample.run(self, edit rollout: Rollout, wave: Wave) -> Outcome {
 }
 
 fn add_tester(edit rollout: Rollout, id: Size, trial: Trial) {
-  device = "device-{(rollout.testers.size + 1).zero_pad(4)}"
+  device = "device-{(rollout.devices.size + 1).zero_pad(4)}"
   rollout.record(device, id, trial) catch _ { panic("a sample has more testers than devices") }
 }

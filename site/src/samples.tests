@@ -5,11 +5,11 @@ test "each pilot is clean, and its first wave finds a fault" {
   var rollout = sample.pilot()
   expect rollout.groups.all(group => group.failed == 0)
 
-  before = rollout.testers.size
+  before = rollout.devices.size
   outcome = sample.run(edit rollout, wave.propose(rollout, 100, 10))
-  expect rollout.testers.size == before + 100
+  expect rollout.devices.size == before + 100
   expect outcome.devices == 100 and outcome.failed > 0
-  expect outcome.failed == rollout.testers.count((_, tester) => tester.has_failed())
+  expect outcome.failed == rollout.devices.count((_, device) => device.has_failed_since(1))
   expect outcome.failing_groups == rollout.groups.count(group => group.failed > 0)
 }
 

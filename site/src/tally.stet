@@ -2,7 +2,7 @@
 // group vouch for an untested one.
 import ./combination { Facet }
 import ./evidence { Assessed, Standing }
-import ./rollout { Rollout, Tester }
+import ./rollout { Rollout }
 
 pub data Tally {
   groups: Int,
@@ -40,13 +40,18 @@ pub fn Tally.of(groups: [Assessed]) -> Tally {
   }
 }
 
-// The headline counts devices by name: each that has tried the update once, and each that has ever
-// failed once.
+// The headline counts devices by name: each that has tried the update once, and each that has
+// failed once. A device's trials count from its own group's fix on.
 pub proof fn headline_counts_devices(rollout: Rollout, groups: [Assessed]) {
   require groups.map(it => it.group) == rollout.groups
-  claim Tally.of(groups).testers == rollout.testers.size
-  claim Tally.of(groups).failed == rollout.testers.values().count(Tester.has_failed)
-  claim Tally.of(groups).sign_ins == rollout.testers.values().sum(it => it.trial.sign_ins)
+
+  spec devices = rollout.devices.values()
+  claim Tally.of(groups).testers
+    == devices.count(it => it.has_tried_since(rollout.groups[it.group].first_build()))
+  claim Tally.of(groups).failed
+    == devices.count(it => it.has_failed_since(rollout.groups[it.group].first_build()))
+  claim Tally.of(groups).sign_ins
+    == devices.sum(it => it.sign_ins_since(rollout.groups[it.group].first_build()))
 }
 
 pub fn Tally.still_to_come(self) -> Int {

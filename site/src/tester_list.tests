@@ -45,8 +45,8 @@ test "any group's list matches one that's picked line by line" (reports: List<Re
   }
 
   var own = List<Listed>()
-  for name, tester in rollout.testers {
-    if tester.group == 0 { own.push(Listed { name, trial: tester.trial }) }
+  for name, device in rollout.devices {
+    if device.group == 0 { own.push(Listed { name, trial: device.trials[1] }) }
   }
 
   expect choose(rollout, 0) == expected_lines(own)

@@ -3,8 +3,9 @@
 import csv
 import unicode
 import ./combination { Combination }
+import ./device { Trial }
 import ./names
-import ./rollout { Refusal, Rollout, Trial }
+import ./rollout { Refusal, Rollout }
 import ./wave { Wave }
 
 const columns: List<Text> = [
@@ -186,9 +187,9 @@ fn write(rollout: Rollout) -> Text {
     out.write_row(group.combination.values() + ["{group.devices}", "", "", ""])
   }
 
-  for name, tester in rollout.testers {
-    for part in split_into_rows(tester.trial) {
-      values = rollout.groups[tester.group].combination.values()
+  for name, device in rollout.devices {
+    for part in split_into_rows(device.total_since(1)) {
+      values = rollout.groups[device.group].combination.values()
       out.write_row(values + ["", name, "{part.sign_ins}", "{part.failures}"])
     }
   }

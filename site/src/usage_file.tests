@@ -102,7 +102,7 @@ test "a busy device is still one tester when it reports again" {
 test "a name is one tester in any case, with any spaces around it, however its accents are typed" {
   names = ["Zoé", "ZOÉ", "zoe\u{301}", "\u{a0}zoé\t", "\"zoé\"", "Zoe"]
   rows = names.map(name => "a,b,c,d,,{name},1,0")
-  expect parse(file_of(["a,b,c,d,9,,,", rows.join("\n")])).testers.keys() == ["Zoé", "Zoe"]
+  expect parse(file_of(["a,b,c,d,9,,,", rows.join("\n")])).devices.keys() == ["Zoé", "Zoe"]
 }
 
 test "a tester with more sign-ins than one row may hold survives a download" {
@@ -216,7 +216,7 @@ test "a device is one tester, whatever space or invisible character its name was
   rows = ["LT 7", "LT  7", "LT\u{a0}7", "LT 7\u{200b}"].map(it => "Mac,Safari,USB,Desk,,{it},5,0")
   text = file_of([mac_count, rows.join("\n")])
   expect figures(text) == [(40, 1, 0, 20)]
-  expect parse(text).testers.keys() == ["LT 7"]
+  expect parse(text).devices.keys() == ["LT 7"]
 }
 
 test "a name with nothing visible in it is blank" {
@@ -312,7 +312,7 @@ test "however names are spaced, a file has one group and one tester for each, an
 
 test "a name that starts with ' is the same name with a tab after that as with a space" {
   rows = ["' x", "'\tx", "'", "'\t"].map(name => "a,b,c,d,,{name},1,0")
-  expect parse(file_of(["a,b,c,d,9,,,", rows.join("\n")])).testers.keys() == ["' x", "'"]
+  expect parse(file_of(["a,b,c,d,9,,,", rows.join("\n")])).devices.keys() == ["' x", "'"]
 }
 
 const runs_over = "a cell runs over more than one line. Look for a stray quote."

@@ -1,5 +1,5 @@
+import ./device { Trial }
 import ./helpers { rollout_of }
-import ./rollout { Trial }
 
 // Each ask, as its group's id and its number of devices.
 fn asked(counts: [(Int, Int, Int)], limit: Limit, target: Target) -> List<(Int, Int)> {
