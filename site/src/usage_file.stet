@@ -3,14 +3,16 @@
 import csv
 import unicode
 import ./combination { Combination }
-import ./device { Trial }
+import ./device { Build, Trial, max_build }
 import ./names
-import ./rollout { Refusal, Rollout }
+import ./rollout { Group, Refusal, Rollout }
 import ./wave { Wave }
 
 const columns: List<Text> = [
   "system", "browser", "reader", "task", "devices", "tester", "sign_ins", "failures",
 ]
+
+const build_columns: List<Text> = ["build", "fixed_in"]
 
 // These keep the page responsive, and its sums far from overflowing.
 pub const max_megabytes = 5
@@ -29,8 +31,8 @@ pub data Problem { message: Text }
 
 fn problem_at(line: Int, message: Str) -> Problem { Problem { message: "Line {line}: {message}" } }
 
-data Count { line: Int, combination: Combination, devices: Int }
-data Report { line: Int, combination: Combination, tester: Text, trial: Trial }
+data Count { line: Int, combination: Combination, devices: Int, fixed_in: Build? }
+data Report { line: Int, combination: Combination, tester: Text, trial: Trial, build: Build? }
 
 type Rows {
   counts: List<Count> = [],
@@ -48,24 +50,38 @@ pub fn parse(text: Str) -> Rollout fails Problem {
     fail Problem { message: "There are more than {max_groups.with_commas()} combinations." }
   }
 
-  var rollout = Rollout(), ids = Map<Combination, Size>()
+  var rollout = Rollout()
   for count in rows.counts {
-    ids[count.combination] = rollout.add_group(count.combination, count.devices) catch refusal {
+    _ = rollout.add_group(
+      count.combination,
+      count.devices,
+      fixed_in: count.fixed_in,
+    ) catch refusal {
       fail problem_at(count.line, explain(refusal))
     }
   }
 
-  for report in rows.reports {
+  record_all(edit rollout, rows.reports)
+  rollout
+}
+
+fn record_all(edit rollout: Rollout, reports: [Report]) {
+  ids = Map.of(rollout.groups, group => (group.combination, group.id))
+  for report in reports {
     id = ids.get(report.combination) else fail problem_at(
       report.line,
       "no row counts any devices for {report.combination.label()}.",
     )
-    rollout.record(report.tester, id, report.trial) catch refusal {
+
+    // Taking this for build 1 could set a new failure aside.
+    if report.build is none and rollout.groups[id].fixed_in is some(fix) {
+      fail problem_at(report.line, "give the build, as this combination was fixed in build {fix}.")
+    }
+
+    rollout.record(report.tester, id, report.trial, build: report.build else 1) catch refusal {
       fail problem_at(report.line, explain(refusal))
     }
   }
-
-  rollout
 }
 
 table explain(refusal: Refusal) -> Str {
@@ -130,8 +146,11 @@ fn Rows.add(edit self, row: csv.Reader) {
   }
 
   if is_count {
-    devices = number(row, "devices")
-    if devices > 0 { @counts.push(Count { line: row.line, combination, devices }) }
+    (devices, fixed_in) = (number(row, "devices"), build_in(row, "fixed_in"))
+    if devices > 0 {
+      @counts.push(Count { line: row.line, combination, devices, fixed_in })
+    }
+
     return
   }
 
@@ -141,8 +160,10 @@ fn Rows.add(edit self, row: csv.Reader) {
     fail problem_at(row.line, "there are more failures than sign-ins.")
   }
 
+  build = build_in(row, "build")
   if sign_ins == 0 { return }
-  @reports.push(Report { line: row.line, combination, tester, trial: Trial { sign_ins, failures } })
+  trial = Trial { sign_ins, failures }
+  @reports.push(Report { line: row.line, combination, tester, trial, build })
 }
 
 // Returns a name as its column first spelled it, so that "LT-7" and "lt-7" are one tester.
@@ -160,8 +181,23 @@ fn number(row: csv.Reader, column: Str) -> Int {
   )
 }
 
+// This is none if the cell is blank.
+fn build_in(row: csv.Reader, column: Str) -> Build? {
+  typed = cell(row, column)
+  if typed.is_empty() { return none }
+  if typed.bytes.parse_digits(10) is some(number) and Build.of(number) is some(build) {
+    return build
+  }
+
+  fail problem_at(
+    row.line,
+    "{column} has to be a whole number from 1 to {max_build.with_commas()}.",
+  )
+}
+
+// A column that the header may leave out is blank if it does.
 fn cell(row: csv.Reader, column: Str) -> Text {
-  written = row.get(column) else panic("the header has every column")
+  written = row.get(column) else return ""
 
   // csv takes a ' off beside a tab where it wouldn't beside a space, which would split a name.
   unicode.trim(csv.unescape_formula(written.replace("\t", " ")))
@@ -179,22 +215,33 @@ pub fn counts_file(rollout: Rollout, original: Document?) -> Document {
 }
 
 // Writes a file that `parse` reads back. Names are written as words, so that a spreadsheet doesn't
-// turn 10.10 into 10.1.
+// turn 10.10 into 10.1. The columns for builds are left out while they have nothing to say.
 fn write(rollout: Rollout) -> Text {
   var out = csv.Writer.for_people(',', [:words, :words, :words, :words, :general, :words])
-  out.write_row(columns)
+  has_builds = rollout.groups.any(group => group.fixed_in is not none)
+    or rollout.devices.any((_, device) => device.latest_build > 1)
+  header = if has_builds { columns + build_columns } else { columns }
+  out.write_row(header)
   for group in rollout.groups {
-    out.write_row(group.combination.values() + ["{group.devices}", "", "", ""])
+    row = group.combination.values() + ["{group.devices}", "", "", "", "", fixed_in_cell(group)]
+    out.write_row(row[..header.size])
   }
 
   for name, device in rollout.devices {
-    for part in split_into_rows(device.total_since(1)) {
-      values = rollout.groups[device.group].combination.values()
-      out.write_row(values + ["", name, "{part.sign_ins}", "{part.failures}"])
+    for build, trial in device.trials {
+      for part in split_into_rows(trial) {
+        values = rollout.groups[device.group].combination.values()
+        row = values + ["", name, "{part.sign_ins}", "{part.failures}", "{build}", ""]
+        out.write_row(row[..header.size])
+      }
     }
   }
 
   utf8_mark + out.take_text()
+}
+
+fn fixed_in_cell(group: Group) -> Text {
+  if group.fixed_in is some(build) { "{build}" } else { "" }
 }
 
 // A tester's rows can add up to more than any one row may hold.

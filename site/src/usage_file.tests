@@ -413,3 +413,62 @@ test "any refusal gives the line that's at fault, however many blank lines come 
   text = ending.repeat(above) + rows.join(ending.repeat(between + 1)).replace(",", separator)
   expect complaint(text).cut(':').0 == "Line {text.split_text(ending).list().size}"
 }
+
+// The ticket's fleet, with the Mac group fixed in 2. B's row is on line 5.
+fn fixed_counts(build_of_b: Str, fixed_in: Str = "2") -> Text {
+  """
+    {header},build,fixed_in
+    Mac,Safari,USB,Desk,40,,,,,{fixed_in}
+    Win,Edge,Slot,Desk,100,,,,,
+    Mac,Safari,USB,Desk,,A,5,0,1,
+    Mac,Safari,USB,Desk,,B,5,2,{build_of_b},
+    Mac,Safari,USB,Desk,,C,5,0,1,
+    """
+}
+
+test "the counts' own fix sets aside the rows of earlier builds" {
+  expect figures(fixed_counts("1"))[0] == (40, 0, 0, 0)
+  expect figures(fixed_counts(each("2", " 02 ", "10000000")))[0] == (40, 1, 1, 5)
+  expect figures(fixed_counts("1", fixed_in: "1"))[0] == (40, 3, 1, 15)
+}
+
+test "a blank or missing build is 1, but is refused for a fixed combination" {
+  expect parse(fixed_counts("", fixed_in: "")) == parse(fixed_counts("1", fixed_in: ""))
+  fix = each("1", "2")
+  reason = "give the build, as this combination was fixed in build {fix}."
+  expect complaint(fixed_counts("", fixed_in: fix)) == "Line 5: {reason}"
+  expect complaint("{header},fixed_in\na,b,c,d,,k,1,1,\na,b,c,d,9,,,,{fix}") == "Line 2: {reason}"
+}
+
+test "a build is a whole number from 1 to 10,000,000, and is ignored on the other kind of row" {
+  typed = each("0", "-1", "2.1", "v2", "10000001", "99999999999999999999")
+  reason = "has to be a whole number from 1 to 10,000,000."
+  expect complaint(fixed_counts(typed)) == "Line 5: build {reason}"
+  expect complaint(fixed_counts("1", fixed_in: typed)) == "Line 2: fixed_in {reason}"
+  expect parse("{header},build,fixed_in\na,b,c,d,9,,,,{typed},\na,b,c,d,,k,1,1,,{typed}")
+    == parse(file_of(["a,b,c,d,9,,,", "a,b,c,d,,k,1,1"]))
+}
+
+test "a download has each device's builds, with those that are set aside, and each fix" {
+  rollout = parse("""
+    {fixed_counts("1")}
+    Mac,Safari,USB,Desk,,a,1,0,3,
+    Win,Edge,Slot,Desk,,P,1,0,,
+    Mac,Safari,USB,Desk,,A,2,1,1,
+    """)
+  expect write(rollout).lines()[1..] == [
+    "Mac,Safari,USB,Desk,40,,,,,2",
+    "Win,Edge,Slot,Desk,100,,,,,",
+    "Mac,Safari,USB,Desk,,A,7,1,1,",
+    "Mac,Safari,USB,Desk,,A,1,0,3,",
+    "Mac,Safari,USB,Desk,,B,5,2,1,",
+    "Mac,Safari,USB,Desk,,C,5,0,1,",
+    "Win,Edge,Slot,Desk,,P,1,0,1,",
+  ]
+  expect parse(write(rollout)) == rollout
+}
+
+test "a build with no fix survives a download, and so does a fix with no later build" {
+  rollout = parse(each(fixed_counts("2", fixed_in: ""), fixed_counts("1", fixed_in: "1")))
+  expect parse(write(rollout)) == rollout
+}
