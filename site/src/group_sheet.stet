@@ -29,11 +29,15 @@ pub view GroupSheet(assessed: Assessed) {
     </header>
     <h2 id="group-title"><CombinationName combination={@group.combination}/></h2>
     <p class="finding">{wording.finding(assessed, dashboard.confidence)}</p>
+    if @group.fixed_in is some(build) {
+      <p class="fixed">"Fixed in build {build}. Its trials on earlier builds are set aside."</p>
+    }
     if @asked > 0 {
       <p>"The next wave adds {@asked.with_noun("tester")} here."</p>
     }
     <Prospects assessed={assessed}/>
     if @group.testers > 0 { <Testers group={@group}/> }
+    if @group.fixed_in is not none { <Retests group={@group}/> }
   </dialog.Sheet>
 }
 
@@ -75,4 +79,23 @@ view Testers(group: Group) {
       "{wording.listed_testers(group, @testers)} A device counts as one tester, however often it signs in."
     </p>
   </section>
+}
+
+view Retests(group: Group) {
+  live retests = tester_list.retests(dashboard.current, group.id)
+
+  if @retests.total > 0 {
+    <section class="retests">
+      <h3>{wording.awaiting(@retests.total)}</h3>
+      for line in @retests.lines {
+        <div class="line">
+          <span>{line.name}</span>
+          <span class="muted">
+            "{line.trial.failures.with_commas()} of {line.trial.sign_ins.with_noun("sign-in")} failed"
+          </span>
+        </div>
+      }
+      <p class="muted">{wording.listed_retests(@retests)}</p>
+    </section>
+  }
 }

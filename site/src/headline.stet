@@ -4,7 +4,8 @@ import ./wording
 
 pub view Headline() {
   live fleet = dashboard.fleet
-  live verdict = wording.verdict(@fleet)
+  live retests = dashboard.current.retests()
+  live verdict = wording.verdict(@fleet, @retests)
 
   <section class="headline">
     <h1>

@@ -34,6 +34,17 @@ pub fn Group.has_failed_tester(self, device: Device) -> Bool {
   device.group == @id and device.has_failed_since(@first_build())
 }
 
+pub fn Group.awaits_retest_of(self, device: Device) -> Bool {
+  // The device failed before its group's fix, and has no trial on that build or later.
+  claim result
+    == (device.group == @id
+      and @fixed_in is some(fix)
+      and (any build, trial in device.trials { build < fix and trial.failures > 0 })
+      and (every build, _ in device.trials { build < fix }))
+
+  device.group == @id and device.has_failed_since(1) and not @has_tester(device)
+}
+
 fn Group.sign_ins_of(self, device: Device) -> Int {
   if device.group == @id { device.sign_ins_since(@first_build()) } else { 0 }
 }
@@ -176,6 +187,20 @@ pub fn Rollout.record(edit self, name: Str, id: Size, trial: Trial, build: Build
   if is_new_tester { @groups[id].testers += 1 }
   if is_new_failure { @groups[id].failed += 1 }
   @groups[id].sign_ins += trial.sign_ins
+}
+
+// How many devices await a retest, in the whole fleet.
+pub fn Rollout.retests(self) -> Int {
+  claim result == @devices.values().count(device => @groups[device.group].awaits_retest_of(device))
+
+  // No fix makes a failure vanish. The device is a tester, or is counted here until it's one.
+  claim if result == 0 {
+    every _, device in @devices {
+      not device.has_failed_since(1) or @groups[device.group].has_tester(device)
+    }
+  }
+
+  @devices.count((_, device) => @groups[device.group].awaits_retest_of(device))
 }
 
 // The highest build on which a group has failed, or none if it isn't failing.

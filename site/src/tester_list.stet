@@ -1,4 +1,4 @@
-// Chooses the testers that a group's sheet names.
+// Chooses the testers, and the devices that await a retest, that a group's sheet names.
 import ./device { Trial }
 import ./rollout { Group, Rollout }
 
@@ -11,6 +11,8 @@ pub data Listed { key name: Text, trial: Trial }
 spec fn ranks_no_lower(a: Trial, b: Trial) -> Bool {
   a.failures > b.failures or (a.failures == b.failures and a.sign_ins >= b.sign_ins)
 }
+
+fn rank(line: Listed) -> (Int, Int) { (-line.trial.failures, -line.trial.sign_ins) }
 
 // A line has one of the group's testers, with its own figures from the trials that count.
 spec fn is_testers_line(rollout: Rollout, group: Group, line: Listed) -> Bool {
@@ -45,7 +47,7 @@ pub fn choose(rollout: Rollout, id: Size) -> List<Listed> {
   claim result.size == max(min(group.failed, 50), min(group.testers, 6))
 
   var lines = testers_of(rollout, id)
-  lines.sort_by(line => (-line.trial.failures, -line.trial.sign_ins))
+  lines.sort_by(rank)
   lines.truncate(rollout.groups[id].failed.clamp(usual_lines, max_failed))
   lines
 }
@@ -66,4 +68,39 @@ fn testers_of(rollout: Rollout, id: Size) -> List<Listed> {
   rollout.devices
     .filter((_, device) => group.has_tester(device))
     .map((name, device) => Listed { name, trial: device.total_since(group.first_build()) })
+}
+
+// `lines` has the first of the `total` devices that await a retest.
+pub data Retests { lines: List<Listed>, total: Int }
+
+// They're ordered and limited as failed testers are, by their trials that are set aside.
+pub fn retests(rollout: Rollout, id: Size) -> Retests {
+  require id < rollout.groups.size
+  spec fixed = rollout.groups[id]
+  claim result.total == rollout.devices.values().count(device => fixed.awaits_retest_of(device))
+  claim result.lines.size == min(result.total, 50)
+  claim every line in result.lines {
+    rollout.devices.get(line.name) is some(device)
+      and fixed.awaits_retest_of(device)
+      and line.trial == device.total_since(1)
+  }
+
+  claim every at in 1..result.lines.size {
+    ranks_no_lower(result.lines[at - 1].trial, result.lines[at].trial)
+  }
+
+  claim every name, device in rollout.devices {
+    not fixed.awaits_retest_of(device)
+      or result.lines.any(line => line.name == name)
+      or result.lines.all(line => ranks_no_lower(line.trial, device.total_since(1)))
+  }
+
+  group = rollout.groups[id]
+  var lines = rollout.devices
+    .filter((_, device) => group.awaits_retest_of(device))
+    .map((name, device) => Listed { name, trial: device.total_since(1) })
+  total = lines.size
+  lines.sort_by(rank)
+  lines.truncate(max_failed)
+  Retests { lines, total }
 }

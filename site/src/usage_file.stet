@@ -260,10 +260,12 @@ fn split_into_rows(total: Trial) -> List<Trial> {
 // Writes a wave as a list for whoever recruits its testers.
 pub fn write_wave(wave: Wave) -> Text {
   var out = csv.Writer.for_people(',', [:words, :words, :words, :words])
-  out.write_row(["system", "browser", "reader", "task", "devices", "testers", "new_testers"])
+  out.write_row([
+    "system", "browser", "reader", "task", "devices", "testers", "new_testers", "fixed_in",
+  ])
   for ask in wave.asks {
     counts = [ask.group.devices, ask.group.testers, ask.devices].map(count => "{count}")
-    out.write_row(ask.group.combination.values() + counts)
+    out.write_row(ask.group.combination.values() + counts + [fixed_in_cell(ask.group)])
   }
 
   utf8_mark + out.take_text()

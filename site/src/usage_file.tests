@@ -167,7 +167,7 @@ test "a spreadsheet is told that a download is UTF-8, and that 10.10 is a name" 
   expect counts.starts_with("\u{feff}") and list.starts_with("\u{feff}")
   expect csv.rows(counts, ',')[1..].map(row => row.join("|"))
     == ["'10.10|b|c|Écran|9|||", "'10.10|b|c|Écran||'356938035643809|1|0"]
-  expect csv.rows(list, ',')[1..].map(row => row.join("|")) == ["'10.10|b|c|Écran|9|1|3"]
+  expect csv.rows(list, ',')[1..].map(row => row.join("|")) == ["'10.10|b|c|Écran|9|1|3|"]
   expect parse(counts) == rollout
 }
 

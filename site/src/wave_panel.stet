@@ -77,6 +77,7 @@ view AskRow(ask: Ask) {
     <span class="who">
       <CombinationName combination={ask.group.combination}/>
       <small>{wording.head_count(ask.group.devices, ask.group.testers, ask.group.failed)}</small>
+      if ask.group.fixed_in is some(build) { <small class="fixed">"Fixed in build {build}"</small> }
     </span>
   </li>
 }

@@ -3,7 +3,7 @@ import ./evidence { Assessed, Confidence }
 import ./rollout { Group }
 import ./samples { Outcome }
 import ./tally { Tally }
-import ./tester_list { Listed }
+import ./tester_list { Listed, Retests }
 import ./wave { Wave }
 
 // A share to the nearest percent. It's only 0% for none, and only 100% for all.
@@ -58,8 +58,7 @@ pub fn listed_testers(group: Group, lines: [Listed]) -> Text {
   passed = lines.size - failed
   more = group.failed - failed
   if more > 0 {
-    them = if more == 1 { "it" } else { "them" }
-    return "These are the {failed} testers with the most failures. {more.with_commas()} more failed, and the downloaded counts name {them}."
+    return "These are the {failed} testers with the most failures. {more.with_commas()} more failed, and {named_in_counts(more)}."
   }
 
   if lines.size == group.testers {
@@ -79,6 +78,22 @@ pub fn listed_testers(group: Group, lines: [Listed]) -> Text {
   }
 }
 
+// Why a fixed group's devices are listed, and how many more there are.
+pub fn listed_retests(retests: Retests) -> Text {
+  reason = "A device is listed if it failed before the fix, and hasn't signed in on that build or a later one."
+  more = retests.total - retests.lines.size
+  if more == 0 { return reason }
+  "These are the {retests.lines.size} with the most failures. {more.with_commas()} more {if more == 1 { "awaits" } else { "await" }} a retest, and {named_in_counts(more)}. {reason}"
+}
+
+fn named_in_counts(devices: Int) -> Text {
+  "the downloaded counts name {if devices == 1 { "it" } else { "them" }}"
+}
+
+pub fn awaiting(devices: Int) -> Text {
+  "{devices.with_noun("device awaits", "devices await")} a retest"
+}
+
 // Several groups in one line.
 pub fn tally_summary(name: Str, part: Tally) -> Text {
   if part.devices == 0 { return "{name}: no devices" }
@@ -93,22 +108,26 @@ pub fn head_count(devices: Int, testers: Int, failed: Int) -> Text {
 }
 
 // The page's headline: how the pilot went, and then what it leaves open.
-pub fn verdict(fleet: Tally) -> (Text, Text) {
-  claim (result.0 == "The pilot is clean.") == (fleet.testers != 0 and fleet.failed == 0)
-  claim (result.0 == "Nobody has tried the update.") == (fleet.testers == 0)
+pub fn verdict(fleet: Tally, retests: Int) -> (Text, Text) {
+  claim (result.0 == "The pilot is clean.")
+    == (fleet.testers != 0 and fleet.failed == 0 and retests == 0)
+  claim (result.0 == "Nobody has tried the update.")
+    == (fleet.testers == 0 and fleet.failed == 0 and retests == 0)
+  claim if fleet.failed == 0 and retests != 0 { result.0 == "{awaiting(retests)}." }
   claim (result.1 == "Every combination has at least one tester.")
     == (fleet.testers != 0 and fleet.unknown_devices == 0)
 
-  if fleet.testers == 0 {
-    return ("Nobody has tried the update.", "Every device is unknown.")
-  }
-
-  outcome = if fleet.failed == 0 {
-    "The pilot is clean."
-  } else {
+  outcome = if fleet.failed != 0 {
     "{fleet.failed.with_noun("tester")} failed."
+  } else if retests != 0 {
+    "{awaiting(retests)}."
+  } else if fleet.testers == 0 {
+    "Nobody has tried the update."
+  } else {
+    "The pilot is clean."
   }
 
+  if fleet.testers == 0 { return (outcome, "Every device is unknown.") }
   if fleet.unknown_devices == 0 {
     return (outcome, "Every combination has at least one tester.")
   }
