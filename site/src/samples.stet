@@ -3,7 +3,7 @@ import csv
 import random
 import ./combination { Combination }
 import ./device { Trial }
-import ./rollout { Rollout }
+import ./rollout { Group, Rollout }
 import ./wave { Wave }
 
 const city_rows: Str = embed "samples/city.csv"
@@ -46,7 +46,7 @@ pub fn Sample.pilot(self) -> Rollout {
     id = rollout.add_group(combination, row.devices) catch _ { panic("a sample repeats a group") }
     for _ in 0..row.testers {
       sign_ins = row.typical_sign_ins / 2 + rng.below(row.typical_sign_ins) + 1
-      add_tester(edit rollout, id, Trial { sign_ins, failures: 0 })
+      add_tester(edit rollout, new_name(rollout), id, Trial { sign_ins, failures: 0 })
     }
   }
 
@@ -56,19 +56,22 @@ pub fn Sample.pilot(self) -> Rollout {
 // How a wave went.
 pub data Outcome { devices: Int, failed: Int, failing_groups: Int }
 
-// Gives the update to a wave's devices. A device fares the same whichever wave it's in.
+// Gives the update to a wave's devices. A device fares the same whichever wave it's in, until
+// its group is fixed, which always works.
 pub fn Sample.run(self, edit rollout: Rollout, wave: Wave) -> Outcome {
   rows = @read()
   for ask in wave.asks {
     id = ask.group.id
-    for _ in 0..ask.devices {
+    returning = set_aside_devices(rollout, ask.group)
+    for at in 0..ask.devices {
       var rng = random.stream(id, rollout.groups[id].testers)
-      is_faulty = rng.below(100) < rows[id].faulty_percent
-      add_tester(edit rollout, id, Trial { sign_ins: 1 + rng.below(12), failures: Int(is_faulty) })
+      is_faulty = rng.below(100) < rows[id].faulty_percent and ask.group.fixed_in is none
+      trial = Trial { sign_ins: 1 + rng.below(12), failures: Int(is_faulty) }
+      add_tester(edit rollout, returning.get(at) else new_name(rollout), id, trial)
     }
   }
 
-  // A wave never includes a group that had failed before, so all of these failures are new.
+  // A wave never includes a group with a failure that counts, so all of these failures are new.
   failures = wave.asks.map(ask => rollout.groups[ask.group.id].failed)
   Outcome {
     devices: wave.size(),
@@ -77,7 +80,18 @@ pub fn Sample.run(self, edit rollout: Rollout, wave: Wave) -> Outcome {
   }
 }
 
-fn add_tester(edit rollout: Rollout, id: Size, trial: Trial) {
-  device = "device-{(rollout.devices.size + 1).zero_pad(4)}"
-  rollout.record(device, id, trial) catch _ { panic("a sample has more testers than devices") }
+// Those that await a retest come first.
+fn set_aside_devices(rollout: Rollout, group: Group) -> List<Text> {
+  rollout.devices
+    .filter((_, device) => device.group == group.id and not group.has_tester(device))
+    .keys()
+    .sorted_by(name => not group.awaits_retest_of(rollout.devices[name]))
+}
+
+fn new_name(rollout: Rollout) -> Text { "device-{(rollout.devices.size + 1).zero_pad(4)}" }
+
+fn add_tester(edit rollout: Rollout, name: Str, id: Size, trial: Trial) {
+  rollout.record(name, id, trial, build: rollout.groups[id].first_build()) catch _ {
+    panic("a sample has more testers than devices")
+  }
 }

@@ -19,3 +19,33 @@ test "only groups with a hidden fault ever fail" {
   failing = rollout.groups.filter(group => group.failed > 0)
   expect failing.map(group => group.devices) == [1240, 260, 130, 960]
 }
+
+test "a fix always works, and the next waves retest the devices that failed before any others" {
+  sample = each(Sample.city, Sample.hospital)
+  var rollout = sample.pilot()
+
+  // Some of the failing groups have fewer than 100 devices left that have never tested.
+  _ = sample.run(edit rollout, wave.propose(rollout, 10_000, 100))
+  failing = rollout.groups.filter(group => group.failed > 0)
+  for group in failing { rollout.fix(group.id, 7) }
+  expect rollout.retests() == failing.sum(group => group.failed)
+
+  named = rollout.devices.size
+  for target in [1, 40, 100] {
+    expect sample.run(edit rollout, wave.propose(rollout, 10_000, target)).failed == 0
+    expect rollout.retests() == failing.sum(group => max(0, group.failed - target))
+    expect failing.all(group => rollout.groups[group.id].testers == target)
+  }
+
+  expect rollout.devices.size == named
+  expect rollout.devices.count((_, device) => device.latest_build == 7) == 100 * failing.size
+}
+
+test "a fixed group's wave goes on to new devices once the others have tested again" {
+  var rollout = Sample.city.pilot()
+  _ = Sample.city.run(edit rollout, wave.propose(rollout, 10, 10))
+  rollout.fix(15, 2)
+  _ = Sample.city.run(edit rollout, wave.propose(rollout, 25, 25))
+  expect rollout.groups[15] is Group { testers: 25, failed: 0, .. }
+  expect rollout.devices.count((_, device) => device.group == 15) == 25
+}
