@@ -1,8 +1,10 @@
 // What the page has open, and everything that follows from it.
 import extra/undo
+import ./device { Build }
 import ./evidence { Confidence }
+import ./follow_up { Change }
 import ./rollout { Rollout }
-import ./samples { Outcome, Sample }
+import ./samples { Sample }
 import ./selection { Choice, Selection }
 import ./tally { Tally }
 import ./usage_file { Document }
@@ -22,8 +24,8 @@ pub fn Source.document(self) -> Document? {
   if self is :file(file) { file } else { none }
 }
 
-// A rollout, and how each wave that has been run on it went.
-data Progress { rollout: Rollout, outcomes: List<Outcome> = [] }
+// A rollout, and the changes that it has been through since it was opened.
+data Progress { rollout: Rollout, changes: List<Change> = [] }
 
 var progress = Progress { rollout: Sample.city.pilot() }
 var history = undo.History<Progress>.new()
@@ -37,7 +39,7 @@ pub var selected = Selection {}
 var inspected_id: Size? = none
 
 pub live current = @progress.rollout
-pub live outcomes = @progress.outcomes
+pub live last_change = @progress.changes.last()
 pub live groups = evidence.assess_all(@current, @confidence)
 pub live inspected = @groups.first_where(it => it.group.id == @inspected_id)
 pub live fleet = Tally.of(@groups)
@@ -89,11 +91,20 @@ pub fn run_wave() {
   if next.asks.is_empty() { return }
   @history.change(edit @progress, it => {
     outcome = sample.run(edit it.rollout, next)
-    it.outcomes.push(outcome)
+    it.changes.push(:wave(it.changes.count(change => change is :wave(_, _)) + 1, outcome))
   })
 }
 
-pub fn undo_wave() { @history.undo(edit @progress) }
+pub fn mark_fixed(id: Size, build: Build) {
+  keep(follow_up.with_fix(@current, id, build), :fix(@current.groups[id].combination, build))
+}
+
+fn keep(rollout: Rollout, change: Change) {
+  @history.record(@progress)
+  @progress = Progress { rollout, changes: @progress.changes + [change] }
+}
+
+pub fn undo_change() { @history.undo(edit @progress) }
 
 pub fn set_confidence(chosen: Confidence) { @confidence = chosen }
 

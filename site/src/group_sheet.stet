@@ -5,6 +5,7 @@ import ./bars { RateBar }
 import ./combination_name { CombinationName }
 import ./dashboard
 import ./evidence { Assessed }
+import ./fix_form { FixForm }
 import ./rollout { Group }
 import ./tester_list
 import ./wording
@@ -12,11 +13,13 @@ import ./wording
 pub view GroupSheet(assessed: Assessed) {
   live group = assessed.group
   live asked = dashboard.proposed.asked_of(@group.id)
+  live failed_on = dashboard.current.failed_on(@group.id)
 
   <dialog.Sheet
     side={:right}
     class="group-sheet"
     aria-labelledby="group-title"
+    tabindex="-1"
     on.close={dashboard.inspect(none)}
   >
     <header>
@@ -35,6 +38,7 @@ pub view GroupSheet(assessed: Assessed) {
     if @asked > 0 {
       <p>"The next wave adds {@asked.with_noun("tester")} here."</p>
     }
+    if @failed_on is some(build) { <FixForm id={@group.id} failed_on={build}/> }
     <Prospects assessed={assessed}/>
     if @group.testers > 0 { <Testers group={@group}/> }
     if @group.fixed_in is not none { <Retests group={@group}/> }

@@ -203,12 +203,18 @@ fn cell(row: csv.Reader, column: Str) -> Text {
   unicode.trim(csv.unescape_formula(written.replace("\t", " ")))
 }
 
+// Whether a fleet's counts, written afresh, are small enough to open again.
+pub fn fits(rollout: Rollout) -> Bool { write(rollout).size <= max_bytes }
+
 // The counts to download for a fleet that was read from `original`, or is made up if that's none.
 pub fn counts_file(rollout: Rollout, original: Document?) -> Document {
   // The counts of a file that was small enough to open are small enough to open again.
   claim if original is some(file) and file.text.size <= max_bytes { result.text.size <= max_bytes }
 
-  // Writing can add quotes and line ends. No wave is run on a file, so it still has these counts.
+  // A fleet that has been changed always fits, so it never gets the original, which lacks the change.
+  claim if fits(rollout) { result.text == write(rollout) and result.text.size <= max_bytes }
+
+  // Writing can add quotes and line ends, so a file that opened may not fit.
   text = write(rollout)
   if text.size > max_bytes and original is some(file) { return file }
   Document { name: "usage-counts.csv", text }

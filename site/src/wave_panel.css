@@ -32,7 +32,7 @@
 }
 
 .last-outcome:not(:has(p)) { position: absolute; }
-.last-outcome p { margin: 0; }
+.last-outcome p { margin: 0; overflow-wrap: anywhere; }
 .last-outcome button { flex: none; }
 
 .asks { max-height: 24rem; margin: 0; padding: 0; overflow-y: auto; list-style: none; }

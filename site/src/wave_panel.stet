@@ -62,11 +62,9 @@ view Outlook(label: Str, groups: List<Assessed>) {
 
 view LastOutcome() {
   <div class="last-outcome" role="status">
-    if dashboard.outcomes.last() is some(outcome) {
-      <p class.danger={outcome.failed > 0}>
-        {wording.outcome_summary(dashboard.outcomes.size, outcome)}
-      </p>
-      <button class="small" on.click={dashboard.undo_wave()}>"Undo"</button>
+    if dashboard.last_change is some(change) {
+      <p class.danger={change.found_failures()}>{wording.change_summary(change)}</p>
+      <button class="small" on.click={dashboard.undo_change()}>"Undo"</button>
     }
   </div>
 }

@@ -1,5 +1,6 @@
 // Puts figures into words, without rounding a risk away.
 import ./evidence { Assessed, Confidence }
+import ./follow_up { Change }
 import ./rollout { Group }
 import ./samples { Outcome }
 import ./tally { Tally }
@@ -155,7 +156,14 @@ pub fn wave_summary(wave: Wave) -> Text {
   "{wave.size().with_noun("device")} would {effect}."
 }
 
-pub fn outcome_summary(number: Int, outcome: Outcome) -> Text {
+pub fn change_summary(change: Change) -> Text {
+  match change {
+    :wave(number, outcome) => outcome_summary(number, outcome)
+    :fix(combination, build) => "{combination.label()} is marked as fixed in build {build}."
+  }
+}
+
+fn outcome_summary(number: Int, outcome: Outcome) -> Text {
   ran = "Wave {number} ran on {outcome.devices.with_noun("device")}"
   if outcome.failed == 0 { return "{ran}, and none failed." }
   "{ran}, and {outcome.failed.with_commas()} failed, in {outcome.failing_groups.with_noun("combination")}."

@@ -1,0 +1,174 @@
+// Follows one small fleet through its results and fixes, as the release manager would.
+import test_tabs { BrowserTab, css, open_tab }
+import ./clinic { open_counts }
+
+with test_tabs
+
+// The Mac group reads "≤ 85%", and the Win group is unknown.
+const counts = """
+  system,browser,reader,task,devices,tester,sign_ins,failures
+  Mac,Safari,USB,Desk,40,,,
+  Win,Edge,Slot,Desk,100,,,
+  Mac,Safari,USB,Desk,,A,5,0
+  Mac,Safari,USB,Desk,,B,5,2
+  Mac,Safari,USB,Desk,,C,5,0
+  """
+
+fn outcome(tab: BrowserTab) -> Text { tab.texts(css("h1 > span")).join("") }
+
+// The sign-ins, testers, combinations tried and unknown devices.
+fn figures(tab: BrowserTab) -> List<Text> { tab.texts(css(".figures .amount")) }
+
+fn rate(tab: BrowserTab, system: Str) -> Text {
+  tab.texts(css(".tile[aria-label^={system}] strong")).join("")
+}
+
+fn inspect(tab: BrowserTab, system: Str) { tab.click(css(".tile[aria-label^={system}]")) }
+
+// The Mac group's counts, as its tile gives them.
+fn mac(tab: BrowserTab) -> Text {
+  summary = tab.attribute(css(".tile[aria-label^=Mac]"), "data-tip") else ""
+  summary.replace("Mac · Safari · USB · Desk: ", "")
+}
+
+fn retests(tab: BrowserTab) -> List<Text> {
+  inspect(tab, "Mac")
+  names = tab.texts(css(".retests .line > :first-child"))
+  tab.click("Close")
+  names
+}
+
+fn asked(tab: BrowserTab) -> List<Text> { tab.texts(css(".asks :is(.pin, .combination, .fixed)")) }
+
+fn expect_mac_just_fixed(tab: BrowserTab) {
+  expect rate(tab, "Mac") == "Unknown" and outcome(tab) == "1 device awaits a retest."
+  expect figures(tab) == ["0", "0", "0", "140"]
+  expect asked(tab)
+    == ["+10", "Win · Edge · Slot · Desk", "+10", "Mac · Safari · USB · Desk", "Fixed in build 2"]
+
+  tab.click("Download list")
+  expect tab.downloads()[0].body.utf8_lossy().lines()[1..]
+    == ["Win,Edge,Slot,Desk,100,0,10,", "Mac,Safari,USB,Desk,40,0,10,2"]
+
+  inspect(tab, "Mac")
+  expect tab.is_visible("Fixed in build 2. Its trials on earlier builds are set aside.")
+  expect tab.texts(css(".retests :is(h3, .line > *)"))
+    == ["1 device awaits a retest", "B", "2 of 5 sign-ins failed"]
+  tab.click("Close")
+}
+
+fn fixed_counts(build_of_b: Str) -> Text {
+  """
+    system,browser,reader,task,devices,tester,sign_ins,failures,build,fixed_in
+    Mac,Safari,USB,Desk,40,,,,,2
+    Win,Edge,Slot,Desk,100,,,,,
+    Mac,Safari,USB,Desk,,A,5,0,1,
+    Mac,Safari,USB,Desk,,B,5,2,{build_of_b},
+    Mac,Safari,USB,Desk,,C,5,0,1,
+    """
+}
+
+test "counts open with their own fix, and the device that failed before it awaits a retest" {
+  expect_mac_just_fixed(open_counts(fixed_counts("1")))
+}
+
+test "a failure on the build of the fix counts, and a row with no build is refused" {
+  tab = open_counts(fixed_counts("2"))
+  expect mac(tab) == "40 devices, 1 tester, 1 failed. Failure rate: ≤ 100%"
+  expect outcome(tab) == "1 tester failed." and retests(tab).is_empty()
+
+  expect open_counts(fixed_counts("")).texts(css("dialog .alert")) == [
+    "clinic.csv wasn't opened. Line 5: give the build, as this combination was fixed in build 2.",
+  ]
+}
+
+test "a sheet names 50 devices that await a retest, worst first, and says how many more do" {
+  rows = List.filled_by(50, at => "T{at},1,1,1") + ["busy,9,1,1", "worst,1,1,1", "worst,1,1,2"]
+  var text = fixed_counts("3").replace("40,,,,,2", "100,,,,,3")
+  for row in rows { text.add("\nMac,Safari,USB,Desk,,{row},") }
+  tab = open_counts(text)
+  expect retests(tab) == ["worst", "busy"] + List.filled_by(48, at => "T{at}")
+
+  inspect(tab, "Mac")
+  expect tab.is_visible("52 devices await a retest")
+  expect tab.has_text(
+    css(".retests p"),
+    "These are the 50 with the most failures. 2 more await a retest, and the downloaded counts name them.",
+  )
+}
+
+// Returns why the fix was refused, if it was.
+fn fix_mac(tab: BrowserTab, build: Str) -> Text {
+  inspect(tab, "Mac")
+  tab.type("Fixed in build", build)
+  tab.click("Mark as fixed")
+  complaint = tab.texts(css("dialog .alert")).join("")
+  tab.click("Close")
+  complaint
+}
+
+fn last_change(tab: BrowserTab) -> Text { tab.texts(css(".last-outcome p")).join("") }
+
+test "a failing group's sheet offers the next build, and Undo takes the fix back" {
+  tab = open_counts(counts)
+  inspect(tab, "Win")
+  expect not tab.is_visible("Mark as fixed")
+  tab.click("Close")
+
+  inspect(tab, "Mac")
+  expect tab.value("Fixed in build") == "2"
+  tab.click("Mark as fixed")
+  expect not tab.is_visible("Mark as fixed") and tab.is_focused(css("dialog"))
+  tab.click("Close")
+  expect_mac_just_fixed(tab)
+  expect last_change(tab) == "Mac · Safari · USB · Desk is marked as fixed in build 2."
+
+  tab.click("Undo")
+  expect outcome(tab) == "1 tester failed." and rate(tab, "Mac") == "≤ 85%"
+  expect not tab.is_visible("Undo")
+}
+
+test "a fix in a build that failed, or in no build, is refused" {
+  tab = open_counts(counts)
+  expect fix_mac(tab, "1") == "It failed on build 1, so the fix has to be in a later one."
+  for typed in ["", "0", "2.1", "next", "10000001"] {
+    expect fix_mac(tab, typed) == "Give a whole number from 2 to 10000000."
+  }
+
+  expect rate(tab, "Mac") == "≤ 85%" and not tab.is_visible("Undo")
+  expect fix_mac(tab, "10000000") == "" and rate(tab, "Mac") == "Unknown"
+}
+
+test "a group that failed on the highest build says that it can't be fixed" {
+  tab = open_counts(fixed_counts("10000000"))
+  inspect(tab, "Mac")
+  expect tab.has_text(css("dialog"), "can't be marked as fixed")
+  expect not tab.is_visible("Mark as fixed")
+}
+
+test "a made-up fleet can be fixed, and its next wave retests that group first" {
+  group = "Windows 10 · Chrome · USB reader · Shared counter"
+  tile = css(".tile[aria-label^='{group}']")
+  tab = open_tab("/")
+  tab.click("Run this wave")
+  expect (tab.attribute(tile, "data-tip") else "").contains("10 testers, 4 failed.")
+
+  tab.click(tile)
+  tab.click("Mark as fixed")
+  tab.click("Close")
+  expect tab.attribute(tile, "data-standing") == "unknown"
+  expect asked(tab)[..3] == ["+10", group, "Fixed in build 2"]
+
+  tab.click("Run this wave")
+  expect last_change(tab).starts_with("Wave 2 ran on 100 devices")
+  tab.click(tile)
+  expect tab.has_text(css(".finding"), "10 of its 1,240 devices tried the update, and none failed.")
+  expect tab.count(css(".retests")) == 0
+  tab.click("Close")
+
+  tab.click("Undo")
+  expect tab.attribute(tile, "data-standing") == "unknown"
+  tab.click("Undo")
+  expect tab.attribute(tile, "data-standing") == "failing"
+  expect last_change(tab).starts_with("Wave 1 ran")
+}
