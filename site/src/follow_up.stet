@@ -7,9 +7,30 @@ import ./samples { Outcome }
 import ./usage_file { Problem }
 
 // What a change did, for the page to report.
-pub type Change = wave(number: Int, outcome: Outcome) | fix(combination: Combination, build: Build)
+pub type Change =
+  | wave(number: Int, outcome: Outcome)
+  | results(file_name: Text, added: Added)
+  | fix(combination: Combination, build: Build)
 
-pub fn Change.found_failures(self) -> Bool { self is :wave(_, outcome) and outcome.failed > 0 }
+pub data Added { testers: Int, newly_failed: Int, rows_set_aside: Int }
+
+pub fn Change.found_failures(self) -> Bool {
+  match self {
+    :wave(_, outcome) => outcome.failed > 0
+    :results(_, added) => added.newly_failed > 0
+    :fix(_, _) => false
+  }
+}
+
+pub fn with_results(rollout: Rollout, text: Str) -> (Rollout, Added) fails Problem {
+  claim if succeeds { usage_file.fits(result.0) }
+
+  (after, rows_set_aside) = usage_file.add_results(rollout, text)
+  check_size(after)
+  testers = after.groups.sum(it => it.testers) - rollout.groups.sum(it => it.testers)
+  newly_failed = after.groups.sum(it => it.failed) - rollout.groups.sum(it => it.failed)
+  (after, Added { testers, newly_failed, rows_set_aside })
+}
 
 pub fn with_fix(take rollout: Rollout, id: Size, build: Build) -> Rollout fails Problem {
   require id < rollout.groups.size

@@ -12,3 +12,73 @@ test "a fix may take the downloaded counts to 5 MB, but not over" {
     message: "That would take the downloaded counts over 5 MB.",
   }
 }
+
+const results_header = "system,browser,reader,task,tester,sign_ins,failures,build"
+
+test "results may take the downloaded counts to 5 MB, but not over" {
+  rollout = fleet_of_size(5_000_000 - "a,b,c,d,,k,9,0,1,\r\n".size)
+  (after, _) = with_results(rollout, "{results_header}\na,b,c,d,k,9,0,1")
+  expect usage_file.counts_file(after, none).text.size == 5_000_000
+  expect complaint(rollout, "{results_header}\na,b,c,d,k,10,0,1")
+    == "That would take the downloaded counts over 5 MB."
+}
+
+fn complaint(rollout: Rollout, results: Str) -> Text {
+  _ = with_results(rollout, results) catch problem { return problem.message }
+  "accepted"
+}
+
+const counts = """
+  system,browser,reader,task,devices,tester,sign_ins,failures,build,fixed_in
+  Mac OS,Safari,USB,Desk,2,,,,,2
+  Win,Edge,Slot,Desk,100,,,,,
+  Mac OS,Safari,USB,Desk,,LT 7,5,1,1,
+  Mac OS,Safari,USB,Desk,,'007,5,0,2,
+  """
+
+test "results' names are matched with the fleet's, and keep the fleet's spelling" {
+  (after, added) = with_results(usage_file.parse(counts), """
+    Build;Tester;Failures;Sign_ins;Task;Reader;Browser;System;fixed_in
+    2; lt\u{a0} 7\u{200b};0;1;DESK;usb;safari;mac  os;9
+    3;007;1;1;Desk;USB;Safari;Mac OS;soon
+    """)
+  expect after.devices.keys() == ["LT 7", "007"]
+  expect after.groups[0].combination.system == "Mac OS" and after.groups[0].fixed_in == 2
+  expect added == Added { testers: 1, newly_failed: 1, rows_set_aside: 0 }
+}
+
+test "a row of results that can't be right is refused, with its line" {
+  (row, reason) = each(
+    ("Win,Edge,Slot,Desk,,,,,7", "results can't have a count of devices."),
+    ("Win,Edge,Slot,Desk,Q,1,0,,0", "results can't have a count of devices."),
+    ("Win,Edge,USB,Desk,Q,1,0,,", "the fleet has no Win · Edge · USB · Desk."),
+    ("Win,Edge,Slot,Desk,lt 7,1,0,2,", "this tester belongs to another combination."),
+    ("Mac OS,Safari,USB,Desk,P,1,0,2,", "this tester belongs to another combination."),
+    (
+      "Mac OS,Safari,USB,Desk,Q,1,0,1,",
+      "this combination would have more named devices than it contains.",
+    ),
+    (
+      "Mac OS,Safari,USB,Desk,LT 7,1,0,,",
+      "give the build, as this combination was fixed in build 2.",
+    ),
+    ("Win,Edge,Slot,Desk,Q,1,2,,", "there are more failures than sign-ins."),
+    ("Win,Edge,Slot,Desk,,,,,", "tester is blank."),
+    (
+      "Win,Edge,Slot,Desk,\"Q\nR\",1,0,,",
+      "a cell runs over more than one line. Look for a stray quote.",
+    ),
+  )
+  results = "{results_header},devices\nWin,Edge,Slot,Desk,P,1,0,,\n{row}"
+  expect complaint(usage_file.parse(counts), results) == "Line 3: {reason}"
+}
+
+test "results with no sign-ins, or that lack a column, are refused" {
+  rollout = usage_file.parse(counts)
+  expect complaint(rollout, "") == "The file is empty."
+  expect complaint(rollout, results_header) == "No row has any sign-ins."
+  expect complaint(rollout, "{results_header}\nWin,Edge,Slot,Desk,P,0,0,")
+    == "No row has any sign-ins."
+  expect complaint(rollout, results_header.replace(",failures", ""))
+    == "Line 1: the header lacks failures."
+}

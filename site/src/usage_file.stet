@@ -1,8 +1,8 @@
 // Reads and writes a rollout as CSV. A row either counts a combination's devices, or reports
-// sign-ins by one tester.
+// sign-ins by one tester. A file of results has only the second kind.
 import csv
 import unicode
-import ./combination { Combination }
+import ./combination { Combination, Facet }
 import ./device { Build, Trial, max_build }
 import ./names
 import ./rollout { Group, Refusal, Rollout }
@@ -34,17 +34,17 @@ fn problem_at(line: Int, message: Str) -> Problem { Problem { message: "Line {li
 data Count { line: Int, combination: Combination, devices: Int, fixed_in: Build? }
 data Report { line: Int, combination: Combination, tester: Text, trial: Trial, build: Build? }
 
+type Kind = counts | results
+
 type Rows {
+  kind: Kind,
   counts: List<Count> = [],
   reports: List<Report> = [],
   spellings: Map<(Text, Text), Text> = Map(),
 }
 
 pub fn parse(text: Str) -> Rollout fails Problem {
-  rows = read_rows(text) catch csv.ParseError(error) {
-    fail problem_at(error.line, "this isn't valid CSV ({error.kind.message()}).")
-  }
-
+  rows = read_file(text, Rows { kind: :counts })
   if rows.counts.is_empty() { fail Problem { message: "No row has a count of devices." } }
   if rows.counts.size > max_groups {
     fail Problem { message: "There are more than {max_groups.with_commas()} combinations." }
@@ -57,40 +57,81 @@ pub fn parse(text: Str) -> Rollout fails Problem {
       count.devices,
       fixed_in: count.fixed_in,
     ) catch refusal {
-      fail problem_at(count.line, explain(refusal))
+      fail problem_at(count.line, explain(refusal, :counts))
     }
   }
 
-  record_all(edit rollout, rows.reports)
+  _ = record_all(edit rollout, rows)
   rollout
 }
 
-fn record_all(edit rollout: Rollout, reports: [Report]) {
+// Returns the rollout with a file's results added, and how many of its rows were set aside.
+pub fn add_results(take rollout: Rollout, text: Str) -> (Rollout, Int) fails Problem {
+  rows = read_file(text, Rows { kind: :results, spellings: spellings_in(rollout) })
+  if rows.reports.is_empty() { fail Problem { message: "No row has any sign-ins." } }
+  set_aside = record_all(edit rollout, rows)
+  (rollout, set_aside)
+}
+
+fn spellings_in(rollout: Rollout) -> Map<(Text, Text), Text> {
+  var spellings = Map<(Text, Text), Text>()
+  for group in rollout.groups {
+    for facet in Facet.all {
+      name = group.combination.value(facet)
+      spellings[(facet.name, names.key(name))] = name
+    }
+  }
+
+  for name, _ in rollout.devices { spellings[("tester", names.key(name))] = name }
+  spellings
+}
+
+// Returns how many of the reports were set aside.
+fn record_all(edit rollout: Rollout, rows: Rows) -> Int {
   ids = Map.of(rollout.groups, group => (group.combination, group.id))
-  for report in reports {
-    id = ids.get(report.combination) else fail problem_at(
-      report.line,
-      "no row counts any devices for {report.combination.label()}.",
-    )
+  var set_aside = 0
+  for report in rows.reports {
+    id = ids.get(report.combination)
+      else fail problem_at(report.line, "{no_such_group(rows.kind)} {report.combination.label()}.")
 
     // Taking this for build 1 could set a new failure aside.
     if report.build is none and rollout.groups[id].fixed_in is some(fix) {
       fail problem_at(report.line, "give the build, as this combination was fixed in build {fix}.")
     }
 
-    rollout.record(report.tester, id, report.trial, build: report.build else 1) catch refusal {
-      fail problem_at(report.line, explain(refusal))
+    build = report.build else 1
+    rollout.record(report.tester, id, report.trial, build: build) catch refusal {
+      fail problem_at(report.line, explain(refusal, rows.kind))
     }
+
+    if build < rollout.groups[id].first_build() { set_aside += 1 }
   }
+
+  set_aside
 }
 
-table explain(refusal: Refusal) -> Str {
-  :counted_twice    => "an earlier row already counts this combination's devices."
-  :in_another_group => "an earlier row has this tester in another combination."
-  :too_many_testers => "this combination has more testers than devices."
+table no_such_group(kind: Kind) -> Str {
+  :counts  => "no row counts any devices for"
+  :results => "the fleet has no"
 }
 
-fn read_rows(text: Str) -> Rows {
+table explain(refusal: Refusal, kind: Kind) -> Str {
+  :counted_twice    | _        => "an earlier row already counts this combination's devices."
+  :in_another_group | :counts  => "an earlier row has this tester in another combination."
+  :in_another_group | :results => "this tester belongs to another combination."
+  :too_many_testers | :counts  => "this combination has more testers than devices."
+  :too_many_testers | :results => "this combination would have more named devices than it contains."
+}
+
+fn read_file(text: Str, take rows: Rows) -> Rows {
+  read_rows(text, edit rows) catch csv.ParseError(error) {
+    fail problem_at(error.line, "this isn't valid CSV ({error.kind.message()}).")
+  }
+
+  rows
+}
+
+fn read_rows(text: Str, edit rows: Rows) {
   if unicode.trim(text).is_empty() { fail Problem { message: "The file is empty." } }
   separator = csv.guess_separator(text)
   repaired = csv.repair(text, separator)
@@ -100,17 +141,15 @@ fn read_rows(text: Str) -> Rows {
 
   var reader = csv.named_reader(repaired, separator)
   reader.rename_columns(names.key)
-  missing = columns.filter(column => not reader.names.has(column))
+  needed = columns.filter(column => column != "devices" or rows.kind == :counts)
+  missing = needed.filter(column => not reader.names.has(column))
   if not missing.is_empty() {
     fail problem_at(reader.line, "the header lacks {missing.join(", ")}.")
   }
 
-  var rows = Rows {}
   while reader.next() {
     if not reader.row.all(names.is_blank) { rows.add(reader) }
   }
-
-  rows
 }
 
 // Returns the line on which that row starts. Two stray quotes make one cell of all the rows between
@@ -141,7 +180,11 @@ fn Rows.add(edit self, row: csv.Reader) {
   is_count = not cell(row, "devices").is_empty()
   is_report = not names.is_blank(cell(row, "tester"))
     or ["sign_ins", "failures"].any(column => not cell(row, column).is_empty())
-  if is_count == is_report {
+  if is_count and @kind == :results {
+    fail problem_at(row.line, "results can't have a count of devices.")
+  }
+
+  if is_count == is_report and @kind == :counts {
     fail problem_at(row.line, "fill in either devices, or else tester, sign_ins and failures.")
   }
 
@@ -211,8 +254,11 @@ pub fn counts_file(rollout: Rollout, original: Document?) -> Document {
   // The counts of a file that was small enough to open are small enough to open again.
   claim if original is some(file) and file.text.size <= max_bytes { result.text.size <= max_bytes }
 
-  // A fleet that has been changed always fits, so it never gets the original, which lacks the change.
-  claim if fits(rollout) { result.text == write(rollout) and result.text.size <= max_bytes }
+  // A fleet that has been changed always fits, so it never gets the original, which lacks the
+  // change.
+  claim if fits(rollout) {
+    result.text == write(rollout) and result.text.size <= max_bytes
+  }
 
   // Writing can add quotes and line ends, so a file that opened may not fit.
   text = write(rollout)

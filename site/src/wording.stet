@@ -1,6 +1,6 @@
 // Puts figures into words, without rounding a risk away.
 import ./evidence { Assessed, Confidence }
-import ./follow_up { Change }
+import ./follow_up { Added, Change }
 import ./rollout { Group }
 import ./samples { Outcome }
 import ./tally { Tally }
@@ -159,8 +159,16 @@ pub fn wave_summary(wave: Wave) -> Text {
 pub fn change_summary(change: Change) -> Text {
   match change {
     :wave(number, outcome) => outcome_summary(number, outcome)
+    :results(file_name, added) => "{file_name}: {added_summary(added)}"
     :fix(combination, build) => "{combination.label()} is marked as fixed in build {build}."
   }
+}
+
+fn added_summary(added: Added) -> Text {
+  testers = added.testers.with_noun("tester was", "testers were")
+  failed = if added.newly_failed == 0 { "none" } else { added.newly_failed.with_commas() }
+  rows = added.rows_set_aside.with_noun("row was", "rows were")
+  "{testers} added, {failed} newly failed, and {rows} set aside."
 }
 
 fn outcome_summary(number: Int, outcome: Outcome) -> Text {
