@@ -95,6 +95,13 @@ pub fn run_wave() {
   })
 }
 
+// Nor is a made-up fleet ever given real ones.
+pub fn add_results(file: Document) {
+  if @source is :sample(_) { return }
+  (rollout, added) = follow_up.with_results(@current, file.text)
+  keep(rollout, :results(file.name, added))
+}
+
 pub fn mark_fixed(id: Size, build: Build) {
   keep(follow_up.with_fix(@current, id, build), :fix(@current.groups[id].combination, build))
 }

@@ -1,11 +1,10 @@
 // Opens a file of usage counts. The page only changes once the whole file has been read.
 import browser
 import icons { Icon }
-import uploads
 import widgets/dialog
+import ./csv_chooser { CsvChooser }
 import ./dashboard
-import ./rollout { Rollout }
-import ./usage_file { Document, Problem }
+import ./usage_file
 
 const example = """
   system,browser,reader,task,devices,tester,sign_ins,failures
@@ -22,40 +21,36 @@ pub view OpenDialog(on.close) {
 
     @complaint = none
     [file] = files else {
-      @complaint = "Choose just one file."
+      @complaint = csv_chooser.one_file_only
       return
     }
 
-    name = Files.name(file)
-    (text, rollout) = (await read_counts(file)) catch problem {
-      @complaint = "{name} wasn't opened. {problem.message}"
+    {
+      counts = await csv_chooser.read_document(file)
+      dashboard.open_file(counts, usage_file.parse(counts.text))
+    } catch problem {
+      @complaint = "{Files.name(file)} wasn't opened. {problem.message}"
       return
     }
 
-    dashboard.open_file(Document { name, text }, rollout)
     await on.close()
   }
 
   <dialog.Dialog class="reading" aria-labelledby="open-title" on.close={on.close()}>
     <h2 id="open-title">"Open your own usage counts"</h2>
-    <uploads.DropZone class="empty" on.files={open(value)}>
-      <p>"Drop a CSV file here. It never leaves this browser."</p>
-      <uploads.FileButton
-        class="primary"
-        accept=".csv,.tsv,.txt"
-        multiple={false}
-        on.files={open(value)}
-      >
-        "Choose a file"
-      </uploads.FileButton>
-    </uploads.DropZone>
-    if @complaint is some(message) { <p class="alert danger" role="alert">{message}</p> }
+    <CsvChooser complaint={@complaint} on.files={open(value)}/>
     <p>
       "Give each combination one row with its number of " <code>"devices"</code>
       ". Then add rows for each " <code>"tester"</code>
       ", with its sign-ins and how many of them failed. A tester can have many rows, but only one combination."
     </p>
     <pre>{example}</pre>
+    <p>
+      "You can also give the "
+      <code>"build"</code>
+      " that a tester's sign-ins ran on, and the build that a combination was "
+      <code>"fixed_in"</code> "."
+    </p>
     <footer>
       <button on.click={download_counts()}>
         <Icon name={icons.download}/>"Download this fleet's counts"
@@ -63,18 +58,6 @@ pub view OpenDialog(on.close) {
       <button on.click={on.close()}>"Close"</button>
     </footer>
   </dialog.Dialog>
-}
-
-fn read_counts(file: File) -> (Text, Rollout) {
-  if Files.size(file) > usage_file.max_bytes {
-    fail Problem { message: "It's larger than {usage_file.max_megabytes} MB." }
-  }
-
-  // Files.read_text would drop a byte-order mark, and the file may be handed back as it came.
-  bytes = await Files.read_bytes(file) else fail Problem { message: "It couldn't be read." }
-  text = bytes.utf8() else fail Problem { message: "It isn't UTF-8 text." }
-  rollout = usage_file.parse(text)
-  (text, rollout)
 }
 
 fn download_counts() {

@@ -1,6 +1,6 @@
 // Follows one small fleet through its results and fixes, as the release manager would.
 import test_tabs { BrowserTab, css, open_tab }
-import ./clinic { open_counts }
+import ./clinic { choose_file, open_counts }
 
 with test_tabs
 
@@ -150,6 +150,7 @@ test "a made-up fleet can be fixed, and its next wave retests that group first" 
   group = "Windows 10 · Chrome · USB reader · Shared counter"
   tile = css(".tile[aria-label^='{group}']")
   tab = open_tab("/")
+  expect not tab.is_visible("Add results")
   tab.click("Run this wave")
   expect (tab.attribute(tile, "data-tip") else "").contains("10 testers, 4 failed.")
 
@@ -171,4 +172,131 @@ test "a made-up fleet can be fixed, and its next wave retests that group first" 
   tab.click("Undo")
   expect tab.attribute(tile, "data-standing") == "failing"
   expect last_change(tab).starts_with("Wave 1 ran")
+}
+
+const on_mac = "Mac,Safari,USB,Desk"
+const on_win = "Win,Edge,Slot,Desk"
+
+// `more` is the rest of the header. Returns why the file was refused, if it was.
+fn add(tab: BrowserTab, rows: [Text], more: Str = ",build") -> Text {
+  tab.click("Add results")
+  header = "system,browser,reader,task,tester,sign_ins,failures{more}"
+  choose_file(tab, "week.csv", "{header}\n{rows.join("\n")}")
+  complaint = tab.texts(css("dialog .alert")).first() else return ""
+  tab.click("Close")
+  complaint.replace("week.csv wasn't added. ", "")
+}
+
+fn add_to_mac(tab: BrowserTab, rows: [Str]) -> Text { add(tab, rows.map(row => "{on_mac},{row}")) }
+
+test "results add to the fleet each time that they're added, and are undone one file at a time" {
+  tab = open_counts(counts)
+  rows = List.filled_by(10, at => "win,EDGE,Slot,Desk,P{at + 1},2,0") + ["{on_mac},a,3,0"]
+  expect add(tab, rows, more: "") == ""
+  expect last_change(tab)
+    == "week.csv: 10 testers were added, none newly failed, and 0 rows were set aside."
+  expect figures(tab)[..2] == ["38", "13"] and asked(tab).is_empty()
+  expect rate(tab, "Win") == "≤ 24%" and rate(tab, "Mac") == "≤ 85%"
+
+  expect add(tab, rows, more: "") == "" and figures(tab)[..2] == ["61", "13"]
+  tab.click("Undo")
+  expect figures(tab)[..2] == ["38", "13"]
+  tab.click("Undo")
+  expect figures(tab)[..2] == ["15", "3"] and rate(tab, "Win") == "Unknown"
+}
+
+test "results with one bad row change nothing" {
+  tab = open_counts(counts)
+  good = "{on_win},P1,2,0"
+  expect add(tab, [good, "{on_win},A,1,0"], more: "")
+    == "Line 3: this tester belongs to another combination."
+  expect add(tab, [good, "Pad,Safari,USB,Desk,P2,1,0"], more: "")
+    == "Line 3: the fleet has no Pad · Safari · USB · Desk."
+  expect add(tab, ["{good},", "{on_mac},P2,1,0,2.1"])
+    == "Line 3: build has to be a whole number from 1 to 10,000,000."
+  expect add(tab, ["{good},", "{on_mac},,,,7"], more: ",devices")
+    == "Line 3: results can't have a count of devices."
+  expect rate(tab, "Win") == "Unknown" and figures(tab)[..2] == ["15", "3"]
+  expect not tab.is_visible("Undo")
+}
+
+test "a fixed group's results need a build, and a refusal is no step for Undo" {
+  tab = open_counts(counts)
+  expect fix_mac(tab, "2") == ""
+  expect add(tab, ["{on_mac},A,1,0"], more: "")
+    == "Line 2: give the build, as this combination was fixed in build 2."
+  tab.click("Undo")
+  expect outcome(tab) == "1 tester failed." and rate(tab, "Mac") == "≤ 85%"
+}
+
+const mixed_builds: List<Str> = ["A,4,0,2", "a,1,0,3", "C,9,1,1", "D,2,0,2"]
+
+fn expect_two_retests_left(tab: BrowserTab) {
+  expect mac(tab) == "40 devices, 2 testers. Failure rate: ≤ 75%" and figures(tab)[0] == "7"
+  expect asked(tab)[2..] == ["+8", "Mac · Safari · USB · Desk", "Fixed in build 2"]
+  expect outcome(tab) == "2 devices await a retest." and retests(tab) == ["B", "C"]
+}
+
+test "results from before a fix are set aside, survive a download, and are cleared by retests" {
+  tab = open_counts(counts)
+  expect fix_mac(tab, "2") == "" and add_to_mac(tab, mixed_builds) == ""
+  expect last_change(tab)
+    == "week.csv: 2 testers were added, none newly failed, and 1 row was set aside."
+  expect_two_retests_left(tab)
+
+  tab.click("Open a file")
+  tab.click("Download this fleet's counts")
+  choose_file(tab, "again.csv", tab.downloads()[0].body)
+  expect tab.texts(css("#source")) == ["again.csv"]
+  expect_two_retests_left(tab)
+
+  expect add_to_mac(tab, ["B,1,0,2", "C,1,0,2"]) == ""
+  expect outcome(tab) == "The pilot is clean."
+  expect mac(tab) == "40 devices, 4 testers. Failure rate: ≤ 50%"
+}
+
+test "a fix after its results comes to the same, and a group that fails again is fixed again" {
+  tab = open_counts(counts)
+  expect add_to_mac(tab, mixed_builds) == ""
+  expect last_change(tab)
+    == "week.csv: 1 tester was added, 1 newly failed, and 0 rows were set aside."
+  expect mac(tab) == "40 devices, 4 testers, 2 failed. Failure rate: ≤ 88%"
+  expect fix_mac(tab, "2") == ""
+  expect_two_retests_left(tab)
+
+  expect add_to_mac(tab, ["B,1,1,2"]) == ""
+  expect mac(tab) == "40 devices, 3 testers, 1 failed. Failure rate: ≤ 85%"
+  expect asked(tab) == ["+10", "Win · Edge · Slot · Desk"]
+  expect outcome(tab) == "1 tester failed." and retests(tab) == ["C"]
+
+  expect fix_mac(tab, "2") == "It failed on build 2, so the fix has to be in a later one."
+  expect fix_mac(tab, "3") == ""
+  expect mac(tab) == "40 devices, 1 tester. Failure rate: ≤ 95%" and figures(tab)[0] == "1"
+  expect retests(tab) == ["B", "C"]
+}
+
+test "a small group's devices test again after a fix, and no others can join them" {
+  tab = open_counts(counts.replace(",40,", ",3,"))
+  expect fix_mac(tab, "2") == "" and asked(tab)[2] == "+3"
+  expect add_to_mac(tab, ["D,1,0,2"])
+    == "Line 2: this combination would have more named devices than it contains."
+  expect add(tab, ["{on_win},A,1,0,2"]) == "Line 2: this tester belongs to another combination."
+  expect add_to_mac(tab, ["A,1,0,2", "B,1,0,2", "C,1,0,2"]) == ""
+  expect mac(tab) == "3 devices, 3 testers. Failure rate: ≤ 0.0%"
+}
+
+test "the settings and the chosen rows stay through results, a fix and Undo" {
+  tab = open_counts(counts)
+  tab.type("Confidence", "strict")
+  tab.type("Size limit", "7")
+  tab.type("Arrange by", "reader")
+  tab.type(css("input[type=search]"), "usb")
+  tab.click(css(".chart-row .name", text: "Mac"))
+  expect add_to_mac(tab, mixed_builds) == "" and fix_mac(tab, "2") == ""
+  tab.click("Undo")
+
+  expect ["Confidence", "Size limit", "Arrange by"].map(field => tab.value(field))
+    == ["strict", "7", "reader"]
+  expect tab.value(css("input[type=search]")) == "usb"
+  expect tab.texts(css(".chart-row[aria-pressed=true] .name")) == ["Mac"]
 }

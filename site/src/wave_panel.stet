@@ -5,6 +5,7 @@ import ./bars { StandingBar }
 import ./combination_name { CombinationName }
 import ./dashboard
 import ./evidence { Assessed }
+import ./results_dialog { ResultsDialog }
 import ./tally { Tally }
 import ./usage_file
 import ./wave { Ask }
@@ -42,6 +43,7 @@ pub view WavePanel() {
         <button on.click={download_wave()}><Icon name={icons.download}/>"Download list"</button>
       </div>
     }
+    if dashboard.source is :file(_) { <AddResults/> }
     <LastOutcome/>
     if not @proposed.asks.is_empty() {
       <ol class="asks" aria-label="Devices to ask for" tabindex="0">
@@ -58,6 +60,17 @@ view Outlook(label: Str, groups: List<Assessed>) {
     <p><span>{label}</span><strong>"{@fleet.unknown_devices.with_commas()} unknown"</strong></p>
     <StandingBar groups={groups} whole={@fleet.devices}/>
   </div>
+}
+
+view AddResults() {
+  var is_adding = false
+
+  <div class="actions">
+    <button class="primary" on.click={@is_adding = true}>
+      <Icon name={icons.file_plus}/>"Add results"
+    </button>
+  </div>
+  if @is_adding { <ResultsDialog on.close={@is_adding = false}/> }
 }
 
 view LastOutcome() {
