@@ -9,11 +9,13 @@ import ./group_table { GroupTable }
 import ./headline { Headline }
 import ./method { Method }
 import ./top_bar { TopBar }
+import ./unsaved_notice { UnsavedNotice }
 import ./wave_panel { WavePanel }
 
 view Page() {
   <div class="page">
     <TopBar/>
+    <UnsavedNotice/>
     <main>
       <Headline/>
       <div class="board">

@@ -1,4 +1,5 @@
 // What the page has open, and everything that follows from it.
+import browser
 import extra/undo
 import ./device { Build }
 import ./evidence { Confidence }
@@ -20,15 +21,20 @@ pub fn Source.title(self) -> Text {
   }
 }
 
-pub fn Source.document(self) -> Document? {
+fn Source.document(self) -> Document? {
   if self is :file(file) { file } else { none }
 }
 
 // A rollout, and the changes that it has been through since it was opened.
-data Progress { rollout: Rollout, changes: List<Change> = [] }
+data Progress { rollout: Rollout, changes: List<Change> = [], version: Int = 0 }
 
 var progress = Progress { rollout: Sample.city.pilot() }
 var history = undo.History<Progress>.new()
+
+// No version is used twice, so a change that follows an Undo can't pass for one that was
+// downloaded.
+var last_version = 0
+var downloaded_version = 0
 
 pub var source = Source.sample(:city)
 
@@ -40,6 +46,7 @@ var inspected_id: Size? = none
 
 pub live current = @progress.rollout
 pub live last_change = @progress.changes.last()
+pub live has_changes_to_download = @source is :file(_) and @progress.version != @downloaded_version
 pub live groups = evidence.assess_all(@current, @confidence)
 pub live inspected = @groups.first_where(it => it.group.id == @inspected_id)
 pub live fleet = Tally.of(@groups)
@@ -80,6 +87,7 @@ fn open(chosen: Source, rollout: Rollout) {
   @fleets_opened += 1
   @progress = Progress { rollout }
   @history.clear()
+  @downloaded_version = 0
   @selected = Selection {}
   @inspected_id = none
 }
@@ -89,10 +97,9 @@ pub fn run_wave() {
   :sample(sample) = @source else return
   next = copy @proposed
   if next.asks.is_empty() { return }
-  @history.change(edit @progress, it => {
-    outcome = sample.run(edit it.rollout, next)
-    it.changes.push(:wave(it.changes.count(change => change is :wave(_, _)) + 1, outcome))
-  })
+  var rollout = @current
+  outcome = sample.run(edit rollout, next)
+  keep(rollout, :wave(@progress.changes.count(change => change is :wave(_, _)) + 1, outcome))
 }
 
 // Nor is a made-up fleet ever given real ones.
@@ -106,12 +113,19 @@ pub fn mark_fixed(id: Size, build: Build) {
   keep(follow_up.with_fix(@current, id, build), :fix(@current.groups[id].combination, build))
 }
 
-fn keep(rollout: Rollout, change: Change) {
+fn keep(take rollout: Rollout, take change: Change) {
   @history.record(@progress)
-  @progress = Progress { rollout, changes: @progress.changes + [change] }
+  @last_version += 1
+  @progress = Progress { rollout, changes: @progress.changes + [change], version: @last_version }
 }
 
 pub fn undo_change() { @history.undo(edit @progress) }
+
+pub fn download_counts() {
+  counts = usage_file.counts_file(@current, @source.document())
+  Files.download(File([counts.text], counts.name))
+  @downloaded_version = @progress.version
+}
 
 pub fn set_confidence(chosen: Confidence) { @confidence = chosen }
 

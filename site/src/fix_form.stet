@@ -16,7 +16,9 @@ pub view FixForm(id: Size, failed_on: Build) {
   }
 
   if failed_on == max_build {
-    <p>"It failed on build {failed_on}, the highest there can be, so it can't be marked as fixed."</p>
+    <p>
+      "It failed on build {failed_on}, the highest there can be, so it can't be marked as fixed."
+    </p>
   } else {
     <form class="fix" novalidate on.submit={mark_fixed()}>
       <label>

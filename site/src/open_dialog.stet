@@ -52,15 +52,10 @@ pub view OpenDialog(on.close) {
       <code>"fixed_in"</code> "."
     </p>
     <footer>
-      <button on.click={download_counts()}>
+      <button on.click={dashboard.download_counts()}>
         <Icon name={icons.download}/>"Download this fleet's counts"
       </button>
       <button on.click={on.close()}>"Close"</button>
     </footer>
   </dialog.Dialog>
-}
-
-fn download_counts() {
-  counts = usage_file.counts_file(dashboard.current, dashboard.source.document())
-  Files.download(File([counts.text], counts.name))
 }

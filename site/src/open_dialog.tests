@@ -66,6 +66,16 @@ test "the counts of a file of nearly 5 MB open again once they're downloaded" {
   expect tab.texts(css(".figures .amount")) == ["5,025", "5,000", "2", "280"]
 }
 
+test "counts of nearly 5 MB take no more results, so their download is never out of date" {
+  set_time_limit(120s)
+  tab = open_counts(nearly_too_large())
+  tab.click("Add results")
+  choose_file(tab, "week.csv", example.lines()[0] + "\n" + example.lines()[3])
+  expect tab.texts(css("dialog .alert"))
+    == ["week.csv wasn't added. That would take the downloaded counts over 5 MB."]
+  expect tab.texts(css(".figures .amount")) == ["5,025", "5,000", "2", "280"]
+}
+
 test "the counts of a smaller file are written afresh, with a tester's rows added up" {
   tab = open_clinic()
   tab.click("Open a file")

@@ -40,7 +40,10 @@ pub view ResultsDialog(on.close) {
     <h2 id="results-title">"Add results"</h2>
     <CsvChooser complaint={@complaint} on.files={add(value)}/>
     <p>
-      "Give rows for each " <code>"tester"</code> ", as in the counts, and the " <code>"build"</code>
+      "Give rows for each "
+      <code>"tester"</code>
+      ", as in the counts, and the "
+      <code>"build"</code>
       " that its sign-ins ran on. A blank build is 1, but a fixed combination's rows need one. Adding a file twice adds its sign-ins twice."
     </p>
     <pre>{example}</pre>

@@ -107,6 +107,10 @@ fn fix_mac(tab: BrowserTab, build: Str) -> Text {
   complaint
 }
 
+fn is_unsaved(tab: BrowserTab) -> Bool {
+  tab.is_visible("This fleet has changes that haven't been downloaded.")
+}
+
 fn last_change(tab: BrowserTab) -> Text { tab.texts(css(".last-outcome p")).join("") }
 
 test "a failing group's sheet offers the next build, and Undo takes the fix back" {
@@ -157,7 +161,7 @@ test "a made-up fleet can be fixed, and its next wave retests that group first" 
   tab.click(tile)
   tab.click("Mark as fixed")
   tab.click("Close")
-  expect tab.attribute(tile, "data-standing") == "unknown"
+  expect tab.attribute(tile, "data-standing") == "unknown" and not is_unsaved(tab)
   expect asked(tab)[..3] == ["+10", group, "Fixed in build 2"]
 
   tab.click("Run this wave")
@@ -195,7 +199,7 @@ test "results add to the fleet each time that they're added, and are undone one 
   expect add(tab, rows, more: "") == ""
   expect last_change(tab)
     == "week.csv: 10 testers were added, none newly failed, and 0 rows were set aside."
-  expect figures(tab)[..2] == ["38", "13"] and asked(tab).is_empty()
+  expect figures(tab)[..2] == ["38", "13"] and asked(tab).is_empty() and is_unsaved(tab)
   expect rate(tab, "Win") == "≤ 24%" and rate(tab, "Mac") == "≤ 85%"
 
   expect add(tab, rows, more: "") == "" and figures(tab)[..2] == ["61", "13"]
@@ -217,7 +221,7 @@ test "results with one bad row change nothing" {
   expect add(tab, ["{good},", "{on_mac},,,,7"], more: ",devices")
     == "Line 3: results can't have a count of devices."
   expect rate(tab, "Win") == "Unknown" and figures(tab)[..2] == ["15", "3"]
-  expect not tab.is_visible("Undo")
+  expect not tab.is_visible("Undo") and not is_unsaved(tab)
 }
 
 test "a fixed group's results need a build, and a refusal is no step for Undo" {
@@ -299,4 +303,33 @@ test "the settings and the chosen rows stay through results, a fix and Undo" {
     == ["strict", "7", "reader"]
   expect tab.value(css("input[type=search]")) == "usb"
   expect tab.texts(css(".chart-row[aria-pressed=true] .name")) == ["Mac"]
+}
+
+test "the page says whenever a file's fleet isn't what was last opened or downloaded" {
+  tab = open_counts(counts)
+  expect not is_unsaved(tab)
+  expect fix_mac(tab, "2") == "" and is_unsaved(tab)
+  tab.click("Undo")
+  expect not is_unsaved(tab)
+
+  expect fix_mac(tab, "2") == ""
+  tab.click("Download list")
+  expect is_unsaved(tab)
+  tab.click("Download the counts")
+  expect not is_unsaved(tab)
+  expect tab.downloads()[1].body.utf8_lossy().lines().has("Mac,Safari,USB,Desk,40,,,,,2")
+
+  // The download has a fix that the fleet no longer has, and then has another in its place.
+  tab.click("Undo")
+  expect is_unsaved(tab)
+  expect fix_mac(tab, "3") == "" and is_unsaved(tab)
+
+  tab.click("Open a file")
+  tab.click("Download this fleet's counts")
+  tab.click("Close")
+  expect not is_unsaved(tab)
+  expect add_to_mac(tab, ["B,1,0,3"]) == "" and is_unsaved(tab)
+  tab.click("Open a file")
+  choose_file(tab, "another.csv", counts)
+  expect not is_unsaved(tab) and not tab.is_visible("Undo")
 }
