@@ -1,17 +1,10 @@
-.bands {
-  display: grid;
-  flex: 1;
-  align-content: space-between;
-  gap: 0.4rem;
-  min-height: min-content;
-  max-height: 48rem;
-  overflow: hidden auto;
-  padding-bottom: 2px;
-}
+.bands { display: flex; flex: 1 0 auto; flex-direction: column; gap: 0.4rem; padding-bottom: 2px; }
+.bands.scrolls { height: 48rem; overflow: hidden auto; }
 
-.bands.scrolls { min-height: 0; }
-.goes-on { margin: 0; font-size: 0.8rem; color: var(--muted-foreground); }
+/* It keeps its line while it's empty, so that showing it can't change whether the map fits. */
+.goes-on { min-height: 1lh; margin: 0; font-size: 0.8rem; color: var(--muted-foreground); }
 
+.band { display: flex; flex-shrink: 0; flex-direction: column; }
 .band h3 { margin-bottom: 0.1rem; font-size: 0.8rem; font-weight: 600; }
 
 .band h3 small {
@@ -21,7 +14,7 @@
   color: var(--muted-foreground);
 }
 
-.tiles { position: relative; min-height: 6px; }
+.tiles { position: relative; flex: 1 0 auto; min-height: 6px; }
 
 .tile {
   position: absolute;

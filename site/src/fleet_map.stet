@@ -1,4 +1,5 @@
 // Every combination as a tile, whose area is its devices and whose color is its standing.
+import browser
 import ./combination { Facet }
 import ./dashboard
 import ./evidence { Assessed, Standing }
@@ -6,18 +7,25 @@ import ./tally { Segment }
 import ./treemap { Rect }
 import ./wording
 
-// These only guide the tiles' shapes. Their areas are in proportion at any width.
+// This only guides the tiles' shapes. Their areas are in proportion at any width.
 const usual_width = 680.0
-const total_height = 540.0
 
-// Any more bands than this are too tall for the map, which then scrolls.
+// The bands share this height, and any room that taller panels beside the map leave.
+const least_height = 540.0
+
+// Any more bands than this don't make the map taller, so it scrolls unless it's given the room.
 const max_unscrolled = 9
 
 pub view FleetMap() {
   var facet = Facet.system
+  var is_cut_off = false
 
   live segments = tally.segments(dashboard.groups, @facet)
   live scrolls = @segments.size > max_unscrolled
+
+  fn watch_overflow(frame: HTMLElement) {
+    ResizeObserver(_ => @is_cut_off = frame.scroll_height > frame.client_height).observe(frame)
+  }
 
   <section class="panel fleet-map" aria-labelledby="map-title">
     <header>
@@ -34,12 +42,19 @@ pub view FleetMap() {
         </select>
       </label>
     </header>
-    <div class="bands" class.scrolls={@scrolls}>
+    <div
+      class="bands"
+      class.scrolls={@scrolls}
+      key={(dashboard.fleets_opened, @facet)}
+      on.mount={watch_overflow(element)}
+    >
       for segment in @segments { <Band segment={segment} facet={@facet}/> }
     </div>
     if @scrolls {
       <p class="goes-on">
-        "Scroll the map to see all {@segments.size.with_noun(@facet.label.lower_ascii())}."
+        if @is_cut_off {
+          "Scroll the map to see all {@segments.size.with_noun(@facet.label.lower_ascii())}."
+        }
       </p>
     }
     <Legend/>
@@ -47,12 +62,19 @@ pub view FleetMap() {
 }
 
 view Band(segment: Segment, facet: Facet) {
-  live height = total_height * F64(segment.devices()) / F64(dashboard.fleet.devices)
-  live places = treemap.tiles(segment.groups.map(it => it.group.devices), usual_width / @height)
+  var drawn_height = 0.0
 
-  <div class="band">
+  live height = least_height * F64(segment.devices()) / F64(dashboard.fleet.devices)
+  live aspect = usual_width / max(@height, @drawn_height)
+  live places = treemap.tiles(segment.groups.map(it => it.group.devices), @aspect)
+
+  fn watch_height(tiles: HTMLElement) {
+    ResizeObserver(_ => @drawn_height = F64(tiles.client_height)).observe(tiles)
+  }
+
+  <div class="band" style.flex-grow="{segment.devices()}">
     <h3>{segment.value} " " <small>{segment.devices().with_noun("device")}</small></h3>
-    <div class="tiles" style.height="{@height}px">
+    <div class="tiles" style.height="{@height}px" on.mount={watch_height(element)}>
       for at, assessed in segment.groups key assessed.group.id {
         <Tile assessed={assessed} place={@places[at]} arranged_by={facet}/>
       }

@@ -1,4 +1,4 @@
-import test_tabs { css, open_tab }
+import test_tabs { BoundingBox, css, open_tab }
 import ./clinic { counts_of, open_clinic, open_counts }
 
 with test_tabs
@@ -50,4 +50,52 @@ test "the map says so when it has more bands than it shows" {
     is_cut_off = last.y + last.height > frame.y + frame.height
     expect tab.has_text(css(".fleet-map"), "Scroll the map") == is_cut_off
   }
+}
+
+// A combination of each system and browser, with 5 readers and 4 tasks among them. The first name
+// of each kind has 25 characters, and each system has 60% of the devices of the one before.
+fn long_named_counts(systems: Int) -> Text {
+  var text = "system,browser,reader,task,devices,tester,sign_ins,failures\n", devices = 1000
+  for system in 0..systems {
+    for browser in 0..6 {
+      numbers = [system, browser, (system + browser) % 5, browser % 4]
+      names = numbers.map(it => if it == 0 { "A name with 25 characters" } else { "Name {it}" })
+      text.add("{names.join(",")},{devices},,,\n")
+    }
+
+    devices = max(devices * 3 / 5, 30)
+  }
+
+  text
+}
+
+fn bottom(box: BoundingBox) -> F64 { box.y + box.height }
+
+test "beside tall charts the tiles fill the map's panel, to one scale, and small bands get labels" {
+  tab = open_counts(long_named_counts(8))
+  tab.resize(1440, 900)
+  (panel, legend) = (tab.bounding_box(css(".fleet-map")), tab.bounding_box(css(".legend")))
+  bands = tab.bounding_boxes(css(".tiles"))
+  expect panel.height > 1200.0 and bottom(panel) - bottom(legend) <= 100.0
+  expect legend.y - bottom(bands[7]) < 20.0
+  for at in 1..8 { expect bands[at].y - bottom(bands[at - 1]) < 30.0 }
+  expect (bands[0].height / bands[5].height).is_near(1000.0 / 77.0, 0.02)
+  expect tab.texts(css(".band:nth-child(6) .tile strong")).size == 6
+
+  // With no charts beside it, the map gives the room back. A browser rounds each band to 1/64 px.
+  tab.resize(800, 900)
+  expect tab.bounding_boxes(css(".tiles")).sum(band => band.height).is_near(540.0, 8.0 / 64.0)
+}
+
+test "a map of many bands uses the room too, and only says to scroll if that's not enough" {
+  (systems, is_cut_off) = each((12, false), (40, true))
+  tab = open_counts(long_named_counts(systems))
+  tab.resize(1440, 900)
+  (panel, frame) = (tab.bounding_box(css(".fleet-map")), tab.bounding_box(css(".bands")))
+  expect bottom(panel) - bottom(frame) < 120.0
+  expect (bottom(tab.bounding_box(css(".band:last-child"))) > bottom(frame)) == is_cut_off
+  expect tab.has_text(css(".fleet-map"), "Scroll the map") == is_cut_off
+
+  tab.resize(800, 900)
+  expect tab.is_visible("Scroll the map to see all {systems} systems.")
 }
