@@ -14,6 +14,9 @@
 
 body { background: var(--paper); }
 
+/* What's scrolled into view stays clear of the notice that sticks to the top. */
+:root:has(.unsaved p) { scroll-padding-top: 7rem; }
+
 .page { max-width: 100rem; margin-inline: auto; padding: 0 clamp(0.75rem, 2vw, 2rem) 3rem; }
 .page > main { display: grid; grid-template-columns: minmax(0, 1fr); gap: 1.25rem; }
 

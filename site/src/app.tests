@@ -36,6 +36,13 @@ test "nothing that someone clicks or types makes the page panic" {
   open_tab("/").run_random_steps(80)
 }
 
+test "nor does anything on a file's fleet that has failures to fix" {
+  set_time_limit(120s)
+  tab = open_clinic()
+  tab.click(css(".tile[data-standing=failing]"))
+  tab.run_random_steps(40)
+}
+
 // The most combinations that a file may have, and nearly the most bytes. The first combination is
 // as large as can be, and has 50,000 testers, half of whom failed.
 fn largest_file() -> Text {
@@ -97,7 +104,17 @@ test "whatever is chosen or opened fits the screen too, even with long names" {
   expect not tab.overflows_horizontally(css("dialog"))
   expect not tab.overflows_horizontally(css(".prospects"))
   expect not tab.overflows_horizontally(css(".testers"))
+  tab.click("Mark as fixed")
+  expect not tab.overflows_horizontally(css(".retests"))
   tab.click("Close")
+  expect not tab.overflows_horizontally(css("html"))
+
+  tab.click("Add results")
+  choose_file(tab, "{long}.csv", "{header}\n{long},{long},c,e,,k,1,0")
+  expect tab.count(css("dialog .alert")) == 1
+  expect not tab.overflows_horizontally(css("dialog"))
+  choose_file(tab, "{long}.csv", "{header}\na,{long},c,d,,k,1,0")
+  expect tab.count(css("dialog")) == 0 and not tab.overflows_horizontally(css("html"))
 
   tab.click("Open a file")
   choose_file(tab, "{long}.csv", "{header}\na,b,c,d,9,,,\n{long},b,c,d,,k,1,0")

@@ -28,7 +28,7 @@ pub view FixForm(id: Size, failed_on: Build) {
       <button class="primary">"Mark as fixed"</button>
       if @complaint is some(message) { <p class="alert danger" role="alert">{message}</p> }
       <p class="muted">
-        "It last failed on build {failed_on}. A fix is taken on your word, and sets aside this combination's trials on earlier builds, passes too."
+        "It failed on build {failed_on}. A fix is taken on your word, and sets aside this combination's trials on earlier builds, passes too."
       </p>
     </form>
   }
