@@ -5,7 +5,7 @@
 .goes-on { min-height: 1lh; margin: 0; font-size: 0.8rem; color: var(--muted-foreground); }
 
 .band { display: flex; flex-shrink: 0; flex-direction: column; }
-.band h3 { margin-bottom: 0.1rem; font-size: 0.8rem; font-weight: 600; }
+.band h3 { margin-bottom: 0.1rem; font-size: 0.8rem; font-weight: 600; overflow-wrap: anywhere; }
 
 .band h3 small {
   margin-left: 0.25rem;
