@@ -25,6 +25,10 @@ pub type Device {
 
 pub fn Device.new(group: Size, build: Build, trial: Trial) -> Device {
   claim result.group == group
+  claim every first: Build {
+    result.sign_ins_since(first) == if build >= first { trial.sign_ins } else { 0 }
+  }
+
   claim every any_build: Build {
     result.trials.get(any_build) == if any_build == build { some(trial) } else { none }
   }
@@ -37,6 +41,10 @@ pub fn Device.new(group: Size, build: Build, trial: Trial) -> Device {
 
 pub fn Device.add(edit self, build: Build, trial: Trial) {
   claim @group == old @group
+  claim every first: Build {
+    @sign_ins_since(first)
+      == (old self).sign_ins_since(first) + if build >= first { trial.sign_ins } else { 0 }
+  }
 
   // These sign-ins are added to its earlier ones on that build, and no other build's change.
   spec earlier = (old @trials).get(build)
@@ -64,20 +72,27 @@ pub fn Device.has_failed_since(self, first: Build) -> Bool {
   @latest_failure is some(build) and build >= first
 }
 
-pub fn Device.sign_ins_since(self, first: Build) -> Int {
-  @trials.map((build, trial) => if build >= first { trial.sign_ins } else { 0 }).sum()
+pub spec fn Device.sign_ins_since(self, first: Build) -> Int {
+  claim (result == 0) == not @has_tried_since(first)
+
+  @trials.entry_list().sum(it => if it.key >= first { it.value.sign_ins } else { 0 })
 }
 
-pub fn Device.failures_since(self, first: Build) -> Int {
-  @trials.map((build, trial) => if build >= first { trial.failures } else { 0 }).sum()
+pub spec fn Device.failures_since(self, first: Build) -> Int {
+  @trials.entry_list().sum(it => if it.key >= first { it.value.failures } else { 0 })
 }
 
 // Its trials on that build and later ones, added up.
 pub fn Device.total_since(self, first: Build) -> Trial {
   require @has_tried_since(first)
+  claim result.sign_ins == @sign_ins_since(first) and result.failures == @failures_since(first)
   claim (result.failures > 0) == @has_failed_since(first)
 
-  Trial { sign_ins: @sign_ins_since(first), failures: @failures_since(first) }
+  trials = @trials.entry_list()
+  Trial {
+    sign_ins: trials.sum(it => if it.key >= first { it.value.sign_ins } else { 0 }),
+    failures: trials.sum(it => if it.key >= first { it.value.failures } else { 0 }),
+  }
 }
 
 fn Trial.plus(self, other: Trial) -> Trial {

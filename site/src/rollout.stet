@@ -26,11 +26,20 @@ pub fn Group.first_build(self) -> Build {
   @fixed_in else 1
 }
 
+// A trial counts unless it's from a build before its own group's fix.
+spec fn Group.counts(self, build: Build) -> Bool { not (@fixed_in is some(fix) and build < fix) }
+
 pub fn Group.has_tester(self, device: Device) -> Bool {
+  claim result == (device.group == @id and any build, _ in device.trials { @counts(build) })
+
   device.group == @id and device.has_tried_since(@first_build())
 }
 
 pub fn Group.has_failed_tester(self, device: Device) -> Bool {
+  claim result
+    == (device.group == @id
+      and any build, trial in device.trials { @counts(build) and trial.failures > 0 })
+
   device.group == @id and device.has_failed_since(@first_build())
 }
 
@@ -45,7 +54,7 @@ pub fn Group.awaits_retest_of(self, device: Device) -> Bool {
   device.group == @id and device.has_failed_since(1) and not @has_tester(device)
 }
 
-fn Group.sign_ins_of(self, device: Device) -> Int {
+pub spec fn Group.sign_ins_of(self, device: Device) -> Int {
   if device.group == @id { device.sign_ins_since(@first_build()) } else { 0 }
 }
 
@@ -120,8 +129,8 @@ pub fn Rollout.record(edit self, name: Str, id: Size, trial: Trial, build: Build
   claim if fails { identical(self, old self) }
   claim @groups.size == old @groups.size
 
-  // A trial counts unless it's from a build before its own group's fix.
-  spec counts = not (group_before.fixed_in is some(fix) and build < fix)
+  // A trial that's set aside changes no figure, and any other is counted.
+  spec counts = group_before.counts(build)
   spec was_tester = known is some(device) and group_before.has_tester(device)
   claim if not counts { @groups == old @groups }
   claim if succeeds and counts {
@@ -217,6 +226,12 @@ pub fn Rollout.failed_on(self, id: Size) -> Build? {
   if @groups[id].failed == 0 { return none }
   var highest = @groups[id].first_build()
   for _, device in @devices {
+    invariant highest >= @groups[id].first_build()
+    invariant any _, it in @devices { it.group == id and it.has_failed_since(highest) }
+    invariant every name, it in @devices {
+      _rest.has(name) or it.group != id or (it.latest_failure else 0) <= highest
+    }
+
     if device.group == id and device.latest_failure is some(build) { highest = max(highest, build) }
   }
 
@@ -247,13 +262,29 @@ pub fn Rollout.fix(edit self, id: Size, build: Build) {
 
   highest = @failed_on(id) else fail FixRefusal.not_failing
   if build <= highest { fail FixRefusal.too_early(highest) }
-  fixed = Group { ..@groups[id], fixed_in: build, failed: 0 }
-  devices = @devices.values()
-  @groups[id] = Group {
-    ..fixed,
-    testers: devices.count(device => fixed.has_tester(device)),
-    sign_ins: devices.sum(device => fixed.sign_ins_of(device)),
+  @groups[id] = recounted(Group { ..@groups[id], fixed_in: build, failed: 0 }, @devices.values())
+}
+
+// Counts a group's testers and sign-ins afresh, once a fix has set all of its failures aside.
+fn recounted(group: Group, devices: [Device]) -> Group {
+  claim result.id == group.id and result.combination == group.combination
+  claim result.devices == group.devices
+    and result.failed == group.failed
+    and result.fixed_in == group.fixed_in
+  claim result.testers == devices.count(device => group.has_tester(device))
+  claim result.sign_ins == devices.sum(device => group.sign_ins_of(device))
+
+  var testers = 0, sign_ins = 0
+  for at, device in devices {
+    invariant testers == devices[..at].count(it => group.has_tester(it))
+    invariant sign_ins == devices[..at].sum(it => group.sign_ins_of(it))
+
+    if not group.has_tester(device) { continue }
+    testers += 1
+    sign_ins += device.total_since(group.first_build()).sign_ins
   }
+
+  Group { ..group, testers, sign_ins }
 }
 
 // A rule about two calls, which is only here to be proved. Whatever a device reports the first

@@ -52,6 +52,30 @@ pub proof fn headline_counts_devices(rollout: Rollout, groups: [Assessed]) {
     == devices.count(it => it.has_failed_since(rollout.groups[it.group].first_build()))
   claim Tally.of(groups).sign_ins
     == devices.sum(it => it.sign_ins_since(rollout.groups[it.group].first_build()))
+
+  // A device counts in just one group, so adding up by group is the same as adding up by device.
+  all = rollout.groups
+  sum_by_rows_or_columns(
+    all,
+    devices,
+    (group, it) => Int(group.has_tester(it)),
+    group => group.testers,
+    it => Int(it.has_tried_since(all[it.group].first_build())),
+  )
+  sum_by_rows_or_columns(
+    all,
+    devices,
+    (group, it) => Int(group.has_failed_tester(it)),
+    group => group.failed,
+    it => Int(it.has_failed_since(all[it.group].first_build())),
+  )
+  sum_by_rows_or_columns(
+    all,
+    devices,
+    (group, it) => group.sign_ins_of(it),
+    group => group.sign_ins,
+    it => it.sign_ins_since(all[it.group].first_build()),
+  )
 }
 
 pub fn Tally.still_to_come(self) -> Int {

@@ -1,5 +1,5 @@
 // Chooses the testers, and the devices that await a retest, that a group's sheet names.
-import ./device { Trial }
+import ./device { Build, Device, Trial }
 import ./rollout { Group, Rollout }
 
 const max_failed = 50
@@ -12,13 +12,23 @@ spec fn ranks_no_lower(a: Trial, b: Trial) -> Bool {
   a.failures > b.failures or (a.failures == b.failures and a.sign_ins >= b.sign_ins)
 }
 
+// The same, for a device's trials since a build.
+spec fn ranks_no_lower_than_device(a: Trial, device: Device, first: Build) -> Bool {
+  a.failures > device.failures_since(first)
+    or (a.failures == device.failures_since(first) and a.sign_ins >= device.sign_ins_since(first))
+}
+
+spec fn is_total(trial: Trial, device: Device, first: Build) -> Bool {
+  trial.sign_ins == device.sign_ins_since(first) and trial.failures == device.failures_since(first)
+}
+
 fn rank(line: Listed) -> (Int, Int) { (-line.trial.failures, -line.trial.sign_ins) }
 
 // A line has one of the group's testers, with its own figures from the trials that count.
 spec fn is_testers_line(rollout: Rollout, group: Group, line: Listed) -> Bool {
   rollout.devices.get(line.name) is some(device)
     and group.has_tester(device)
-    and line.trial == device.total_since(group.first_build())
+    and is_total(line.trial, device, group.first_build())
 }
 
 // Those that failed come first, and the busiest of the others fill any of the usual lines that are
@@ -40,7 +50,7 @@ pub fn choose(rollout: Rollout, id: Size) -> List<Listed> {
   claim every name, device in rollout.devices {
     not group.has_tester(device)
       or result.any(line => line.name == name)
-      or result.all(line => ranks_no_lower(line.trial, device.total_since(group.first_build())))
+      or result.all(line => ranks_no_lower_than_device(line.trial, device, group.first_build()))
   }
 
   // There's a line for each tester that failed, up to 50, and at least six if it has the testers.
@@ -57,21 +67,37 @@ fn testers_of(rollout: Rollout, id: Size) -> List<Listed> {
   require id < rollout.groups.size
   claim every line in result { is_testers_line(rollout, rollout.groups[id], line) }
   claim every name, device in rollout.devices {
-    not rollout.groups[id].has_tester(device)
-      or result.has(Listed { name, trial: device.total_since(rollout.groups[id].first_build()) })
+    not rollout.groups[id].has_tester(device) or result.any(line => line.name == name)
   }
 
   claim result.size == rollout.groups[id].testers
   claim result.count(line => line.trial.failures > 0) == rollout.groups[id].failed
 
   group = rollout.groups[id]
-  rollout.devices
-    .filter((_, device) => group.has_tester(device))
-    .map((name, device) => Listed { name, trial: device.total_since(group.first_build()) })
+  var lines = List<Listed>()
+  for name, device in rollout.devices {
+    invariant lines.size + _rest.entry_list().count(it => group.has_tester(it.value))
+      == group.testers
+    invariant lines.count(line => line.trial.failures > 0)
+        + _rest.entry_list().count(it => group.has_failed_tester(it.value))
+      == group.failed
+
+    if group.has_tester(device) {
+      lines.push(Listed { name, trial: device.total_since(group.first_build()) })
+    }
+  }
+
+  lines
 }
 
 // `lines` has the first of the `total` devices that await a retest.
 pub data Retests { lines: List<Listed>, total: Int }
+
+spec fn is_retests_line(rollout: Rollout, group: Group, line: Listed) -> Bool {
+  rollout.devices.get(line.name) is some(device)
+    and group.awaits_retest_of(device)
+    and is_total(line.trial, device, 1)
+}
 
 // They're ordered and limited as failed testers are, by their trials that are set aside.
 pub fn retests(rollout: Rollout, id: Size) -> Retests {
@@ -79,12 +105,7 @@ pub fn retests(rollout: Rollout, id: Size) -> Retests {
   spec fixed = rollout.groups[id]
   claim result.total == rollout.devices.values().count(device => fixed.awaits_retest_of(device))
   claim result.lines.size == min(result.total, 50)
-  claim every line in result.lines {
-    rollout.devices.get(line.name) is some(device)
-      and fixed.awaits_retest_of(device)
-      and line.trial == device.total_since(1)
-  }
-
+  claim every line in result.lines { is_retests_line(rollout, fixed, line) }
   claim every at in 1..result.lines.size {
     ranks_no_lower(result.lines[at - 1].trial, result.lines[at].trial)
   }
@@ -92,15 +113,29 @@ pub fn retests(rollout: Rollout, id: Size) -> Retests {
   claim every name, device in rollout.devices {
     not fixed.awaits_retest_of(device)
       or result.lines.any(line => line.name == name)
-      or result.lines.all(line => ranks_no_lower(line.trial, device.total_since(1)))
+      or result.lines.all(line => ranks_no_lower_than_device(line.trial, device, 1))
   }
 
-  group = rollout.groups[id]
-  var lines = rollout.devices
-    .filter((_, device) => group.awaits_retest_of(device))
-    .map((name, device) => Listed { name, trial: device.total_since(1) })
+  var lines = awaiting_in(rollout, rollout.groups[id])
   total = lines.size
   lines.sort_by(rank)
   lines.truncate(max_failed)
   Retests { lines, total }
+}
+
+// All of a group's devices that await a retest, in the order of their first reports.
+fn awaiting_in(rollout: Rollout, group: Group) -> List<Listed> {
+  claim every line in result { is_retests_line(rollout, group, line) }
+  claim every name, device in rollout.devices {
+    not group.awaits_retest_of(device) or result.any(line => line.name == name)
+  }
+
+  claim result.size == rollout.devices.values().count(device => group.awaits_retest_of(device))
+
+  var lines = List<Listed>()
+  for name, device in rollout.devices {
+    if group.awaits_retest_of(device) { lines.push(Listed { name, trial: device.total_since(1) }) }
+  }
+
+  lines
 }
