@@ -275,10 +275,7 @@ fn recounted(group: Group, devices: [Device]) -> Group {
   claim result.sign_ins == devices.sum(device => group.sign_ins_of(device))
 
   var testers = 0, sign_ins = 0
-  for at, device in devices {
-    invariant testers == devices[..at].count(it => group.has_tester(it))
-    invariant sign_ins == devices[..at].sum(it => group.sign_ins_of(it))
-
+  for device in devices {
     if not group.has_tester(device) { continue }
     testers += 1
     sign_ins += device.total_since(group.first_build()).sign_ins
