@@ -1,6 +1,6 @@
 # Who the Pilot Missed
 
-A rollout dashboard that compares the early users of new sign-in software with the whole fleet. It shows which combinations of system, browser, card reader and task a clean pilot says nothing about, and proposes a small next wave to find out. It runs in the browser, and saves and sends nothing, so a reload starts it over.
+A rollout dashboard that compares the early users of new sign-in software with the whole fleet. It shows which combinations of system, browser, card reader and task a clean pilot says nothing about, and proposes a small next wave to find out. Then it follows the rollout through its results, fixes and retests. It runs in the browser, and saves and sends nothing, so a reload starts it over.
 
 It's written in Stet, whose pages are experimental. It has only been tried in Chromium.
 
@@ -13,7 +13,7 @@ It's written in Stet, whose pages are experimental. It has only been tried in Ch
 - **Read the map.** Each tile is one combination, or *group*. Its number is how high its failure rate could still be, and a hatched tile is unknown. Click one to see its testers.
 - **Narrow it down.** Choose rows in "The pilot and everyone", or a pair in "Tried apart, never together". The charts, the map and the table follow. The headline and the wave are always about the whole fleet.
 - **Plan a wave.** Set its size limit and the testers per combination, and download the list. Untested groups go first, largest first, and spare room tops up those with few testers.
-- **Run it.** The two made-up fleets have hidden faults for "Run this wave" to find, and Undo takes back the last 1,000 waves, one at a time. A fleet from a file is never given made-up results.
+- **Run it.** The two made-up fleets have hidden faults for "Run this wave" to find, and Undo takes back the last 1,000 changes, one at a time. A fleet from a file is never given made-up results.
 - **Open your own counts,** as a CSV file of up to 5 MB and 1,000 combinations. A row either counts a combination's devices, testers included, or reports one tester's sign-ins.
 
       system,browser,reader,task,devices,tester,sign_ins,failures
@@ -34,7 +34,7 @@ It's written in Stet, whose pages are experimental. It has only been tried in Ch
 - **Spacing and invisible characters never make one device into two testers, or one combination into two.** Testers, systems, browsers, readers, tasks and headings are matched without regard to case, the spaces around them, or the characters that Unicode ignores by default, such as a zero-width space or a soft hyphen. Any run of white space counts as one space. A name with nothing left is blank, and a name is shown as it was first spelled.
 - **Nothing else is merged.** `LT 7`, `LT7` and `LT-7` are three testers, and so are names whose letters only look alike. If they're really one device, its group's ceiling will be too low. An accent may be typed as one character or two, and the `'` that a spreadsheet puts before a number or a formula isn't part of a name, so `'7` is `7`.
 - **A device belongs to one combination,** with its usual browser and main task. A file that has a tester in two is refused, with the line.
-- **If a file opens, every line of it that reports a failure has been counted.** So a file with a line break inside any cell is refused, with the line on which that row starts. That includes the header, and columns that aren't read. Real notes of several lines are refused too, since they can't be told from two stray quotes that have swallowed a row.
+- **If a file opens, every line of it that reports a failure has been counted,** or set aside by a fix. So a file with a line break inside any cell is refused, with the line on which that row starts. That includes the header, and columns that aren't read. Real notes of several lines are refused too, since they can't be told from two stray quotes that have swallowed a row.
 - **A group's sheet never names a tester that passed while it leaves out one that failed.** Testers that failed come first: most failures first, then most sign-ins, then in the order of their first reports. It lists up to 50 of them, and says how many more the downloaded counts name. If fewer than six failed, the busiest of the others fill it up to six lines. Its bars are sign-ins, to the scale of the busiest that's listed.
 - **A chart shows each name whole, and says when it goes on.** If one of its names is long, they all go above their bars. It shows its seven largest rows and any that are chosen, and a button shows the rest. A map that has more bands than fit scrolls, and says so. Beside taller charts, the map grows to their height. In the table, a long name wraps, but keeps room to fit on about two lines.
 - **The page doesn't ask before it drops a fleet,** on a reload or for another fleet. A made-up fleet gives the same results again. A file's fleet has a notice for as long as it differs from what was last opened or downloaded, so an Undo after a download counts as a change too.
@@ -43,7 +43,7 @@ It's written in Stet, whose pages are experimental. It has only been tried in Ch
 
 - **A trial counts unless it's from a build before its own group's fix,** in whatever order results and fixes arrive. One that's *set aside*, whether it passed or failed, counts in no figure, chart, ceiling or wave. A group with no other trials is unknown.
 - **However many files and builds name it, a device is at most one tester.** One whose trials are set aside may test again, but still belongs to its combination, which can't have more named devices than it contains.
-- **The downloaded counts open as the same fleet, with the same fixes and retests.** They have a row for each device and build, and have the columns `build` and `fixed_in` once there's a fix or a build other than 1. Results or a fix that would take them over 5 MB are refused.
+- **The downloaded counts open as the same fleet, with the same fixes and retests.** They have a row for each device and build, and have the columns `build` and `fixed_in` once there's a fix or a build other than 1. Results or a fix that would take them over 5 MB are refused. Those columns and the download's line ends take room, so a file that's close to 5 MB may open and then take no changes.
 - **Results are added whole, or not at all.** They're read by the rules for counts, and their names are matched with the fleet's. A count of devices, even of 0, a combination that isn't in the fleet, or a file with no sign-ins is refused. As in the counts, a row with no sign-ins adds nothing, so it isn't matched or set aside. Adding a file twice adds its sign-ins twice.
 - **A fix is in a higher build than any on which its group has failed,** and the next one is offered. So a group that has failed on build 10,000,000 can't be fixed. A `fixed_in` in the counts is taken as it stands, and failures on that build or later count.
 - **A device awaits a retest** if it failed before its group's fix, and has no trial on that build or later. The sheet names up to 50, in the order of testers that failed, going by their trials that are set aside. The headline begins with how many there are, unless a tester has failed.
@@ -54,14 +54,25 @@ It's written in Stet, whose pages are experimental. It has only been tried in Ch
 | Rule | Proved | Only tested |
 |-|-|-|
 | A group with no trials is shown as unknown | A group has no rate, is classed as unknown and is labeled "Unknown" exactly when it has no testers. The totals of unknown groups and devices count just those groups. | That each view draws these. |
-| Repeated sign-ins by one device are one tester | A device is remembered under its own name, with its sign-ins and failures added up, and a group's testers and failed testers are counts of those names. A device's next report in its group is always accepted, and adds no tester. The number of sign-ins never changes a ceiling. | Reading the file, and which spellings are one name. Generated files, some with random spaces and invisible characters, are compared with a plain count of their rows, and are written out and read back. |
+| Repeated sign-ins by one device are one tester | A device is remembered under its own name, with its sign-ins and failures added up for each build, and a group's testers and failed testers are counts of those names. A device's next report in its group is always accepted, on any build, and adds no tester if it's one already. The number of sign-ins never changes a ceiling. | Reading the files, and which spellings are one name, in one file or across several. Generated files, some with random spaces and invisible characters, are compared with a plain count of their rows, and are written out and read back. |
 | Every line that reports a failure is counted | | Generated files with stray quotes are compared with a count of their lines, and a line break is tried in every column and the header. |
-| Downloaded counts open again | The counts of a file of up to 5 MB are themselves at most 5 MB. | That they read back as the same fleet, and the size of a made-up fleet's counts. |
-| A report changes only its own device | Only a device's first failure adds a failed tester, so a clean trial never does, and none takes a failure back. Every other tester and group stays as it was, and a refused report changes nothing. | |
-| A group's sheet shows who failed | Each line is one of the group's testers, with its own figures. If one that passed is listed, so is every one that failed. They're in order of failures and then sign-ins, and nobody who's left out ranks above any of them. It has as many lines as testers that failed, up to 50, but at least six if the group has that many testers. | The order of testers that tie, that none is listed twice, the bars, and the sentence below them. |
-| The headline counts the whole fleet | Its testers, failed testers and sign-ins are those of all the named devices, each counted once. It says "The pilot is clean" exactly when there are testers and none has failed, and "Every combination has at least one tester" only when that's so. | That it's given the whole fleet, and the numbers in its sentences. |
+| Downloaded counts open again | The counts of a file of up to 5 MB are themselves at most 5 MB. Their size is checked on every call that adds results or a fix, so after one that's accepted they're at most 5 MB, and are written afresh. | That they read back as the same fleet, with the same fixes and retests, that nothing smaller is refused, and the size of a made-up fleet's counts after a wave. |
+| A report changes only its own device | Only a device's first failure that counts adds a failed tester, so a clean trial never does, and none takes a failure back. Every other device and group, and every fix, stays as it was, and a refused report changes nothing. | |
+| A group's sheet shows who failed | Each line is one of the group's testers, with its own figures from the trials that count. If one that passed is listed, so is every one that failed. They're in order of failures and then sign-ins, and nobody who's left out ranks above any of them. It has as many lines as testers that failed, up to 50, but at least six if the group has that many testers. | The order of testers that tie, that none is listed twice, the bars, and the sentence below them. |
+| The headline counts the whole fleet | Its testers, failed testers and sign-ins are those of all the named devices, each counted once, from its own group's fix on. It says "The pilot is clean" exactly when there are testers, none has failed and no device awaits a retest, and "Every combination has at least one tester" only when that's so. | That it's given the whole fleet, and the numbers in its sentences. |
 | No group is left off a chart | Splitting groups by system, browser, reader or task puts each under its own value, and adds none. A share reads 0% only for none, and 100% only for all. | Which groups a selection keeps, which rows are folded away, the other shares, and the sizes of bars and tiles. A tiny group's tile can be too small to see. |
 | The pairs that were tried apart are all found | A pair is listed exactly when it's in use and each half has testers, but no tester has both. Each is listed once, with the right counts, and those with the most devices come first. | That the cards show the first four. |
+
+### Fixes and retests
+
+| Rule | Proved | Only tested |
+|-|-|-|
+| A trial counts unless it's from before its own group's fix | Whatever has been recorded or fixed, in any order, a group's testers, failed testers and sign-ins are those of its devices' trials on the build of its fix and later ones. A trial from an earlier build is kept, and changes no group's figures. | That each row is given its build, and each group its `fixed_in`. Generated runs of results, fixes and downloads are compared with a plain list of their rows, in `site/src/ledger.tests`. |
+| A fix is later than every failure | The rule accepts a fix exactly when the group is failing, and none of its devices has failed on that build or a later one. The fix forgets no trial, brings back none that was set aside, and changes no other group. | That the sheet offers the next build, and passes on the one that's typed. |
+| A set-aside device still belongs to its group | No group has more named devices than it contains, and a named device is refused in any other group. | |
+| A fix doesn't make a failure vanish | A device awaits a retest exactly when it failed before its group's fix, and has no trial on that build or later. The fleet's retests are a count of those, so if there are none, every device that ever failed is a tester. | That the headline is given that count, and its words for it. |
+| A group's sheet shows who awaits a retest | It has as many lines as such devices, up to 50. Each is one of them, with its own figures, in order of failures and then sign-ins, and nobody who's left out ranks above any of them. | The order of devices that tie, that none is listed twice, and the sentence below them. |
+| Results, Undo and made-up fixes do what the rules above say | | Which results are refused, that a refusal changes nothing, the three numbers that are reported, Undo, the notice of changes, and a made-up fleet's waves after a fix. One fleet is followed through them in `site/src/story.tests`. |
 
 ### Ceilings
 
@@ -78,7 +89,7 @@ It's written in Stet, whose pages are experimental. It has only been tried in Ch
 | A wave never exceeds its size limit | Its requests add up to no more than the limit that it was given. | That it's given the limit on screen, and that the list, its total and the download match it. |
 | A wave never asks for more devices than a group contains | It asks each group at most once, for no more than the devices that aren't testers yet. | |
 | The largest untested groups come first | The list has untested groups before tested ones, and the larger first among each. A group that needs testers is only left out of a full wave, all of whose groups come before it or tie with it. Each group in the wave is brought up to the testers per combination, or all its devices, except that the last may get fewer if the wave is full. | The order of groups that tie. |
-| A wave avoids known failures | It includes no group in which a tester has failed. | |
+| A wave avoids known failures | It includes no group in which a tester has failed, unless a fix has set that failure aside. | |
 | The forecast ("If they all pass") promises only what the wave would show | Each group in the wave gains just the testers that it's asked for, and gets the ceiling that those would give. Every other group stays as it is, so the unknown devices fall by just those of the groups that get a first trial. | That it matches recording a pass for each of the wave's devices, on generated fleets. |
 
 ### Where the proofs stop
@@ -87,21 +98,21 @@ It's written in Stet, whose pages are experimental. It has only been tried in Ch
 - **None is about what a view draws.** Page tests read back the figures, bars and lists for a small fleet that's worked out in `site/src/clinic.tests`.
 - **None is about how the page joins the parts up.** The six `tested claim`s in `dashboard` say that the totals, ceilings, wave and forecast follow the open fleet and the settings on screen. The page tests check them after each event, random clicks included.
 - **They take two small lookups on trust:** which of a group's four names is its system, browser, reader or task, and which percent each confidence stands for. The claims share those with the code, so only the tests would catch a slip in them.
-- **One rule is checked at run time:** a forecast panics if its wave was planned for other groups.
+- **Two rules are checked at run time:** a forecast panics if its wave was planned for other groups, and results or a fix are refused if the counts that they'd give are too large.
 - **The proof of a ceiling counts ways to pick testers,** so it only speaks for a group whose testers are a random pick of it.
 
 ## Choices where the brief was silent
 
-- **A failure rate is a share of devices,** and a device has failed if any of its sign-ins did.
+- **A failure rate is a share of devices,** and a device has failed if any of its sign-ins did that aren't set aside.
 - **A ceiling is the exact one-sided hypergeometric bound,** at 90%, 95% or 99% confidence, but allows for at least one more failure while any device is still to come. It's worked out in whole numbers, rounded toward caution. It assumes that a group's testers are a random pick of it, and the confidence is for each group alone.
 - **Ceilings are never pooled.** A rate for all of macOS would let its tested groups vouch for its untested ones, so a total shows how its devices divide by evidence.
 
 ## The code
 
-It's all in `site/src`. The proved rules are in `rollout`, `evidence`, `wave`, `tally`, `blind_spots`, `tester_list`, `wording` and `usage_file`. `names` says when two names match. `chance` has the counting behind a ceiling, and its lemmas are in `proofs/chance`. The shared state is in `dashboard` and `wave_limits`, and `app` puts the views together, most of which have a style sheet and tests beside them.
+It's all in `site/src`. The proved rules are in `device`, `rollout`, `follow_up`, `evidence`, `wave`, `tally`, `blind_spots`, `tester_list`, `wording` and `usage_file`. `names` says when two names match. `chance` has the counting behind a ceiling, and its lemmas are in `proofs/chance`. The shared state is in `dashboard` and `wave_limits`, and `app` puts the views together, most of which have a style sheet and tests beside them.
 
 It uses Stet's look, data table, dialogs, menus, tooltips, uploads, icons and undo. Stet has no part for charts, so those are drawn here. Three parts that might have fitted were left:
 
-- **Toasts,** since a wave's result and its Undo should stay until the next wave.
+- **Toasts,** since what a wave, results or a fix did should stay, with its Undo, until the next change.
 - **MultiSelect,** since the charts' own rows are the filter.
 - **Zoomable,** since every tile, however small, has a row in the table.

@@ -82,3 +82,12 @@ test "results with no sign-ins, or that lack a column, are refused" {
   expect complaint(rollout, results_header.replace(",failures", ""))
     == "Line 1: the header lacks failures."
 }
+
+test "a device that has failed on 100,000 builds is one tester, and then one retest" {
+  var results = "{results_header}\n"
+  for build in reverse 1..=100_000 { results.add("Win,Edge,Slot,Desk,P,2,1,{build}\n") }
+  (after, added) = with_results(usage_file.parse(counts), results)
+  expect added == Added { testers: 1, newly_failed: 1, rows_set_aside: 0 }
+  expect after.failed_on(1) == 100_000 and after.groups[1].sign_ins == 200_000
+  expect with_fix(after, 1, 100_001).retests() == after.retests() + 1
+}

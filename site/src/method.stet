@@ -3,7 +3,7 @@
 pub view Method() {
   <footer class="method">
     <Note title="A tester is a device">
-      "A kiosk that signs in two thousand times is one tester, since it only shows that one kiosk works. A tester has failed if any of its sign-ins did."
+      "A kiosk that signs in two thousand times is one tester, since it only shows that one kiosk works. A tester has failed if any of its sign-ins did. Those from builds before its combination's fix are set aside."
     </Note>
     <Note title="No trials, no number">
       "A combination with no testers is unknown. It borrows nothing from its neighbors, because a fault can hide in just one pairing of a system and a reader."
