@@ -12,7 +12,7 @@ It's written in Stet, whose pages are experimental. It has only been tried in Ch
 
 - **Read the map.** Each tile is one combination, or *group*. Its number is how high its failure rate could still be, and a hatched tile is unknown. Click one to see its testers.
 - **Narrow it down.** Choose rows in "The pilot and everyone", or a pair in "Tried apart, never together". The charts, the map and the table follow. The headline and the wave are always about the whole fleet.
-- **Plan a wave.** Set its size limit and the testers per combination, and download the list. Untested groups go first, largest first, and spare room tops up those with few testers.
+- **Plan a wave.** Set its size limit and the testers per combination, and download the list. Devices that await a retest go first, by name. Then come untested groups, largest first, and spare room tops up those with few testers.
 - **Run it.** The two made-up fleets have hidden faults for "Run this wave" to find, and Undo takes back the last 1,000 changes, one at a time. A fleet from a file is never given made-up results.
 - **Open your own counts,** as a CSV file of up to 5 MB and 1,000 combinations. A row either counts a combination's devices, testers included, or reports one tester's sign-ins.
 
@@ -47,7 +47,16 @@ It's written in Stet, whose pages are experimental. It has only been tried in Ch
 - **Results are added whole, or not at all.** They're read by the rules for counts, and their names are matched with the fleet's. A count of devices, even of 0, a combination that isn't in the fleet, or a file with no sign-ins is refused. As in the counts, a row with no sign-ins adds nothing, so it isn't matched or set aside. Adding a file twice adds its sign-ins twice.
 - **A fix is in a higher build than any on which its group has failed,** and the next one is offered. So a group that has failed on build 10,000,000 can't be fixed. A `fixed_in` in the counts is taken as it stands, and failures on that build or later count.
 - **A device awaits a retest** if it failed before its group's fix, and has no trial on that build or later. The sheet names up to 50, in the order of testers that failed, going by their trials that are set aside. The headline begins with how many there are, unless a tester has failed.
-- **In a made-up fleet a fix always works.** The group's later waves run on its build, and pass. They go first to the devices that await a retest, then to the others whose trials were set aside, and then to new ones.
+- **In a made-up fleet a fix always works.** The group's later waves run on its build, and pass. They go first to the retests that the wave names, then to the other devices whose trials were set aside, and then to new ones.
+
+### Retests in the wave
+
+- **A device that the wave names awaits a retest, and is named only once.** Retests are chosen first, from the larger groups first, and within a group in its sheet's order, which goes on past the sheet's 50. Groups of one size keep the order of the counts.
+- **Retests come on top of the testers per combination,** so a group that has enough testers still gets them. They do count toward the size limit, and toward the devices that a group contains, so a small group is asked for fewer new testers. Once a device has been retested, it's a tester like any other.
+- **A group that has failed again gets no retests until it's fixed again,** since a wave never goes where the update is known to fail. Its sheet still names them.
+- **While no device awaits a retest, the wave asks only for new testers, just as it always did.** Otherwise they're chosen in the same order, from the room that the retests leave.
+- **The list has one line for each group,** and its number includes the retests, as it does on the map, in the table, in the sheet and in the forecast. Groups with retests head the list, larger first. A line names up to five, and says how many more the wave has there.
+- **The downloaded list has a row for each retest,** with its name in the last column, `retest`, and 0 in `new_testers`. Those come just before the group's usual row, which is left out if it's asked for no new testers.
 
 ### Testers and totals
 
