@@ -120,6 +120,8 @@ fn expect_agreement(rollout: Rollout, ledger: Ledger) {
     expect plain(tester_list.choose(rollout, id)) == ledger.lines(ledger.testers(id), counted)
     expect plain(tester_list.retests(rollout, id).lines)
       == ledger.lines(ledger.awaiting(id), ledger.rows)
+    expect plain(tester_list.retests_by_group(rollout)[id])
+      == ledger.lines(ledger.awaiting(id), ledger.rows)
   }
 }
 

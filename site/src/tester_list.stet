@@ -139,3 +139,17 @@ fn awaiting_in(rollout: Rollout, group: Group) -> List<Listed> {
 
   lines
 }
+
+// All of each group's devices that await a retest, in its sheet's order. The fleet is only gone
+// through once, however many groups have been fixed.
+pub fn retests_by_group(rollout: Rollout) -> List<List<Listed>> {
+  var found = List.filled(rollout.groups.size, List<Listed>())
+  for name, device in rollout.devices {
+    if rollout.groups[device.group].awaits_retest_of(device) {
+      found[device.group].push(Listed { name, trial: device.total_since(1) })
+    }
+  }
+
+  for edit lines in found { lines.sort_by(rank) }
+  found
+}
