@@ -65,7 +65,7 @@ tested claim @proposed.asks.sum(ask => ask.devices) <= (wave_limits.limit else 0
 
 tested claim every ask in @proposed.asks {
   ask.group == @current.groups[ask.group.id]
-    and ask.group.testers + ask.devices <= (wave_limits.target else 0)
+    and ask.new_testers() <= max(0, (wave_limits.target else 0) - ask.group.testers)
 }
 
 tested claim @fleet.groups == @current.groups.size

@@ -33,8 +33,10 @@ test "a fix always works, and the next waves retest the devices that failed befo
   named = rollout.devices.size
   for target in [1, 40, 100] {
     expect sample.run(edit rollout, wave.propose(rollout, 10_000, target)).failed == 0
-    expect rollout.retests() == failing.sum(group => max(0, group.failed - target))
-    expect failing.all(group => rollout.groups[group.id].testers == target)
+    expect rollout.retests() == 0
+
+    // The retests came on top of the first of these waves' one new tester.
+    expect failing.all(group => rollout.groups[group.id].testers == max(group.failed + 1, target))
   }
 
   expect rollout.devices.size == named

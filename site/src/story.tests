@@ -44,11 +44,11 @@ fn expect_mac_just_fixed(tab: BrowserTab) {
   expect rate(tab, "Mac") == "Unknown" and outcome(tab) == "1 device awaits a retest."
   expect figures(tab) == ["0", "0", "0", "140"]
   expect asked(tab)
-    == ["+10", "Win · Edge · Slot · Desk", "+10", "Mac · Safari · USB · Desk", "Fixed in build 2"]
+    == ["+11", "Mac · Safari · USB · Desk", "Fixed in build 2", "+10", "Win · Edge · Slot · Desk"]
 
   tab.click("Download list")
   expect tab.downloads()[0].body.utf8_lossy().lines()[1..]
-    == ["Win,Edge,Slot,Desk,100,0,10,", "Mac,Safari,USB,Desk,40,0,10,2"]
+    == ["Mac,Safari,USB,Desk,40,0,11,2", "Win,Edge,Slot,Desk,100,0,10,"]
 
   inspect(tab, "Mac")
   expect tab.is_visible("Fixed in build 2. Its trials on earlier builds are set aside.")
@@ -162,12 +162,12 @@ test "a made-up fleet can be fixed, and its next wave retests that group first" 
   tab.click("Mark as fixed")
   tab.click("Close")
   expect tab.attribute(tile, "data-standing") == "unknown" and not is_unsaved(tab)
-  expect asked(tab)[..3] == ["+10", group, "Fixed in build 2"]
+  expect asked(tab)[..3] == ["+14", group, "Fixed in build 2"]
 
   tab.click("Run this wave")
   expect last_change(tab).starts_with("Wave 2 ran on 100 devices")
   tab.click(tile)
-  expect tab.has_text(css(".finding"), "10 of its 1,240 devices tried the update, and none failed.")
+  expect tab.has_text(css(".finding"), "14 of its 1,240 devices tried the update, and none failed.")
   expect tab.count(css(".retests")) == 0
   tab.click("Close")
 
@@ -237,7 +237,7 @@ const mixed_builds: List<Str> = ["A,4,0,2", "a,1,0,3", "C,9,1,1", "D,2,0,2"]
 
 fn expect_two_retests_left(tab: BrowserTab) {
   expect mac(tab) == "40 devices, 2 testers. Failure rate: ≤ 75%" and figures(tab)[0] == "7"
-  expect asked(tab)[2..] == ["+8", "Mac · Safari · USB · Desk", "Fixed in build 2"]
+  expect asked(tab)[..3] == ["+10", "Mac · Safari · USB · Desk", "Fixed in build 2"]
   expect outcome(tab) == "2 devices await a retest." and retests(tab) == ["B", "C"]
 }
 
@@ -281,7 +281,7 @@ test "a fix after its results comes to the same, and a group that fails again is
 
 test "a small group's devices test again after a fix, and no others can join them" {
   tab = open_counts(counts.replace(",40,", ",3,"))
-  expect fix_mac(tab, "2") == "" and asked(tab)[2] == "+3"
+  expect fix_mac(tab, "2") == "" and asked(tab)[0] == "+3"
   expect add_to_mac(tab, ["D,1,0,2"])
     == "Line 2: this combination would have more named devices than it contains."
   expect add(tab, ["{on_win},A,1,0,2"]) == "Line 2: this tester belongs to another combination."

@@ -1,6 +1,7 @@
 // Chooses the devices that should get the update next.
 import ./evidence { Assessed, Confidence }
 import ./rollout { Group, Rollout }
+import ./tester_list { Listed }
 
 pub const max_limit = 10_000
 pub const max_target = 100
@@ -8,8 +9,12 @@ pub const max_target = 100
 pub type Limit = Int where 0 <= it <= max_limit
 pub type Target = Int where 1 <= it <= max_target
 
-// A request for new testers, which can only come from a group's devices that are still to come.
-pub data Ask { group: Group, devices: Int } where 1 <= devices <= group.devices - group.testers
+// A request for some of a group's devices that are still to come. Those that aren't named as
+// retests are new testers.
+pub data Ask { group: Group, devices: Int, retests: List<Listed> = [] }
+  where 1 <= devices <= group.devices - group.testers and retests.size <= devices
+
+pub fn Ask.new_testers(self) -> Int { @devices - @retests.size }
 
 pub type Wave { pub readonly limit: Limit, pub readonly asks: List<Ask> }
   claim @asks.sum(ask => ask.devices) <= @limit
@@ -35,6 +40,16 @@ fn shortfall(group: Group, target: Target) -> Int {
   max(0, min(target, group.devices) - group.testers)
 }
 
+// Retests come on top of a group's shortfall, as far as it has the devices for both.
+fn Ask.need(self, target: Target) -> Int {
+  claim result <= shortfall(@group, target)
+  claim result == shortfall(@group, target)
+    or @group.testers + @retests.size + result == @group.devices
+  claim @group.testers + @retests.size + result <= @group.devices
+
+  min(shortfall(@group, target), @group.still_to_come() - @retests.size)
+}
+
 // Untested groups come first, and then the larger ones.
 fn urgency(group: Group) -> (Bool, Int) { (group.testers > 0, -group.devices) }
 
@@ -48,65 +63,99 @@ spec fn may_precede(first: Group, second: Group) -> Bool {
   }
 }
 
-// Brings groups up to `target` testers each, in order of urgency, until the wave is full.
+spec fn Ask.has_retests(self) -> Bool { not @retests.is_empty() }
+
+// Groups with retests head the list, larger first, and the rest follow in order of urgency.
+spec fn may_be_listed_above(first: Ask, second: Ask) -> Bool {
+  if second.has_retests() {
+    first.has_retests() and first.group.devices >= second.group.devices
+  } else {
+    first.has_retests() or may_precede(first.group, second.group)
+  }
+}
+
+// Asks for the retests, and then brings groups up to `target` testers each, in order of urgency,
+// until the wave is full.
 pub fn propose(rollout: Rollout, limit: Limit, target: Target) -> Wave {
   claim result.limit == limit
   claim every ask in result.asks {
-    rollout.groups.get(ask.group.id) == ask.group and ask.devices <= shortfall(ask.group, target)
-  }
-
-  // Only the last group can get less than it needs, and only because the wave is full.
-  claim every at, ask in result.asks {
-    ask.devices == shortfall(ask.group, target) or (at == result.asks.size - 1 and is_full(result))
+    rollout.groups.get(ask.group.id) == ask.group and ask.new_testers() <= ask.need(target)
   }
 
   // The update is never sent where it's already known to fail.
   claim every ask in result.asks { ask.group.failed == 0 }
 
-  // An untested group is only left out of a full wave, and only for untested groups as large.
+  // A group only gets fewer new testers than it needs because the wave is full, and then any other
+  // that gets some is as urgent, and gets all that it needs.
+  claim every at, ask in result.asks {
+    if ask.new_testers() < ask.need(target) {
+      is_full(result)
+        and (at == result.asks.size - 1 or ask.has_retests())
+        and every other in result.asks {
+          other.group.id == ask.group.id
+            or other.new_testers() == 0
+            or (may_precede(other.group, ask.group)
+              and (ask.new_testers() == 0 or other.new_testers() == other.need(target)))
+        }
+    }
+  }
+
+  // An untested group is only left out of a full wave, and only for retests, or for untested groups
+  // as large.
   claim every group in rollout.groups {
     if group.testers == 0 and not result.asks.any(ask => ask.group.id == group.id) {
       is_full(result) and every ask in result.asks {
-        ask.group.testers == 0 and ask.group.devices >= group.devices
+        ask.new_testers() == 0 or (ask.group.testers == 0 and ask.group.devices >= group.devices)
       }
     }
   }
 
-  // The list has the untested groups first, and the larger first among those and among the rest.
   claim every later in 0..result.asks.size {
     every earlier in 0..later {
-      may_precede(result.asks[earlier].group, result.asks[later].group)
+      may_be_listed_above(result.asks[earlier], result.asks[later])
     }
   }
 
-  // Room is never left over, or given to a group further down, while one still needs testers.
+  // Room is never left over, or given to new testers further down, while a group still needs some.
   claim every group in rollout.groups {
     if shortfall(group, target) > 0 and not result.asks.any(ask => ask.group.id == group.id) {
-      is_full(result) and every ask in result.asks { may_precede(ask.group, group) }
+      is_full(result)
+        and every ask in result.asks { ask.new_testers() == 0 or may_precede(ask.group, group) }
     }
   }
 
-  queue = rollout.groups.sorted_by(urgency)
-  var asks = List<Ask>(), room: Int = limit
-  for at, group in queue {
-    invariant room >= 0 and asks.sum(ask => ask.devices) + room == limit
-    invariant every ask in asks { queue[..at].has(ask.group) }
-    invariant every place, ask in asks {
-      ask.devices == shortfall(ask.group, target) or (place == asks.size - 1 and room == 0)
+  var asks = ask_for_retests(rollout, limit)
+  var room = limit - asks.sum(ask => ask.devices)
+  with_retests = asks.size
+  for group in rollout.groups.sorted_by(urgency) {
+    if asks[..with_retests].find_where(ask => ask.group.id == group.id) is some(place) {
+      more = min(room, asks[place].need(target))
+      asks[place].devices += more
+      room -= more
+    } else {
+      devices = min(room, shortfall(group, target))
+      if devices > 0 { asks.push(Ask { group, devices }) }
+      room -= devices
     }
-
-    invariant every passed in queue[..at] {
-      if shortfall(passed, target) > 0 and not asks.any(ask => ask.group.id == passed.id) {
-        room == 0 and every ask in asks { may_precede(ask.group, passed) }
-      }
-    }
-
-    devices = min(room, shortfall(group, target))
-    if devices > 0 { asks.push(Ask { group, devices }) }
-    room -= devices
   }
 
   Wave { limit, asks }
+}
+
+// The larger groups come first. One that has failed again needs another fix before its retests.
+fn ask_for_retests(rollout: Rollout, limit: Limit) -> List<Ask> {
+  awaiting = tester_list.retests_by_group(rollout)
+  var asks = List<Ask>(), room: Int = limit
+  for group in rollout.groups.sorted_by(it => -it.devices) {
+    devices = if group.failed > 0 { 0 } else { min(room, awaiting[group.id].size) }
+    if devices > 0 {
+      asks.push(Ask { group, devices, retests: awaiting[group.id][..devices] })
+    }
+
+    room -= devices
+  }
+
+  asks
 }
 
 pub fn Wave.asked_of(self, id: Size) -> Int {
