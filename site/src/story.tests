@@ -47,8 +47,10 @@ fn expect_mac_just_fixed(tab: BrowserTab) {
     == ["+11", "Mac · Safari · USB · Desk", "Fixed in build 2", "+10", "Win · Edge · Slot · Desk"]
 
   tab.click("Download list")
-  expect tab.downloads()[0].body.utf8_lossy().lines()[1..]
-    == ["Mac,Safari,USB,Desk,40,0,11,2", "Win,Edge,Slot,Desk,100,0,10,"]
+  expect tab.downloads()[0].body.utf8_lossy().lines()[1..] == [
+    "Mac,Safari,USB,Desk,40,0,0,2,B", "Mac,Safari,USB,Desk,40,0,10,2,",
+    "Win,Edge,Slot,Desk,100,0,10,,",
+  ]
 
   inspect(tab, "Mac")
   expect tab.is_visible("Fixed in build 2. Its trials on earlier builds are set aside.")

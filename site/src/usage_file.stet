@@ -309,16 +309,24 @@ fn split_into_rows(total: Trial) -> List<Trial> {
   parts
 }
 
-// Writes a wave as a list for whoever recruits its testers.
+// Writes a wave as a list for whoever recruits its testers. Each retest has a row of its own.
 pub fn write_wave(wave: Wave) -> Text {
-  var out = csv.Writer.for_people(',', [:words, :words, :words, :words])
+  var out = csv.Writer.for_people(',', [
+    :words, :words, :words, :words, :general, :general, :general, :general, :words,
+  ])
   out.write_row([
     "system", "browser", "reader", "task", "devices", "testers", "new_testers", "fixed_in",
+    "retest",
   ])
   for ask in wave.asks {
-    counts = [ask.group.devices, ask.group.testers, ask.devices].map(count => "{count}")
-    out.write_row(ask.group.combination.values() + counts + [fixed_in_cell(ask.group)])
+    for retest in ask.retests { out.write_row(wave_row(ask.group, 0, retest.name)) }
+    if ask.new_testers() > 0 { out.write_row(wave_row(ask.group, ask.new_testers(), "")) }
   }
 
   utf8_mark + out.take_text()
+}
+
+fn wave_row(group: Group, new_testers: Int, retest: Str) -> List<Text> {
+  counts = [group.devices, group.testers, new_testers].map(count => "{count}")
+  group.combination.values() + counts + [fixed_in_cell(group), retest]
 }

@@ -167,8 +167,17 @@ test "a spreadsheet is told that a download is UTF-8, and that 10.10 is a name" 
   expect counts.starts_with("\u{feff}") and list.starts_with("\u{feff}")
   expect csv.rows(counts, ',')[1..].map(row => row.join("|"))
     == ["'10.10|b|c|Écran|9|||", "'10.10|b|c|Écran||'356938035643809|1|0"]
-  expect csv.rows(list, ',')[1..].map(row => row.join("|")) == ["'10.10|b|c|Écran|9|1|3|"]
+  expect csv.rows(list, ',')[1..].map(row => row.join("|")) == ["'10.10|b|c|Écran|9|1|3||"]
   expect parse(counts) == rollout
+}
+
+test "a retest's name is safe from a spreadsheet too" {
+  testers: List<Text> = ["356938035643809", "10.10", "=1+1", `"Lee, J"`]
+  reports = testers.map(name => "a,b,c,d,,{name},1,1").join("\n")
+  var rollout = parse(file_of(["a,b,c,d,4,,,", reports]))
+  rollout.fix(0, 2)
+  expect csv.rows(write_wave(wave.propose(rollout, 100, 10)), ',')[1..].map(row => row[8])
+    == ["'356938035643809", "'10.10", "'=1+1", "Lee, J"]
 }
 
 test "any name survives a download, whatever a spreadsheet would make of it" (picks: List<u8>) {

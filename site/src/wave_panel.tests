@@ -70,11 +70,11 @@ test "the list that's downloaded is the wave on screen" {
   tab.type("Size limit", "21")
   tab.click("Download list")
   expect tab.downloads()[0].body.utf8_lossy().lines() == [
-    "system,browser,reader,task,devices,testers,new_testers,fixed_in",
-    "Mac,Edge,USB,Counter,30,0,10,",
-    "Win,Safari,Slot,Desk,8,0,8,",
-    "Pad,Safari,Sled,Counter,2,0,2,",
-    "Win,Edge,USB,Desk,40,1,1,",
+    "system,browser,reader,task,devices,testers,new_testers,fixed_in,retest",
+    "Mac,Edge,USB,Counter,30,0,10,,",
+    "Win,Safari,Slot,Desk,8,0,8,,",
+    "Pad,Safari,Sled,Counter,2,0,2,,",
+    "Win,Edge,USB,Desk,40,1,1,,",
   ]
 }
 
