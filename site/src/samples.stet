@@ -62,7 +62,7 @@ pub fn Sample.run(self, edit rollout: Rollout, wave: Wave) -> Outcome {
   rows = @read()
   for ask in wave.asks {
     id = ask.group.id
-    returning = set_aside_devices(rollout, ask.group)
+    returning = ask.retests.map(it => it.name) + others_set_aside(rollout, ask.group)
     for at in 0..ask.devices {
       var rng = random.stream(id, rollout.groups[id].testers)
       is_faulty = rng.below(100) < rows[id].faulty_percent and ask.group.fixed_in is none
@@ -80,12 +80,12 @@ pub fn Sample.run(self, edit rollout: Rollout, wave: Wave) -> Outcome {
   }
 }
 
-// Those that await a retest come first.
-fn set_aside_devices(rollout: Rollout, group: Group) -> List<Text> {
+// The devices whose trials were set aside, and which don't await a retest.
+fn others_set_aside(rollout: Rollout, group: Group) -> List<Text> {
   rollout.devices
     .filter((_, device) => device.group == group.id and not group.has_tester(device))
+    .filter((_, device) => not group.awaits_retest_of(device))
     .keys()
-    .sorted_by(name => not group.awaits_retest_of(rollout.devices[name]))
 }
 
 fn new_name(rollout: Rollout) -> Text { "device-{(rollout.devices.size + 1).zero_pad(4)}" }

@@ -1,3 +1,4 @@
+import ./tester_list
 import ./wave
 
 test "each pilot is clean, and its first wave finds a fault" {
@@ -50,4 +51,19 @@ test "a fixed group's wave goes on to new devices once the others have tested ag
   _ = Sample.city.run(edit rollout, wave.propose(rollout, 25, 25))
   expect rollout.groups[15] is Group { testers: 25, failed: 0, .. }
   expect rollout.devices.count((_, device) => device.group == 15) == 25
+}
+
+test "a wave with room for only some retests runs on just those that it names" {
+  var rollout = Sample.city.pilot()
+  _ = Sample.city.run(edit rollout, wave.propose(rollout, 30, 30))
+  rollout.fix(15, 2)
+
+  // The sheet's order isn't the one in which these devices failed.
+  awaiting = tester_list.retests(rollout, 15).lines
+  expect awaiting != awaiting.sorted_by(line => line.name)
+
+  for done in 1..=awaiting.size {
+    expect Sample.city.run(edit rollout, wave.propose(rollout, 1, 10)).devices == 1
+    expect tester_list.retests(rollout, 15).lines == awaiting[done..]
+  }
 }
