@@ -39,6 +39,16 @@ pub fn open_counts(text: Str) -> BrowserTab {
   tab
 }
 
+// `more` is the rest of the header. Returns why the file was refused, if it was.
+pub fn add_results(tab: BrowserTab, reports: [Text], more: Str = ",build") -> Text {
+  tab.click("Add results")
+  header = "system,browser,reader,task,tester,sign_ins,failures{more}"
+  choose_file(tab, "week.csv", "{header}\n{reports.join("\n")}")
+  complaint = tab.texts(css("dialog .alert")).first() else return ""
+  tab.click("Close")
+  complaint.replace("week.csv wasn't added. ", "")
+}
+
 pub fn open_clinic() -> BrowserTab {
   var text = "{rows}\n"
   for number in 1..=25 { text.add("Win,Edge,Slot,Desk,,laptop-{number},10,0\n") }

@@ -67,6 +67,11 @@
   .tile .pin { width: 6px; height: 6px; padding: 0; font-size: 0; }
 }
 
+/* Thousands of retests need more room, or their first digits would be cut off. */
+@container (width < 54px) {
+  .tile .pin.long { width: 6px; height: 6px; padding: 0; font-size: 0; }
+}
+
 /* A wide tile has room for its pin at the top, which leaves the lines below for its details. */
 @container (width >= 96px) {
   .tile .pin { inset: 3px 3px auto auto; }

@@ -104,7 +104,9 @@ view Tile(assessed: Assessed, place: Rect, arranged_by: Facet) {
         for facet in @others { <span>{assessed.group.combination.value(facet)}</span> }
       </span>
     </span>
-    if @asked > 0 { <span class="pin">"+{@asked}"</span> }
+    if @asked > 0 {
+      <span class="pin" class.long={@asked >= 1000}>"+{@asked.with_commas()}"</span>
+    }
   </button>
 }
 
@@ -120,7 +122,9 @@ view Legend() {
     <li>
       <span class="pin">"+"</span>
       <strong>"Next wave"</strong>
-      <small>"New testers"</small>
+      <small>
+        if dashboard.proposed.retests() > 0 { "New testers and retests" } else { "New testers" }
+      </small>
     </li>
   </ul>
 }

@@ -1,6 +1,6 @@
 // Follows one small fleet through its results and fixes, as the release manager would.
 import test_tabs { BrowserTab, css, open_tab }
-import ./clinic { choose_file, open_counts }
+import ./clinic { add_results, choose_file, open_counts }
 
 with test_tabs
 
@@ -183,28 +183,20 @@ test "a made-up fleet can be fixed, and its next wave retests that group first" 
 const on_mac = "Mac,Safari,USB,Desk"
 const on_win = "Win,Edge,Slot,Desk"
 
-// `more` is the rest of the header. Returns why the file was refused, if it was.
-fn add(tab: BrowserTab, rows: [Text], more: Str = ",build") -> Text {
-  tab.click("Add results")
-  header = "system,browser,reader,task,tester,sign_ins,failures{more}"
-  choose_file(tab, "week.csv", "{header}\n{rows.join("\n")}")
-  complaint = tab.texts(css("dialog .alert")).first() else return ""
-  tab.click("Close")
-  complaint.replace("week.csv wasn't added. ", "")
+fn add_to_mac(tab: BrowserTab, rows: [Str]) -> Text {
+  add_results(tab, rows.map(row => "{on_mac},{row}"))
 }
-
-fn add_to_mac(tab: BrowserTab, rows: [Str]) -> Text { add(tab, rows.map(row => "{on_mac},{row}")) }
 
 test "results add to the fleet each time that they're added, and are undone one file at a time" {
   tab = open_counts(counts)
   rows = List.filled_by(10, at => "win,EDGE,Slot,Desk,P{at + 1},2,0") + ["{on_mac},a,3,0"]
-  expect add(tab, rows, more: "") == ""
+  expect add_results(tab, rows, more: "") == ""
   expect last_change(tab)
     == "week.csv: 10 testers were added, none newly failed, and 0 rows were set aside."
   expect figures(tab)[..2] == ["38", "13"] and asked(tab).is_empty() and is_unsaved(tab)
   expect rate(tab, "Win") == "≤ 24%" and rate(tab, "Mac") == "≤ 85%"
 
-  expect add(tab, rows, more: "") == "" and figures(tab)[..2] == ["61", "13"]
+  expect add_results(tab, rows, more: "") == "" and figures(tab)[..2] == ["61", "13"]
   tab.click("Undo")
   expect figures(tab)[..2] == ["38", "13"]
   tab.click("Undo")
@@ -214,13 +206,13 @@ test "results add to the fleet each time that they're added, and are undone one 
 test "results with one bad row change nothing" {
   tab = open_counts(counts)
   good = "{on_win},P1,2,0"
-  expect add(tab, [good, "{on_win},A,1,0"], more: "")
+  expect add_results(tab, [good, "{on_win},A,1,0"], more: "")
     == "Line 3: this tester belongs to another combination."
-  expect add(tab, [good, "Pad,Safari,USB,Desk,P2,1,0"], more: "")
+  expect add_results(tab, [good, "Pad,Safari,USB,Desk,P2,1,0"], more: "")
     == "Line 3: the fleet has no Pad · Safari · USB · Desk."
-  expect add(tab, ["{good},", "{on_mac},P2,1,0,2.1"])
+  expect add_results(tab, ["{good},", "{on_mac},P2,1,0,2.1"])
     == "Line 3: build has to be a whole number from 1 to 10,000,000."
-  expect add(tab, ["{good},", "{on_mac},,,,7"], more: ",devices")
+  expect add_results(tab, ["{good},", "{on_mac},,,,7"], more: ",devices")
     == "Line 3: results can't have a count of devices."
   expect rate(tab, "Win") == "Unknown" and figures(tab)[..2] == ["15", "3"]
   expect not tab.is_visible("Undo") and not is_unsaved(tab)
@@ -229,7 +221,7 @@ test "results with one bad row change nothing" {
 test "a fixed group's results need a build, and a refusal is no step for Undo" {
   tab = open_counts(counts)
   expect fix_mac(tab, "2") == ""
-  expect add(tab, ["{on_mac},A,1,0"], more: "")
+  expect add_results(tab, ["{on_mac},A,1,0"], more: "")
     == "Line 2: give the build, as this combination was fixed in build 2."
   tab.click("Undo")
   expect outcome(tab) == "1 tester failed." and rate(tab, "Mac") == "≤ 85%"
@@ -286,7 +278,8 @@ test "a small group's devices test again after a fix, and no others can join the
   expect fix_mac(tab, "2") == "" and asked(tab)[0] == "+3"
   expect add_to_mac(tab, ["D,1,0,2"])
     == "Line 2: this combination would have more named devices than it contains."
-  expect add(tab, ["{on_win},A,1,0,2"]) == "Line 2: this tester belongs to another combination."
+  expect add_results(tab, ["{on_win},A,1,0,2"])
+    == "Line 2: this tester belongs to another combination."
   expect add_to_mac(tab, ["A,1,0,2", "B,1,0,2", "C,1,0,2"]) == ""
   expect mac(tab) == "3 devices, 3 testers. Failure rate: ≤ 0.0%"
 }

@@ -29,6 +29,13 @@ pub fn Wave.size(self) -> Int {
   @asks.sum(ask => ask.devices)
 }
 
+pub fn Wave.retests(self) -> Int {
+  claim 0 <= result <= @size()
+  claim (result == 0) == every ask in @asks { not ask.has_retests() }
+
+  @asks.sum(ask => ask.retests.size)
+}
+
 // How many more testers a group needs. One where the update has failed needs a fix instead.
 fn shortfall(group: Group, target: Target) -> Int {
   claim 0 <= result <= group.devices - group.testers

@@ -51,6 +51,7 @@
 .who { display: grid; min-width: 0; font-size: 0.78rem; line-height: 1.3; overflow-wrap: anywhere; }
 .who small { font-size: 0.74rem; color: var(--muted-foreground); }
 .who .fixed { font-weight: 600; color: var(--strong); }
+.who .named { color: var(--foreground); }
 
 /* Beside the map, the list takes whatever height is left. */
 @media (width >= 75rem) {

@@ -19,7 +19,11 @@ pub view WavePanel() {
     <header>
       <hgroup>
         <h2 id="wave-title">"The next wave"</h2>
-        <p>"The largest untested combinations go first."</p>
+        if @proposed.retests() > 0 {
+          <p>"Retests go first, and then the largest untested combinations."</p>
+        } else {
+          <p>"The largest untested combinations go first."</p>
+        }
       </hgroup>
     </header>
     <WaveLimits/>
@@ -84,11 +88,14 @@ view LastOutcome() {
 
 view AskRow(ask: Ask) {
   <li class.faded={not dashboard.selected.includes(ask.group.combination)}>
-    <span class="pin">"+{ask.devices}"</span>
+    <span class="pin">"+{ask.devices.with_commas()}"</span>
     <span class="who">
       <CombinationName combination={ask.group.combination}/>
       <small>{wording.head_count(ask.group.devices, ask.group.testers, ask.group.failed)}</small>
       if ask.group.fixed_in is some(build) { <small class="fixed">"Fixed in build {build}"</small> }
+      if not ask.retests.is_empty() {
+        <small class="named">{wording.named_retests(ask.retests)}</small>
+      }
     </span>
   </li>
 }

@@ -7,6 +7,8 @@ import ./tally { Tally }
 import ./tester_list { Listed, Retests }
 import ./wave { Wave }
 
+const max_named_retests = 5
+
 // A share to the nearest percent. It's only 0% for none, and only 100% for all.
 pub fn share(part: Int, whole: Int) -> Text {
   claim if 0 <= part <= whole { (result == "0%") == (part == 0) }
@@ -153,7 +155,21 @@ pub fn wave_summary(wave: Wave) -> Text {
     else => "{first_trials}, and top up {topped_up.with_commas()} more"
   }
 
-  "{wave.size().with_noun("device")} would {effect}."
+  retests = match (wave.size(), wave.retests()) {
+    (_, 0) => ""
+    (1, _) => ", which is a retest,"
+    (_, 1) => ", of which 1 is a retest,"
+    (_, several) => ", of which {several.with_commas()} are retests,"
+  }
+
+  "{wave.size().with_noun("device")}{retests} would {effect}."
+}
+
+// Names the first of a group's retests in the wave, and says how many more there are.
+pub fn named_retests(retests: [Listed]) -> Text {
+  names = retests[..min(retests.size, max_named_retests)].map(it => it.name).join(", ")
+  more = retests.size - max_named_retests
+  if more > 0 { "Retest {names} and {more.with_commas()} more" } else { "Retest {names}" }
 }
 
 pub fn change_summary(change: Change) -> Text {

@@ -1,0 +1,145 @@
+// What the page shows of a wave that has retests.
+import test_tabs { BrowserTab, css, open_tab }
+import ./clinic { add_results, open_counts }
+
+with test_tabs
+
+const on_mac = "Mac,Safari,USB,Desk"
+
+// C and B await a retest, in that order.
+const counts = """
+  system,browser,reader,task,devices,tester,sign_ins,failures,build,fixed_in
+  Mac,Safari,USB,Desk,40,,,,,2
+  Win,Edge,Slot,Desk,100,,,,,
+  Mac,Safari,USB,Desk,,A,5,0,1,
+  Mac,Safari,USB,Desk,,B,5,1,1,
+  Mac,Safari,USB,Desk,,C,5,2,1,
+  """
+
+// The Mac group also has D1, D2 and so on, each of which failed its one sign-in.
+fn counts_with_failures(devices: Int) -> Text {
+  counts + List.filled_by(devices, at => "\n{on_mac},,D{at + 1},1,1,1,").join("")
+}
+
+// Each line of the list, as its number, its system and its retests.
+fn listed(tab: BrowserTab) -> List<Text> {
+  List.filled_by(tab.count(css(".asks li")), at => {
+    parts = tab.texts(css(".asks li:nth-child({at + 1}) :is(.pin, .combination, .named)"))
+    parts.map(part => Text(part.cut_text(" · ").0)).join(" ")
+  })
+}
+
+fn promise(tab: BrowserTab) -> Text { tab.texts(css(".promise")).join("") }
+
+fn downloaded(tab: BrowserTab) -> List<Text> {
+  tab.click("Download list")
+  file = tab.downloads().last() else panic("nothing was downloaded")
+  file.body.utf8_lossy().lines().map(line => Text(line))
+}
+
+test "retests head the list by name, and count in every number for their group" {
+  tab = open_counts(counts)
+  expect listed(tab) == ["+12 Mac Retest C, B", "+10 Win"]
+  expect promise(tab)
+    == "22 devices, of which 2 are retests, would give 2 combinations a first trial."
+  expect tab.is_visible("Retests go first, and then the largest untested combinations.")
+  expect tab.texts(css(".tile[aria-label^=Mac] .pin")) == ["+12"]
+  expect tab.is_visible("New testers and retests")
+  expect tab.texts(css("tbody :is(.link, .pin)")) == ["Win", "+10", "Mac", "+12"]
+  expect downloaded(tab) == [
+    "system,browser,reader,task,devices,testers,new_testers,fixed_in,retest",
+    "Mac,Safari,USB,Desk,40,0,0,2,C",
+    "Mac,Safari,USB,Desk,40,0,0,2,B",
+    "Mac,Safari,USB,Desk,40,0,10,2,",
+    "Win,Edge,Slot,Desk,100,0,10,,",
+  ]
+
+  tab.click(css(".tile[aria-label^=Mac]"))
+  expect tab.is_visible("The next wave adds 12 testers here.")
+}
+
+test "a device leaves the wave once it's retested, and Undo brings it back" {
+  tab = open_counts(counts)
+  expect add_results(tab, ["{on_mac},C,1,0,2"]) == ""
+  expect listed(tab) == ["+10 Mac Retest B", "+10 Win"]
+  expect promise(tab).starts_with("20 devices, of which 1 is a retest, would")
+
+  expect add_results(tab, ["{on_mac},B,1,0,2"]) == ""
+  expect listed(tab) == ["+10 Win", "+8 Mac"]
+  expect promise(tab) == "18 devices would give 1 combination a first trial, and top up 1 more."
+  expect tab.is_visible("The largest untested combinations go first.")
+  expect tab.is_visible("New testers")
+
+  tab.click("Undo")
+  expect listed(tab) == ["+10 Mac Retest B", "+10 Win"]
+}
+
+test "a group that has enough testers still gets its retests" {
+  tab = open_counts(counts)
+  expect add_results(tab, List.filled_by(10, at => "{on_mac},P{at + 1},1,0,2")) == ""
+  expect listed(tab) == ["+2 Mac Retest C, B", "+10 Win"]
+  expect downloaded(tab)[1..] == [
+    "Mac,Safari,USB,Desk,40,10,0,2,C",
+    "Mac,Safari,USB,Desk,40,10,0,2,B",
+    "Win,Edge,Slot,Desk,100,0,10,,",
+  ]
+}
+
+test "the larger group's retests come first" {
+  tab = open_counts("{counts}\nPad,Safari,Sled,Field,60,,,,,3\nPad,Safari,Sled,Field,,Q,1,1,2,")
+  expect listed(tab) == ["+11 Pad Retest Q", "+12 Mac Retest C, B", "+10 Win"]
+  expect promise(tab).starts_with("33 devices, of which 3 are retests, would")
+}
+
+test "a line names five retests and counts the rest, and the download names them all" {
+  tab = open_counts(counts_with_failures(7))
+  expect listed(tab) == ["+19 Mac Retest C, B, D1, D2, D3 and 4 more", "+10 Win"]
+  expect downloaded(tab)[1..10]
+    == ["C", "B", "D1", "D2", "D3", "D4", "D5", "D6", "D7"].map(name => "{on_mac},40,0,0,2,{name}")
+
+  // Those that don't fit in the wave aren't counted.
+  tab.type("Size limit", "6")
+  expect listed(tab) == ["+6 Mac Retest C, B, D1, D2, D3 and 1 more"]
+  tab.type("Size limit", "5")
+  expect listed(tab) == ["+5 Mac Retest C, B, D1, D2, D3"]
+  tab.type("Size limit", "1")
+  expect promise(tab) == "1 device, which is a retest, would give 1 combination a first trial."
+  expect tab.texts(css(".outlook strong")) == ["140 unknown", "100 unknown"]
+}
+
+test "the wave names more retests than a sheet does" {
+  tab = open_counts(counts_with_failures(1200).replace(",40,", ",2000,"))
+  tab.type("Size limit", "10000")
+  expect listed(tab) == ["+1,212 Mac Retest C, B, D1, D2, D3 and 1,197 more", "+10 Win"]
+  expect tab.texts(css(":is(.tile, tbody) .pin")) == ["+1,212", "+10", "+1,212", "+10"]
+  expect downloaded(tab)[1202..1204] == ["{on_mac},2000,0,0,2,D1200", "{on_mac},2000,0,10,2,"]
+}
+
+test "a narrow tile doesn't cut off the number of its many retests" {
+  tab = open_counts(
+    counts_with_failures(1200)
+      .replace(",40,", ",2200,")
+      .replace("Win,Edge,Slot,Desk,100,", "Mac,Edge,Slot,Desk,38000,")
+  )
+  tab.resize(1440, 900)
+  tab.type("Size limit", "10000")
+  tile = ".tile[aria-label^='Mac · Safari']"
+  expect tab.bounding_box(css("{tile} .pin")).x >= tab.bounding_box(css(tile)).x
+}
+
+test "running a made-up fleet's wave retests the devices that it names" {
+  tile = css(".tile[aria-label^='Windows 10 · Chrome · USB reader · Shared counter']")
+  tab = open_tab("/")
+  tab.click("Run this wave")
+  tab.click(tile)
+  failed = tab.texts(css(".testers .line:has(.danger) > :first-child"))
+  tab.click("Mark as fixed")
+  tab.click("Close")
+  tab.type("Size limit", "1000")
+  expect failed.size == 4 and listed(tab)[0] == "+14 Windows 10 Retest {failed.join(", ")}"
+
+  tab.click("Run this wave")
+  tab.click(tile)
+  expect tab.has_text(css(".finding"), "14 of its 1,240 devices tried the update, and none failed.")
+  expect tab.count(css(".retests")) == 0
+}
