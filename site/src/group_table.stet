@@ -108,7 +108,11 @@ pub view GroupTable() {
           "sign_ins" => "{line.sign_ins.with_commas()}"
           "testers" => "{line.testers.with_commas()}"
           "failed" => if line.testers > 0 { {line.failed.with_commas()} } else { "–" }
-          "asked" => if line.asked > 0 { <span class="pin">"+{line.asked.with_commas()}"</span> } else { "–" }
+          "asked" => if line.asked > 0 {
+            <span class="pin">"+{line.asked.with_commas()}"</span>
+          } else {
+            "–"
+          }
           else => "{@table.cell_text(line, field)}"
         }
       }

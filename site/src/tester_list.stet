@@ -140,16 +140,82 @@ fn awaiting_in(rollout: Rollout, group: Group) -> List<Listed> {
   lines
 }
 
+// The lines are a group's first retests in its sheet's order, and none is there twice.
+pub spec fn are_first_retests(rollout: Rollout, group: Group, lines: [Listed]) -> Bool {
+  (every line in lines { is_retests_line(rollout, group, line) })
+    and (every later in 0..lines.size {
+      every earlier in 0..later {
+        lines[earlier].name != lines[later].name
+          and ranks_no_lower(lines[earlier].trial, lines[later].trial)
+      }
+    })
+    and every name, device in rollout.devices {
+      not group.awaits_retest_of(device)
+        or lines.any(line => line.name == name)
+        or lines.all(line => ranks_no_lower_than_device(line.trial, device, 1))
+    }
+}
+
 // All of each group's devices that await a retest, in its sheet's order. The fleet is only gone
 // through once, however many groups have been fixed.
 pub fn retests_by_group(rollout: Rollout) -> List<List<Listed>> {
+  claim result.size == rollout.groups.size
+  claim every id, group in rollout.groups { are_first_retests(rollout, group, result[id]) }
+  claim every name, device in rollout.devices {
+    not rollout.groups[device.group].awaits_retest_of(device)
+      or result[device.group].any(line => line.name == name)
+  }
+
+  claim every id, group in rollout.groups {
+    result[id].size == rollout.devices.values().count(device => group.awaits_retest_of(device))
+  }
+
+  awaiting_by_group(rollout).map(lines => lines.sorted_by(rank))
+}
+
+// The same, in the order of their first reports.
+fn awaiting_by_group(rollout: Rollout) -> List<List<Listed>> {
+  claim result.size == rollout.groups.size
+  claim every id, group in rollout.groups {
+    result[id].size == rollout.devices.values().count(device => group.awaits_retest_of(device))
+      and result[id].all(line => is_retests_line(rollout, group, line))
+      and are_distinct(result[id])
+  }
+
+  claim every name, device in rollout.devices {
+    not rollout.groups[device.group].awaits_retest_of(device)
+      or result[device.group].any(line => line.name == name)
+  }
+
   var found = List.filled(rollout.groups.size, List<Listed>())
   for name, device in rollout.devices {
+    invariant found.size == rollout.groups.size
+    invariant every id, group in rollout.groups {
+      found[id].size + _rest.entry_list().count(it => group.awaits_retest_of(it.value))
+        == rollout.devices.values().count(it => group.awaits_retest_of(it))
+    }
+
+    invariant every id, group in rollout.groups {
+      found[id].all(line => is_retests_line(rollout, group, line) and not _rest.has(line.name))
+        and are_distinct(found[id])
+    }
+
+    invariant every done, it in rollout.devices {
+      _rest.has(done)
+        or not rollout.groups[it.group].awaits_retest_of(it)
+        or found[it.group].any(line => line.name == done)
+    }
+
     if rollout.groups[device.group].awaits_retest_of(device) {
       found[device.group].push(Listed { name, trial: device.total_since(1) })
     }
   }
 
-  for edit lines in found { lines.sort_by(rank) }
   found
+}
+
+spec fn are_distinct(lines: [Listed]) -> Bool {
+  every later in 0..lines.size {
+    every earlier in 0..later { lines[earlier].name != lines[later].name }
+  }
 }

@@ -81,6 +81,20 @@ spec fn may_be_listed_above(first: Ask, second: Ask) -> Bool {
   }
 }
 
+// Unless a group has failed again, it only goes without a retest if the wave is full of retests,
+// from groups at least as large.
+spec fn has_its_retests(rollout: Rollout, group: Group, asks: [Ask], limit: Int) -> Bool {
+  group.failed > 0
+    or awaiting_in(rollout, group) == 0
+    or asks.any(ask => ask.group == group and ask.retests.size == awaiting_in(rollout, group))
+    or (asks.sum(ask => ask.retests.size) == limit
+      and asks.all(ask => ask.group.devices >= group.devices))
+}
+
+spec fn awaiting_in(rollout: Rollout, group: Group) -> Int {
+  rollout.devices.values().count(device => group.awaits_retest_of(device))
+}
+
 // Asks for the retests, and then brings groups up to `target` testers each, in order of urgency,
 // until the wave is full.
 pub fn propose(rollout: Rollout, limit: Limit, target: Target) -> Wave {
@@ -91,6 +105,42 @@ pub fn propose(rollout: Rollout, limit: Limit, target: Target) -> Wave {
 
   // The update is never sent where it's already known to fail.
   claim every ask in result.asks { ask.group.failed == 0 }
+
+  // A device that's named awaits a retest in that group, and is named only once in the whole wave.
+  claim every ask in result.asks {
+    every line in ask.retests {
+      rollout.devices.get(line.name) is some(device) and ask.group.awaits_retest_of(device)
+    }
+  }
+
+  claim every at, ask in result.asks {
+    every place, line in ask.retests {
+      every other_at, other in result.asks {
+        every other_place, other_line in other.retests {
+          line.name != other_line.name or (at == other_at and place == other_place)
+        }
+      }
+    }
+  }
+
+  // With no retests, the claims below about new testers are about the whole wave.
+  claim every ask in result.asks { ask.new_testers() == ask.devices or rollout.retests() > 0 }
+
+  // A wave with room to spare forgets no device whose failure was set aside, unless its group has
+  // failed again.
+  claim every name, device in rollout.devices {
+    group = rollout.groups[device.group]
+    if device.has_failed_since(1) and not group.has_tester(device) and group.failed == 0 {
+      result.retests() == limit or result.asks.any(ask => ask.retests.any(it => it.name == name))
+    }
+  }
+
+  // Retests are chosen first, from the larger groups first, and in each sheet's order.
+  claim every ask in result.asks {
+    tester_list.are_first_retests(rollout, ask.group, ask.retests)
+  }
+
+  claim every group in rollout.groups { has_its_retests(rollout, group, result.asks, limit) }
 
   // A group only gets fewer new testers than it needs because the wave is full, and then any other
   // that gets some is as urgent, and gets all that it needs.
@@ -134,7 +184,47 @@ pub fn propose(rollout: Rollout, limit: Limit, target: Target) -> Wave {
   var asks = ask_for_retests(rollout, limit)
   var room = limit - asks.sum(ask => ask.devices)
   with_retests = asks.size
-  for group in rollout.groups.sorted_by(urgency) {
+  spec retesting = asks
+  queue = rollout.groups.sorted_by(urgency)
+  for at, group in queue {
+    invariant room >= 0 and asks.sum(ask => ask.devices) + room == limit
+    invariant asks.size >= with_retests
+    invariant every place, ask in asks {
+      if place < with_retests {
+        ask.group == retesting[place].group and ask.retests == retesting[place].retests
+      } else {
+        not ask.has_retests() and ask.group.failed == 0
+      }
+    }
+
+    invariant asks.sum(ask => ask.retests.size) == retesting.sum(ask => ask.retests.size)
+    invariant every ask in asks { ask.new_testers() == 0 or queue[..at].has(ask.group) }
+
+    invariant every ask in asks { ask.new_testers() <= ask.need(target) }
+    invariant every later in 0..asks.size {
+      every earlier in 0..later {
+        asks[earlier].group.id != asks[later].group.id
+          and may_be_listed_above(asks[earlier], asks[later])
+      }
+    }
+
+    invariant every place, ask in asks {
+      if queue[..at].has(ask.group) and ask.new_testers() < ask.need(target) {
+        room == 0 and (place == asks.size - 1 or place < with_retests) and every other in asks {
+          other.group.id == ask.group.id
+            or other.new_testers() == 0
+            or (may_precede(other.group, ask.group)
+              and (ask.new_testers() == 0 or other.new_testers() == other.need(target)))
+        }
+      }
+    }
+
+    invariant every passed in queue[..at] {
+      if shortfall(passed, target) > 0 and not asks.any(ask => ask.group.id == passed.id) {
+        room == 0 and every ask in asks { ask.new_testers() == 0 or may_precede(ask.group, passed) }
+      }
+    }
+
     if asks[..with_retests].find_where(ask => ask.group.id == group.id) is some(place) {
       more = min(room, asks[place].need(target))
       asks[place].devices += more
@@ -146,14 +236,44 @@ pub fn propose(rollout: Rollout, limit: Limit, target: Target) -> Wave {
     }
   }
 
+  prove every ask in asks {
+    not ask.has_retests() or rollout.devices.has(ask.retests[0].name)
+  }
+
   Wave { limit, asks }
 }
 
 // The larger groups come first. One that has failed again needs another fix before its retests.
 fn ask_for_retests(rollout: Rollout, limit: Limit) -> List<Ask> {
+  claim result.sum(ask => ask.devices) <= limit
+  claim every ask in result {
+    rollout.groups.get(ask.group.id) == ask.group
+      and ask.group.failed == 0
+      and ask.retests.size == ask.devices
+      and tester_list.are_first_retests(rollout, ask.group, ask.retests)
+      and (ask.devices < awaiting_in(rollout, ask.group) or every name, device in rollout.devices {
+        not ask.group.awaits_retest_of(device) or ask.retests.any(it => it.name == name)
+      })
+  }
+
+  claim every later in 0..result.size {
+    every earlier in 0..later {
+      result[earlier].group.id != result[later].group.id
+        and result[earlier].group.devices >= result[later].group.devices
+    }
+  }
+
+  claim every group in rollout.groups { has_its_retests(rollout, group, result, limit) }
+
   awaiting = tester_list.retests_by_group(rollout)
   var asks = List<Ask>(), room: Int = limit
-  for group in rollout.groups.sorted_by(it => -it.devices) {
+  queue = rollout.groups.sorted_by(it => -it.devices)
+  for at, group in queue {
+    invariant room >= 0 and asks.sum(ask => ask.devices) + room == limit
+    invariant asks.sum(ask => ask.retests.size) + room == limit
+    invariant every ask in asks { queue[..at].has(ask.group) }
+    invariant every passed in queue[..at] { has_its_retests(rollout, passed, asks, limit) }
+
     devices = if group.failed > 0 { 0 } else { min(room, awaiting[group.id].size) }
     if devices > 0 {
       asks.push(Ask { group, devices, retests: awaiting[group.id][..devices] })
