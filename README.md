@@ -95,20 +95,23 @@ It's written in Stet, whose pages are experimental. It has only been tried in Ch
 
 | Rule | Proved | Only tested |
 |-|-|-|
-| A wave never exceeds its size limit | Its requests add up to no more than the limit that it was given. | That it's given the limit on screen, and that the list, its total and the download match it. |
-| A wave never asks for more devices than a group contains | It asks each group at most once, for no more than the devices that aren't testers yet. | |
-| The largest untested groups come first | The list has untested groups before tested ones, and the larger first among each. A group that needs testers is only left out of a full wave, all of whose groups come before it or tie with it. Each group in the wave is brought up to the testers per combination, or all its devices, except that the last may get fewer if the wave is full. | The order of groups that tie. |
-| A wave avoids known failures | It includes no group in which a tester has failed, unless a fix has set that failure aside. | |
-| The forecast ("If they all pass") promises only what the wave would show | Each group in the wave gains just the testers that it's asked for, and gets the ceiling that those would give. Every other group stays as it is, so the unknown devices fall by just those of the groups that get a first trial. | That it matches recording a pass for each of the wave's devices, on generated fleets. |
+| A wave never exceeds its size limit | Its requests, retests included, add up to no more than the limit that it was given. | That it's given the limit on screen, and that the list, its total and the download match it. |
+| A wave never asks for more devices than a group contains | It asks each group at most once, and its retests and new testers there come to no more than the devices that aren't testers yet. | |
+| A device that the wave names awaits a retest, and is named only once | Each name is that of a device that awaits a retest, on its own group's line, and no name is in the wave twice. | That the list and the download show those names, and that a made-up fleet's wave runs on them. |
+| Retests are chosen first | Unless its group has failed again, a device that awaits a retest is only left out of a wave that's full of retests, all from groups at least as large. Groups with retests head the list, larger first. A group's retests are in order of failures and then sign-ins, and nobody who's left out ranks above any of them. | The order of groups or devices that tie. Generated fleets are compared with a wave that's picked one device at a time. |
+| New testers go to the largest untested groups first | The rest of the list has untested groups before tested ones, and the larger first among each. A group only gets fewer new testers than it needs in a full wave, all of whose new testers are in groups that come before it or tie with it. It needs enough to reach the testers per combination without its retests, or else all of its other devices, and never gets more. | The order of groups that tie. |
+| While no device awaits a retest, the wave is as it always was | It names nobody, so the row above is about the whole wave, and only its last group can get fewer than it needs. | The order of groups that tie. |
+| A wave avoids known failures | It includes no group in which a tester has failed, even for retests, unless a fix has set that failure aside. | |
+| The forecast ("If they all pass") promises only what the wave would show | Each group in the wave gains just the testers that it's asked for, retests included, and gets the ceiling that those would give. Every other group stays as it is, so the unknown devices fall by just those of the groups that get a first trial. | That it matches recording a pass for each of the wave's devices, on generated fleets. |
 
 ### Where the proofs stop
 
 - **They're about calls that return.** That nothing panics is only tested, up to the largest file. A ceiling's arithmetic would overflow at about 3 billion devices in a group, and a file with over 10 million in one is refused.
-- **None is about what a view draws.** Page tests read back the figures, bars and lists for a small fleet that's worked out in `site/src/clinic.tests`.
+- **None is about what a view draws.** Page tests read back the figures, bars and lists for a small fleet that's worked out in `site/src/clinic.tests`, and for waves with retests in `site/src/retests.tests`.
 - **None is about how the page joins the parts up.** The six `tested claim`s in `dashboard` say that the totals, ceilings, wave and forecast follow the open fleet and the settings on screen. The page tests check them after each event, random clicks included.
 - **They take two small lookups on trust:** which of a group's four names is its system, browser, reader or task, and which percent each confidence stands for. The claims share those with the code, so only the tests would catch a slip in them.
 - **Two rules are checked at run time:** a forecast panics if its wave was planned for other groups, and results or a fix are refused if the counts that they'd give are too large.
-- **The proof of a ceiling counts ways to pick testers,** so it only speaks for a group whose testers are a random pick of it.
+- **The proof of a ceiling counts ways to pick testers,** so it only speaks for a group whose testers are a random pick of it. Retests are picked because they failed, but count in a ceiling like any other tester.
 
 ## Choices where the brief was silent
 
