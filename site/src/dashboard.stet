@@ -66,7 +66,9 @@ tested claim @proposed.asks.sum(ask => ask.devices) <= (wave_limits.limit else 0
 tested claim every ask in @proposed.asks {
   ask.group == @current.groups[ask.group.id]
     and ask.new_testers() <= max(0, (wave_limits.target else 0) - ask.group.testers)
-    and every it in ask.retests { @current.devices.get(it.name) is some(device) and ask.group.awaits_retest_of(device) }
+    and every it in ask.retests {
+      @current.devices.get(it.name) is some(device) and ask.group.awaits_retest_of(device)
+    }
 }
 
 tested claim @fleet.groups == @current.groups.size
