@@ -58,18 +58,22 @@ It's written in Stet, whose pages are experimental. It has only been tried in Ch
 - **The list has one line for each group,** and its number includes the retests, as it does on the map, in the table, in the sheet and in the forecast. Groups with retests head the list, larger first. A line names up to five, and says how many more the wave has there.
 - **The downloaded list has a row for each retest,** with its name in the last column, `retest`, and 0 in `new_testers`. Those come just before the group's usual row, which is left out if it's asked for no new testers.
 
+## What's proved, and what's only tested
+
+The gaps that several rules share are given once, under "Where the proofs stop".
+
 ### Testers and totals
 
 | Rule | Proved | Only tested |
 |-|-|-|
-| A group with no trials is shown as unknown | A group has no rate, is classed as unknown and is labeled "Unknown" exactly when it has no testers. The totals of unknown groups and devices count just those groups. | That each view draws these. |
-| Repeated sign-ins by one device are one tester | A device is remembered under its own name, with its sign-ins and failures added up for each build, and a group's testers and failed testers are counts of those names. A device's next report in its group is always accepted, on any build, and adds no tester if it's one already. The number of sign-ins never changes a ceiling. | Reading the files, and which spellings are one name, in one file or across several. Generated files, some with random spaces and invisible characters, are compared with a plain count of their rows, and are written out and read back. |
+| A group with no trials is shown as unknown | A group has no rate, is classed as unknown and is labeled "Unknown" exactly when it has no testers. The totals of unknown groups and devices count just those groups. | |
+| Repeated sign-ins by one device are one tester | A device is remembered under its own name, with its sign-ins and failures added up for each build, and a group's testers and failed testers are counts of those names. If it's a tester already, another report in its group adds no tester, on any build, and is never refused as one tester too many. The number of sign-ins never changes a ceiling. | That different spellings of its name are one device. Generated files, some with random spaces and invisible characters, are compared with a plain count of their rows, and are written out and read back. |
 | Every line that reports a failure is counted | | Generated files with stray quotes are compared with a count of their lines, and a line break is tried in every column and the header. |
-| Downloaded counts open again | The counts of a file of up to 5 MB are themselves at most 5 MB. Their size is checked on every call that adds results or a fix, so after one that's accepted they're at most 5 MB, and are written afresh. | That they read back as the same fleet, with the same fixes and retests, that nothing smaller is refused, and the size of a made-up fleet's counts after a wave. |
+| Downloaded counts open again | If the file that you opened was at most 5 MB, so is its fleet's download. That size is checked each time that results or a fix are added, so after a change you never get the old file back in its place. | That it reads back as the same fleet, with the same fixes and retests. That a change that fits isn't refused for its size. The size of a made-up fleet's counts after a wave. |
 | A report changes only its own device | Only a device's first failure that counts adds a failed tester, so a clean trial never does, and none takes a failure back. Every other device and group, and every fix, stays as it was, and a refused report changes nothing. | |
-| A group's sheet shows who failed | Each line is one of the group's testers, with its own figures from the trials that count. If one that passed is listed, so is every one that failed. They're in order of failures and then sign-ins, and nobody who's left out ranks above any of them. It has as many lines as testers that failed, up to 50, but at least six if the group has that many testers. | The order of testers that tie, that none is listed twice, the bars, and the sentence below them. |
+| A group's sheet shows who failed | Each line is one of the group's testers, with its own figures from the trials that count. If one that passed is listed, so is every one that failed. They're in order of failures and then sign-ins, and nobody who's left out ranks above any of them. It has as many lines as testers that failed, up to 50, but at least six if the group has that many testers. | That none is listed twice, and the sentence below them. |
 | The headline counts the whole fleet | Its testers, failed testers and sign-ins are those of all the named devices, each counted once, from its own group's fix on. It says "The pilot is clean" exactly when there are testers, none has failed and no device awaits a retest, and "Every combination has at least one tester" only when that's so. | That it's given the whole fleet, and the numbers in its sentences. |
-| No group is left off a chart | Splitting groups by system, browser, reader or task puts each under its own value, and adds none. A share reads 0% only for none, and 100% only for all. | Which groups a selection keeps, which rows are folded away, the other shares, and the sizes of bars and tiles. A tiny group's tile can be too small to see. |
+| No group is left off a chart | Splitting groups by system, browser, reader or task puts each under its own value, and adds none. A share reads 0% only for none, and 100% only for all. | That each value has just one row, which groups a selection keeps, which rows are folded away, the other shares, and the sizes of bars and tiles. A tiny group's tile can be too small to see. |
 | The pairs that were tried apart are all found | A pair is listed exactly when it's in use and each half has testers, but no tester has both. Each is listed once, with the right counts, and those with the most devices come first. | That the cards show the first four. |
 
 ### Fixes and retests
@@ -77,19 +81,19 @@ It's written in Stet, whose pages are experimental. It has only been tried in Ch
 | Rule | Proved | Only tested |
 |-|-|-|
 | A trial counts unless it's from before its own group's fix | Whatever has been recorded or fixed, in any order, a group's testers, failed testers and sign-ins are those of its devices' trials on the build of its fix and later ones. A trial from an earlier build is kept, and changes no group's figures. | That each row is given its build, and each group its `fixed_in`. Generated runs of results, fixes and downloads are compared with a plain list of their rows, in `site/src/ledger.tests`. |
-| A fix is later than every failure | The rule accepts a fix exactly when the group is failing, and none of its devices has failed on that build or a later one. The fix forgets no trial, brings back none that was set aside, and changes no other group. | That the sheet offers the next build, and passes on the one that's typed. |
+| A fix is in a higher build than any that has failed | Apart from the 5 MB limit, a group can be marked as fixed exactly when it's failing, and none of its devices has failed on that build or a later one. A `fixed_in` in the counts isn't held to this. The fix forgets no trial, brings back none that was set aside, and changes no other group. | That the sheet offers the next build, and passes on the one that's typed. |
 | A set-aside device still belongs to its group | No group has more named devices than it contains, and a named device is refused in any other group. | |
-| A fix doesn't make a failure vanish | A device awaits a retest exactly when it failed before its group's fix, and has no trial on that build or later. The fleet's retests are a count of those, so if there are none, every device that ever failed is a tester. | That the headline is given that count, and its words for it. |
-| A group's sheet shows who awaits a retest | It has as many lines as such devices, up to 50. Each is one of them, with its own figures, in order of failures and then sign-ins, and nobody who's left out ranks above any of them. | The order of devices that tie, that none is listed twice, and the sentence below them. |
+| A device that failed awaits a retest until it has tried the fix | It awaits one exactly when it failed on a build before its group's fix, and has no trial on that build or later. The fleet's retests are a count of those, so if there are none, every device that ever failed is a tester. Only build numbers decide this, so a pass on the fix's build or a higher one will do, even if it was reported before the failure. | That the headline is given that count, and its words for it. |
+| A group's sheet shows who awaits a retest | It has as many lines as such devices, up to 50. Each is one of them, with its own figures, in order of failures and then sign-ins, and nobody who's left out ranks above any of them. | That none is listed twice, and the sentence below them. |
 | Results, Undo and made-up fixes do what the rules above say | | Which results are refused, that a refusal changes nothing, the three numbers that are reported, Undo, the notice of changes, and a made-up fleet's waves after a fix. One fleet is followed through them in `site/src/story.tests`. |
 
 ### Ceilings
 
 | Rule | Proved | Only tested |
 |-|-|-|
-| A ceiling never flatters a group | Every higher number of faulty devices is ruled out: with that many, more than 90%, 95% or 99% of the ways to pick the testers would have found more failures. As a rate, it's never below the testers' own. | That it's no higher than it has to be. It's compared with exact counting for every group of up to 25 devices, and for fixed and generated groups of up to 10 million. |
+| A ceiling never flatters a group | Every higher number of faulty devices is ruled out: with that many, more than 90%, 95% or 99% of the ways to pick the testers would have found more failures. As a rate, it's never below the testers' own. | That it's no higher than it has to be. It's compared with exact counting for every group of up to 25 devices, and for hand-picked and generated groups of up to 10 million. |
 | A ceiling stays within the facts | It's at least the failures seen, and at most those plus the devices still to come. It's zero only if every device has passed. | |
-| Its label and color don't flatter either | The label is the ceiling rounded up, to a whole percent or a tenth. A group is classed "Failures seen" exactly when a tester has failed. Any other with testers is "Well tested" up to 10%, "Partly tested" up to 30%, and "Barely tested" over that. | Which of the two roundings is used, and the sentence in a group's sheet. |
+| Its label and class don't flatter either | The label is the ceiling rounded up, to a whole percent or a tenth. A group is classed "Failures seen" exactly when a tester has failed. Any other with testers is "Well tested" up to 10%, "Partly tested" up to 30%, and "Barely tested" over that. | Which of the two roundings is used, and the sentence in a group's sheet. |
 
 ### Waves
 
@@ -98,18 +102,20 @@ It's written in Stet, whose pages are experimental. It has only been tried in Ch
 | A wave never exceeds its size limit | Its requests, retests included, add up to no more than the limit that it was given. | That it's given the limit on screen, and that the list, its total and the download match it. |
 | A wave never asks for more devices than a group contains | It asks each group at most once, and its retests and new testers there come to no more than the devices that aren't testers yet. | |
 | A device that the wave names awaits a retest, and is named only once | Each name is that of a device that awaits a retest, on its own group's line, and no name is in the wave twice. | That the list and the download show those names, and that a made-up fleet's wave runs on them. |
-| Retests are chosen first | Unless its group has failed again, a device that awaits a retest is only left out of a wave that's full of retests, all from groups at least as large. Groups with retests head the list, larger first. A group's retests are in order of failures and then sign-ins, and nobody who's left out ranks above any of them. | The order of groups or devices that tie. Generated fleets are compared with a wave that's picked one device at a time. |
-| New testers go to the largest untested groups first | The rest of the list has untested groups before tested ones, and the larger first among each. A group only gets fewer new testers than it needs in a full wave, all of whose new testers are in groups that come before it or tie with it. It needs enough to reach the testers per combination without its retests, or else all of its other devices, and never gets more. | The order of groups that tie. |
-| While no device awaits a retest, the wave is as it always was | It names nobody, so the row above is about the whole wave, and only its last group can get fewer than it needs. | The order of groups that tie. |
+| Retests are chosen first | Unless its group has failed again, a device that awaits a retest is only left out of a wave that's full of retests, all from groups at least as large. Groups with retests head the list, larger first. A group's retests are in order of failures and then sign-ins, and nobody who's left out ranks above any of them. | |
+| New testers go to the largest untested groups first | The rest of the list has untested groups before tested ones, and the larger first among each. A group that isn't failing gets just enough new testers to reach the testers per combination, not counting its retests, or all of its other devices if it has too few. It only gets fewer if the wave is full, and then no new tester goes to a group that's lower in that order. | |
+| While no device awaits a retest, the wave asks only for new testers | It names nobody, so the row above is about the whole wave. Of the groups on its list, only the last can be cut short. | |
 | A wave avoids known failures | It includes no group in which a tester has failed, even for retests, unless a fix has set that failure aside. | |
 | The forecast ("If they all pass") promises only what the wave would show | Each group in the wave gains just the testers that it's asked for, retests included, and gets the ceiling that those would give. Every other group stays as it is, so the unknown devices fall by just those of the groups that get a first trial. | That it matches recording a pass for each of the wave's devices, on generated fleets. |
 
 ### Where the proofs stop
 
 - **They're about calls that return.** That nothing panics is only tested, up to the largest file. A ceiling's arithmetic would overflow at about 3 billion devices in a group, and a file with over 10 million in one is refused.
+- **They start from rows that have already been read.** Reading a file is only tested, and so is which spellings are one name, in one file or across several.
+- **They don't order ties.** The order of groups or devices that tie is only tested. Generated sheets and waves are compared with ones that are picked a device at a time.
 - **None is about what a view draws.** Page tests read back the figures, bars and lists for a small fleet that's worked out in `site/src/clinic.tests`, and for waves with retests in `site/src/retests.tests`.
 - **None is about how the page joins the parts up.** The six `tested claim`s in `dashboard` say that the totals, ceilings, wave and forecast follow the open fleet and the settings on screen. The page tests check them after each event, random clicks included.
-- **They take two small lookups on trust:** which of a group's four names is its system, browser, reader or task, and which percent each confidence stands for. The claims share those with the code, so only the tests would catch a slip in them.
+- **They take three small lookups on trust:** which of a group's four names is its system, browser, reader or task, which percent each confidence stands for, and which words and color each class is shown in. Only the tests would catch a slip in those, and no test checks the colors or the words "Partly tested".
 - **Two rules are checked at run time:** a forecast panics if its wave was planned for other groups, and results or a fix are refused if the counts that they'd give are too large.
 - **The proof of a ceiling counts ways to pick testers,** so it only speaks for a group whose testers are a random pick of it. Retests are picked because they failed, but count in a ceiling like any other tester.
 
