@@ -27,3 +27,43 @@ None of these breaks a rule in README.md, but each could hurt a user. The worst 
 8. **A failing group can be invisible on the map.** A group of 2 beside one of 20,000 gets a tile 0.06 pixels wide. The headline and the table do show its failure.
 9. **A large file can open and then take no fix.** One of 4.6 MB, with no `build` column, is refused with "That would take the downloaded counts over 5 MB."
 10. **Undo stays on screen once its 1,000 steps are used up,** and does nothing. This was seen after 1,003 waves.
+
+## 2027-01-09, at 97df736
+
+**One small bug,** which takes a name that a real fleet is unlikely to have. The code is the same as in the review above, so this one looked elsewhere.
+
+### Bug: an invisible character can make one device into two testers
+
+Open these counts, with a zero-width space (U+200B) in place of `<ZWSP>`:
+
+    system,browser,reader,task,devices,tester,sign_ins,failures
+    Mac,Safari,USB,Desk,2,,,
+    Mac,Safari,USB,Desk,,'+%,1,0
+    Mac,Safari,USB,Desk,,'+<ZWSP>%,1,0
+
+- **The right answer** is 1 tester, "≤ 50%" and "Barely tested", as it is without the U+200B. README.md says "Spacing and invisible characters never make one device into two testers, or one combination into two."
+- **The page shows** 2 testers, "≤ 0.0%" and "Well tested". The sheet says "There's nobody left to test."
+- **Other names that split** are `A;''=1` with a U+200B after its `;`, and `;''+` with a no-break space (U+00A0) at its end. Used as tasks, the two spellings of `'+%` make two combinations.
+- **Every name that split** had a `'` straight before a `+`, `-` or `=`. None of 31 likelier names did, such as phone numbers, dates and `007`, with or without a `'` in front.
+
+### What was tried
+
+All of it was on the built page, in Chromium. Apart from the bug and the questions below, nothing was wrong.
+
+- **Names.** About 90,000 random ones, mostly of punctuation, spaces and invisible characters, were opened, downloaded, reopened, and added as results with other spacing. The downloads always reopened with the same testers.
+- **The linked charts, against a separate model.** 60 random fleets, at five widths, went through 600 choices of rows, folds and arrangements. It checked the shares, the bars' lengths, the cards' device counts, and which tiles fade, their areas and their overlaps.
+- **Large ceilings.** 120 matched exact counting, at all three confidences, with up to 10 million devices and 2,000 testers or failures.
+- **The controls.** The sliders, the table's search and every sort, waves and fixes by keyboard, Back and reload, dropped files and folders, the same file chosen again, and slow reads with a second file or Escape.
+- **Files** with repeated or blank headings, short rows, semicolons and old Mac line ends. Each was read rightly or refused.
+- **Other displays:** dark mode, high contrast, print, Hebrew names and a window of 320 by 256.
+- **Slow cases.** A group with 100,000 failed testers opened in about 3 s. The slowest click took 9 s, with all four charts unfolded to 1,000 rows each.
+
+### For the owner to decide
+
+These go on from the ten above. The worst come first.
+
+11. **A spreadsheet may rename a tester in the downloads.** `DEC-01` and `MAR1` are written with no `'`, and `stet doc csv.Writer.for_people` warns that such codes are read as dates. If the counts were saved from a spreadsheet, as README.md suggests, that device's next results would make a second tester, and wouldn't clear its retest. There was no spreadsheet here, so only the missing `'` was seen. Should names that look like dates be marked too?
+12. **In print and in high contrast, the charts have no bars and the map has no colors.** Run Harbor City's first wave, and print without backgrounds, or turn on forced colors. A failing tile looks like a well tested one but for its number, and a small unknown tile is blank. The headline and the table still give the failures. Should the fills be kept?
+13. **Turkish names aren't matched across case.** `IŞIK` and `Işık` are two testers, and so are `İPEK` and `ipek`. That's Unicode's default, but README.md only says "without regard to case". Should they be one, or should it say so?
+14. **A name's direction spills into the words beside it.** A system named `Win` and then U+202E, with 120 devices, has the heading "Win secived 021" on the map. An ordinary Hebrew name is drawn between "120" and "devices". Should names be kept apart from the text around them?
+15. **A small band's tiles aren't to scale,** though the map says that a tile's size is its devices. Beside a system of 20,000, one of 200 and one of 1 both get a tile of 650 by 6 pixels. Their headings have the right counts. Is that the right price for keeping them visible?
