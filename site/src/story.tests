@@ -328,3 +328,64 @@ test "the page says whenever a file's fleet isn't what was last opened or downlo
   choose_file(tab, "another.csv", counts)
   expect not is_unsaved(tab) and not tab.is_visible("Undo")
 }
+
+// The two groups, and then these rows of the Mac group, each with its build.
+fn counts_with(rows: [Text]) -> Text {
+  """
+    system,browser,reader,task,devices,tester,sign_ins,failures,build
+    {on_mac},40,,,,
+    {on_win},100,,,,
+    {rows.map(row => "{on_mac},,{row}").join("\n")}
+    """
+}
+
+fn needs_build(line: Int, latest: Int) -> Text {
+  "Line {line}: give the build, as other sign-ins ran on build {latest}, and these could be from before or after them."
+}
+
+test "failures with no build are refused, so that earlier passes can't clear them" {
+  tab = open_counts(counts_with(List.filled_by(30, at => "D{at},5,0,7")))
+  failures = List.filled_by(3, at => "{on_mac},D{at},5,5")
+  expect add_results(tab, failures, more: "") == needs_build(2, 7)
+  expect add_results(tab, ["{on_win},P,1,0,"]) == needs_build(2, 7)
+  expect figures(tab)[..2] == ["150", "30"] and not tab.is_visible("Undo")
+
+  expect add_results(tab, failures.map(row => "{row},7")) == ""
+  expect outcome(tab) == "3 testers failed."
+  inspect(tab, "Mac")
+  expect tab.value("Fixed in build") == "8"
+  tab.click("Mark as fixed")
+  expect outcome(tab) == "3 devices await a retest."
+}
+
+test "counts can only leave out a build if all of their sign-ins are on build 1" {
+  text = """
+    system,browser,reader,task,devices,tester,sign_ins,failures,build
+    {on_mac},40,,,,
+    {on_mac},,A,5,5,
+    {on_mac},,A,5,0,7
+    """
+  expect open_counts(text).texts(css("dialog .alert"))
+    == ["clinic.csv wasn't opened. {needs_build(3, 7)}"]
+
+  on_first = open_counts(text.replace("A,5,0,7", "A,5,0,1"))
+  expect figures(on_first)[..2] == ["10", "1"] and outcome(on_first) == "1 tester failed."
+
+  idle = open_counts(text.replace("A,5,5,", "A,0,0,"))
+  expect figures(idle)[..2] == ["5", "1"] and outcome(idle) == "The pilot is clean."
+}
+
+test "results need a build once there's a sign-in above build 1, and not just a fix" {
+  tab = open_counts(counts.replace("\n{on_mac},,A,5,0", "").replace("\n{on_mac},,C,5,0", ""))
+  expect fix_mac(tab, "2") == "" and add_results(tab, ["{on_win},P,1,0"], more: "") == ""
+  expect add_to_mac(tab, ["B,1,0,2"]) == ""
+  expect add_results(tab, ["{on_win},Q,1,0"], more: "") == needs_build(2, 2)
+  tab.click("Undo")
+  expect add_results(tab, ["{on_win},Q,1,0"], more: "") == ""
+
+  tab.click("Download the counts")
+  tab.click("Open a file")
+  choose_file(tab, "again.csv", tab.downloads()[0].body)
+  expect tab.texts(css("#source")) == ["again.csv"]
+  expect figures(tab)[1] == "2" and retests(tab) == ["B"]
+}
