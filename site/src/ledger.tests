@@ -83,6 +83,7 @@ fn Ledger.add(edit self, file: [Row]) -> Added? {
   all = @rows + trials
   if trials.is_empty()
       or trials.any(row => row.given_build is none and @fixes[row.group] > 0)
+      or (trials.any(row => row.given_build is none) and all.any(row => row.build() > 1))
       or all.any(a => all.any(b => a.name == b.name and a.group != b.group))
       or [0, 1].any(id => names_in(all.filter(row => row.group == id)).size > @sizes[id]) {
     return none
@@ -159,5 +160,45 @@ test "in any order of results, fixes and downloads, a fleet agrees with a list o
     again = reopened(rollout)
     expect again == rollout and again.devices.keys() == rollout.devices.keys()
     if rng.below(4) == 0 { rollout = again }
+  }
+}
+
+// A few rows of the first group, half of which have no build.
+fn draw_file(edit rng: random.Rng) -> List<Row> {
+  List.filled_by(1 + rng.below(3), _ => Row {
+    name: Name.all[rng.below(3)],
+    group: 0,
+    sign_ins: 1,
+    failures: rng.below(2),
+    given_build: if rng.below(2) == 0 { none } else { [1, 1, 2, 7][rng.below(4)] },
+  })
+}
+
+// However the sheet's offer of a fix is taken up, these rows' devices still have to be retested.
+fn expect_none_cleared(rollout: Rollout, rows: [Row]) {
+  failures = rows.filter(row => row.given_build is none and row.failures > 0)
+  if failures.is_empty() { return }
+  failed_on = rollout.failed_on(0) else panic("a failure with no build was set aside")
+  awaiting = tester_list.retests(follow_up.with_fix(rollout, 0, failed_on + 1), 0).lines
+  for row in failures { expect awaiting.any(line => line.name == row.name.name) }
+}
+
+test "a failure with no build is never cleared by a pass that's in its fleet or its file" (
+  seed: u32,
+) {
+  var rng = random.new(seed)
+  start = "system,browser,reader,task,tester,sign_ins,failures,build,devices\na,b,c,0,,,,,9"
+  counted = draw_file(edit rng)
+  var rollout = usage_file.parse(start + counted.map(row => "\n{row.text()},").join("")) catch _ {
+    expect counted.any(row => row.given_build is none)
+    return
+  }
+
+  expect_none_cleared(rollout, counted)
+  for _ in 0..3 {
+    rows = draw_file(edit rng)
+    (after, _) = with_rows(rollout, rows) else continue
+    expect_none_cleared(after, rows)
+    rollout = after
   }
 }

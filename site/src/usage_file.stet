@@ -88,6 +88,18 @@ fn spellings_in(rollout: Rollout) -> Map<(Text, Text), Text> {
 
 // Returns how many of the reports were set aside.
 fn record_all(edit rollout: Rollout, rows: Rows) -> Int {
+  // A failure with no build counts, and its device has no trial on a later build. So any fix that
+  // sets it aside sets all of that device's passes aside too.
+  claim if succeeds {
+    every report in rows.reports {
+      if report.build is none and report.trial.failures > 0 {
+        rollout.devices.get(report.tester) is some(device)
+          and rollout.groups[device.group].has_failed_tester(device)
+          and device.has_failed_since(device.latest_build)
+      }
+    }
+  }
+
   ids = Map.of(rollout.groups, group => (group.combination, group.id))
   var set_aside = 0
   for report in rows.reports {
