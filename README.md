@@ -20,7 +20,7 @@ It's written in Stet, whose pages are experimental. It has only been tried in Ch
       macOS,Safari,USB reader,Desk sign-in,540,,,
       macOS,Safari,USB reader,Desk sign-in,,MAC-017,26,0
 
-  A tester's row may give the `build` that its sign-ins ran on, and a count's row may give the build that its combination was last `fixed_in`. Each is a whole number from 1 to 10,000,000, and is ignored on the other kind of row. A blank or missing build is 1, but is refused for a fixed combination.
+  A tester's row may give the `build` that its sign-ins ran on, and a count's row may give the build that its combination was last `fixed_in`. Each is a whole number from 1 to 10,000,000, and is ignored on the other kind of row. A blank or missing build is 1, but is refused for a fixed combination, or if any sign-in is on a later build.
 - **Add results** to a fleet from a file, with the button in "The next wave". They're a file of testers' rows, which needs no `devices` column. The page says how many testers were added, how many newly failed, and how many rows were set aside.
 - **Mark a failing group as fixed,** in its sheet. Its trials from earlier builds are set aside, and the devices that failed await a retest. Undo takes back results and fixes as it does waves.
 - **Download the counts,** from "Open a file", to keep them or to add to them in a spreadsheet. They hold every result, build and fix, and the page says when a file's fleet has changes that haven't been downloaded. In both downloads, a name that looks like a number or a formula gets a `'` in front, which the page takes off again. If nothing has changed and the counts would come to more than 5 MB, you get the file that you opened.
@@ -42,6 +42,7 @@ It's written in Stet, whose pages are experimental. It has only been tried in Ch
 ### Results, builds and fixes
 
 - **A trial counts unless it's from a build before its own group's fix,** in whatever order results and fixes arrive. One that's *set aside*, whether it passed or failed, counts in no figure, chart, ceiling or wave. A group with no other trials is unknown.
+- **A failure with no build is never cleared by a pass that was already in its fleet or its file.** So counts or results are refused if a sign-in has a blank or missing build, and any sign-in in that file, or in the fleet that it's added to, is on a build above 1. That goes for any combination's sign-ins, set aside or not, and the refusal gives the first line that lacks its build. Rows with no sign-ins, and a `fixed_in` by itself, don't count toward this.
 - **However many files and builds name it, a device is at most one tester.** One whose trials are set aside may test again, but still belongs to its combination, which can't have more named devices than it contains.
 - **The downloaded counts open as the same fleet, with the same fixes and retests.** They have a row for each device and build, and have the columns `build` and `fixed_in` once there's a fix or a build other than 1. Results or a fix that would take them over 5 MB are refused. Those columns and the download's line ends take room, so a file that's close to 5 MB may open and then take no changes.
 - **Results are added whole, or not at all.** They're read by the rules for counts, and their names are matched with the fleet's. A count of devices, even of 0, a combination that isn't in the fleet, or a file with no sign-ins is refused. As in the counts, a row with no sign-ins adds nothing, so it isn't matched or set aside. Adding a file twice adds its sign-ins twice.
@@ -84,6 +85,7 @@ The gaps that several rules share are given once, under "Where the proofs stop".
 | A fix is in a higher build than any that has failed | Apart from the 5 MB limit, a group can be marked as fixed exactly when it's failing, and none of its devices has failed on that build or a later one. A `fixed_in` in the counts isn't held to this. The fix forgets no trial, brings back none that was set aside, and changes no other group. | That the sheet offers the next build, and passes on the one that's typed. |
 | A set-aside device still belongs to its group | No group has more named devices than it contains, and a named device is refused in any other group. | |
 | A device that failed awaits a retest until it has tried the fix | It awaits one exactly when it failed on a build before its group's fix, and has no trial on that build or later. The fleet's retests are a count of those, so if there are none, every device that ever failed is a tester. Only build numbers decide this, so a pass on the fix's build or a higher one will do, even if it was reported before the failure. | That the headline is given that count, and its words for it. |
+| A failure with no build is never cleared by an earlier pass | Once a file has been accepted, each of its failures with no build counts, and its device has failed on the latest build that it has tried. So a fix that sets the failure aside leaves that device awaiting a retest, unless it has reported again. | Which files are refused for a blank build, with which line, and that the others are accepted. |
 | A group's sheet shows who awaits a retest | It has as many lines as such devices, up to 50. Each is one of them, with its own figures, in order of failures and then sign-ins, and nobody who's left out ranks above any of them. | That none is listed twice, and the sentence below them. |
 | Results, Undo and made-up fixes do what the rules above say | | Which results are refused, that a refusal changes nothing, the three numbers that are reported, Undo, the notice of changes, and a made-up fleet's waves after a fix. One fleet is followed through them in `site/src/story.tests`. |
 

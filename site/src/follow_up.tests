@@ -62,6 +62,10 @@ test "a row of results that can't be right is refused, with its line" {
       "Mac OS,Safari,USB,Desk,LT 7,1,0,,",
       "give the build, as this combination was fixed in build 2.",
     ),
+    (
+      "Win,Edge,Slot,Desk,Q,1,0,,",
+      "give the build, as other sign-ins ran on build 2, and these could be from before or after them.",
+    ),
     ("Win,Edge,Slot,Desk,Q,1,2,,", "there are more failures than sign-ins."),
     ("Win,Edge,Slot,Desk,,,,,", "tester is blank."),
     (
@@ -69,7 +73,7 @@ test "a row of results that can't be right is refused, with its line" {
       "a cell runs over more than one line. Look for a stray quote.",
     ),
   )
-  results = "{results_header},devices\nWin,Edge,Slot,Desk,P,1,0,,\n{row}"
+  results = "{results_header},devices\nWin,Edge,Slot,Desk,P,1,0,1,\n{row}"
   expect complaint(usage_file.parse(counts), results) == "Line 3: {reason}"
 }
 

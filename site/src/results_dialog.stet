@@ -44,7 +44,7 @@ pub view ResultsDialog(on.close) {
       <code>"tester"</code>
       ", as in the counts, and the "
       <code>"build"</code>
-      " that its sign-ins ran on. A blank build is 1, but a fixed combination's rows need one. Adding a file twice adds its sign-ins twice."
+      " that its sign-ins ran on. A blank build is 1, but a fixed combination's rows need one, and every row does if any sign-in is on a later build. Adding a file twice adds its sign-ins twice."
     </p>
     <pre>{example}</pre>
     <footer><button on.click={on.close()}>"Close"</button></footer>

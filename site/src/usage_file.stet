@@ -101,14 +101,33 @@ fn record_all(edit rollout: Rollout, rows: Rows) -> Int {
   }
 
   ids = Map.of(rollout.groups, group => (group.combination, group.id))
+  latest = latest_build(rollout, rows.reports)
   var set_aside = 0
-  for report in rows.reports {
+  for at, report in rows.reports {
+    invariant every _, device in rollout.devices { device.latest_build <= latest }
+    invariant every done in rows.reports[..at] {
+      if done.build is none and done.trial.failures > 0 {
+        latest == 1
+          and rollout.devices.get(done.tester) is some(device)
+          and rollout.groups[device.group].fixed_in is none
+          and device.has_failed_since(1)
+      }
+    }
+
     id = ids.get(report.combination)
       else fail problem_at(report.line, "{no_such_group(rows.kind)} {report.combination.label()}.")
 
     // Taking this for build 1 could set a new failure aside.
     if report.build is none and rollout.groups[id].fixed_in is some(fix) {
       fail problem_at(report.line, "give the build, as this combination was fixed in build {fix}.")
+    }
+
+    // Or it could let a pass from before a failure stand as its retest.
+    if report.build is none and latest > 1 {
+      fail problem_at(
+        report.line,
+        "give the build, as other sign-ins ran on build {latest}, and these could be from before or after them.",
+      )
     }
 
     build = report.build else 1
@@ -120,6 +139,16 @@ fn record_all(edit rollout: Rollout, rows: Rows) -> Int {
   }
 
   set_aside
+}
+
+// The highest build of any sign-in, whether or not it's set aside.
+fn latest_build(rollout: Rollout, reports: [Report]) -> Build {
+  claim every _, device in rollout.devices { device.latest_build <= result }
+  claim every report in reports { (report.build else 1) <= result }
+
+  builds = rollout.devices.map((_, device) => device.latest_build)
+    + reports.filter_map(report => report.build)
+  builds.max() else 1
 }
 
 table no_such_group(kind: Kind) -> Str {

@@ -449,6 +449,21 @@ test "a blank or missing build is 1, but is refused for a fixed combination" {
   expect complaint("{header},fixed_in\na,b,c,d,,k,1,1,\na,b,c,d,9,,,,{fix}") == "Line 2: {reason}"
 }
 
+test "a blank build is refused at its first line, even for a build that's later and set aside" {
+  text = """
+    {header},build,fixed_in
+    Mac,Safari,USB,Desk,40,,,,,9
+    Win,Edge,Slot,Desk,100,,,,,
+    Win,Edge,Slot,Desk,,P,1,0,,
+    Win,Edge,Slot,Desk,,Q,1,1,,
+    Mac,Safari,USB,Desk,,A,5,0,7,
+    """
+  expect complaint(text).starts_with("Line 4: give the build, as other sign-ins ran on build 7")
+
+  // A build on a row with no sign-ins isn't that of any sign-in.
+  expect figures(text.replace("A,5,0", "A,0,0")) == [(40, 0, 0, 0), (100, 2, 1, 2)]
+}
+
 test "a build is a whole number from 1 to 10,000,000, and is ignored on the other kind of row" {
   typed = each("0", "-1", "2.1", "v2", "10000001", "99999999999999999999")
   reason = "has to be a whole number from 1 to 10,000,000."
@@ -462,7 +477,7 @@ test "a download has each device's builds, with those that are set aside, and ea
   rollout = parse("""
     {fixed_counts("1")}
     Mac,Safari,USB,Desk,,a,1,0,3,
-    Win,Edge,Slot,Desk,,P,1,0,,
+    Win,Edge,Slot,Desk,,P,1,0,1,
     Mac,Safari,USB,Desk,,A,2,1,1,
     """)
   expect write(rollout).lines()[1..] == [
