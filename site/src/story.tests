@@ -389,3 +389,9 @@ test "results need a build once there's a sign-in above build 1, and not just a 
   expect tab.texts(css("#source")) == ["again.csv"]
   expect figures(tab)[1] == "2" and retests(tab) == ["B"]
 }
+
+test "one device that's spelled in two ways leaves the other of its group untested" {
+  (first, second) = each(("'+%", "'+\u{200b}%"), ("LT-7", "LT-7\u{0}"))
+  tab = open_counts(counts_with(["{first},1,0,", "{second},1,0,"]).replace(",40,", ",2,"))
+  expect mac(tab) == "2 devices, 1 tester. Failure rate: ≤ 50%" and figures(tab)[0] == "2"
+}

@@ -496,3 +496,36 @@ test "a build with no fix survives a download, and so does a fix with no later b
   rollout = parse(each(fixed_counts("2", fixed_in: ""), fixed_counts("1", fixed_in: "1")))
   expect parse(write(rollout)) == rollout
 }
+
+const results_header = "system,browser,reader,task,tester,sign_ins,failures"
+
+// These are two cells that spell one name.
+fn expect_one_name(first: Str, second: Str) {
+  counts = file_of(["a,b,c,d,2,,,", "a,b,c,d,,{first},1,0"])
+  together = parse("{counts}a,b,c,d,,{second},1,0")
+  expect together.groups.map(it => (it.testers, it.sign_ins)) == [(1, 2)]
+  expect parse(write(together)) == together
+
+  reopened = parse(write(parse(counts)))
+  expect add_results(reopened, "{results_header}\na,b,c,d,{second},1,0").0 == together
+  expect complaint(file_of(["a,b,c,{first},2,,,", "a,b,c,{second},2,,,"]))
+    == "Line 3: an earlier row already counts this combination's devices."
+}
+
+test "a ' before a sign, or a control character, doesn't make a second name" {
+  (plain, retyped) = each(
+    ("'+%", "'+\u{200b}%"),
+    ("A;''=1", "A;\u{200b}''=1"),
+    (";''+", ";''+\u{a0}"),
+    ("LT-7", "LT-7\u{0}"),
+    ("LT-7", "LT-7\u{1a}"),
+    ("LT-7", "LT-7\u{7f}"),
+  )
+  expect_one_name(plain, retyped)
+  expect_one_name(retyped, plain)
+}
+
+test "a name that's only a control character is blank" {
+  expect complaint(file_of([mac_count, "Mac,Safari,USB,Desk,,\u{1a},1,0"]))
+    == "Line 3: tester is blank."
+}
