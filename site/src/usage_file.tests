@@ -241,7 +241,17 @@ test "a second space in a system's name makes no second combination" {
     == "Line 3: an earlier row already counts this combination's devices."
 }
 
-const spaces: List<Str> = [" ", "  ", "\t", "\u{a0}", " \u{2003}", "\u{202f}", "\u{3000}"]
+const spaces: List<Str> = [
+  " ",
+  "  ",
+  "\t",
+  "\u{a0}",
+  " \u{2003}",
+  "\u{202f}",
+  "\u{3000}",
+  "\u{b}",
+  "\u{85}",
+]
 
 const invisibles: List<Str> = [
   "",
@@ -254,6 +264,11 @@ const invisibles: List<Str> = [
   "\u{fe0f}",
   "\u{3164}",
   "\u{e0041}",
+  "\u{0}",
+  "\u{1a}",
+  "\u{1f}",
+  "\u{7f}",
+  "\u{9f}",
 ]
 
 // A cell in which `text` has other spaces, and invisible characters anywhere.
@@ -268,8 +283,10 @@ fn retype(text: Str, edit rng: random.Rng) -> Text {
     }
   }
 
-  "\"{typed}{invisibles[rng.below(invisibles.size)]}\""
+  quoted(typed + invisibles[rng.below(invisibles.size)])
 }
+
+fn quoted(text: Str) -> Text { `"` + text.replace(`"`, `""`) + `"` }
 
 // No two of these are the same name. Each inner list has the ways to write one of them, with and
 // without the ' that a spreadsheet needs.
@@ -292,6 +309,14 @@ const distinct_names: List<List<Str>> = [
   ["a,=1", "a,'=1"],
   ["a =1"],
   ["a '=1"],
+  ["+%", "'+%", "''+%"],
+  ["A;=1", "A;'=1", "A;''=1"],
+  ["A;1"],
+  ["A;'1"],
+  ["A=1"],
+  ["A'=1"],
+  ["O'Brien"],
+  ["OBrien"],
 ]
 
 test "however names are spaced, a file has one group and one tester for each, and no fewer" (
@@ -338,8 +363,8 @@ fn file_with_notes(second: Str, third: Str) -> Text {
 
 test "ditto marks can't swallow a row with a failure" {
   expect complaint(file_with_notes(`"`, `"`)) == "Line 4: {runs_over}"
-  quoted = `"said ""same"", twice"`
-  expect figures(file_with_notes(quoted, quoted)) == [(40, 3, 1, 15)]
+  note = `"said ""same"", twice"`
+  expect figures(file_with_notes(note, note)) == [(40, 3, 1, 15)]
 }
 
 table Note | cell: Str {
@@ -528,4 +553,42 @@ test "a ' before a sign, or a control character, doesn't make a second name" {
 test "a name that's only a control character is blank" {
   expect complaint(file_of([mac_count, "Mac,Safari,USB,Desk,,\u{1a},1,0"]))
     == "Line 3: tester is blank."
+}
+
+// These are what decide whether csv takes a ' off.
+const name_parts: List<Str> = ["'", "+", "=", ";", `"`, "%", "7", " ", "x"]
+
+test "no invisible character or outer space splits any short name, wherever it's put" {
+  var short: List<Text> = [""]
+  for _ in 0..4 {
+    short = short.flat_map(start => name_parts.map(part => start + part))
+    for name in short {
+      if name.is_blank() { continue }
+      spellings = List.filled_by(name.size + 1, at => "{name[..at]}\u{200b}{name[at..]}")
+        + ["{name}\u{a0}", "\u{a0}{name}", "{name} ", " {name}", name]
+      rows = spellings.map(it => "a,b,c,d,,{quoted(it)},1,0").join("\n")
+      expect (name, figures(file_of(["a,b,c,d,99,,,", rows])))
+        == (name, [(99, 1, 0, spellings.size)])
+    }
+  }
+}
+
+test "any name is one name however it's retyped, in counts, results and downloads" (seed: u32) {
+  var rng = random.new(seed)
+  parts = name_parts + ["'", "'", "-", "@", ",", ".", "＋", "true", "sep", "é"]
+  for _ in 0..10 {
+    name = List.filled_by(1 + rng.below(8), _ => parts[rng.below(parts.size)]).join("")
+    if name.is_blank() { continue }
+    expect_one_name(quoted(name), retype(name, edit rng))
+    expect_one_name(retype(name, edit rng), retype(name, edit rng))
+  }
+}
+
+test "every control character but a line break is invisible, or is a space" {
+  for code in 0..0xa0 {
+    control = Char.of(u32(code)) else panic("that's no character")
+    if control is '\n' | '\r' | ' '..='~' { continue }
+    expect_one_name(if control.is_space() { "LT 7" } else { "LT7" }, "LT{control}7")
+    expect complaint(file_of(["a,b,c,{control},9,,,"])) == "Line 2: task is blank."
+  }
 }
