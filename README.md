@@ -31,8 +31,8 @@ It's written in Stet, whose pages are experimental. It has only been tried in Ch
 
 ### Files, names and what's shown
 
-- **Spacing and invisible characters never make one device into two testers, or one combination into two.** Testers, systems, browsers, readers, tasks and headings are matched without regard to case, the spaces around them, or the characters that Unicode ignores by default, such as a zero-width space or a soft hyphen. Any run of white space counts as one space. A name with nothing left is blank, and a name is shown as it was first spelled.
-- **Nothing else is merged.** `LT 7`, `LT7` and `LT-7` are three testers, and so are names whose letters only look alike. If they're really one device, its group's ceiling will be too low. An accent may be typed as one character or two, and the `'` that a spreadsheet puts before a number or a formula isn't part of a name, so `'7` is `7`.
+- **Spacing, invisible characters and control characters never make one device into two testers, or one combination into two.** Testers, systems, browsers, readers, tasks and headings are matched without regard to case, the spaces around them, or invisible characters. Those are the ones that Unicode ignores by default, such as a zero-width space or a soft hyphen, and the control characters that aren't white space. Any run of white space counts as one space. A name with nothing left is blank, and a name is shown as it was first spelled.
+- **Nothing else is merged.** `LT 7`, `LT7` and `LT-7` are three testers, and so are names whose letters only look alike. If they're really one device, its group's ceiling will be too low. An accent may be typed as one character or two, and the `'` that a spreadsheet puts before a number or a formula isn't part of a name, so `'7` is `7`, and `A;''=1` is `A;=1`.
 - **A device belongs to one combination,** with its usual browser and main task. A file that has a tester in two is refused, with the line.
 - **If a file opens, every line of it that reports a failure has been counted,** or set aside by a fix. So a file with a line break inside any cell is refused, with the line on which that row starts. That includes the header, and columns that aren't read. Real notes of several lines are refused too, since they can't be told from two stray quotes that have swallowed a row.
 - **A group's sheet never names a tester that passed while it leaves out one that failed.** Testers that failed come first: most failures first, then most sign-ins, then in the order of their first reports. It lists up to 50 of them, and says how many more the downloaded counts name. If fewer than six failed, the busiest of the others fill it up to six lines. Its bars are sign-ins, to the scale of the busiest that's listed.
@@ -68,7 +68,7 @@ The gaps that several rules share are given once, under "Where the proofs stop".
 | Rule | Proved | Only tested |
 |-|-|-|
 | A group with no trials is shown as unknown | A group has no rate, is classed as unknown and is labeled "Unknown" exactly when it has no testers. The totals of unknown groups and devices count just those groups. | |
-| Repeated sign-ins by one device are one tester | A device is remembered under its own name, with its sign-ins and failures added up for each build, and a group's testers and failed testers are counts of those names. If it's a tester already, another report in its group adds no tester, on any build, and is never refused as one tester too many. The number of sign-ins never changes a ceiling. | That different spellings of its name are one device. Generated files, some with random spaces and invisible characters, are compared with a plain count of their rows, and are written out and read back. |
+| Repeated sign-ins by one device are one tester | A device is remembered under its own name, with its sign-ins and failures added up for each build, and a group's testers and failed testers are counts of those names. If it's a tester already, another report in its group adds no tester, on any build, and is never refused as one tester too many. The number of sign-ins never changes a ceiling. | That different spellings of its name are one device. Generated files, some with random spaces, invisible characters and control characters, are compared with a plain count of their rows, and are written out and read back. Generated names of signs and `'`s are retyped in counts, results and downloads. |
 | Every line that reports a failure is counted | | Generated files with stray quotes are compared with a count of their lines, and a line break is tried in every column and the header. |
 | Downloaded counts open again | If the file that you opened was at most 5 MB, so is its fleet's download. That size is checked each time that results or a fix are added, so after a change you never get the old file back in its place. | That it reads back as the same fleet, with the same fixes and retests. That a change that fits isn't refused for its size. The size of a made-up fleet's counts after a wave. |
 | A report changes only its own device | Only a device's first failure that counts adds a failed tester, so a clean trial never does, and none takes a failure back. Every other device and group, and every fix, stays as it was, and a refused report changes nothing. | |

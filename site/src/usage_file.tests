@@ -542,6 +542,7 @@ test "a ' before a sign, or a control character, doesn't make a second name" {
     ("'+%", "'+\u{200b}%"),
     ("A;''=1", "A;\u{200b}''=1"),
     (";''+", ";''+\u{a0}"),
+    ("A;''sep=", "A;\u{200b}''sep="),
     ("LT-7", "LT-7\u{0}"),
     ("LT-7", "LT-7\u{1a}"),
     ("LT-7", "LT-7\u{7f}"),
@@ -575,7 +576,7 @@ test "no invisible character or outer space splits any short name, wherever it's
 
 test "any name is one name however it's retyped, in counts, results and downloads" (seed: u32) {
   var rng = random.new(seed)
-  parts = name_parts + ["'", "'", "-", "@", ",", ".", "＋", "true", "sep", "é"]
+  parts = name_parts + ["'", "'", "-", "@", ",", ".", "＋", "true", "sep=", "é"]
   for _ in 0..10 {
     name = List.filled_by(1 + rng.below(8), _ => parts[rng.below(parts.size)]).join("")
     if name.is_blank() { continue }
