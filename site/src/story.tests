@@ -395,3 +395,20 @@ test "one device that's spelled in two ways leaves the other of its group untest
   tab = open_counts(counts_with(["{first},1,0,", "{second},1,0,"]).replace(",40,", ",2,"))
   expect mac(tab) == "2 devices, 1 tester. Failure rate: ≤ 50%" and figures(tab)[0] == "2"
 }
+
+// A has passed. Then one file has B's failure, and a second has C's pass.
+fn open_with_two_files() -> BrowserTab {
+  tab = open_counts(counts_with(["A,5,0,"]))
+  expect add_to_mac(tab, ["B,5,1,1"]) == "" and add_to_mac(tab, ["C,5,0,1"]) == ""
+  tab
+}
+
+test "a double click on Undo takes back one file of results" {
+  tab = open_with_two_files()
+  tab.double_click("Undo")
+  expect outcome(tab) == "1 tester failed."
+  expect mac(tab) == "40 devices, 2 testers, 1 failed. Failure rate: ≤ 98%"
+
+  tab.click("Undo")
+  expect figures(tab)[1] == "1" and not tab.is_visible("Undo")
+}
