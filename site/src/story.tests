@@ -412,3 +412,48 @@ test "a double click on Undo takes back one file of results" {
   tab.click("Undo")
   expect figures(tab)[1] == "1" and not tab.is_visible("Undo")
 }
+
+type Gesture = click | double_click | enter | space
+
+fn use_button(tab: BrowserTab, label: Str, gesture: Gesture) {
+  match gesture {
+    :click => tab.click(label)
+    :double_click => tab.double_click(label)
+    :enter | :space => tab.press_in(label, gesture.name)
+  }
+}
+
+fn fleet_shown(tab: BrowserTab) -> List<Text> {
+  tab.texts(css("h1, .figures .amount, .last-outcome p"))
+}
+
+test "however a button is used, it makes or takes back one change, of any kind" {
+  set_time_limit(120s)
+  (gesture, is_made_up) = (each(Gesture.all), each(true, false))
+  tab = if is_made_up { open_tab("/") } else { open_counts(counts) }
+  var earlier = List<List<Text>>()
+  for step in 0..4 {
+    earlier.push(fleet_shown(tab))
+    if step == 1 {
+      tab.click(
+        css(
+          "tbody tr:has([data-standing=failing]) .link",
+          text: if is_made_up { "Windows 10" } else { "Mac" },
+        )
+      )
+      use_button(tab, "Mark as fixed", gesture)
+      tab.click("Close")
+    } else if is_made_up {
+      use_button(tab, "Run this wave", gesture)
+    } else {
+      expect add_to_mac(tab, ["P{step},1,0,2"]) == ""
+    }
+  }
+
+  for expected in reverse earlier {
+    use_button(tab, "Undo", gesture)
+    expect fleet_shown(tab) == expected
+  }
+
+  expect not tab.is_visible("Undo")
+}
