@@ -46,6 +46,7 @@ var inspected_id: Size? = none
 
 pub live current = @progress.rollout
 pub live last_change = @progress.changes.last()
+pub live can_undo = @history.can_undo()
 pub live has_changes_to_download = @source is :file(_) and @progress.version != @downloaded_version
 pub live groups = evidence.assess_all(@current, @confidence)
 pub live inspected = @groups.first_where(it => it.group.id == @inspected_id)

@@ -81,7 +81,12 @@ view LastOutcome() {
   <div class="last-outcome" role="status">
     if dashboard.last_change is some(change) {
       <p class.danger={change.found_failures()}>{wording.change_summary(change)}</p>
-      <button class="small" on.click={dashboard.undo_change()}>"Undo"</button>
+    }
+    if dashboard.can_undo {
+      // The second half of a double click would lose another change, and there's no Redo.
+      <button class="small" on.click={if event.click_count < 2 { dashboard.undo_change() }}>
+        "Undo"
+      </button>
     }
   </div>
 }
