@@ -109,6 +109,16 @@ class Tab {
     }, selector, text);
   }
 
+  // Switches to another kind of display, with no colors left halfway through a change.
+  async show({ media = "screen", forcedColors = "none", scheme = "light" }) {
+    const features = [
+      { name: "forced-colors", value: forcedColors },
+      { name: "prefers-color-scheme", value: scheme },
+    ];
+    await this.send("Emulation.setEmulatedMedia", { media, features });
+    await this.run(() => document.getAnimations().forEach((it) => it.finish()));
+  }
+
   type(selector, text) {
     return this.run((selector, text) => {
       const field = document.querySelector(selector);
