@@ -17,6 +17,69 @@ function fills(selector) {
   });
 }
 
+// Runs in the page. A mark is anything whose fill says something: it has no words of its own, or
+// is a tile, a pin or a standing.
+function tagMarks() {
+  for (const element of document.querySelectorAll(":is(main, dialog) :is(span, button, div)")) {
+    const { backgroundColor, backgroundImage } = getComputedStyle(element);
+    const isFilled = backgroundImage !== "none" || !backgroundColor.endsWith(", 0)");
+    const isWordless = element.textContent === "" && !element.matches("button");
+    const isMark = isFilled && (isWordless || element.matches("[data-standing], .pin"));
+    element.toggleAttribute("data-mark", isMark && element.checkVisibility());
+  }
+}
+
+// Runs in the page. Gives the words on or beside marks that have less than WCAG's contrast with
+// what's behind them. Rows that the selection fades are meant to be faint.
+function faintWords() {
+  const canvas = new OffscreenCanvas(1, 1).getContext("2d", { willReadFrequently: true });
+  const luminance = (layers) => {
+    for (const color of layers) {
+      canvas.fillStyle = color;
+      canvas.fillRect(0, 0, 1, 1);
+    }
+
+    const [r, g, b] = [...canvas.getImageData(0, 0, 1, 1).data]
+      .map((it) => (it <= 10 ? it / 255 / 12.92 : ((it / 255 + 0.055) / 1.055) ** 2.4));
+    return 0.2126 * r + 0.7152 * g + 0.0722 * b + 0.05;
+  };
+
+  const behind = (element) => {
+    if (!element) return ["white"];
+    const { backgroundColor, backgroundImage, printColorAdjust } = getComputedStyle(element);
+    const isDropped = matchMedia("print").matches && printColorAdjust !== "exact";
+    const fill = backgroundImage.match(/rgb\(.*?\)/)?.[0] ?? backgroundColor;
+    return [...behind(element.parentElement), isDropped ? "transparent" : fill];
+  };
+
+  const places = ":is([data-mark], .chart-row, .spot, .legend, .key, .rate)";
+  return [...document.querySelectorAll(`${places}, ${places} *`)]
+    .filter((it) => it.children.length === 0 && it.textContent && !it.closest(".faded"))
+    .filter((it) => {
+      const [ink, ground] = [luminance([getComputedStyle(it).color]), luminance(behind(it))];
+      return Math.max(ink / ground, ground / ink) < 4.5;
+    })
+    .map((it) => it.textContent);
+}
+
+// A printout is always light, but forced colors can be dark.
+async function expectMarksKept(tab) {
+  for (const display of [...displays, { forcedColors: "active", scheme: "dark" }]) {
+    await tab.show({ scheme: display.scheme });
+    await tab.run(tagMarks);
+    const usual = await tab.run(fills, "[data-mark]");
+    assert(usual.length > 50 && !usual.includes("none"));
+
+    await tab.show(display);
+    const shown = await tab.run(fills, "[data-mark]");
+    const where = JSON.stringify(display);
+    const lost = usual.filter((fill, at) => shown[at] !== fill).length;
+    assert.equal(lost, 0, `${lost} of ${usual.length} marks change in ${where}`);
+    const faint = await tab.run(faintWords);
+    assert.equal(faint.length, 0, `these are too faint in ${where}: ${faint.join(" | ")}`);
+  }
+}
+
 // The colors that a real printout fills its rectangles with.
 async function printedColors(tab) {
   const { data } = await tab.send("Page.printToPDF", { printBackground: false });
@@ -43,6 +106,14 @@ await withTab(async (tab) => {
     }
   }
 
-  await tab.show({ media: "" });
-  assert((await printedColors(tab)).includes(red.join()), "nothing is red on paper");
+  for (const scheme of ["light", "dark"]) {
+    await tab.show({ media: "", scheme });
+    assert((await printedColors(tab)).includes(red.join()), "nothing is red on paper");
+  }
+
+  await expectMarksKept(tab);
+  await tab.click(".spot");
+  await expectMarksKept(tab);
+  await tab.click(".tile[data-standing=failing]");
+  await expectMarksKept(tab);
 });
