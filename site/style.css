@@ -71,6 +71,15 @@ body { background: var(--paper); }
   --on-fill: light-dark(#432500, #ffeecb);
 }
 
+/* These fills are the evidence, so neither a printer nor high contrast may drop them. */
+[data-standing], .bar, .swatch, .pin, .venn {
+  print-color-adjust: exact;
+  forced-color-adjust: none;
+}
+
+/* A chosen row or card keeps its fill in high contrast, so it has to keep its ink too. */
+.plain[aria-pressed="true"] { color: var(--foreground); }
+
 .swatch { display: inline-block; flex: none; width: 0.85rem; height: 0.85rem; border-radius: 3px; }
 
 .pin {

@@ -23,6 +23,7 @@
   min-height: 0;
   padding: 0;
   overflow: hidden;
+  border: 0;  /* In high contrast a button has one, which would cover a small tile's fill. */
   border-radius: 4px;
   box-shadow: inset 0 0 0 1px var(--card);
   text-align: start;
