@@ -143,3 +143,10 @@ test "running a made-up fleet's wave retests the devices that it names" {
   expect tab.has_text(css(".finding"), "14 of its 1,240 devices tried the update, and none failed.")
   expect tab.count(css(".retests")) == 0
 }
+
+test "two retests whose names have commas are shown as two names" {
+  tab = open_counts(counts.replace(",B,5,1", `,"Lee, Ann",5,5`).replace(",C,5,2", `,"Kay, Bo",5,5`))
+  expect tab.texts(css(".asks .named > .retest")) == ["Lee, Ann", "Kay, Bo"]
+  expect downloaded(tab)[1..3]
+    == [`Mac,Safari,USB,Desk,40,0,0,2,"Lee, Ann"`, `Mac,Safari,USB,Desk,40,0,0,2,"Kay, Bo"`]
+}

@@ -126,4 +126,16 @@ class Tab {
       field.dispatchEvent(new Event("input", { bubbles: true }));
     }, selector, text);
   }
+
+  // Gives a file to the dialog that's open, and waits until it's taken or refused.
+  async chooseFile(name, text) {
+    await this.run((name, text) => {
+      const chosen = new DataTransfer();
+      chosen.items.add(new File([text], name));
+      const field = document.querySelector("input[type=file]");
+      field.files = chosen.files;
+      field.dispatchEvent(new Event("change", { bubbles: true }));
+    }, name, text);
+    await this.waitFor("dialog .alert, body:not(:has(dialog))");
+  }
 }
