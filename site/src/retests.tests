@@ -150,3 +150,18 @@ test "two retests whose names have commas are shown as two names" {
   expect downloaded(tab)[1..3]
     == [`Mac,Safari,USB,Desk,40,0,0,2,"Lee, Ann"`, `Mac,Safari,USB,Desk,40,0,0,2,"Kay, Bo"`]
 }
+
+test "whatever is in the names of retests, each is drawn whole, in a box of its own" {
+  names: List<Text> = ["a, b", "c and 4 more", `d", "e`, "f” “g", "Retest ".repeat(20) + "h", "i"]
+  rows = names.map(name => "\n{on_mac},,\"{name.replace(`"`, `""`)}\",9,9,1,").join("")
+  tab = open_counts(counts + rows)
+  tab.resize(each(320, 1440), 900)
+  expect tab.texts(css(".named > *")) == ["Retest"] + names[..5] + ["and 3 more"]
+  expect not tab.overflows_horizontally(css(".asks"))
+
+  boxes = tab.bounding_boxes(css(".named > *"))
+  for at in 1..boxes.size {
+    (before, box) = (boxes[at - 1], boxes[at])
+    expect box.x > before.x + before.width or box.y > before.y + before.height
+  }
+}
