@@ -37,6 +37,7 @@ It's written in Stet, whose pages are experimental. It has only been tried in Ch
 - **If a file opens, every line of it that reports a failure has been counted,** or set aside by a fix. So a file with a line break inside any cell is refused, with the line on which that row starts. That includes the header, and columns that aren't read. Real notes of several lines are refused too, since they can't be told from two stray quotes that have swallowed a row.
 - **A group's sheet never names a tester that passed while it leaves out one that failed.** Testers that failed come first: most failures first, then most sign-ins, then in the order of their first reports. It lists up to 50 of them, and says how many more the downloaded counts name. If fewer than six failed, the busiest of the others fill it up to six lines. Its bars are sign-ins, to the scale of the busiest that's listed.
 - **A chart shows each name whole, and says when it goes on.** If one of its names is long, they all go above their bars. It shows its seven largest rows and any that are chosen, and a button shows the rest. A map that has more bands than fit scrolls, and says so. Beside taller charts, the map grows to their height. In the table, a long name wraps, but keeps room to fit on about two lines.
+- **No name moves or reverses the words and numbers around it,** even if it's written from right to left, or has a character that turns text around. That goes for files' names too. The downloads have each name as it was first spelled.
 - **Tiles, bars and legends keep their colors and hatching** when they're printed without backgrounds, and in forced colors, and their words stay readable.
 - **A double click on Undo takes back one change.** Two separate clicks, or two key presses, take back two. Undo is only offered while it can take something back.
 - **The page doesn't ask before it drops a fleet,** on a reload or for another fleet. A made-up fleet gives the same results again. A file's fleet has a notice for as long as it differs from what was last opened or downloaded, so an Undo after a download counts as a change too.
@@ -58,7 +59,7 @@ It's written in Stet, whose pages are experimental. It has only been tried in Ch
 - **Retests come on top of the testers per combination,** so a group that has enough testers still gets them. They do count toward the size limit, and toward the devices that a group contains, so a small group is asked for fewer new testers. Once a device has been retested, it's a tester like any other.
 - **A group that has failed again gets no retests until it's fixed again,** since a wave never goes where the update is known to fail. Its sheet still names them.
 - **While no device awaits a retest, the wave asks only for new testers, just as it always did.** Otherwise they're chosen in the same order, from the room that the retests leave.
-- **The list has one line for each group,** and its number includes the retests, as it does on the map, in the table, in the sheet and in the forecast. Groups with retests head the list, larger first. A line names up to five, and says how many more the wave has there.
+- **The list has one line for each group,** and its number includes the retests, as it does on the map, in the table, in the sheet and in the forecast. Groups with retests head the list, larger first. A line names up to five, each in a box of its own, and says how many more the wave has there.
 - **The downloaded list has a row for each retest,** with its name in the last column, `retest`, and 0 in `new_testers`. Those come just before the group's usual row, which is left out if it's asked for no new testers.
 
 ## What's proved, and what's only tested

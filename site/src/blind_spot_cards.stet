@@ -1,6 +1,7 @@
 // The largest blind spots, each drawn as two circles with nobody where they overlap.
 import ./blind_spots { BlindSpot, Half }
 import ./dashboard
+import ./names
 
 const shown_spots = 4
 
@@ -42,7 +43,7 @@ view Card(spot: BlindSpot) {
       <span><span data-standing="unknown"></span></span>
     </span>
     <span class="words">
-      <strong>"{spot.first.choice.value} + {spot.second.choice.value}"</strong>
+      <strong>"{name_of(spot.first)} + {name_of(spot.second)}"</strong>
       <span class="missed">"{spot.devices.with_noun("device")}, no testers"</span>
       <Alone half={spot.first}/>
       <Alone half={spot.second}/>
@@ -51,5 +52,7 @@ view Card(spot: BlindSpot) {
 }
 
 view Alone(half: Half) {
-  <small>"{half.choice.value}: {half.testers.with_noun("tester")}"</small>
+  <small>"{name_of(half)}: {half.testers.with_noun("tester")}"</small>
 }
+
+fn name_of(half: Half) -> Text { names.isolated(half.choice.value) }

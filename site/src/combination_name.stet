@@ -1,4 +1,5 @@
 import ./combination { Combination }
+import ./names
 
 // A combination's label, which wraps between its values and not inside them.
 pub view CombinationName(combination: Combination) {
@@ -6,7 +7,7 @@ pub view CombinationName(combination: Combination) {
     for at, value in combination.values() key at {
       if at > 0 { " " }
       <span>
-        {value} if at < 3 { " ·" }
+        {names.isolated(value)} if at < 3 { " ·" }
       </span>
     }
   </span>

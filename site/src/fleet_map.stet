@@ -3,6 +3,7 @@ import browser
 import ./combination { Facet }
 import ./dashboard
 import ./evidence { Assessed, Standing }
+import ./names
 import ./tally { Segment }
 import ./treemap { Rect }
 import ./wording
@@ -73,7 +74,9 @@ view Band(segment: Segment, facet: Facet) {
   }
 
   <div class="band" style.flex-grow="{segment.devices()}">
-    <h3>{segment.value} " " <small>{segment.devices().with_noun("device")}</small></h3>
+    <h3>
+      {names.isolated(segment.value)} " " <small>{segment.devices().with_noun("device")}</small>
+    </h3>
     <div class="tiles" style.height="{@height}px" on.mount={watch_height(element)}>
       for at, assessed in segment.groups key assessed.group.id {
         <Tile assessed={assessed} place={@places[at]} arranged_by={facet}/>

@@ -4,6 +4,7 @@ import icons { Icon }
 import widgets/dialog
 import ./csv_chooser { CsvChooser }
 import ./dashboard
+import ./names
 import ./usage_file
 
 const example = """
@@ -29,7 +30,7 @@ pub view OpenDialog(on.close) {
       counts = await csv_chooser.read_document(file)
       dashboard.open_file(counts, usage_file.parse(counts.text))
     } catch problem {
-      @complaint = "{Files.name(file)} wasn't opened. {problem.message}"
+      @complaint = "{names.isolated(Files.name(file))} wasn't opened. {problem.message}"
       return
     }
 

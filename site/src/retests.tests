@@ -39,7 +39,7 @@ fn downloaded(tab: BrowserTab) -> List<Text> {
 
 test "retests head the list by name, and count in every number for their group" {
   tab = open_counts(counts)
-  expect listed(tab) == ["+12 Mac Retest C, B", "+10 Win"]
+  expect listed(tab) == ["+12 Mac Retest C B", "+10 Win"]
   expect promise(tab)
     == "22 devices, of which 2 are retests, would give 2 combinations a first trial."
   expect tab.is_visible("Retests go first, and then the largest untested combinations.")
@@ -77,7 +77,7 @@ test "a device leaves the wave once it's retested, and Undo brings it back" {
 test "a group that has enough testers still gets its retests" {
   tab = open_counts(counts)
   expect add_results(tab, List.filled_by(10, at => "{on_mac},P{at + 1},1,0,2")) == ""
-  expect listed(tab) == ["+2 Mac Retest C, B", "+10 Win"]
+  expect listed(tab) == ["+2 Mac Retest C B", "+10 Win"]
   expect downloaded(tab)[1..] == [
     "Mac,Safari,USB,Desk,40,10,0,2,C",
     "Mac,Safari,USB,Desk,40,10,0,2,B",
@@ -87,21 +87,21 @@ test "a group that has enough testers still gets its retests" {
 
 test "the larger group's retests come first" {
   tab = open_counts("{counts}\nPad,Safari,Sled,Field,60,,,,,3\nPad,Safari,Sled,Field,,Q,1,1,2,")
-  expect listed(tab) == ["+11 Pad Retest Q", "+12 Mac Retest C, B", "+10 Win"]
+  expect listed(tab) == ["+11 Pad Retest Q", "+12 Mac Retest C B", "+10 Win"]
   expect promise(tab).starts_with("33 devices, of which 3 are retests, would")
 }
 
 test "a line names five retests and counts the rest, and the download names them all" {
   tab = open_counts(counts_with_failures(7))
-  expect listed(tab) == ["+19 Mac Retest C, B, D1, D2, D3 and 4 more", "+10 Win"]
+  expect listed(tab) == ["+19 Mac Retest C B D1 D2 D3 and 4 more", "+10 Win"]
   expect downloaded(tab)[1..10]
     == ["C", "B", "D1", "D2", "D3", "D4", "D5", "D6", "D7"].map(name => "{on_mac},40,0,0,2,{name}")
 
   // Those that don't fit in the wave aren't counted.
   tab.type("Size limit", "6")
-  expect listed(tab) == ["+6 Mac Retest C, B, D1, D2, D3 and 1 more"]
+  expect listed(tab) == ["+6 Mac Retest C B D1 D2 D3 and 1 more"]
   tab.type("Size limit", "5")
-  expect listed(tab) == ["+5 Mac Retest C, B, D1, D2, D3"]
+  expect listed(tab) == ["+5 Mac Retest C B D1 D2 D3"]
   tab.type("Size limit", "1")
   expect promise(tab) == "1 device, which is a retest, would give 1 combination a first trial."
   expect tab.texts(css(".outlook strong")) == ["140 unknown", "100 unknown"]
@@ -110,7 +110,7 @@ test "a line names five retests and counts the rest, and the download names them
 test "the wave names more retests than a sheet does" {
   tab = open_counts(counts_with_failures(1200).replace(",40,", ",2000,"))
   tab.type("Size limit", "10000")
-  expect listed(tab) == ["+1,212 Mac Retest C, B, D1, D2, D3 and 1,197 more", "+10 Win"]
+  expect listed(tab) == ["+1,212 Mac Retest C B D1 D2 D3 and 1,197 more", "+10 Win"]
   expect tab.texts(css(":is(.tile, tbody) .pin")) == ["+1,212", "+10", "+1,212", "+10"]
   expect downloaded(tab)[1202..1204] == ["{on_mac},2000,0,0,2,D1200", "{on_mac},2000,0,10,2,"]
 }
@@ -136,7 +136,7 @@ test "running a made-up fleet's wave retests the devices that it names" {
   tab.click("Mark as fixed")
   tab.click("Close")
   tab.type("Size limit", "1000")
-  expect failed.size == 4 and listed(tab)[0] == "+14 Windows 10 Retest {failed.join(", ")}"
+  expect failed.size == 4 and listed(tab)[0] == "+14 Windows 10 Retest {failed.join(" ")}"
 
   tab.click("Run this wave")
   tab.click(tile)

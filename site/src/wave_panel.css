@@ -51,7 +51,17 @@
 .who { display: grid; min-width: 0; font-size: 0.78rem; line-height: 1.3; overflow-wrap: anywhere; }
 .who small { font-size: 0.74rem; color: var(--muted-foreground); }
 .who .fixed { font-weight: 600; color: var(--strong); }
-.who .named { color: var(--foreground); }
+
+.who .named {
+  display: flex;
+  flex-wrap: wrap;
+  align-items: baseline;
+  gap: 0.2rem 0.3rem;
+  margin-top: 0.15rem;
+  color: var(--foreground);
+}
+
+.retest { padding-inline: 0.3rem; border: 1px solid var(--input); border-radius: 4px; }
 
 /* Beside the map, the list takes whatever height is left. */
 @media (width >= 75rem) {

@@ -7,10 +7,13 @@ import ./dashboard
 import ./evidence { Assessed }
 import ./results_dialog { ResultsDialog }
 import ./tally { Tally }
+import ./tester_list { Listed }
 import ./usage_file
 import ./wave { Ask }
 import ./wave_limits { WaveLimits }
 import ./wording
+
+const max_named_retests = 5
 
 pub view WavePanel() {
   live proposed = dashboard.proposed
@@ -98,11 +101,22 @@ view AskRow(ask: Ask) {
       <CombinationName combination={ask.group.combination}/>
       <small>{wording.head_count(ask.group.devices, ask.group.testers, ask.group.failed)}</small>
       if ask.group.fixed_in is some(build) { <small class="fixed">"Fixed in build {build}"</small> }
-      if not ask.retests.is_empty() {
-        <small class="named">{wording.named_retests(ask.retests)}</small>
-      }
+      if not ask.retests.is_empty() { <NamedRetests retests={ask.retests}/> }
     </span>
   </li>
+}
+
+// Each name has a box, since a name can have any comma or quote that might set it off.
+view NamedRetests(retests: List<Listed>) {
+  live more = retests.size - max_named_retests
+
+  <small class="named">
+    <span>"Retest"</span>
+    for retest in retests[..min(retests.size, max_named_retests)] {
+      " " <span class="retest">{retest.name}</span>
+    }
+    if @more > 0 { " " <span>"and {@more.with_commas()} more"</span> }
+  </small>
 }
 
 fn download_wave() {

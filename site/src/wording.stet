@@ -1,13 +1,12 @@
 // Puts figures into words, without rounding a risk away.
 import ./evidence { Assessed, Confidence }
 import ./follow_up { Added, Change }
+import ./names
 import ./rollout { Group }
 import ./samples { Outcome }
 import ./tally { Tally }
 import ./tester_list { Listed, Retests }
 import ./wave { Wave }
-
-const max_named_retests = 5
 
 // A share to the nearest percent. It's only 0% for none, and only 100% for all.
 pub fn share(part: Int, whole: Int) -> Text {
@@ -165,17 +164,10 @@ pub fn wave_summary(wave: Wave) -> Text {
   "{wave.size().with_noun("device")}{retests} would {effect}."
 }
 
-// Names the first of a group's retests in the wave, and says how many more there are.
-pub fn named_retests(retests: [Listed]) -> Text {
-  names = retests[..min(retests.size, max_named_retests)].map(it => it.name).join(", ")
-  more = retests.size - max_named_retests
-  if more > 0 { "Retest {names} and {more.with_commas()} more" } else { "Retest {names}" }
-}
-
 pub fn change_summary(change: Change) -> Text {
   match change {
     :wave(number, outcome) => outcome_summary(number, outcome)
-    :results(file_name, added) => "{file_name}: {added_summary(added)}"
+    :results(file_name, added) => "{names.isolated(file_name)}: {added_summary(added)}"
     :fix(combination, build) => "{combination.label()} is marked as fixed in build {build}."
   }
 }
