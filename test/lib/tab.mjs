@@ -57,9 +57,10 @@ function connect(chromium) {
     }
   });
   input.on("error", () => {});
-  chromium.on("exit", () => waiting.forEach((it) => it.reject(new Error("Chromium has stopped"))));
+  const stopped = once(chromium, "exit").then(() => Promise.reject(new Error("Chromium stopped")));
 
   return (method, params, sessionId) => new Promise((resolve, reject) => {
+    stopped.catch(reject);
     waiting.set(++lastId, { resolve, reject });
     input.write(`${JSON.stringify({ id: lastId, method, params, sessionId })}\0`);
   });
