@@ -8,6 +8,8 @@ It's written in Stet, whose pages are experimental. It has only been tried in Ch
     stet release        # writes the site to site/dist
     stet prove --thorough && stet test --thorough --scripts
 
+The tests need Chromium, and the scripts in `test` need Node too.
+
 ## Using it
 
 - **Read the map.** Each tile is one combination, or *group*. Its number is how high its failure rate could still be, and a hatched tile is unknown. Click one to see its testers.
@@ -26,6 +28,14 @@ It's written in Stet, whose pages are experimental. It has only been tried in Ch
 - **Download the counts,** from "Open a file", to keep them or to add to them in a spreadsheet. They hold every result, build and fix, and the page says when a file's fleet has changes that haven't been downloaded. In both downloads, a name that looks like a number or a formula gets a `'` in front, which the page takes off again. If nothing has changed and the counts would come to more than 5 MB, you get the file that you opened.
 
 **A fix is taken on your word.** The page can't tell that a build mends anything. It sets the failures aside as soon as you say so, and only retests can show that you were right. **And a new build could break a group whose older evidence still counts.** A fix sets aside only its own group's trials, so every other group keeps its ceiling, even if none of its testers has run the new build.
+
+### Limits
+
+- **A mistyped fix** is put right by Undo, or by editing `fixed_in` in the counts.
+- **After a fix, a small group's "new testers"** may have to be devices whose trials were set aside.
+- **A name such as `DEC-01`** is downloaded with no `'`, so a spreadsheet may turn it into a date.
+- **Case is matched by Unicode's default,** so `IŞIK` and `Işık` are two names.
+- **A very small band of the map** isn't to scale.
 
 ## The rules that it keeps
 
@@ -118,9 +128,9 @@ The gaps that several rules share are given once, under "Where the proofs stop".
 - **They're about calls that return.** That nothing panics is only tested, up to the largest file. A ceiling's arithmetic would overflow at about 3 billion devices in a group, and a file with over 10 million in one is refused.
 - **They start from rows that have already been read.** Reading a file is only tested, and so is which spellings are one name, in one file or across several.
 - **They don't order ties.** The order of groups or devices that tie is only tested. Generated sheets and waves are compared with ones that are picked a device at a time.
-- **None is about what a view draws.** Page tests read back the figures, bars and lists for a small fleet that's worked out in `site/src/clinic.tests`, and for waves with retests in `site/src/retests.tests`.
+- **None is about what a view draws.** Page tests read back the figures, bars and lists for a small fleet that's worked out in `site/src/clinic.tests`, and for waves with retests in `site/src/retests.tests`. Scripts in `test` check the built site's fills and their words' contrast in print and in forced colors, the order in which words are drawn beside awkward names, and that Undo goes after 1,000 steps.
 - **None is about how the page joins the parts up.** The six `tested claim`s in `dashboard` say that the totals, ceilings, wave and forecast follow the open fleet and the settings on screen. The page tests check them after each event, random clicks included.
-- **They take three small lookups on trust:** which of a group's four names is its system, browser, reader or task, which percent each confidence stands for, and which words and color each class is shown in. Only the tests would catch a slip in those, and no test checks the colors or the words "Partly tested".
+- **They take three small lookups on trust:** which of a group's four names is its system, browser, reader or task, which percent each confidence stands for, and which words and color each class is shown in. Only the tests would catch a slip in those, and no test checks the words "Partly tested", or any color but a failing tile's red and an unknown one's hatching.
 - **Two rules are checked at run time:** a forecast panics if its wave was planned for other groups, and results or a fix are refused if the counts that they'd give are too large.
 - **The proof of a ceiling counts ways to pick testers,** so it only speaks for a group whose testers are a random pick of it. Retests are picked because they failed, but count in a ceiling like any other tester.
 
@@ -132,7 +142,7 @@ The gaps that several rules share are given once, under "Where the proofs stop".
 
 ## The code
 
-It's all in `site/src`. The proved rules are in `device`, `rollout`, `follow_up`, `evidence`, `wave`, `tally`, `blind_spots`, `tester_list`, `wording` and `usage_file`. `names` says when two names match. `chance` has the counting behind a ceiling, and its lemmas are in `proofs/chance`. The shared state is in `dashboard` and `wave_limits`, and `app` puts the views together, most of which have a style sheet and tests beside them.
+It's all in `site/src`. The proved rules are in `device`, `rollout`, `follow_up`, `evidence`, `wave`, `tally`, `blind_spots`, `tester_list`, `wording` and `usage_file`. `names` says when two names match, and keeps a name from turning the words beside it. `chance` has the counting behind a ceiling, and its lemmas are in `proofs/chance`. The shared state is in `dashboard` and `wave_limits`, and `app` puts the views together, most of which have a style sheet and tests beside them.
 
 It uses Stet's look, data table, dialogs, menus, tooltips, uploads, icons and undo. Stet has no part for charts, so those are drawn here. Three parts that might have fitted were left:
 
