@@ -108,7 +108,8 @@ test "whatever is chosen or opened fits the screen too, even with long names" {
   expect not tab.overflows_horizontally(css(".retests"))
   tab.click("Close")
   expect not tab.overflows_horizontally(css("html"))
-  expect tab.is_visible("Retest {long}") and not tab.overflows_horizontally(css(".asks"))
+  expect tab.texts(css(".named")) == ["Retest {long}"]
+  expect not tab.overflows_horizontally(css(".asks"))
 
   tab.click("Add results")
   choose_file(tab, "{long}.csv", "{header}\n{long},{long},c,e,,k,1,0")
