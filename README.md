@@ -98,7 +98,7 @@ The gaps that several rules share are given once, under "Where the proofs stop".
 | A fix is in a higher build than any that has failed | Apart from the 5 MB limit, a group can be marked as fixed exactly when it's failing, and none of its devices has failed on that build or a later one. A `fixed_in` in the counts isn't held to this. The fix forgets no trial, brings back none that was set aside, and changes no other group. | That the sheet offers the next build, and passes on the one that's typed. |
 | A set-aside device still belongs to its group | No group has more named devices than it contains, and a named device is refused in any other group. | |
 | A device that failed awaits a retest until it has tried the fix | It awaits one exactly when it failed on a build before its group's fix, and has no trial on that build or later. The fleet's retests are a count of those, so if there are none, every device that ever failed is a tester. Only build numbers decide this, so a pass on the fix's build or a higher one will do, even if it was reported before the failure. | That the headline is given that count, and its words for it. |
-| A failure with no build is never cleared by an earlier pass | Once a file has been accepted, each of its failures with no build counts, and its device has failed on the latest build that it has tried. So a fix that sets the failure aside leaves that device awaiting a retest, unless it has reported again. | Which files are refused for a blank build, with which line, and that the others are accepted. |
+| A failure with no build is never cleared by an earlier pass | Once a file has been accepted, each device that failed in it with no build is a failed tester, and has failed on the latest build that it has tried. So a fix of its group leaves it awaiting a retest, unless it has reported again. | Which files are refused for a blank build, with which line, and that the others are accepted. |
 | A group's sheet shows who awaits a retest | It has as many lines as such devices, up to 50. Each is one of them, with its own figures, in order of failures and then sign-ins, and nobody who's left out ranks above any of them. | That none is listed twice, and the sentence below them. |
 | Results, Undo and made-up fixes do what the rules above say | | Which results are refused, that a refusal changes nothing, the three numbers that are reported, Undo, the notice of changes, and a made-up fleet's waves after a fix. One fleet is followed through them in `site/src/story.tests`. |
 
