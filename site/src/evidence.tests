@@ -1,5 +1,5 @@
 import big { Integer }
-import ./helpers { group_of }
+import ./testing/rollouts { group_of }
 
 expect ceiling(group_of(4000, 0), :usual) == :unknown
 expect ceiling(group_of(1, 0), :loose) == :unknown

@@ -1,6 +1,10 @@
+import ./testing/files {
+  builds_and_fixes, counts_header, results_csv, results_header, results_refusal,
+}
+
 // A failing fleet whose downloaded counts have exactly this many bytes.
 fn fleet_of_size(bytes: Int) -> Rollout {
-  start = "\u{feff}system,browser,reader,task,devices,tester,sign_ins,failures,build,fixed_in\r\na,b,c,d,9,,,,,\r\na,b,c,d,,"
+  start = "\u{feff}{counts_header}{builds_and_fixes}\r\na,b,c,d,9,,,,,\r\na,b,c,d,,"
   end = ",1,1,2,\r\n"
   usage_file.parse(start + "x".repeat(bytes - start.size - end.size) + end)
 }
@@ -13,23 +17,16 @@ test "a fix may take the downloaded counts to 5 MB, but not over" {
   }
 }
 
-const results_header = "system,browser,reader,task,tester,sign_ins,failures,build"
-
 test "results may take the downloaded counts to 5 MB, but not over" {
   rollout = fleet_of_size(5_000_000 - "a,b,c,d,,k,9,0,1,\r\n".size)
-  (after, _) = with_results(rollout, "{results_header}\na,b,c,d,k,9,0,1")
+  (after, _) = with_results(rollout, results_csv(["a,b,c,d,k,9,0,1"], more: ",build"))
   expect usage_file.counts_file(after, none).text.size == 5_000_000
-  expect complaint(rollout, "{results_header}\na,b,c,d,k,10,0,1")
+  expect results_refusal(rollout, results_csv(["a,b,c,d,k,10,0,1"], more: ",build"))
     == "That would take the downloaded counts over 5 MB."
 }
 
-fn complaint(rollout: Rollout, results: Str) -> Text {
-  _ = with_results(rollout, results) catch problem { return problem.message }
-  "accepted"
-}
-
 const counts = """
-  system,browser,reader,task,devices,tester,sign_ins,failures,build,fixed_in
+  {counts_header}{builds_and_fixes}
   Mac OS,Safari,USB,Desk,2,,,,,2
   Win,Edge,Slot,Desk,100,,,,,
   Mac OS,Safari,USB,Desk,,LT 7,5,1,1,
@@ -73,22 +70,22 @@ test "a row of results that can't be right is refused, with its line" {
       "a cell runs over more than one line. Look for a stray quote.",
     ),
   )
-  results = "{results_header},devices\nWin,Edge,Slot,Desk,P,1,0,1,\n{row}"
-  expect complaint(usage_file.parse(counts), results) == "Line 3: {reason}"
+  results = results_csv(["Win,Edge,Slot,Desk,P,1,0,1,", row], more: ",build,devices")
+  expect results_refusal(usage_file.parse(counts), results) == "Line 3: {reason}"
 }
 
 test "results with no sign-ins, or that lack a column, are refused" {
   rollout = usage_file.parse(counts)
-  expect complaint(rollout, "") == "The file is empty."
-  expect complaint(rollout, results_header) == "No row has any sign-ins."
-  expect complaint(rollout, "{results_header}\nWin,Edge,Slot,Desk,P,0,0,")
+  expect results_refusal(rollout, "") == "The file is empty."
+  expect results_refusal(rollout, results_header) == "No row has any sign-ins."
+  expect results_refusal(rollout, results_csv(["Win,Edge,Slot,Desk,P,0,0,"], more: ",build"))
     == "No row has any sign-ins."
-  expect complaint(rollout, results_header.replace(",failures", ""))
+  expect results_refusal(rollout, results_header.replace(",failures", ""))
     == "Line 1: the header lacks failures."
 }
 
 test "a device that has failed on 100,000 builds is one tester, and then one retest" {
-  var results = "{results_header}\n"
+  var results = results_csv([], more: ",build")
   for build in reverse 1..=100_000 { results.add("Win,Edge,Slot,Desk,P,2,1,{build}\n") }
   (after, added) = with_results(usage_file.parse(counts), results)
   expect added == Added { testers: 1, newly_failed: 1, rows_set_aside: 0 }

@@ -6,6 +6,7 @@ import ./follow_up { Added }
 import ./rollout { Rollout }
 import ./tester_list { Listed }
 import ./usage_file
+import ./testing/files { counts_csv, results_csv, results_header }
 
 // With so few devices and builds, rows often name the same ones.
 type Name = ash | birch | cedar | dogwood | elm
@@ -127,8 +128,7 @@ fn expect_agreement(rollout: Rollout, ledger: Ledger) {
 }
 
 fn with_rows(rollout: Rollout, rows: [Row]) -> (Rollout, Added)? {
-  header = "system,browser,reader,task,tester,sign_ins,failures,build"
-  follow_up.with_results(rollout, "{header}\n{rows.map(Row.text).join("\n")}") catch _ { none }
+  follow_up.with_results(rollout, results_csv(rows.map(Row.text), more: ",build")) catch _ { none }
 }
 
 fn reopened(rollout: Rollout) -> Rollout {
@@ -140,8 +140,7 @@ test "in any order of results, fixes and downloads, a fleet agrees with a list o
 ) {
   var rng = random.new(seed)
   size = 3 + rng.below(3)
-  header = "system,browser,reader,task,devices,tester,sign_ins,failures"
-  var rollout = usage_file.parse("{header}\na,b,c,0,{size},,,\na,b,c,1,1,,,")
+  var rollout = usage_file.parse(counts_csv(["a,b,c,0,{size},,,", "a,b,c,1,1,,,"]))
   var ledger = Ledger { sizes: [size, 1] }
   for step in 0..30 {
     if rng.below(2) == 0 {
@@ -187,7 +186,7 @@ test "a failure with no build is never cleared by a pass that's in its fleet or 
   seed: u32,
 ) {
   var rng = random.new(seed)
-  start = "system,browser,reader,task,tester,sign_ins,failures,build,devices\na,b,c,0,,,,,9"
+  start = "{results_header},build,devices\na,b,c,0,,,,,9"
   counted = draw_file(edit rng)
   var rollout = usage_file.parse(start + counted.map(row => "\n{row.text()},").join("")) catch _ {
     expect counted.any(row => row.given_build is none)

@@ -1,4 +1,4 @@
-import ./helpers { rollout_of }
+import ./testing/rollouts { rollout_of }
 
 test "a group's list has the tester that failed before a busier one, and nobody else's" {
   var rollout = rollout_of([(100, 0, 0), (1, 0, 0)])

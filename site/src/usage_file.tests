@@ -1,40 +1,29 @@
 import random
-import ./helpers { rollout_of }
+import ./testing/rollouts { rollout_of }
 import ./samples { Sample }
-
-const header = "system,browser,reader,task,devices,tester,sign_ins,failures"
-
-fn file_of(rows: [Str]) -> Text { "{header}\n{rows.join("\n")}\n" }
-
-// Each group's devices, testers, failed testers and sign-ins.
-fn figures(text: Str) -> List<(Int, Int, Int, Int)> {
-  parse(text).groups.map(group => (group.devices, group.testers, group.failed, group.sign_ins))
-}
-
-fn complaint(text: Str) -> Text {
-  _ = parse(text) catch problem { return problem.message }
-  "accepted"
+import ./testing/files {
+  counts_csv, counts_header, counts_refusal, fixed_counts, groups_in, on_mac, quoted, results_csv,
 }
 
 test "a tester is one tester, however its rows are spelled and wherever they are" {
-  text = file_of([
-    "Mac,Safari,USB,Desk,,LT-7,5,0",
-    "Mac,Safari,USB,Desk,40,,,",
+  text = counts_csv([
+    "{on_mac},,LT-7,5,0",
+    "{on_mac},40,,,",
     " mac ,SAFARI,usb,desk,, lt-7 ,2,1",
-    "Mac,Safari,USB,Desk,,LT-8,1,0",
+    "{on_mac},,LT-8,1,0",
   ])
-  expect figures(text) == [(40, 2, 1, 8)]
+  expect groups_in(text) == [(40, 2, 1, 8)]
   expect parse(text).groups[0].combination.label() == "Mac · Safari · USB · Desk"
 }
 
 test "a device with no sign-ins isn't a tester, and a combination with no devices isn't a group" {
-  expect figures(file_of(["a,b,c,d,9,,,", "a,b,c,d,,idle,0,0", "a,b,c,e,0,,,", ",,,,,,,"]))
+  expect groups_in(counts_csv(["a,b,c,d,9,,,", "a,b,c,d,,idle,0,0", "a,b,c,e,0,,,", ",,,,,,,"]))
     == [(9, 0, 0, 0)]
 }
 
 test "a spreadsheet's own way of saving is read" {
   text = "\u{feff}Task;System;Browser;Reader;Notes;Devices;Tester;Sign_ins;Failures\r\nd;a;b;c;hi;9;;;\r\n"
-  expect figures(text) == [(9, 0, 0, 0)]
+  expect groups_in(text) == [(9, 0, 0, 0)]
   expect parse(text).groups[0].combination.label() == "a · b · c · d"
 }
 
@@ -53,24 +42,24 @@ test "a row that can't be right is refused, with its line" {
     ("a,b,c,e,,,1,0", "tester is blank."),
     ("a, ,c,f,5,,,", "browser is blank."),
   )
-  expect complaint(file_of(["a,b,c,d,1,,,", "a,b,c,e,9,,,", "a,b,c,d,,one,1,0", row]))
+  expect counts_refusal(counts_csv(["a,b,c,d,1,,,", "a,b,c,e,9,,,", "a,b,c,d,,one,1,0", row]))
     == "Line 5: {reason}"
 }
 
 test "a file that isn't usage counts is refused" {
-  expect complaint(" \n") == "The file is empty."
-  expect complaint("\u{feff}\r\n") == "The file is empty."
-  expect complaint(header) == "No row has a count of devices."
-  expect complaint("system,browser,reader,task,devices,tester\n")
+  expect counts_refusal(" \n") == "The file is empty."
+  expect counts_refusal("\u{feff}\r\n") == "The file is empty."
+  expect counts_refusal(counts_header) == "No row has a count of devices."
+  expect counts_refusal("{counts_header.replace(",sign_ins,failures", "")}\n")
     == "Line 1: the header lacks sign_ins, failures."
-  expect complaint(file_of(["a,b,c"])).starts_with("Line 2: this isn't valid CSV")
+  expect counts_refusal(counts_csv(["a,b,c"])).starts_with("Line 2: this isn't valid CSV")
 }
 
 test "there can be 1,000 combinations, and no more" {
-  var text = file_of([])
+  var text = counts_csv([])
   for number in 0..1000 { text.add("a,b,c,{number},1,,,\n") }
-  expect complaint(text) == "accepted"
-  expect complaint("{text}a,b,c,d,1,,,\n") == "There are more than 1,000 combinations."
+  expect counts_refusal(text) == "accepted"
+  expect counts_refusal("{text}a,b,c,d,1,,,\n") == "There are more than 1,000 combinations."
 }
 
 test "what's written is read back" {
@@ -79,34 +68,34 @@ test "what's written is read back" {
 }
 
 test "a name can't run as a formula, and still reads back" {
-  rollout = parse(file_of([`=1+1,"b, c",c,d,2,,,`, `=1+1,"b, c",c,d,,@x,1,0`]))
+  rollout = parse(counts_csv([`=1+1,"b, c",c,d,2,,,`, `=1+1,"b, c",c,d,,@x,1,0`]))
   expect write(rollout).contains("'=1+1")
   expect parse(write(rollout)) == rollout
 }
 
 test "no rows make it panic" (rows: List<[u8; 8]>) {
   cells: List<Str> = ["", "", "", "0", "1", "2", "a", "A", "\"", "99999999999999999999"]
-  var text = file_of(["a,a,a,a,2,,,"])
+  var text = counts_csv(["a,a,a,a,2,,,"])
   for row in rows {
     text.add("a,a,a,{row[3..].map(pick => cells[pick % 10]).join(",")}\n")
   }
 
-  expect not complaint(text).is_empty()
+  expect not counts_refusal(text).is_empty()
 }
 
 test "a busy device is still one tester when it reports again" {
-  expect figures(file_of(["a,b,c,d,9,,,", "a,b,c,d,,k,6000,0", "a,b,c,d,,k,1,0"]))
+  expect groups_in(counts_csv(["a,b,c,d,9,,,", "a,b,c,d,,k,6000,0", "a,b,c,d,,k,1,0"]))
     == [(9, 1, 0, 6001)]
 }
 
 test "a name is one tester in any case, with any spaces around it, however its accents are typed" {
   names = ["Zoé", "ZOÉ", "zoe\u{301}", "\u{a0}zoé\t", "\"zoé\"", "Zoe"]
   rows = names.map(name => "a,b,c,d,,{name},1,0")
-  expect parse(file_of(["a,b,c,d,9,,,", rows.join("\n")])).devices.keys() == ["Zoé", "Zoe"]
+  expect parse(counts_csv(["a,b,c,d,9,,,", rows.join("\n")])).devices.keys() == ["Zoé", "Zoe"]
 }
 
 test "a tester with more sign-ins than one row may hold survives a download" {
-  rollout = parse(file_of(["a,b,c,d,9,,,", "a,b,c,d,,k,1,1", "a,b,c,d,,k,10000000,10000000"]))
+  rollout = parse(counts_csv(["a,b,c,d,9,,,", "a,b,c,d,,k,1,1", "a,b,c,d,,k,10000000,10000000"]))
   expect write(rollout).ends_with(",k,10000000,10000000\r\na,b,c,d,,k,1,1\r\n")
   expect parse(write(rollout)) == rollout
 }
@@ -152,17 +141,17 @@ test "any file's figures match a plain count of its rows, and survive a download
   lines: List<Line>,
 ) {
   reports = lines.map(line => line.text()).join("\n")
-  text = file_of(["a,b,c,0,{first},,,", reports, "a,b,c,1,{second},,,"])
+  text = counts_csv(["a,b,c,0,{first},,,", reports, "a,b,c,1,{second},,,"])
   if expected_figures([first, second], lines) is some(expected) {
-    expect figures(text) == expected
+    expect groups_in(text) == expected
     expect parse(write(parse(text))) == parse(text)
   } else {
-    expect complaint(text).starts_with("Line ")
+    expect counts_refusal(text).starts_with("Line ")
   }
 }
 
 test "a spreadsheet is told that a download is UTF-8, and that 10.10 is a name" {
-  rollout = parse(file_of(["10.10,b,c,Écran,9,,,", "10.10,b,c,Écran,,356938035643809,1,0"]))
+  rollout = parse(counts_csv(["10.10,b,c,Écran,9,,,", "10.10,b,c,Écran,,356938035643809,1,0"]))
   (counts, list) = (write(rollout), write_wave(wave.propose(rollout, 3, 10)))
   expect counts.starts_with("\u{feff}") and list.starts_with("\u{feff}")
   expect csv.rows(counts, ',')[1..].map(row => row.join("|"))
@@ -174,7 +163,7 @@ test "a spreadsheet is told that a download is UTF-8, and that 10.10 is a name" 
 test "a retest's name is safe from a spreadsheet too" {
   testers: List<Text> = ["356938035643809", "10.10", "=1+1", `"Lee, J"`]
   reports = testers.map(name => "a,b,c,d,,{name},1,1").join("\n")
-  var rollout = parse(file_of(["a,b,c,d,4,,,", reports]))
+  var rollout = parse(counts_csv(["a,b,c,d,4,,,", reports]))
   rollout.fix(0, 2)
   expect csv.rows(write_wave(wave.propose(rollout, 100, 10)), ',')[1..].map(row => row[8])
     == ["'356938035643809", "'10.10", "'=1+1", "Lee, J"]
@@ -200,44 +189,42 @@ test "any name survives a download, whatever a spreadsheet would make of it" (pi
     `""`,
   ]
   name = `"` + picks.map(pick => pieces[pick % pieces.size]).join("") + `1"`
-  rollout = parse(file_of(["{name},b,c,{name},9,,,", "{name},b,c,{name},,{name},1,0"]))
+  rollout = parse(counts_csv(["{name},b,c,{name},9,,,", "{name},b,c,{name},,{name},1,0"]))
   expect parse(write(rollout)) == rollout
 }
 
 test "a heading is found with any spaces around it, as other names are" {
-  spaced = header.replace("devices", "\u{a0}Devices\u{a0}")
-  expect complaint("{spaced}\na,b,c,d,9,,,\n") == "accepted"
+  spaced = counts_header.replace("devices", "\u{a0}Devices\u{a0}")
+  expect counts_refusal("{spaced}\na,b,c,d,9,,,\n") == "accepted"
 }
 
 test "a byte-order mark makes no difference, however the file is laid out" {
   (separator, ending, quote) = (each(",", ";", "\t"), each("\n", "\r\n", "\r"), each("", "\""))
-  rows = [header, "a,b,c,d,9,,,", "a,b,c,d,,k,2,1"].map(
+  rows = [counts_header, "a,b,c,d,9,,,", "a,b,c,d,,k,2,1"].map(
     row => quote + row.replace(",", "{quote}{separator}{quote}") + quote
   )
   for start in ["", "\u{feff}", "\u{feff}{ending}"] {
-    expect figures(start + rows.join(ending)) == [(9, 1, 1, 2)]
+    expect groups_in(start + rows.join(ending)) == [(9, 1, 1, 2)]
   }
 }
 
-const mac_count = "Mac,Safari,USB,Desk,40,,,"
-
 test "a device is one tester, whatever space or invisible character its name was typed with" {
-  rows = ["LT 7", "LT  7", "LT\u{a0}7", "LT 7\u{200b}"].map(it => "Mac,Safari,USB,Desk,,{it},5,0")
-  text = file_of([mac_count, rows.join("\n")])
-  expect figures(text) == [(40, 1, 0, 20)]
+  rows = ["LT 7", "LT  7", "LT\u{a0}7", "LT 7\u{200b}"].map(it => "{on_mac},,{it},5,0")
+  text = counts_csv(["{on_mac},40,,,", rows.join("\n")])
+  expect groups_in(text) == [(40, 1, 0, 20)]
   expect parse(text).devices.keys() == ["LT 7"]
 }
 
 test "a name with nothing visible in it is blank" {
-  expect complaint(file_of([mac_count, "Mac,Safari,USB,Desk,,\u{200b},1,0"]))
+  expect counts_refusal(counts_csv(["{on_mac},40,,,", "{on_mac},,\u{200b},1,0"]))
     == "Line 3: tester is blank."
-  expect figures(file_of(["a,b,c,d,9,\u{200b},,", "\u{ad}, ,,,,\u{200b},,"])) == [(9, 0, 0, 0)]
+  expect groups_in(counts_csv(["a,b,c,d,9,\u{200b},,", "\u{ad}, ,,,,\u{200b},,"])) == [(9, 0, 0, 0)]
 }
 
 test "a second space in a system's name makes no second combination" {
   count = "Windows 11,Edge,USB,Desk,40,,,"
-  expect figures(file_of([count, "Windows  11,Edge,USB,Desk,,PC-1,2,0"])) == [(40, 1, 0, 2)]
-  expect complaint(file_of([count, "Windows  11,Edge,USB,Desk,10,,,"]))
+  expect groups_in(counts_csv([count, "Windows  11,Edge,USB,Desk,,PC-1,2,0"])) == [(40, 1, 0, 2)]
+  expect counts_refusal(counts_csv([count, "Windows  11,Edge,USB,Desk,10,,,"]))
     == "Line 3: an earlier row already counts this combination's devices."
 }
 
@@ -285,8 +272,6 @@ fn retype(text: Str, edit rng: random.Rng) -> Text {
 
   quoted(typed + invisibles[rng.below(invisibles.size)])
 }
-
-fn quoted(text: Str) -> Text { `"` + text.replace(`"`, `""`) + `"` }
 
 // No two of these are the same name. Each inner list has the ways to write one of them, with and
 // without the ' that a spreadsheet needs.
@@ -338,7 +323,7 @@ test "however names are spaced, a file has one group and one tester for each, an
       }
     }
 
-    expect figures(text) == distinct_names.map(_ => (9, 1, 0, 3 * round))
+    expect groups_in(text) == distinct_names.map(_ => (9, 1, 0, 3 * round))
     expect parse(write(parse(text))) == parse(text)
     text = write(parse(text))
   }
@@ -346,25 +331,25 @@ test "however names are spaced, a file has one group and one tester for each, an
 
 test "a name that starts with ' is the same name with a tab after that as with a space" {
   rows = ["' x", "'\tx", "'", "'\t"].map(name => "a,b,c,d,,{name},1,0")
-  expect parse(file_of(["a,b,c,d,9,,,", rows.join("\n")])).devices.keys() == ["' x", "'"]
+  expect parse(counts_csv(["a,b,c,d,9,,,", rows.join("\n")])).devices.keys() == ["' x", "'"]
 }
 
 const runs_over = "a cell runs over more than one line. Look for a stray quote."
 
 fn file_with_notes(second: Str, third: Str) -> Text {
   """
-    {header},notes
-    {mac_count},
-    Mac,Safari,USB,Desk,,LT-1,5,0,new reader
-    Mac,Safari,USB,Desk,,LT-2,5,0,{second}
-    Mac,Safari,USB,Desk,,LT-3,5,2,{third}
+    {counts_header},notes
+    {on_mac},40,,,,
+    {on_mac},,LT-1,5,0,new reader
+    {on_mac},,LT-2,5,0,{second}
+    {on_mac},,LT-3,5,2,{third}
     """
 }
 
 test "ditto marks can't swallow a row with a failure" {
-  expect complaint(file_with_notes(`"`, `"`)) == "Line 4: {runs_over}"
+  expect counts_refusal(file_with_notes(`"`, `"`)) == "Line 4: {runs_over}"
   note = `"said ""same"", twice"`
-  expect figures(file_with_notes(note, note)) == [(40, 3, 1, 15)]
+  expect groups_in(file_with_notes(note, note)) == [(40, 3, 1, 15)]
 }
 
 table Note | cell: Str {
@@ -389,39 +374,39 @@ test "if a file opens, each of its lines is counted, wherever its notes have quo
   lines: [NotedLine; 3],
   ending: Ending,
 ) {
-  var rows: List<Text> = ["before,{header},{heading.cell}"]
+  var rows: List<Text> = ["before,{counts_header},{heading.cell}"]
   for number, line in lines {
     rows.push("{line.before.cell},a,b,c,d,,{number},1,{Int(line.has_failed)},{line.after.cell}")
   }
 
   text = (rows + [",a,b,c,d,9,,,,"]).join(ending.text)
   notes = lines.flat_map(line => [line.before, line.after]) + [heading]
-  if notes.all(note => note is :empty | :plain | :quoted) or complaint(text) == "accepted" {
-    expect figures(text) == [(9, 3, lines.count(line => line.has_failed), 3)]
+  if notes.all(note => note is :empty | :plain | :quoted) or counts_refusal(text) == "accepted" {
+    expect groups_in(text) == [(9, 3, lines.count(line => line.has_failed), 3)]
   }
 }
 
 test "a line break in any cell is refused, with the line on which its row starts" {
   (row, column) = (each(0..4), each(0..9))
   (ending, inside) = (each(Ending.all).text, each(Ending.all).text)
-  var cells = ["{header},notes", "a,b,c,d,9,,,,", ",,,,,,,,", "a,b,c,d,,k,1,0,"].map(
+  var cells = ["{counts_header},notes", "a,b,c,d,9,,,,", ",,,,,,,,", "a,b,c,d,,k,1,0,"].map(
     line => line.split(',').list().map(it => Text(it))
   )
   cells[row][column] = "\"{cells[row][column]}{inside}\""
 
   // A blank line comes before each row.
   text = cells.map(it => "{ending}{it.join(",")}{ending}").join("")
-  expect complaint(text) == "Line {2 * row + 2}: {runs_over}"
+  expect counts_refusal(text) == "Line {2 * row + 2}: {runs_over}"
 }
 
 test "a stray quote is blamed on its own line, whatever it does to the rows that it runs into" {
   rest = each(`Mac,Safari,USB,",,LT-3,5,2,`, `Mac,Safari,USB,Desk,,LT-3,5,2,"late, twice"`)
-  text = "{header},notes\n{mac_count},\nMac,Safari,USB,Desk,,LT-2,5,0,\"\n{rest}\n"
-  expect complaint(text) == "Line 3: {runs_over}"
+  text = "{counts_header},notes\n{on_mac},40,,,,\n{on_mac},,LT-2,5,0,\"\n{rest}\n"
+  expect counts_refusal(text) == "Line 3: {runs_over}"
 }
 
 test "a header that lacks a column is refused with its own line" {
-  expect complaint("\n\n{header.replace(",failures", "")}\n")
+  expect counts_refusal("\n\n{counts_header.replace(",failures", "")}\n")
     == "Line 3: the header lacks failures."
 }
 
@@ -431,87 +416,78 @@ test "any refusal gives the line that's at fault, however many blank lines come 
 
   // Each file has just one fault, which is on its last line.
   rows: List<Str> = each(
-    ["system,browser,reader,task,devices"],
-    [header + ",System"],
-    [header + `,no"tes`],
-    [header, "a,b,c"],
-    [header, `a,b,c,"d,9,,,`],
-    [header, "a,b,c,,9,,,"],
-    [header, "a,b,c,d,x,,,"],
-    [header, "a,b,c,d,9,k,1,0"],
-    [header, "a,b,c,d,9,,,", "a,b,c,d,9,,,"],
-    [header, "a,b,c,d,9,,,", "a,b,c,e,,k,1,0"],
-    [header, "a,b,c,d,9,,,", "a,b,c,d,,k,1,2"],
-    [header, "a,b,c,d,1,,,", "a,b,c,d,,k,1,0", "a,b,c,d,,j,1,0"],
+    [counts_header.replace(",tester,sign_ins,failures", "")],
+    [counts_header + ",System"],
+    [counts_header + `,no"tes`],
+    [counts_header, "a,b,c"],
+    [counts_header, `a,b,c,"d,9,,,`],
+    [counts_header, "a,b,c,,9,,,"],
+    [counts_header, "a,b,c,d,x,,,"],
+    [counts_header, "a,b,c,d,9,k,1,0"],
+    [counts_header, "a,b,c,d,9,,,", "a,b,c,d,9,,,"],
+    [counts_header, "a,b,c,d,9,,,", "a,b,c,e,,k,1,0"],
+    [counts_header, "a,b,c,d,9,,,", "a,b,c,d,,k,1,2"],
+    [counts_header, "a,b,c,d,1,,,", "a,b,c,d,,k,1,0", "a,b,c,d,,j,1,0"],
   )
   text = ending.repeat(above) + rows.join(ending.repeat(between + 1)).replace(",", separator)
-  expect complaint(text).cut(':').0 == "Line {text.split_text(ending).list().size}"
-}
-
-// The ticket's fleet, with the Mac group fixed in 2. B's row is on line 5.
-fn fixed_counts(build_of_b: Str, fixed_in: Str = "2") -> Text {
-  """
-    {header},build,fixed_in
-    Mac,Safari,USB,Desk,40,,,,,{fixed_in}
-    Win,Edge,Slot,Desk,100,,,,,
-    Mac,Safari,USB,Desk,,A,5,0,1,
-    Mac,Safari,USB,Desk,,B,5,2,{build_of_b},
-    Mac,Safari,USB,Desk,,C,5,0,1,
-    """
+  expect counts_refusal(text).cut(':').0 == "Line {text.split_text(ending).list().size}"
 }
 
 test "the counts' own fix sets aside the rows of earlier builds" {
-  expect figures(fixed_counts("1"))[0] == (40, 0, 0, 0)
-  expect figures(fixed_counts(each("2", " 02 ", "10000000")))[0] == (40, 1, 1, 5)
-  expect figures(fixed_counts("1", fixed_in: "1"))[0] == (40, 3, 1, 15)
+  expect groups_in(fixed_counts("1"))[0] == (40, 0, 0, 0)
+  expect groups_in(fixed_counts(each("2", " 02 ", "10000000")))[0] == (40, 1, 1, 5)
+  expect groups_in(fixed_counts("1", fixed_in: "1"))[0] == (40, 3, 1, 15)
 }
 
 test "a blank or missing build is 1, but is refused for a fixed combination" {
   expect parse(fixed_counts("", fixed_in: "")) == parse(fixed_counts("1", fixed_in: ""))
   fix = each("1", "2")
   reason = "give the build, as this combination was fixed in build {fix}."
-  expect complaint(fixed_counts("", fixed_in: fix)) == "Line 5: {reason}"
-  expect complaint("{header},fixed_in\na,b,c,d,,k,1,1,\na,b,c,d,9,,,,{fix}") == "Line 2: {reason}"
+  expect counts_refusal(fixed_counts("", fixed_in: fix)) == "Line 5: {reason}"
+  expect counts_refusal("{counts_header},fixed_in\na,b,c,d,,k,1,1,\na,b,c,d,9,,,,{fix}")
+    == "Line 2: {reason}"
 }
 
 test "a blank build is refused at its first line, even for a build that's later and set aside" {
   text = """
-    {header},build,fixed_in
-    Mac,Safari,USB,Desk,40,,,,,9
+    {counts_header},build,fixed_in
+    {on_mac},40,,,,,9
     Win,Edge,Slot,Desk,100,,,,,
     Win,Edge,Slot,Desk,,P,1,0,,
     Win,Edge,Slot,Desk,,Q,1,1,,
-    Mac,Safari,USB,Desk,,A,5,0,7,
+    {on_mac},,A,5,0,7,
     """
-  expect complaint(text).starts_with("Line 4: give the build, as other sign-ins ran on build 7")
+  expect counts_refusal(text)
+    .starts_with("Line 4: give the build, as other sign-ins ran on build 7")
 
   // A build on a row with no sign-ins isn't that of any sign-in.
-  expect figures(text.replace("A,5,0", "A,0,0")) == [(40, 0, 0, 0), (100, 2, 1, 2)]
+  expect groups_in(text.replace("A,5,0", "A,0,0")) == [(40, 0, 0, 0), (100, 2, 1, 2)]
 }
 
 test "a build is a whole number from 1 to 10,000,000, and is ignored on the other kind of row" {
   typed = each("0", "-1", "2.1", "v2", "10000001", "99999999999999999999")
   reason = "has to be a whole number from 1 to 10,000,000."
-  expect complaint(fixed_counts(typed)) == "Line 5: build {reason}"
-  expect complaint(fixed_counts("1", fixed_in: typed)) == "Line 2: fixed_in {reason}"
-  expect parse("{header},build,fixed_in\na,b,c,d,9,,,,{typed},\na,b,c,d,,k,1,1,,{typed}")
-    == parse(file_of(["a,b,c,d,9,,,", "a,b,c,d,,k,1,1"]))
+  expect counts_refusal(fixed_counts(typed)) == "Line 5: build {reason}"
+  expect counts_refusal(fixed_counts("1", fixed_in: typed)) == "Line 2: fixed_in {reason}"
+  expect parse("{counts_header},build,fixed_in\na,b,c,d,9,,,,{typed},\na,b,c,d,,k,1,1,,{typed}")
+    == parse(counts_csv(["a,b,c,d,9,,,", "a,b,c,d,,k,1,1"]))
 }
 
 test "a download has each device's builds, with those that are set aside, and each fix" {
-  rollout = parse("""
-    {fixed_counts("1")}
-    Mac,Safari,USB,Desk,,a,1,0,3,
-    Win,Edge,Slot,Desk,,P,1,0,1,
-    Mac,Safari,USB,Desk,,A,2,1,1,
-    """)
+  rollout = parse(
+    fixed_counts("1") + """
+      {on_mac},,a,1,0,3,
+      Win,Edge,Slot,Desk,,P,1,0,1,
+      {on_mac},,A,2,1,1,
+      """
+  )
   expect write(rollout).lines()[1..] == [
-    "Mac,Safari,USB,Desk,40,,,,,2",
+    "{on_mac},40,,,,,2",
     "Win,Edge,Slot,Desk,100,,,,,",
-    "Mac,Safari,USB,Desk,,A,7,1,1,",
-    "Mac,Safari,USB,Desk,,A,1,0,3,",
-    "Mac,Safari,USB,Desk,,B,5,2,1,",
-    "Mac,Safari,USB,Desk,,C,5,0,1,",
+    "{on_mac},,A,7,1,1,",
+    "{on_mac},,A,1,0,3,",
+    "{on_mac},,B,5,2,1,",
+    "{on_mac},,C,5,0,1,",
     "Win,Edge,Slot,Desk,,P,1,0,1,",
   ]
   expect parse(write(rollout)) == rollout
@@ -522,18 +498,16 @@ test "a build with no fix survives a download, and so does a fix with no later b
   expect parse(write(rollout)) == rollout
 }
 
-const results_header = "system,browser,reader,task,tester,sign_ins,failures"
-
 // These are two cells that spell one name.
 fn expect_one_name(first: Str, second: Str) {
-  counts = file_of(["a,b,c,d,2,,,", "a,b,c,d,,{first},1,0"])
+  counts = counts_csv(["a,b,c,d,2,,,", "a,b,c,d,,{first},1,0"])
   together = parse("{counts}a,b,c,d,,{second},1,0")
   expect together.groups.map(it => (it.testers, it.sign_ins)) == [(1, 2)]
   expect parse(write(together)) == together
 
   reopened = parse(write(parse(counts)))
-  expect add_results(reopened, "{results_header}\na,b,c,d,{second},1,0").0 == together
-  expect complaint(file_of(["a,b,c,{first},2,,,", "a,b,c,{second},2,,,"]))
+  expect add_results(reopened, results_csv(["a,b,c,d,{second},1,0"])).0 == together
+  expect counts_refusal(counts_csv(["a,b,c,{first},2,,,", "a,b,c,{second},2,,,"]))
     == "Line 3: an earlier row already counts this combination's devices."
 }
 
@@ -552,7 +526,7 @@ test "a ' before a sign, or a control character, doesn't make a second name" {
 }
 
 test "a name that's only a control character is blank" {
-  expect complaint(file_of([mac_count, "Mac,Safari,USB,Desk,,\u{1a},1,0"]))
+  expect counts_refusal(counts_csv(["{on_mac},40,,,", "{on_mac},,\u{1a},1,0"]))
     == "Line 3: tester is blank."
 }
 
@@ -568,7 +542,7 @@ test "no invisible character or outer space splits any short name, wherever it's
       spellings = List.filled_by(name.size + 1, at => "{name[..at]}\u{200b}{name[at..]}")
         + ["{name}\u{a0}", "\u{a0}{name}", "{name} ", " {name}", name]
       rows = spellings.map(it => "a,b,c,d,,{quoted(it)},1,0").join("\n")
-      expect (name, figures(file_of(["a,b,c,d,99,,,", rows])))
+      expect (name, groups_in(counts_csv(["a,b,c,d,99,,,", rows])))
         == (name, [(99, 1, 0, spellings.size)])
     }
   }
@@ -590,6 +564,6 @@ test "every control character but a line break is invisible, or is a space" {
     control = Char.of(u32(code)) else panic("that's no character")
     if control is '\n' | '\r' | ' '..='~' { continue }
     expect_one_name(if control.is_space() { "LT 7" } else { "LT7" }, "LT{control}7")
-    expect complaint(file_of(["a,b,c,{control},9,,,"])) == "Line 2: task is blank."
+    expect counts_refusal(counts_csv(["a,b,c,{control},9,,,"])) == "Line 2: task is blank."
   }
 }

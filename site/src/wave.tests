@@ -1,7 +1,7 @@
 import random
 import ./combination { Combination }
 import ./device { Build, Trial }
-import ./helpers { rollout_of }
+import ./testing/rollouts { rollout_of }
 
 // Each ask, as its group's id and its number of devices.
 fn asked(counts: [(Int, Int, Int)], limit: Limit, target: Target) -> List<(Int, Int)> {
@@ -141,7 +141,8 @@ test "a forecast counts each retest as a tester" (seed: u32, limit: u8) {
     for name in others[..ask.new_testers()] { rollout.record(name, id, pass, build: 2) }
   }
 
-  expect forecast.map(figures) == evidence.assess_all(rollout, :usual).map(figures)
+  expect forecast.map(without_sign_ins)
+    == evidence.assess_all(rollout, :usual).map(without_sign_ins)
 }
 
 type Few = Int where 0 <= it <= 12
@@ -173,10 +174,11 @@ test "a forecast is what the page would show once the wave's devices had passed"
     }
   }
 
-  expect forecast.map(figures) == evidence.assess_all(rollout, confidence).map(figures)
+  expect forecast.map(without_sign_ins)
+    == evidence.assess_all(rollout, confidence).map(without_sign_ins)
 }
 
-// All but the sign-ins, which can't be foreseen.
-fn figures(it: Assessed) -> (Group, evidence.Ceiling) {
+// A forecast can't foresee the sign-ins.
+fn without_sign_ins(it: Assessed) -> (Group, evidence.Ceiling) {
   (Group { ..it.group, sign_ins: 0 }, it.ceiling)
 }

@@ -1,5 +1,5 @@
 import ./evidence
-import ./helpers { group_of, rollout_of }
+import ./testing/rollouts { group_of, rollout_of }
 
 expect share(0, 0) == "0%"
 expect share(1, 3) == "33%"

@@ -1,6 +1,7 @@
-import ./combination { Combination }
-import ./device { Trial }
-import ./rollout { Group, Rollout }
+// Builds groups and rollouts from their counts alone, with no file.
+import ../combination { Combination }
+import ../device { Trial }
+import ../rollout { Group, Rollout }
 
 const office = Combination { system: "Windows", browser: "Edge", reader: "Slot", task: "Desk" }
 
