@@ -1,5 +1,7 @@
 import test_tabs { css, open_tab }
-import ./clinic { choose_file, open_clinic, open_counts }
+import ./testing/clinic { open_clinic }
+import ./testing/files { counts_csv, counts_header }
+import ./testing/page { choose_file, figures, open_counts }
 
 with test_tabs
 
@@ -7,7 +9,7 @@ test "the page opens on a clean pilot, and says who it missed" {
   tab = open_tab("/")
   expect tab.texts(css("h1"))
     == ["The pilot is clean. Nothing is known about 43% of the devices still to come."]
-  expect tab.texts(css(".figures .amount"))[1..] == ["325", "15", "7,650"]
+  expect figures(tab)[1..] == ["325", "15", "7,650"]
   expect tab.is_visible("of 41 in use") and tab.is_visible("of 17,805 still to come")
 }
 
@@ -16,14 +18,13 @@ test "the headline counts devices and not sign-ins, and is about the whole fleet
   tab.click(css(".chart-row .name", text: "Win"))
   expect tab.texts(css("h1"))
     == ["1 tester failed. Nothing is known about 24% of the devices still to come."]
-  expect tab.texts(css(".figures .amount")) == ["1,160", "30", "3", "40"]
+  expect figures(tab) == ["1,160", "30", "3", "40"]
   expect tab.is_visible("of 6 in use") and tab.is_visible("of 170 still to come")
 }
 
 test "the page fits a phone, a tablet and a laptop, even with long names" {
   long = "Windows_11_Enterprise_".repeat(8)
-  header = "system,browser,reader,task,devices,tester,sign_ins,failures"
-  for tab in [open_tab("/"), open_counts("{header}\n{long},{long},c,d,10000000,,,")] {
+  for tab in [open_tab("/"), open_counts("{counts_header}\n{long},{long},c,d,10000000,,,")] {
     for width in [360, 800, 1200] {
       tab.resize(width, 800)
       expect not tab.overflows_horizontally(css("html"))
@@ -46,7 +47,7 @@ test "nor does anything on a file's fleet that has failures to fix" {
 // The most combinations that a file may have, and nearly the most bytes. The first combination is
 // as large as can be, and has 50,000 testers, half of whom failed.
 fn largest_file() -> Text {
-  var text = "system,browser,reader,task,devices,tester,sign_ins,failures\n"
+  var text = "{counts_header}\n"
   for id in 0..1000 {
     combination = "System {id % 10},Browser {id / 10 % 5},Reader {id / 50 % 4},Task {id / 200}"
     text.add("{combination},{10_000_000 / (id + 1)},,,\n")
@@ -62,16 +63,14 @@ fn largest_file() -> Text {
 test "the largest file opens, and the page still answers" {
   set_time_limit(120s)
   tab = open_counts(largest_file())
-  expect tab.texts(css(".figures .amount"))[..3] == ["200,000", "100,000", "501"]
+  expect figures(tab)[..3] == ["200,000", "100,000", "501"]
   tab.type("Size limit", "10000")
   expect tab.is_visible("4,990 devices would give 499 combinations a first trial.")
 }
 
 test "on a phone, Show everyone is in reach when a long name is chosen" {
   reader = "HID_OMNIKEY_5427_CK_Gen2_contactless_reader"
-  tab = open_counts(
-    "system,browser,reader,task,devices,tester,sign_ins,failures\na,b,{reader},d,9,,,"
-  )
+  tab = open_counts(counts_csv(["a,b,{reader},d,9,,,"]))
   tab.resize(360, 800)
   tab.click(css(".chart-row .name", text: reader))
   button = tab.bounding_box("Show everyone")
@@ -89,9 +88,8 @@ test "on a phone, a group's sheet has room for its figures" {
 test "whatever is chosen or opened fits the screen too, even with long names" {
   width = each(320, 800)
   long = "Windows_11_Enterprise_".repeat(4)
-  header = "system,browser,reader,task,devices,tester,sign_ins,failures"
   tested = "{long},b,c,d,10000000,,,\n{long},b,c,d,,{long},10000000,1\na,{long},c,d,9,,,"
-  tab = open_counts("{header}\n{tested}\na,{long},c,d,,k,1,0\n{long},{long},c,d,5000000,,,")
+  tab = open_counts("{counts_header}\n{tested}\na,{long},c,d,,k,1,0\n{long},{long},c,d,5000000,,,")
   tab.resize(width, 800)
 
   tab.click(css(".spot:first-child"))
@@ -112,14 +110,14 @@ test "whatever is chosen or opened fits the screen too, even with long names" {
   expect not tab.overflows_horizontally(css(".asks"))
 
   tab.click("Add results")
-  choose_file(tab, "{long}.csv", "{header}\n{long},{long},c,e,,k,1,0")
+  choose_file(tab, "{long}.csv", "{counts_header}\n{long},{long},c,e,,k,1,0")
   expect tab.count(css("dialog .alert")) == 1
   expect not tab.overflows_horizontally(css("dialog"))
-  choose_file(tab, "{long}.csv", "{header}\na,{long},c,d,,k,1,0")
+  choose_file(tab, "{long}.csv", "{counts_header}\na,{long},c,d,,k,1,0")
   expect tab.count(css("dialog")) == 0 and not tab.overflows_horizontally(css("html"))
 
   tab.click("Open a file")
-  choose_file(tab, "{long}.csv", "{header}\na,b,c,d,9,,,\n{long},b,c,d,,k,1,0")
+  choose_file(tab, "{long}.csv", "{counts_header}\na,b,c,d,9,,,\n{long},b,c,d,,k,1,0")
   expect tab.count(css("dialog .alert")) == 1
   expect not tab.overflows_horizontally(css("dialog"))
 }

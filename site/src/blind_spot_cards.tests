@@ -1,5 +1,7 @@
 import test_tabs { css, open_tab }
-import ./clinic { open_clinic, open_counts }
+import ./testing/clinic { open_clinic }
+import ./testing/files { counts_csv }
+import ./testing/page { open_counts }
 
 with test_tabs
 
@@ -32,7 +34,7 @@ test "only the four largest are shown, whatever is selected, and the rest are co
 }
 
 test "a fleet with no pilot has no such pairs" {
-  tab = open_counts("system,browser,reader,task,devices,tester,sign_ins,failures\na,b,c,d,5,,,")
+  tab = open_counts(counts_csv(["a,b,c,d,5,,,"]))
   expect tab.is_visible("There are no pairs in use that testers have only tried apart.")
   expect tab.texts(css("h1")) == ["Nobody has tried the update. Every device is unknown."]
 }

@@ -1,5 +1,7 @@
 import test_tabs { BoundingBox, BrowserTab, css }
-import ./clinic { choose_file, counts_of, open_clinic, open_counts, real_systems }
+import ./testing/clinic { open_clinic }
+import ./testing/long_names { counts_for_systems, real_systems }
+import ./testing/page { choose_file, choose_fleet, open_counts }
 
 with test_tabs
 
@@ -60,13 +62,12 @@ test "a selection can match nothing, and doesn't outlive its fleet" {
   choose(tab, "Edge")
   expect tab.is_visible("Pad · Edge: no devices")
 
-  tab.click(css("#source"))
-  tab.click("Harbor City staff")
+  choose_fleet(tab, "Harbor City staff")
   expect tab.count(css(".tile:not(.faded)")) == 41 and not tab.is_visible("Show everyone")
 }
 
 test "real names can be read whole, on a laptop and on a phone" {
-  tab = open_counts(counts_of(real_systems))
+  tab = open_counts(counts_for_systems(real_systems))
   tab.resize(each(1440, 390), 900)
   for name in tab.texts(css(".chart-row .name")) {
     expect not tab.overflows_horizontally(css(".chart-row .name", text: name))
@@ -74,7 +75,7 @@ test "real names can be read whole, on a laptop and on a phone" {
 }
 
 test "a chart says that it has a ninth system, which can be read and chosen" {
-  tab = open_counts(counts_of(real_systems))
+  tab = open_counts(counts_for_systems(real_systems))
   tab.resize(each(1440, 390), 900)
   expect tab.texts(css(".chart .more")) == ["Show 2 more"]
   tab.click(css(".chart .more"))
@@ -102,7 +103,7 @@ test "whatever the names and the screen, each row is whole, or is counted among 
     ("身".repeat(38), 2),
   )
   systems = List.filled_by(count, at => "{stem}{at.zero_pad(2)}")
-  tab = open_counts(counts_of(systems))
+  tab = open_counts(counts_for_systems(systems))
   for width in [320, 800, 1200] {
     tab.resize(width, 900)
     list = tab.bounding_box(css("[data-facet=system] .rows"))
@@ -122,7 +123,7 @@ test "whatever the names and the screen, each row is whole, or is counted among 
 
 test "folding a chart keeps a chosen row and its button in view, and a new fleet starts folded" {
   systems = List.filled_by(60, at => "System {at}")
-  tab = open_counts(counts_of(systems))
+  tab = open_counts(counts_for_systems(systems))
   tab.resize(390, 800)
   tab.click("Show 53 more")
   choose(tab, "System 59")
@@ -132,6 +133,6 @@ test "folding a chart keeps a chosen row and its button in view, and a new fleet
 
   tab.click("Show 52 more")
   tab.click("Open a file")
-  choose_file(tab, "clinic.csv", counts_of(systems))
+  choose_file(tab, "counts.csv", counts_for_systems(systems))
   expect tab.is_visible("Show 53 more")
 }

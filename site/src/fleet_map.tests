@@ -1,5 +1,8 @@
 import test_tabs { BoundingBox, css, open_tab }
-import ./clinic { counts_of, open_clinic, open_counts }
+import ./testing/clinic { open_clinic }
+import ./testing/files { counts_header }
+import ./testing/long_names { counts_for_systems }
+import ./testing/page { open_counts }
 
 with test_tabs
 
@@ -43,7 +46,7 @@ test "tiles in different bands are drawn to one scale" {
 }
 
 test "the map says so when it has more bands than it shows" {
-  tab = open_counts(counts_of(List.filled_by(each(9, 10, 20), at => "System {at}")))
+  tab = open_counts(counts_for_systems(List.filled_by(each(9, 10, 20), at => "System {at}")))
   for width in [390, 1440] {
     tab.resize(width, 900)
     (frame, last) = (tab.bounding_box(css(".bands")), tab.bounding_box(css(".band:last-child")))
@@ -55,7 +58,7 @@ test "the map says so when it has more bands than it shows" {
 // A combination of each system and browser, with 5 readers and 4 tasks among them. The first name
 // of each kind has 25 characters, and each system has 60% of the devices of the one before.
 fn long_named_counts(systems: Int) -> Text {
-  var text = "system,browser,reader,task,devices,tester,sign_ins,failures\n", devices = 1000
+  var text = "{counts_header}\n", devices = 1000
   for system in 0..systems {
     for browser in 0..6 {
       numbers = [system, browser, (system + browser) % 5, browser % 4]

@@ -1,9 +1,9 @@
 import test_tabs { BrowserTab, css, wait }
-import ./clinic { open_clinic, open_counts }
+import ./testing/clinic { open_clinic }
+import ./testing/files { counts_csv, on_mac }
+import ./testing/page { inspect, open_counts }
 
 with test_tabs
-
-fn inspect(tab: BrowserTab, label: Str) { tab.click(css(".tile[aria-label^='{label}']")) }
 
 fn lines(tab: BrowserTab, section: Str) -> List<Text> {
   parts = tab.texts(css(".{section} :is(.line > :first-child, .rate > :last-child)"))
@@ -65,10 +65,8 @@ test "the finding and the prospects follow the confidence" {
 // Opens the sheet of a group of 100 devices. Each report is a tester, its sign-ins and its
 // failures.
 fn open_sheet(reports: [Text]) -> BrowserTab {
-  var text = "system,browser,reader,task,devices,tester,sign_ins,failures\n"
-  text.add("Mac,Safari,USB,Desk,100,,,\n")
-  for report in reports { text.add("Mac,Safari,USB,Desk,,{report}\n") }
-  tab = open_counts(text)
+  rows = reports.map(report => "{on_mac},,{report}")
+  tab = open_counts(counts_csv(["{on_mac},100,,,"] + rows))
   inspect(tab, "Mac")
   tab
 }

@@ -1,5 +1,8 @@
 import test_tabs { BrowserTab, css, open_tab }
-import ./clinic { choose_file, counts_of, open_clinic, open_counts, real_systems }
+import ./testing/clinic { open_clinic }
+import ./testing/files { counts_header }
+import ./testing/long_names { counts_for_systems, real_systems }
+import ./testing/page { choose_file, choose_fleet, open_counts }
 
 with test_tabs
 
@@ -42,13 +45,12 @@ test "a search doesn't outlive its fleet" {
   tab = open_clinic()
   tab.type(css("input[type=search]"), "sled")
   expect devices(tab) == ["2"]
-  tab.click(css("#source"))
-  tab.click("St. Brigid's Hospital")
+  choose_fleet(tab, "St. Brigid's Hospital")
   expect devices(tab)[..2] == ["1,150", "880"]
 }
 
 const newer_counts = """
-  system,browser,reader,task,devices,tester,sign_ins,failures
+  {counts_header}
   Mac,Safari,USB,Desk,20,,,
   Win,Edge,Slot,Desk,100,,,
   Win,Edge,Slot,Desk,,laptop-1,10,0
@@ -58,12 +60,12 @@ test "a search doesn't hide the rows of a newer file with the same name" {
   tab = open_clinic()
   tab.type(css("input[type=search]"), "sled")
   tab.click("Open a file")
-  choose_file(tab, "clinic.csv", newer_counts)
+  choose_file(tab, "counts.csv", newer_counts)
   expect devices(tab) == ["100", "20"]
 }
 
 test "a file looks the same however the fleet before it was narrowed or sorted" {
-  name = each("clinic.csv", "other.csv")
+  name = each("counts.csv", "other.csv")
   tab = open_clinic()
   tab.click("Failure rate could be")
   tab.click("Filter by Evidence")
@@ -86,7 +88,7 @@ fn system_lines(tab: BrowserTab) -> List<F64> {
 }
 
 test "on a laptop, no system's name takes more than two lines, and every column is in view" {
-  tab = open_counts(counts_of(real_systems))
+  tab = open_counts(counts_for_systems(real_systems))
   tab.resize(1440, 900)
   expect system_lines(tab).all(lines => lines <= 2.0)
   last = tab.bounding_box(css("thead th:last-child"))
@@ -95,7 +97,7 @@ test "on a laptop, no system's name takes more than two lines, and every column 
 }
 
 test "at any width, a system's name takes at most two lines, and a short one takes one" {
-  long = open_counts(counts_of(real_systems))
+  long = open_counts(counts_for_systems(real_systems))
   made_up = open_tab("/")
   for width in [800, 1024, 1200] {
     long.resize(width, 900)

@@ -1,46 +1,46 @@
-import test_tabs { css, open_tab, role }
-import ./clinic { choose_file, open_clinic, open_counts }
+import test_tabs { css, open_tab }
+import ./testing/clinic { open_clinic }
+import ./testing/files { counts_csv, counts_header, on_mac }
+import ./testing/page {
+  choose_file, choose_fleet, complaint, download, download_and_reopen, figures, open_counts,
+}
 
 with test_tabs
 
 test "a file replaces the sample, and each of its devices counts once" {
   tab = open_clinic()
   expect tab.count(css("dialog")) == 0
-  expect tab.texts(css("#source")) == ["clinic.csv"]
-  expect tab.texts(css(".figures .amount")) == ["1,160", "30", "3", "40"]
+  expect tab.texts(css("#source")) == ["counts.csv"]
+  expect figures(tab) == ["1,160", "30", "3", "40"]
   expect tab.texts(css("h1"))
     == ["1 tester failed. Nothing is known about 24% of the devices still to come."]
 }
 
 test "a bad file is explained, changes nothing, and can be followed by a good one" {
   tab = open_counts("{example}\nmacOS,Safari,USB reader,Desk sign-in,,MAC-018,1,2")
-  expect tab.texts(css("dialog .alert"))
-    == ["clinic.csv wasn't opened. Line 5: there are more failures than sign-ins."]
+  expect complaint(tab)
+    == "counts.csv wasn't opened. Line 5: there are more failures than sign-ins."
   expect tab.count(css(".tile")) == 41
 
   choose_file(tab, "photo.csv", [0xff, 0xd8, 0xff])
   expect tab.is_visible("photo.csv wasn't opened. It isn't UTF-8 text.")
   choose_file(tab, "huge.csv", "a".repeat(5_000_001))
   expect tab.is_visible("huge.csv wasn't opened. It's larger than 5 MB.")
-  tab.drop_files(css(".drop-zone"), ["photo.csv", "clinic.csv"])
+  tab.drop_files(css(".drop-zone"), ["photo.csv", "counts.csv"])
   expect tab.is_visible("Choose just one file.")
 
   choose_file(tab, "example.csv", example)
-  expect tab.texts(css(".figures .amount")) == ["26", "1", "1", "280"]
+  expect figures(tab) == ["26", "1", "1", "280"]
 }
 
 test "the counts that are downloaded open again as the same fleet" {
   tab = open_tab("/")
-  tab.click(css("#source"))
-  tab.click("St. Brigid's Hospital")
-  figures = tab.texts(css(".figures .amount"))
-  expect figures[1..] == ["170", "10", "4,108"]
+  choose_fleet(tab, "St. Brigid's Hospital")
+  before = figures(tab)
+  expect before[1..] == ["170", "10", "4,108"]
 
-  tab.click("Open a file")
-  tab.click("Download this fleet's counts")
-  choose_file(tab, "again.csv", tab.downloads()[0].body)
-  expect tab.texts(css("#source")) == ["again.csv"]
-  expect tab.texts(css(".figures .amount")) == figures
+  download_and_reopen(tab)
+  expect figures(tab) == before
 }
 
 // Its lines end in LF, and a download's end in CR LF.
@@ -56,14 +56,11 @@ fn nearly_too_large() -> Text {
 test "the counts of a file of nearly 5 MB open again once they're downloaded" {
   set_time_limit(120s)
   tab = open_counts(nearly_too_large())
-  expect tab.texts(css(".figures .amount")) == ["5,025", "5,000", "2", "280"]
+  expect figures(tab) == ["5,025", "5,000", "2", "280"]
 
-  tab.click("Open a file")
-  tab.click("Download this fleet's counts")
+  download_and_reopen(tab)
   expect tab.downloads()[0].body == nearly_too_large().bytes
-  choose_file(tab, "again.csv", tab.downloads()[0].body)
-  expect tab.texts(css("dialog .alert, #source")) == ["again.csv"]
-  expect tab.texts(css(".figures .amount")) == ["5,025", "5,000", "2", "280"]
+  expect figures(tab) == ["5,025", "5,000", "2", "280"]
 }
 
 test "counts of nearly 5 MB take no more results, so their download is never out of date" {
@@ -71,36 +68,33 @@ test "counts of nearly 5 MB take no more results, so their download is never out
   tab = open_counts(nearly_too_large())
   tab.click("Add results")
   choose_file(tab, "week.csv", example.lines()[0] + "\n" + example.lines()[3])
-  expect tab.texts(css("dialog .alert"))
-    == ["week.csv wasn't added. That would take the downloaded counts over 5 MB."]
-  expect tab.texts(css(".figures .amount")) == ["5,025", "5,000", "2", "280"]
+  expect complaint(tab) == "week.csv wasn't added. That would take the downloaded counts over 5 MB."
+  expect figures(tab) == ["5,025", "5,000", "2", "280"]
 }
 
 test "the counts of a smaller file are written afresh, with a tester's rows added up" {
   tab = open_clinic()
   tab.click("Open a file")
-  tab.click("Download this fleet's counts")
-  expect tab.downloads()[0].body.utf8_lossy().lines().has("Win,Edge,USB,Desk,,kiosk,902,0")
+  expect download(tab, "Download this fleet's counts").has("Win,Edge,USB,Desk,,kiosk,902,0")
 }
 
 // A combination of 40 devices, in which each of these names reports five clean sign-ins.
 fn reported_by(names: [Str]) -> Text {
-  reports = names.map(name => "Mac,Safari,USB,Desk,,{name},5,0").join("\n")
-  "system,browser,reader,task,devices,tester,sign_ins,failures\nMac,Safari,USB,Desk,40,,,\n{reports}"
+  counts_csv(["{on_mac},40,,,"] + names.map(name => "{on_mac},,{name},5,0"))
 }
 
 test "one device that's typed four ways doesn't lower a ceiling, and three devices do" {
   one = open_counts(reported_by(["LT 7", "LT  7", "LT\u{a0}7", "LT 7\u{200b}"]))
   expect one.texts(css(".tile strong")) == ["≤ 95%"]
-  expect one.texts(css(".figures .amount"))[..2] == ["20", "1"]
+  expect figures(one)[..2] == ["20", "1"]
 
   three = open_counts(reported_by(["LT 7", "LT7", "LT-7"]))
   expect three.texts(css(".tile strong")) == ["≤ 60%"]
-  expect three.texts(css(".figures .amount"))[..2] == ["15", "3"]
+  expect figures(three)[..2] == ["15", "3"]
 }
 
 const ditto_marks = """
-  system,browser,reader,task,devices,tester,sign_ins,failures,notes
+  {counts_header},notes
   Mac,Safari,USB,Desk,40,,,,
   Mac,Safari,USB,Desk,,LT-1,5,0,new reader
   Mac,Safari,USB,Desk,,LT-2,5,0,"
@@ -109,13 +103,12 @@ const ditto_marks = """
 
 test "a file with ditto marks is refused, and opens with its failure once they're written out" {
   tab = open_counts(ditto_marks)
-  expect tab.texts(css("dialog .alert")) == [
-    "clinic.csv wasn't opened. Line 4: a cell runs over more than one line. Look for a stray quote.",
-  ]
+  expect complaint(tab)
+    == "counts.csv wasn't opened. Line 4: a cell runs over more than one line. Look for a stray quote."
   expect tab.count(css(".tile")) == 41
 
   choose_file(tab, "mended.csv", ditto_marks.replace(`"`, `"said ""same"", twice"`))
   expect tab.has_text(css("h1"), "1 tester failed.")
-  expect tab.texts(css(".figures .amount"))[..2] == ["15", "3"]
+  expect figures(tab)[..2] == ["15", "3"]
   expect tab.texts(css(".tile strong")) == ["≤ 85%"]
 }

@@ -1,14 +1,13 @@
 // What the page shows of a wave that has retests.
 import test_tabs { BrowserTab, css, open_tab }
-import ./clinic { add_results, open_counts }
+import ./testing/files { builds_and_fixes, counts_header, on_mac, quoted, wave_header }
+import ./testing/page { add_results, download, inspect, open_counts, promise, tile }
 
 with test_tabs
 
-const on_mac = "Mac,Safari,USB,Desk"
-
 // C and B await a retest, in that order.
 const counts = """
-  system,browser,reader,task,devices,tester,sign_ins,failures,build,fixed_in
+  {counts_header}{builds_and_fixes}
   Mac,Safari,USB,Desk,40,,,,,2
   Win,Edge,Slot,Desk,100,,,,,
   Mac,Safari,USB,Desk,,A,5,0,1,
@@ -29,32 +28,24 @@ fn listed(tab: BrowserTab) -> List<Text> {
   })
 }
 
-fn promise(tab: BrowserTab) -> Text { tab.texts(css(".promise")).join("") }
-
-fn downloaded(tab: BrowserTab) -> List<Text> {
-  tab.click("Download list")
-  file = tab.downloads().last() else panic("nothing was downloaded")
-  file.body.utf8_lossy().lines().map(line => Text(line))
-}
-
 test "retests head the list by name, and count in every number for their group" {
   tab = open_counts(counts)
   expect listed(tab) == ["+12 Mac Retest C B", "+10 Win"]
   expect promise(tab)
     == "22 devices, of which 2 are retests, would give 2 combinations a first trial."
   expect tab.is_visible("Retests go first, and then the largest untested combinations.")
-  expect tab.texts(css(".tile[aria-label^=Mac] .pin")) == ["+12"]
+  expect tab.texts(css("{tile("Mac")} .pin")) == ["+12"]
   expect tab.is_visible("New testers and retests")
   expect tab.texts(css("tbody :is(.link, .pin)")) == ["Win", "+10", "Mac", "+12"]
-  expect downloaded(tab) == [
-    "system,browser,reader,task,devices,testers,new_testers,fixed_in,retest",
+  expect download(tab, "Download list") == [
+    wave_header,
     "Mac,Safari,USB,Desk,40,0,0,2,C",
     "Mac,Safari,USB,Desk,40,0,0,2,B",
     "Mac,Safari,USB,Desk,40,0,10,2,",
     "Win,Edge,Slot,Desk,100,0,10,,",
   ]
 
-  tab.click(css(".tile[aria-label^=Mac]"))
+  inspect(tab, "Mac")
   expect tab.is_visible("The next wave adds 12 testers here.")
 }
 
@@ -78,7 +69,7 @@ test "a group that has enough testers still gets its retests" {
   tab = open_counts(counts)
   expect add_results(tab, List.filled_by(10, at => "{on_mac},P{at + 1},1,0,2")) == ""
   expect listed(tab) == ["+2 Mac Retest C B", "+10 Win"]
-  expect downloaded(tab)[1..] == [
+  expect download(tab, "Download list")[1..] == [
     "Mac,Safari,USB,Desk,40,10,0,2,C",
     "Mac,Safari,USB,Desk,40,10,0,2,B",
     "Win,Edge,Slot,Desk,100,0,10,,",
@@ -94,7 +85,7 @@ test "the larger group's retests come first" {
 test "a line names five retests and counts the rest, and the download names them all" {
   tab = open_counts(counts_with_failures(7))
   expect listed(tab) == ["+19 Mac Retest C B D1 D2 D3 and 4 more", "+10 Win"]
-  expect downloaded(tab)[1..10]
+  expect download(tab, "Download list")[1..10]
     == ["C", "B", "D1", "D2", "D3", "D4", "D5", "D6", "D7"].map(name => "{on_mac},40,0,0,2,{name}")
 
   // Those that don't fit in the wave aren't counted.
@@ -112,7 +103,8 @@ test "the wave names more retests than a sheet does" {
   tab.type("Size limit", "10000")
   expect listed(tab) == ["+1,212 Mac Retest C B D1 D2 D3 and 1,197 more", "+10 Win"]
   expect tab.texts(css(":is(.tile, tbody) .pin")) == ["+1,212", "+10", "+1,212", "+10"]
-  expect downloaded(tab)[1202..1204] == ["{on_mac},2000,0,0,2,D1200", "{on_mac},2000,0,10,2,"]
+  expect download(tab, "Download list")[1202..1204]
+    == ["{on_mac},2000,0,0,2,D1200", "{on_mac},2000,0,10,2,"]
 }
 
 test "a narrow tile doesn't cut off the number of its many retests" {
@@ -123,15 +115,15 @@ test "a narrow tile doesn't cut off the number of its many retests" {
   )
   tab.resize(1440, 900)
   tab.type("Size limit", "10000")
-  tile = ".tile[aria-label^='Mac · Safari']"
-  expect tab.bounding_box(css("{tile} .pin")).x >= tab.bounding_box(css(tile)).x
+  narrow = tile("Mac · Safari")
+  expect tab.bounding_box(css("{narrow} .pin")).x >= tab.bounding_box(css(narrow)).x
 }
 
 test "running a made-up fleet's wave retests the devices that it names" {
-  tile = css(".tile[aria-label^='Windows 10 · Chrome · USB reader · Shared counter']")
+  group = "Windows 10 · Chrome · USB reader · Shared counter"
   tab = open_tab("/")
   tab.click("Run this wave")
-  tab.click(tile)
+  inspect(tab, group)
   failed = tab.texts(css(".testers .line:has(.danger) > :first-child"))
   tab.click("Mark as fixed")
   tab.click("Close")
@@ -139,7 +131,7 @@ test "running a made-up fleet's wave retests the devices that it names" {
   expect failed.size == 4 and listed(tab)[0] == "+14 Windows 10 Retest {failed.join(" ")}"
 
   tab.click("Run this wave")
-  tab.click(tile)
+  inspect(tab, group)
   expect tab.has_text(css(".finding"), "14 of its 1,240 devices tried the update, and none failed.")
   expect tab.count(css(".retests")) == 0
 }
@@ -147,13 +139,13 @@ test "running a made-up fleet's wave retests the devices that it names" {
 test "two retests whose names have commas are shown as two names" {
   tab = open_counts(counts.replace(",B,5,1", `,"Lee, Ann",5,5`).replace(",C,5,2", `,"Kay, Bo",5,5`))
   expect tab.texts(css(".asks .named > .retest")) == ["Lee, Ann", "Kay, Bo"]
-  expect downloaded(tab)[1..3]
+  expect download(tab, "Download list")[1..3]
     == [`Mac,Safari,USB,Desk,40,0,0,2,"Lee, Ann"`, `Mac,Safari,USB,Desk,40,0,0,2,"Kay, Bo"`]
 }
 
 test "whatever is in the names of retests, each is drawn whole, in a box of its own" {
   names: List<Text> = ["a, b", "c and 4 more", `d", "e`, "f” “g", "Retest ".repeat(20) + "h", "i"]
-  rows = names.map(name => "\n{on_mac},,\"{name.replace(`"`, `""`)}\",9,9,1,").join("")
+  rows = names.map(name => "\n{on_mac},,{quoted(name)},9,9,1,").join("")
   tab = open_counts(counts + rows)
   tab.resize(each(320, 1440), 900)
   expect tab.texts(css(".named > *")) == ["Retest"] + names[..5] + ["and 3 more"]

@@ -1,12 +1,17 @@
 // Follows one small fleet through its results and fixes, as the release manager would.
 import test_tabs { BrowserTab, css, open_tab }
-import ./clinic { add_results, choose_file, open_counts }
+import ./testing/files { counts_header, fixed_counts, on_mac, on_win }
+import ./testing/page {
+  add_results, add_to_mac, awaiting_in_mac, choose_file, complaint, download, download_and_reopen,
+  figures, fix_mac, inspect, is_unsaved, last_change, mac_summary, open_counts, outcome, rate, tile,
+  wave_list,
+}
 
 with test_tabs
 
 // The Mac group reads "≤ 85%", and the Win group is unknown.
 const counts = """
-  system,browser,reader,task,devices,tester,sign_ins,failures
+  {counts_header}
   Mac,Safari,USB,Desk,40,,,
   Win,Edge,Slot,Desk,100,,,
   Mac,Safari,USB,Desk,,A,5,0
@@ -14,40 +19,13 @@ const counts = """
   Mac,Safari,USB,Desk,,C,5,0
   """
 
-fn outcome(tab: BrowserTab) -> Text { tab.texts(css("h1 > span")).join("") }
-
-// The sign-ins, testers, combinations tried and unknown devices.
-fn figures(tab: BrowserTab) -> List<Text> { tab.texts(css(".figures .amount")) }
-
-fn rate(tab: BrowserTab, system: Str) -> Text {
-  tab.texts(css(".tile[aria-label^={system}] strong")).join("")
-}
-
-fn inspect(tab: BrowserTab, system: Str) { tab.click(css(".tile[aria-label^={system}]")) }
-
-// The Mac group's counts, as its tile gives them.
-fn mac(tab: BrowserTab) -> Text {
-  summary = tab.attribute(css(".tile[aria-label^=Mac]"), "data-tip") else ""
-  summary.replace("Mac · Safari · USB · Desk: ", "")
-}
-
-fn retests(tab: BrowserTab) -> List<Text> {
-  inspect(tab, "Mac")
-  names = tab.texts(css(".retests .line > :first-child"))
-  tab.click("Close")
-  names
-}
-
-fn asked(tab: BrowserTab) -> List<Text> { tab.texts(css(".asks :is(.pin, .combination, .fixed)")) }
-
 fn expect_mac_just_fixed(tab: BrowserTab) {
   expect rate(tab, "Mac") == "Unknown" and outcome(tab) == "1 device awaits a retest."
   expect figures(tab) == ["0", "0", "0", "140"]
-  expect asked(tab)
+  expect wave_list(tab)
     == ["+11", "Mac · Safari · USB · Desk", "Fixed in build 2", "+10", "Win · Edge · Slot · Desk"]
 
-  tab.click("Download list")
-  expect tab.downloads()[0].body.utf8_lossy().lines()[1..] == [
+  expect download(tab, "Download list")[1..] == [
     "Mac,Safari,USB,Desk,40,0,0,2,B", "Mac,Safari,USB,Desk,40,0,10,2,",
     "Win,Edge,Slot,Desk,100,0,10,,",
   ]
@@ -59,37 +37,25 @@ fn expect_mac_just_fixed(tab: BrowserTab) {
   tab.click("Close")
 }
 
-fn fixed_counts(build_of_b: Str) -> Text {
-  """
-    system,browser,reader,task,devices,tester,sign_ins,failures,build,fixed_in
-    Mac,Safari,USB,Desk,40,,,,,2
-    Win,Edge,Slot,Desk,100,,,,,
-    Mac,Safari,USB,Desk,,A,5,0,1,
-    Mac,Safari,USB,Desk,,B,5,2,{build_of_b},
-    Mac,Safari,USB,Desk,,C,5,0,1,
-    """
-}
-
 test "counts open with their own fix, and the device that failed before it awaits a retest" {
   expect_mac_just_fixed(open_counts(fixed_counts("1")))
 }
 
 test "a failure on the build of the fix counts, and a row with no build is refused" {
   tab = open_counts(fixed_counts("2"))
-  expect mac(tab) == "40 devices, 1 tester, 1 failed. Failure rate: ≤ 100%"
-  expect outcome(tab) == "1 tester failed." and retests(tab).is_empty()
+  expect mac_summary(tab) == "40 devices, 1 tester, 1 failed. Failure rate: ≤ 100%"
+  expect outcome(tab) == "1 tester failed." and awaiting_in_mac(tab).is_empty()
 
-  expect open_counts(fixed_counts("")).texts(css("dialog .alert")) == [
-    "clinic.csv wasn't opened. Line 5: give the build, as this combination was fixed in build 2.",
-  ]
+  expect complaint(open_counts(fixed_counts("")))
+    == "counts.csv wasn't opened. Line 5: give the build, as this combination was fixed in build 2."
 }
 
 test "a sheet names 50 devices that await a retest, worst first, and says how many more do" {
   rows = List.filled_by(50, at => "T{at},1,1,1") + ["busy,9,1,1", "worst,1,1,1", "worst,1,1,2"]
   var text = fixed_counts("3").replace("40,,,,,2", "100,,,,,3")
-  for row in rows { text.add("\nMac,Safari,USB,Desk,,{row},") }
+  for row in rows { text.add("{on_mac},,{row},\n") }
   tab = open_counts(text)
-  expect retests(tab) == ["worst", "busy"] + List.filled_by(48, at => "T{at}")
+  expect awaiting_in_mac(tab) == ["worst", "busy"] + List.filled_by(48, at => "T{at}")
 
   inspect(tab, "Mac")
   expect tab.is_visible("52 devices await a retest")
@@ -98,22 +64,6 @@ test "a sheet names 50 devices that await a retest, worst first, and says how ma
     "These are the 50 with the most failures. 2 more await a retest, and the downloaded counts name them.",
   )
 }
-
-// Returns why the fix was refused, if it was.
-fn fix_mac(tab: BrowserTab, build: Str) -> Text {
-  inspect(tab, "Mac")
-  tab.type("Fixed in build", build)
-  tab.click("Mark as fixed")
-  complaint = tab.texts(css("dialog .alert")).join("")
-  tab.click("Close")
-  complaint
-}
-
-fn is_unsaved(tab: BrowserTab) -> Bool {
-  tab.is_visible("This fleet has changes that haven't been downloaded.")
-}
-
-fn last_change(tab: BrowserTab) -> Text { tab.texts(css(".last-outcome p")).join("") }
 
 test "a failing group's sheet offers the next build, and Undo takes the fix back" {
   tab = open_counts(counts)
@@ -154,37 +104,30 @@ test "a group that failed on the highest build says that it can't be fixed" {
 
 test "a made-up fleet can be fixed, and its next wave retests that group first" {
   group = "Windows 10 · Chrome · USB reader · Shared counter"
-  tile = css(".tile[aria-label^='{group}']")
+  its_tile = css(tile(group))
   tab = open_tab("/")
   expect not tab.is_visible("Add results")
   tab.click("Run this wave")
-  expect (tab.attribute(tile, "data-tip") else "").contains("10 testers, 4 failed.")
+  expect (tab.attribute(its_tile, "data-tip") else "").contains("10 testers, 4 failed.")
 
-  tab.click(tile)
+  tab.click(its_tile)
   tab.click("Mark as fixed")
   tab.click("Close")
-  expect tab.attribute(tile, "data-standing") == "unknown" and not is_unsaved(tab)
-  expect asked(tab)[..3] == ["+14", group, "Fixed in build 2"]
+  expect tab.attribute(its_tile, "data-standing") == "unknown" and not is_unsaved(tab)
+  expect wave_list(tab)[..3] == ["+14", group, "Fixed in build 2"]
 
   tab.click("Run this wave")
   expect last_change(tab).starts_with("Wave 2 ran on 100 devices")
-  tab.click(tile)
+  tab.click(its_tile)
   expect tab.has_text(css(".finding"), "14 of its 1,240 devices tried the update, and none failed.")
   expect tab.count(css(".retests")) == 0
   tab.click("Close")
 
   tab.click("Undo")
-  expect tab.attribute(tile, "data-standing") == "unknown"
+  expect tab.attribute(its_tile, "data-standing") == "unknown"
   tab.click("Undo")
-  expect tab.attribute(tile, "data-standing") == "failing"
+  expect tab.attribute(its_tile, "data-standing") == "failing"
   expect last_change(tab).starts_with("Wave 1 ran")
-}
-
-const on_mac = "Mac,Safari,USB,Desk"
-const on_win = "Win,Edge,Slot,Desk"
-
-fn add_to_mac(tab: BrowserTab, rows: [Str]) -> Text {
-  add_results(tab, rows.map(row => "{on_mac},{row}"))
 }
 
 test "results add to the fleet each time that they're added, and are undone one file at a time" {
@@ -193,7 +136,7 @@ test "results add to the fleet each time that they're added, and are undone one 
   expect add_results(tab, rows, more: "") == ""
   expect last_change(tab)
     == "week.csv: 10 testers were added, none newly failed, and 0 rows were set aside."
-  expect figures(tab)[..2] == ["38", "13"] and asked(tab).is_empty() and is_unsaved(tab)
+  expect figures(tab)[..2] == ["38", "13"] and wave_list(tab).is_empty() and is_unsaved(tab)
   expect rate(tab, "Win") == "≤ 24%" and rate(tab, "Mac") == "≤ 85%"
 
   expect add_results(tab, rows, more: "") == "" and figures(tab)[..2] == ["61", "13"]
@@ -227,12 +170,12 @@ test "a fixed group's results need a build, and a refusal is no step for Undo" {
   expect outcome(tab) == "1 tester failed." and rate(tab, "Mac") == "≤ 85%"
 }
 
-const mixed_builds: List<Str> = ["A,4,0,2", "a,1,0,3", "C,9,1,1", "D,2,0,2"]
+const mixed_builds: List<Text> = ["A,4,0,2", "a,1,0,3", "C,9,1,1", "D,2,0,2"]
 
 fn expect_two_retests_left(tab: BrowserTab) {
-  expect mac(tab) == "40 devices, 2 testers. Failure rate: ≤ 75%" and figures(tab)[0] == "7"
-  expect asked(tab)[..3] == ["+10", "Mac · Safari · USB · Desk", "Fixed in build 2"]
-  expect outcome(tab) == "2 devices await a retest." and retests(tab) == ["B", "C"]
+  expect mac_summary(tab) == "40 devices, 2 testers. Failure rate: ≤ 75%" and figures(tab)[0] == "7"
+  expect wave_list(tab)[..3] == ["+10", "Mac · Safari · USB · Desk", "Fixed in build 2"]
+  expect outcome(tab) == "2 devices await a retest." and awaiting_in_mac(tab) == ["B", "C"]
 }
 
 test "results from before a fix are set aside, survive a download, and are cleared by retests" {
@@ -242,15 +185,12 @@ test "results from before a fix are set aside, survive a download, and are clear
     == "week.csv: 2 testers were added, none newly failed, and 1 row was set aside."
   expect_two_retests_left(tab)
 
-  tab.click("Open a file")
-  tab.click("Download this fleet's counts")
-  choose_file(tab, "again.csv", tab.downloads()[0].body)
-  expect tab.texts(css("#source")) == ["again.csv"]
+  download_and_reopen(tab)
   expect_two_retests_left(tab)
 
   expect add_to_mac(tab, ["B,1,0,2", "C,1,0,2"]) == ""
   expect outcome(tab) == "The pilot is clean."
-  expect mac(tab) == "40 devices, 4 testers. Failure rate: ≤ 50%"
+  expect mac_summary(tab) == "40 devices, 4 testers. Failure rate: ≤ 50%"
 }
 
 test "a fix after its results comes to the same, and a group that fails again is fixed again" {
@@ -258,30 +198,30 @@ test "a fix after its results comes to the same, and a group that fails again is
   expect add_to_mac(tab, mixed_builds) == ""
   expect last_change(tab)
     == "week.csv: 1 tester was added, 1 newly failed, and 0 rows were set aside."
-  expect mac(tab) == "40 devices, 4 testers, 2 failed. Failure rate: ≤ 88%"
+  expect mac_summary(tab) == "40 devices, 4 testers, 2 failed. Failure rate: ≤ 88%"
   expect fix_mac(tab, "2") == ""
   expect_two_retests_left(tab)
 
   expect add_to_mac(tab, ["B,1,1,2"]) == ""
-  expect mac(tab) == "40 devices, 3 testers, 1 failed. Failure rate: ≤ 85%"
-  expect asked(tab) == ["+10", "Win · Edge · Slot · Desk"]
-  expect outcome(tab) == "1 tester failed." and retests(tab) == ["C"]
+  expect mac_summary(tab) == "40 devices, 3 testers, 1 failed. Failure rate: ≤ 85%"
+  expect wave_list(tab) == ["+10", "Win · Edge · Slot · Desk"]
+  expect outcome(tab) == "1 tester failed." and awaiting_in_mac(tab) == ["C"]
 
   expect fix_mac(tab, "2") == "It failed on build 2, so the fix has to be in a later one."
   expect fix_mac(tab, "3") == ""
-  expect mac(tab) == "40 devices, 1 tester. Failure rate: ≤ 95%" and figures(tab)[0] == "1"
-  expect retests(tab) == ["B", "C"]
+  expect mac_summary(tab) == "40 devices, 1 tester. Failure rate: ≤ 95%" and figures(tab)[0] == "1"
+  expect awaiting_in_mac(tab) == ["B", "C"]
 }
 
 test "a small group's devices test again after a fix, and no others can join them" {
   tab = open_counts(counts.replace(",40,", ",3,"))
-  expect fix_mac(tab, "2") == "" and asked(tab)[0] == "+3"
+  expect fix_mac(tab, "2") == "" and wave_list(tab)[0] == "+3"
   expect add_to_mac(tab, ["D,1,0,2"])
     == "Line 2: this combination would have more named devices than it contains."
   expect add_results(tab, ["{on_win},A,1,0,2"])
     == "Line 2: this tester belongs to another combination."
   expect add_to_mac(tab, ["A,1,0,2", "B,1,0,2", "C,1,0,2"]) == ""
-  expect mac(tab) == "3 devices, 3 testers. Failure rate: ≤ 0.0%"
+  expect mac_summary(tab) == "3 devices, 3 testers. Failure rate: ≤ 0.0%"
 }
 
 test "the settings and the chosen rows stay through results, a fix and Undo" {
@@ -310,9 +250,8 @@ test "the page says whenever a file's fleet isn't what was last opened or downlo
   expect fix_mac(tab, "2") == ""
   tab.click("Download list")
   expect is_unsaved(tab)
-  tab.click("Download the counts")
+  expect download(tab, "Download the counts").has("Mac,Safari,USB,Desk,40,,,,,2")
   expect not is_unsaved(tab)
-  expect tab.downloads()[1].body.utf8_lossy().lines().has("Mac,Safari,USB,Desk,40,,,,,2")
 
   // The download has a fix that the fleet no longer has, and then has another in its place.
   tab.click("Undo")
@@ -332,7 +271,7 @@ test "the page says whenever a file's fleet isn't what was last opened or downlo
 // The two groups, and then these rows of the Mac group, each with its build.
 fn counts_with(rows: [Text]) -> Text {
   """
-    system,browser,reader,task,devices,tester,sign_ins,failures,build
+    {counts_header},build
     {on_mac},40,,,,
     {on_win},100,,,,
     {rows.map(row => "{on_mac},,{row}").join("\n")}
@@ -360,13 +299,12 @@ test "failures with no build are refused, so that earlier passes can't clear the
 
 test "counts can only leave out a build if all of their sign-ins are on build 1" {
   text = """
-    system,browser,reader,task,devices,tester,sign_ins,failures,build
+    {counts_header},build
     {on_mac},40,,,,
     {on_mac},,A,5,5,
     {on_mac},,A,5,0,7
     """
-  expect open_counts(text).texts(css("dialog .alert"))
-    == ["clinic.csv wasn't opened. {needs_build(3, 7)}"]
+  expect complaint(open_counts(text)) == "counts.csv wasn't opened. {needs_build(3, 7)}"
 
   on_first = open_counts(text.replace("A,5,0,7", "A,5,0,1"))
   expect figures(on_first)[..2] == ["10", "1"] and outcome(on_first) == "1 tester failed."
@@ -387,13 +325,13 @@ test "results need a build once there's a sign-in above build 1, and not just a 
   tab.click("Open a file")
   choose_file(tab, "again.csv", tab.downloads()[0].body)
   expect tab.texts(css("#source")) == ["again.csv"]
-  expect figures(tab)[1] == "2" and retests(tab) == ["B"]
+  expect figures(tab)[1] == "2" and awaiting_in_mac(tab) == ["B"]
 }
 
 test "one device that's spelled in two ways leaves the other of its group untested" {
   (first, second) = each(("'+%", "'+\u{200b}%"), ("LT-7", "LT-7\u{0}"))
   tab = open_counts(counts_with(["{first},1,0,", "{second},1,0,"]).replace(",40,", ",2,"))
-  expect mac(tab) == "2 devices, 1 tester. Failure rate: ≤ 50%" and figures(tab)[0] == "2"
+  expect mac_summary(tab) == "2 devices, 1 tester. Failure rate: ≤ 50%" and figures(tab)[0] == "2"
 }
 
 // A has passed. Then one file has B's failure, and a second has C's pass.
@@ -407,7 +345,7 @@ test "a double click on Undo takes back one file of results" {
   tab = open_with_two_files()
   tab.double_click("Undo")
   expect outcome(tab) == "1 tester failed."
-  expect mac(tab) == "40 devices, 2 testers, 1 failed. Failure rate: ≤ 98%"
+  expect mac_summary(tab) == "40 devices, 2 testers, 1 failed. Failure rate: ≤ 98%"
 
   tab.click("Undo")
   expect figures(tab)[1] == "1" and not tab.is_visible("Undo")

@@ -1,20 +1,15 @@
 import test_tabs { BrowserTab, css, open_tab }
-import ./clinic { choose_file }
+import ./testing/page { choose_file, choose_fleet, figures }
 
 with test_tabs
-
-fn choose_fleet(tab: BrowserTab, title: Str) {
-  tab.click(css("#source"))
-  tab.click(css("[role=menuitemradio]", text: title))
-}
 
 test "choosing the fleet that's already open keeps its waves" {
   tab = open_tab("/")
   tab.click("Run this wave")
   choose_fleet(tab, "Harbor City staff")
-  expect tab.texts(css(".figures .amount"))[1] == "425"
+  expect figures(tab)[1] == "425"
   tab.click("Undo")
-  expect tab.texts(css(".figures .amount"))[1] == "325"
+  expect figures(tab)[1] == "325"
 }
 
 // Everything on the page but running a wave, undoing one and changing to another fleet.

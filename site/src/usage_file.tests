@@ -1,9 +1,9 @@
 import random
-import ./testing/rollouts { rollout_of }
 import ./samples { Sample }
 import ./testing/files {
   counts_csv, counts_header, counts_refusal, fixed_counts, groups_in, on_mac, quoted, results_csv,
 }
+import ./testing/rollouts { rollout_of }
 
 test "a tester is one tester, however its rows are spelled and wherever they are" {
   text = counts_csv([

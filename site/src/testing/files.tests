@@ -19,9 +19,7 @@ pub fn counts_csv(rows: [Text], more: Str = "") -> Text { csv_of(counts_header +
 
 pub fn results_csv(rows: [Text], more: Str = "") -> Text { csv_of(results_header + more, rows) }
 
-fn csv_of(header: Str, rows: [Text]) -> Text {
-  "{header}\n{rows.map(row => "{row}\n").join("")}"
-}
+fn csv_of(header: Str, rows: [Text]) -> Text { "{header}\n{rows.map(row => "{row}\n").join("")}" }
 
 pub fn quoted(cell: Str) -> Text { `"` + cell.replace(`"`, `""`) + `"` }
 
