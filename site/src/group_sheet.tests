@@ -1,7 +1,7 @@
 import test_tabs { BrowserTab, css, wait }
 import ./testing/clinic { open_clinic }
-import ./testing/files { counts_csv, on_mac }
-import ./testing/page { inspect, open_counts }
+import ./testing/files { counts_csv, fixed_counts, on_mac }
+import ./testing/page { awaiting_in_mac, inspect, open_counts }
 
 with test_tabs
 
@@ -108,4 +108,19 @@ test "on a phone, the end of the longest list is in reach, and its bars keep to 
   tracks = tab.bounding_boxes(css(".testers .bar"))
   expect tracks.size == 50 and tracks.all(track => track.width == tracks[0].width)
   expect bar_widths(tab).first() == "width: 4%;" and bar_widths(tab).last() == "width: 100%;"
+}
+
+test "a sheet names 50 devices that await a retest, worst first, and says how many more do" {
+  rows = List.filled_by(50, at => "T{at},1,1,1") + ["busy,9,1,1", "worst,1,1,1", "worst,1,1,2"]
+  var text = fixed_counts("3").replace("40,,,,,2", "100,,,,,3")
+  for row in rows { text.add("{on_mac},,{row},\n") }
+  tab = open_counts(text)
+  expect awaiting_in_mac(tab) == ["worst", "busy"] + List.filled_by(48, at => "T{at}")
+
+  inspect(tab, "Mac")
+  expect tab.is_visible("52 devices await a retest")
+  expect tab.has_text(
+    css(".retests p"),
+    "These are the 50 with the most failures. 2 more await a retest, and the downloaded counts name them.",
+  )
 }

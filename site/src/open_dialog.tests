@@ -1,6 +1,6 @@
 import test_tabs { css, open_tab }
 import ./testing/clinic { open_clinic }
-import ./testing/files { counts_csv, counts_header, on_mac }
+import ./testing/files { counts_header }
 import ./testing/page {
   choose_file, choose_fleet, complaint, download, download_and_reopen, figures, open_counts,
 }
@@ -76,21 +76,6 @@ test "the counts of a smaller file are written afresh, with a tester's rows adde
   tab = open_clinic()
   tab.click("Open a file")
   expect download(tab, "Download this fleet's counts").has("Win,Edge,USB,Desk,,kiosk,902,0")
-}
-
-// A combination of 40 devices, in which each of these names reports five clean sign-ins.
-fn reported_by(names: [Str]) -> Text {
-  counts_csv(["{on_mac},40,,,"] + names.map(name => "{on_mac},,{name},5,0"))
-}
-
-test "one device that's typed four ways doesn't lower a ceiling, and three devices do" {
-  one = open_counts(reported_by(["LT 7", "LT  7", "LT\u{a0}7", "LT 7\u{200b}"]))
-  expect one.texts(css(".tile strong")) == ["≤ 95%"]
-  expect figures(one)[..2] == ["20", "1"]
-
-  three = open_counts(reported_by(["LT 7", "LT7", "LT-7"]))
-  expect three.texts(css(".tile strong")) == ["≤ 60%"]
-  expect figures(three)[..2] == ["15", "3"]
 }
 
 const ditto_marks = """

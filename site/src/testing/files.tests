@@ -23,8 +23,17 @@ fn csv_of(header: Str, rows: [Text]) -> Text { "{header}\n{rows.map(row => "{row
 
 pub fn quoted(cell: Str) -> Text { `"` + cell.replace(`"`, `""`) + `"` }
 
-// Mac is fixed in build 2, and Win has no testers. In Mac, A and C passed on build 1, and B failed.
-// B's row is on line 5.
+// In Mac, A and C passed and B failed, so it reads "≤ 85%". Win is unknown.
+pub const failing_counts = """
+  {counts_header}
+  {on_mac},40,,,
+  {on_win},100,,,
+  {on_mac},,A,5,0
+  {on_mac},,B,5,2
+  {on_mac},,C,5,0
+  """
+
+// The same fleet, with Mac fixed in build 2. A and C ran build 1, and B's row is on line 5.
 pub fn fixed_counts(build_of_b: Str, fixed_in: Str = "2") -> Text {
   counts_csv(
     [
@@ -36,6 +45,13 @@ pub fn fixed_counts(build_of_b: Str, fixed_in: Str = "2") -> Text {
     ],
     more: builds_and_fixes,
   )
+}
+
+// Mac with 40 devices and Win with 100. Each row is one of Mac's testers, its sign-ins, its
+// failures and its build.
+pub fn mac_counts(rows: [Text]) -> Text {
+  reports = rows.map(row => "{on_mac},,{row}")
+  counts_csv(["{on_mac},40,,,,", "{on_win},100,,,,"] + reports, more: ",build")
 }
 
 // Each group's devices, testers, failed testers and sign-ins.
