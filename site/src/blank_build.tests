@@ -1,6 +1,15 @@
 // When a row may leave out its build, and that its failure is never lost if it does.
+import random
 import test_tabs { css }
-import ./testing/files { counts_header, failing_counts, mac_counts, on_mac, on_win }
+import ./follow_up
+import ./ledger { Name, Row, with_rows }
+import ./rollout { Rollout }
+import ./tester_list
+import ./usage_file { parse }
+import ./testing/files {
+  counts_header, counts_refusal, failing_counts, fixed_counts, groups_in, mac_counts, on_mac,
+  on_win, results_header,
+}
 import ./testing/page {
   add_results, add_to_mac, awaiting_in_mac, choose_file, complaint, figures, fix_mac, inspect,
   open_counts, outcome, rate,
@@ -8,6 +17,71 @@ import ./testing/page {
 
 fn needs_build(line: Int, latest: Int) -> Text {
   "Line {line}: give the build, as other sign-ins ran on build {latest}, and these could be from before or after them."
+}
+
+test "a blank or missing build is 1, but is refused for a fixed combination" {
+  expect parse(fixed_counts("", fixed_in: "")) == parse(fixed_counts("1", fixed_in: ""))
+  fix = each("1", "2")
+  reason = "give the build, as this combination was fixed in build {fix}."
+  expect counts_refusal(fixed_counts("", fixed_in: fix)) == "Line 5: {reason}"
+  expect counts_refusal("{counts_header},fixed_in\na,b,c,d,,k,1,1,\na,b,c,d,9,,,,{fix}")
+    == "Line 2: {reason}"
+}
+
+test "a blank build is refused at its first line, even for a build that's later and set aside" {
+  text = """
+    {counts_header},build,fixed_in
+    {on_mac},40,,,,,9
+    Win,Edge,Slot,Desk,100,,,,,
+    Win,Edge,Slot,Desk,,P,1,0,,
+    Win,Edge,Slot,Desk,,Q,1,1,,
+    {on_mac},,A,5,0,7,
+    """
+  expect counts_refusal(text)
+    .starts_with("Line 4: give the build, as other sign-ins ran on build 7")
+
+  // A build on a row with no sign-ins isn't that of any sign-in.
+  expect groups_in(text.replace("A,5,0", "A,0,0")) == [(40, 0, 0, 0), (100, 2, 1, 2)]
+}
+
+// A few rows of the first group, half of which have no build.
+fn draw_file(edit rng: random.Rng) -> List<Row> {
+  List.filled_by(1 + rng.below(3), _ => Row {
+    name: Name.all[rng.below(3)],
+    group: 0,
+    sign_ins: 1,
+    failures: rng.below(2),
+    given_build: if rng.below(2) == 0 { none } else { [1, 1, 2, 7][rng.below(4)] },
+  })
+}
+
+// However the sheet's offer of a fix is taken up, these rows' devices still have to be retested.
+fn expect_none_cleared(rollout: Rollout, rows: [Row]) {
+  failures = rows.filter(row => row.given_build is none and row.failures > 0)
+  if failures.is_empty() { return }
+  failed_on = rollout.failed_on(0) else panic("a failure with no build was set aside")
+  awaiting = tester_list.retests(follow_up.with_fix(rollout, 0, failed_on + 1), 0).lines
+  for row in failures { expect awaiting.any(line => line.name == row.name.name) }
+}
+
+test "a failure with no build is never cleared by a pass that's in its fleet or its file" (
+  seed: u32,
+) {
+  var rng = random.new(seed)
+  start = "{results_header},build,devices\na,b,c,0,,,,,9"
+  counted = draw_file(edit rng)
+  var rollout = parse(start + counted.map(row => "\n{row.text()},").join("")) catch _ {
+    expect counted.any(row => row.given_build is none)
+    return
+  }
+
+  expect_none_cleared(rollout, counted)
+  for _ in 0..3 {
+    rows = draw_file(edit rng)
+    (after, _) = with_rows(rollout, rows) else continue
+    expect_none_cleared(after, rows)
+    rollout = after
+  }
 }
 
 test "a fixed group's results need a build, and a refusal is no step for Undo" with test_tabs {

@@ -6,12 +6,12 @@ import ./follow_up { Added }
 import ./rollout { Rollout }
 import ./tester_list { Listed }
 import ./usage_file
-import ./testing/files { counts_csv, results_csv, results_header }
+import ./testing/files { counts_csv, results_csv }
 
 // With so few devices and builds, rows often name the same ones.
-type Name = ash | birch | cedar | dogwood | elm
+pub type Name = ash | birch | cedar | dogwood | elm
 
-data Row { name: Name, group: Int, sign_ins: Int, failures: Int, given_build: Int? }
+pub data Row { name: Name, group: Int, sign_ins: Int, failures: Int, given_build: Int? }
 
 fn Row.build(self) -> Int { @given_build else 1 }
 
@@ -31,7 +31,7 @@ fn draw_row(edit rng: random.Rng, step: Int) -> Row {
   }
 }
 
-fn Row.text(self) -> Text {
+pub fn Row.text(self) -> Text {
   name = if @sign_ins == 2 { " {@name.name.upper_ascii()}" } else { "{@name.name}" }
   build = if @given_build is some(given) { "{given}" } else { "" }
   "a,b,c,{@group},{name},{@sign_ins},{@failures},{build}"
@@ -127,7 +127,7 @@ fn expect_agreement(rollout: Rollout, ledger: Ledger) {
   }
 }
 
-fn with_rows(rollout: Rollout, rows: [Row]) -> (Rollout, Added)? {
+pub fn with_rows(rollout: Rollout, rows: [Row]) -> (Rollout, Added)? {
   follow_up.with_results(rollout, results_csv(rows.map(Row.text), more: ",build")) catch _ { none }
 }
 
@@ -159,45 +159,5 @@ test "in any order of results, fixes and downloads, a fleet agrees with a list o
     again = reopened(rollout)
     expect again == rollout and again.devices.keys() == rollout.devices.keys()
     if rng.below(4) == 0 { rollout = again }
-  }
-}
-
-// A few rows of the first group, half of which have no build.
-fn draw_file(edit rng: random.Rng) -> List<Row> {
-  List.filled_by(1 + rng.below(3), _ => Row {
-    name: Name.all[rng.below(3)],
-    group: 0,
-    sign_ins: 1,
-    failures: rng.below(2),
-    given_build: if rng.below(2) == 0 { none } else { [1, 1, 2, 7][rng.below(4)] },
-  })
-}
-
-// However the sheet's offer of a fix is taken up, these rows' devices still have to be retested.
-fn expect_none_cleared(rollout: Rollout, rows: [Row]) {
-  failures = rows.filter(row => row.given_build is none and row.failures > 0)
-  if failures.is_empty() { return }
-  failed_on = rollout.failed_on(0) else panic("a failure with no build was set aside")
-  awaiting = tester_list.retests(follow_up.with_fix(rollout, 0, failed_on + 1), 0).lines
-  for row in failures { expect awaiting.any(line => line.name == row.name.name) }
-}
-
-test "a failure with no build is never cleared by a pass that's in its fleet or its file" (
-  seed: u32,
-) {
-  var rng = random.new(seed)
-  start = "{results_header},build,devices\na,b,c,0,,,,,9"
-  counted = draw_file(edit rng)
-  var rollout = usage_file.parse(start + counted.map(row => "\n{row.text()},").join("")) catch _ {
-    expect counted.any(row => row.given_build is none)
-    return
-  }
-
-  expect_none_cleared(rollout, counted)
-  for _ in 0..3 {
-    rows = draw_file(edit rng)
-    (after, _) = with_rows(rollout, rows) else continue
-    expect_none_cleared(after, rows)
-    rollout = after
   }
 }

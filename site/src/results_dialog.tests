@@ -1,8 +1,6 @@
 import test_tabs
 import ./testing/files { failing_counts, on_mac, on_win }
-import ./testing/page {
-  add_results, figures, is_unsaved, last_change, open_counts, rate, wave_list,
-}
+import ./testing/page { add_results, figures, is_unsaved, last_change, open_counts, rate, wave_list }
 
 with test_tabs
 
