@@ -7,8 +7,8 @@ import ./rollout { Rollout }
 import ./tester_list
 import ./usage_file { parse }
 import ./testing/files {
-  counts_header, counts_refusal, failing_counts, fixed_counts, groups_in, mac_counts, on_mac,
-  on_win, results_header,
+  builds_and_fixes, counts_csv, counts_header, counts_refusal, failing_counts, fixed_counts,
+  groups_in, mac_counts, on_mac, on_win, results_csv, results_header, results_refusal,
 }
 import ./testing/page {
   add_results, add_to_mac, awaiting_in_mac, choose_file, complaint, figures, fix_mac, inspect,
@@ -42,6 +42,17 @@ test "a blank build is refused at its first line, even for a build that's later 
 
   // A build on a row with no sign-ins isn't that of any sign-in.
   expect groups_in(text.replace("A,5,0", "A,0,0")) == [(40, 0, 0, 0), (100, 2, 1, 2)]
+}
+
+test "a row is refused for its combination before its build, and for its build before its tester" {
+  rows: List<Text> = ["{on_mac},40,,,,,2", "{on_win},100,,,,,", "{on_mac},,A,5,0,3,"]
+  fleet = parse(counts_csv(rows, more: builds_and_fixes))
+  (row, refusal) = each(
+    ("Pad,Safari,USB,Desk,P", "Line 2: the fleet has no Pad · Safari · USB · Desk."),
+    ("{on_mac},P", "Line 2: give the build, as this combination was fixed in build 2."),
+    ("{on_win},A", needs_build(2, 3)),
+  )
+  expect results_refusal(fleet, results_csv(["{row},1,0,"], more: ",build")) == refusal
 }
 
 // A few rows of the first group, half of which have no build.

@@ -1,7 +1,10 @@
 // What the page shows once a group is fixed, whether in its sheet or in the counts.
 import test_tabs { BrowserTab, css, open_tab }
 import ./testing/files { failing_counts, fixed_counts }
-import ./testing/page { awaiting_in_mac, complaint, download, figures, fix_mac, inspect, is_unsaved, last_change, mac_summary, open_counts, outcome, rate, tile, wave_list }
+import ./testing/page {
+  awaiting_in_mac, complaint, download, figures, fix_mac, inspect, is_unsaved, last_change,
+  mac_summary, open_counts, outcome, rate, tile, wave_list,
+}
 
 with test_tabs
 

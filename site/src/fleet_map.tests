@@ -38,6 +38,16 @@ test "each tile gives its group's ceiling, or says that it's unknown at any conf
     == "Pad · Safari · Sled · Counter: 2 devices, no testers. Failure rate: Unknown"
 }
 
+test "the legend says what each class means" {
+  expect open_tab("/").texts(css(".legend li"))[..5] == [
+    "Well tested Up to 10% may fail",
+    "Partly tested Up to 30%",
+    "Barely tested Over 30%",
+    "Failures seen A tester failed",
+    "Unknown No trials",
+  ]
+}
+
 test "tiles in different bands are drawn to one scale" {
   tab = open_clinic()
   large = tab.bounding_box(css(".tile[data-standing=strong]"))

@@ -1,4 +1,6 @@
-import ./testing/files { builds_and_fixes, counts_header, results_csv, results_header, results_refusal }
+import ./testing/files {
+  builds_and_fixes, counts_header, results_csv, results_header, results_refusal,
+}
 
 // A failing fleet whose downloaded counts have exactly this many bytes.
 fn fleet_of_size(bytes: Int) -> Rollout {

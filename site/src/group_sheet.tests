@@ -1,7 +1,7 @@
 import test_tabs { BrowserTab, css, wait }
 import ./testing/clinic { open_clinic }
 import ./testing/files { counts_csv, fixed_counts, on_mac }
-import ./testing/page { awaiting_in_mac, inspect, open_counts }
+import ./testing/page { awaiting_in_mac, inspect, open_counts, rate }
 
 with test_tabs
 
@@ -52,6 +52,15 @@ test "a failing group shows its failures, and promises nothing" {
   tab.click("Close")
   inspect(tab, "Win · Edge · Slot")
   expect tab.is_visible("250 sign-ins from 25 testers") and lines(tab, "testers").size == 6
+}
+
+test "a group whose devices have all tested has its own rate as its ceiling" {
+  tab = open_counts(counts_csv(["3,,,", ",A,1,0", ",B,1,0", ",C,1,1"].map(it => "{on_mac},{it}")))
+  expect rate(tab, "Mac") == "≤ 34%"
+  inspect(tab, "Mac")
+  expect tab.is_visible(
+    "3 of its 3 devices tried the update, and 1 failed. There's nobody left to test."
+  )
 }
 
 test "the finding and the prospects follow the confidence" {

@@ -1,6 +1,6 @@
 import test_tabs { BrowserTab, css, open_tab }
 import ./testing/clinic { open_clinic }
-import ./testing/files { counts_header }
+import ./testing/files { counts_csv, counts_header, on_win }
 import ./testing/long_names { counts_for_systems, real_systems }
 import ./testing/page { choose_file, choose_fleet, open_counts }
 
@@ -21,6 +21,20 @@ test "the table gives each combination's figures, largest first" {
     "Win|Safari|Slot|Desk|8|0|0|–|Unknown|Unknown|+8",
     "Pad|Safari|Sled|Counter|2|0|0|–|Unknown|Unknown|+2",
   ]
+}
+
+test "a row's ceiling and its class follow the confidence" {
+  (testers, confidence, standing, rate) = each(
+    (8, "loose", "Partly tested", "≤ 24%"),
+    (8, "usual", "Partly tested", "≤ 30%"),
+    (8, "strict", "Barely tested", "≤ 42%"),
+    (22, "loose", "Well tested", "≤ 8.0%"),
+    (22, "usual", "Partly tested", "≤ 11%"),
+  )
+  passes = List.filled_by(testers, at => "{on_win},,P{at},1,0")
+  tab = open_counts(counts_csv(["{on_win},100,,,"] + passes))
+  tab.type("Confidence", confidence)
+  expect tab.texts(css("tbody td"))[8..10] == [standing, rate]
 }
 
 test "an unknown rate never sorts among the safe ones" {

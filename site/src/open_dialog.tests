@@ -1,7 +1,9 @@
 import test_tabs { css, open_tab }
 import ./testing/clinic { open_clinic }
 import ./testing/files { counts_header }
-import ./testing/page { choose_file, choose_fleet, complaint, download, download_and_reopen, figures, open_counts }
+import ./testing/page {
+  choose_file, choose_fleet, complaint, download, download_and_reopen, figures, open_counts,
+}
 
 with test_tabs
 

@@ -1,6 +1,11 @@
-import test_tabs
-import ./testing/files { failing_counts, on_mac, on_win }
-import ./testing/page { add_results, figures, is_unsaved, last_change, open_counts, rate, wave_list }
+import test_tabs { css }
+import ./testing/files {
+  counts_csv, counts_header, failing_counts, on_mac, on_win, results_csv, wave_header,
+}
+import ./testing/page {
+  add_results, choose_file, complaint, download, figures, is_unsaved, last_change, open_counts,
+  rate, wave_list,
+}
 
 with test_tabs
 
@@ -33,4 +38,25 @@ test "results with one bad row change nothing" {
     == "Line 3: results can't have a count of devices."
   expect rate(tab, "Win") == "Unknown" and figures(tab)[..2] == ["15", "3"]
   expect not tab.is_visible("Undo") and not is_unsaved(tab)
+}
+
+test "files that can't be read are explained, and a good one after them is in both downloads" {
+  tab = open_counts(counts_csv(["{on_mac},40,,,", "{on_mac},,A,5,0"]))
+  tab.click("Add results")
+  choose_file(tab, "photo.csv", [0xff, 0xd8, 0xff])
+  expect complaint(tab) == "photo.csv wasn't added. It isn't UTF-8 text."
+  choose_file(tab, "huge.csv", "a".repeat(5_000_001))
+  expect complaint(tab) == "huge.csv wasn't added. It's larger than 5 MB."
+  tab.drop_files(css(".drop-zone"), ["photo.csv", "huge.csv"])
+  expect complaint(tab) == "Choose just one file."
+  expect tab.count(css(".last-outcome button")) == 0
+
+  choose_file(tab, "week.csv", results_csv(["{on_mac},B,2,0"]))
+  expect tab.count(css("dialog")) == 0
+  expect figures(tab)[..2] == ["7", "2"] and rate(tab, "Mac") == "≤ 75%"
+
+  expect download(tab, "Download list") == [wave_header, "{on_mac},40,2,8,,"]
+  expect download(tab, "Download the counts")
+    == [counts_header, "{on_mac},40,,,", "{on_mac},,A,5,0", "{on_mac},,B,2,0"]
+  expect tab.downloads().map(file => file.name) == ["next-wave.csv", "usage-counts.csv"]
 }

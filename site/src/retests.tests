@@ -1,7 +1,11 @@
 // What the page shows of a wave that has retests.
 import test_tabs { BrowserTab, css, open_tab }
-import ./testing/files { builds_and_fixes, counts_header, on_mac, quoted, wave_header }
-import ./testing/page { add_results, download, inspect, open_counts, promise, tile }
+import ./testing/files {
+  builds_and_fixes, counts_csv, counts_header, on_mac, on_win, quoted, wave_header,
+}
+import ./testing/page {
+  add_results, awaiting_in_mac, download, inspect, open_counts, outcome, promise, tile,
+}
 
 with test_tabs
 
@@ -105,6 +109,41 @@ test "the wave names more retests than a sheet does" {
   expect tab.texts(css(":is(.tile, tbody) .pin")) == ["+1,212", "+10", "+1,212", "+10"]
   expect download(tab, "Download list")[1202..1204]
     == ["{on_mac},2000,0,0,2,D1200", "{on_mac},2000,0,10,2,"]
+}
+
+test "groups of one size keep the order of the counts, and the first gets all of its retests" {
+  groups: List<Text> = ["{on_mac},100,,,,,2", "{on_win},100,,,,,2"]
+  failures = ["W1", "W2"].map(name => "{on_win},,{name},9,9,1,")
+    + List.filled_by(51, at => "{on_mac},,D{at + 1},1,1,1,")
+  tab = open_counts(counts_csv(groups + failures, more: builds_and_fixes))
+  expect outcome(tab) == "53 devices await a retest."
+
+  tab.type("Size limit", "52")
+  expect listed(tab) == ["+51 Mac Retest D1 D2 D3 D4 D5 and 46 more", "+1 Win Retest W1"]
+  expect download(tab, "Download list")[50..]
+    == ["{on_mac},100,0,0,2,D50", "{on_mac},100,0,0,2,D51", "{on_win},100,0,0,2,W1"]
+
+  expect awaiting_in_mac(tab) == List.filled_by(50, at => "D{at + 1}")
+  inspect(tab, "Mac")
+  expect tab.has_text(
+    css(".retests p"),
+    "1 more awaits a retest, and the downloaded counts name it.",
+  )
+}
+
+test "the largest wave can be all retests, in a fleet whose 1,000 groups are all fixed" {
+  set_time_limit(120s)
+  groups = List.filled_by(1000, id => "a,b,c,{id.zero_pad(3)},5000,,,,,2")
+  failures = List.filled_by(100_000, at => "a,b,c,{(at / 100).zero_pad(3)},,D{at},2,1,1,")
+  tab = open_counts(counts_csv(groups + failures, more: builds_and_fixes))
+  expect outcome(tab) == "100,000 devices await a retest."
+
+  tab.type("Size limit", "10000")
+  expect promise(tab)
+    == "10,000 devices, of which 10,000 are retests, would give 100 combinations a first trial."
+  inspect(tab, "a · b · c · 000")
+  expect tab.is_visible("100 devices await a retest")
+  expect tab.is_visible("The next wave adds 100 testers here.")
 }
 
 test "a narrow tile doesn't cut off the number of its many retests" {

@@ -2,7 +2,10 @@
 // would.
 import test_tabs { BrowserTab, css }
 import ./testing/files { failing_counts, on_win }
-import ./testing/page { add_results, add_to_mac, awaiting_in_mac, download_and_reopen, figures, fix_mac, last_change, mac_summary, open_counts, outcome, wave_list }
+import ./testing/page {
+  add_results, add_to_mac, awaiting_in_mac, download_and_reopen, figures, fix_mac, last_change,
+  mac_summary, open_counts, outcome, wave_list,
+}
 
 with test_tabs
 

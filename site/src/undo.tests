@@ -2,7 +2,9 @@
 import test_tabs { BrowserTab, css, open_tab }
 import ./samples { Sample }
 import ./testing/files { failing_counts, mac_counts }
-import ./testing/page { add_to_mac, choose_file, choose_fleet, figures, mac_summary, open_counts, outcome }
+import ./testing/page {
+  add_to_mac, choose_file, choose_fleet, figures, mac_summary, open_counts, outcome,
+}
 
 with test_tabs
 

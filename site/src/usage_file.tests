@@ -1,6 +1,6 @@
 import ./samples { Sample }
 import ./testing/files {
-  counts_csv, counts_header, counts_refusal, fixed_counts, groups_in, on_mac,
+  counts_csv, counts_header, counts_refusal, fixed_counts, groups_in, on_mac, on_win,
 }
 import ./testing/rollouts { rollout_of }
 
@@ -282,6 +282,22 @@ test "any refusal gives the line that's at fault, however many blank lines come 
   )
   text = ending.repeat(above) + rows.join(ending.repeat(between + 1)).replace(",", separator)
   expect counts_refusal(text).cut(':').0 == "Line {text.split_text(ending).list().size}"
+}
+
+test "of several faults, a line break is refused first, then a bad row, a count and a tester" {
+  rows: List<Text> = [
+    "{on_mac},40,,,",
+    "{on_win},,P,1,0",
+    "{on_mac},40,,,",
+    "{on_mac},,A,1,2",
+    "{on_mac},,\"B\nC\",1,0",
+  ]
+  expect counts_refusal(counts_csv(rows)) == "Line 6: {runs_over}"
+  expect counts_refusal(counts_csv(rows[..4])) == "Line 5: there are more failures than sign-ins."
+  expect counts_refusal(counts_csv(rows[..3]))
+    == "Line 4: an earlier row already counts this combination's devices."
+  expect counts_refusal(counts_csv(rows[..2]))
+    == "Line 3: no row counts any devices for Win · Edge · Slot · Desk."
 }
 
 test "the counts' own fix sets aside the rows of earlier builds" {
