@@ -1,7 +1,8 @@
 // Takes one CSV file, which is chosen or dropped.
 import browser
 import uploads
-import ./usage_file { Document, Problem }
+import ./document { Document }
+import ./problem { Problem }
 
 pub view CsvChooser(complaint: Text?, on.files: List<File>) {
   <uploads.DropZone class="empty" on.files={on.files(value)}>
@@ -21,8 +22,8 @@ pub view CsvChooser(complaint: Text?, on.files: List<File>) {
 pub const one_file_only = "Choose just one file."
 
 pub fn read_document(file: File) -> Document {
-  if Files.size(file) > usage_file.max_bytes {
-    fail Problem { message: "It's larger than {usage_file.max_megabytes} MB." }
+  if Files.size(file) > document.max_bytes {
+    fail Problem { message: "It's larger than {document.max_megabytes} MB." }
   }
 
   // Files.read_text would drop a byte-order mark, and the file may be handed back as it came.

@@ -1,14 +1,15 @@
 // What the page has open, and everything that follows from it.
 import browser
 import extra/undo
+import ./counts_download
 import ./device { Build }
+import ./document { Document }
 import ./evidence { Confidence }
 import ./follow_up { Change }
 import ./rollout { Rollout }
 import ./samples { Sample }
 import ./selection { Choice, Selection }
 import ./tally { Tally }
-import ./usage_file { Document }
 import ./wave
 import ./wave_limits
 
@@ -126,7 +127,7 @@ fn keep(take rollout: Rollout, take change: Change) {
 pub fn undo_change() { @history.undo(edit @progress) }
 
 pub fn download_counts() {
-  counts = usage_file.counts_file(@current, @source.document())
+  counts = counts_download.counts_file(@current, @source.document())
   Files.download(File([counts.text], counts.name))
   @downloaded_version = @progress.version
 }

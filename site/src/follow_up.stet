@@ -1,10 +1,13 @@
 // The changes that a fleet can go through once it's open. Each returns a new rollout, so one that's
 // refused changes nothing.
 import ./combination { Combination }
+import ./counts_download
 import ./device { Build }
+import ./document
+import ./problem { Problem }
 import ./rollout { Rollout }
 import ./samples { Outcome }
-import ./usage_file { Problem }
+import ./usage_file
 
 // What a change did, for the page to report.
 pub type Change =
@@ -23,7 +26,7 @@ pub fn Change.found_failures(self) -> Bool {
 }
 
 pub fn with_results(rollout: Rollout, text: Str) -> (Rollout, Added) fails Problem {
-  claim if succeeds { usage_file.fits(result.0) }
+  claim if succeeds { counts_download.fits(result.0) }
 
   (after, rows_set_aside) = usage_file.add_results(rollout, text)
   check_size(after)
@@ -35,7 +38,7 @@ pub fn with_results(rollout: Rollout, text: Str) -> (Rollout, Added) fails Probl
 pub fn with_fix(take rollout: Rollout, id: Size, build: Build) -> Rollout fails Problem {
   require id < rollout.groups.size
   claim if succeeds {
-    result.groups[id].fixed_in == build and usage_file.fits(result)
+    result.groups[id].fixed_in == build and counts_download.fits(result)
   }
 
   rollout.fix(id, build) catch refusal {
@@ -54,9 +57,9 @@ pub fn with_fix(take rollout: Rollout, id: Size, build: Build) -> Rollout fails 
 
 // Counts that couldn't be opened again would lose the change.
 fn check_size(rollout: Rollout) {
-  if not usage_file.fits(rollout) {
+  if not counts_download.fits(rollout) {
     fail Problem {
-      message: "That would take the downloaded counts over {usage_file.max_megabytes} MB.",
+      message: "That would take the downloaded counts over {document.max_megabytes} MB.",
     }
   }
 }

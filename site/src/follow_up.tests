@@ -1,5 +1,5 @@
 import ./testing/files {
-  builds_and_fixes, counts_header, results_csv, results_header, results_refusal,
+  builds_and_fixes, counts_header, downloaded, results_csv, results_header, results_refusal,
 }
 
 // A failing fleet whose downloaded counts have exactly this many bytes.
@@ -11,7 +11,7 @@ fn fleet_of_size(bytes: Int) -> Rollout {
 
 test "a fix may take the downloaded counts to 5 MB, but not over" {
   rollout = fleet_of_size(4_999_999)
-  expect usage_file.counts_file(with_fix(rollout, 0, 9), none).text.size == 5_000_000
+  expect downloaded(with_fix(rollout, 0, 9)).size == 5_000_000
   expect with_fix(rollout, 0, 10) fails Problem {
     message: "That would take the downloaded counts over 5 MB.",
   }
@@ -20,7 +20,7 @@ test "a fix may take the downloaded counts to 5 MB, but not over" {
 test "results may take the downloaded counts to 5 MB, but not over" {
   rollout = fleet_of_size(5_000_000 - "a,b,c,d,,k,9,0,1,\r\n".size)
   (after, _) = with_results(rollout, results_csv(["a,b,c,d,k,9,0,1"], more: ",build"))
-  expect usage_file.counts_file(after, none).text.size == 5_000_000
+  expect downloaded(after).size == 5_000_000
   expect results_refusal(rollout, results_csv(["a,b,c,d,k,10,0,1"], more: ",build"))
     == "That would take the downloaded counts over 5 MB."
 }

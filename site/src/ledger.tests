@@ -6,7 +6,7 @@ import ./follow_up { Added }
 import ./rollout { Rollout }
 import ./tester_list { Listed }
 import ./usage_file
-import ./testing/files { counts_csv, results_csv }
+import ./testing/files { counts_csv, reopened, results_csv }
 
 // With so few devices and builds, rows often name the same ones.
 pub type Name = ash | birch | cedar | dogwood | elm
@@ -129,10 +129,6 @@ fn expect_agreement(rollout: Rollout, ledger: Ledger) {
 
 pub fn with_rows(rollout: Rollout, rows: [Row]) -> (Rollout, Added)? {
   follow_up.with_results(rollout, results_csv(rows.map(Row.text), more: ",build")) catch _ { none }
-}
-
-fn reopened(rollout: Rollout) -> Rollout {
-  usage_file.parse(usage_file.counts_file(rollout, none).text)
 }
 
 test "in any order of results, fixes and downloads, a fleet agrees with a list of its rows" (

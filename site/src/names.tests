@@ -1,9 +1,10 @@
 // Which spellings are one name, in counts, results and downloads.
 import random
 import test_tabs { css }
-import ./usage_file { counts_file, parse }
+import ./usage_file { parse }
 import ./testing/files {
-  counts_csv, counts_header, counts_refusal, groups_in, mac_counts, on_mac, quoted, results_csv,
+  counts_csv, counts_header, counts_refusal, downloaded, groups_in, mac_counts, on_mac, quoted,
+  reopened, results_csv,
 }
 import ./testing/page { figures, mac_summary, open_counts }
 
@@ -54,18 +55,15 @@ test "a name that's only a control character is blank" {
     == "Line 3: tester is blank."
 }
 
-fn downloaded(counts: Str) -> Text { counts_file(parse(counts), none).text }
-
 // These are two cells that spell one name.
 fn expect_one_name(first: Str, second: Str) {
   counts = counts_csv(["a,b,c,d,2,,,", "a,b,c,d,,{first},1,0"])
-  both = "{counts}a,b,c,d,,{second},1,0"
-  together = parse(both)
+  together = parse("{counts}a,b,c,d,,{second},1,0")
   expect together.groups.map(it => (it.testers, it.sign_ins)) == [(1, 2)]
-  expect parse(downloaded(both)) == together
+  expect reopened(together) == together
 
-  reopened = parse(downloaded(counts))
-  expect usage_file.add_results(reopened, results_csv(["a,b,c,d,{second},1,0"])).0 == together
+  again = reopened(parse(counts))
+  expect usage_file.add_results(again, results_csv(["a,b,c,d,{second},1,0"])).0 == together
   expect counts_refusal(counts_csv(["a,b,c,{first},2,,,", "a,b,c,{second},2,,,"]))
     == "Line 3: an earlier row already counts this combination's devices."
 }
@@ -195,8 +193,8 @@ test "however names are spaced, a file has one group and one tester for each, an
     }
 
     expect groups_in(text) == distinct_names.map(_ => (9, 1, 0, 3 * round))
-    expect parse(downloaded(text)) == parse(text)
-    text = downloaded(text)
+    expect reopened(parse(text)) == parse(text)
+    text = downloaded(parse(text))
   }
 }
 

@@ -1,35 +1,20 @@
-// Reads and writes a rollout as CSV. A row either counts a combination's devices, or reports
+// Reads a rollout from CSV. A row either counts a combination's devices, or reports
 // sign-ins by one tester. A file of results has only the second kind.
 import csv
 import unicode
 import ./combination { Combination, Facet }
 import ./device { Build, Trial, max_build }
 import ./names
-import ./rollout { Group, Refusal, Rollout }
-import ./wave { Wave }
+import ./problem { Problem, problem_at }
+import ./rollout { Refusal, Rollout }
 
 const columns: List<Text> = [
   "system", "browser", "reader", "task", "devices", "tester", "sign_ins", "failures",
 ]
 
-const build_columns: List<Text> = ["build", "fixed_in"]
-
 // These keep the page responsive, and its sums far from overflowing.
-pub const max_megabytes = 5
-pub const max_bytes = max_megabytes * 1_000_000
 const max_groups = 1000
-const max_count = 10_000_000
-
-// Without this at the start of a file, Excel garbles its accents.
-const utf8_mark = "\u{feff}"
-
-// A file that was opened, or is to be downloaded.
-pub data Document { name: Text, text: Text }
-
-// Why a file can't be used, in a sentence for the person who chose it.
-pub data Problem { message: Text }
-
-fn problem_at(line: Int, message: Str) -> Problem { Problem { message: "Line {line}: {message}" } }
+pub const max_count = 10_000_000
 
 data Count { line: Int, combination: Combination, devices: Int, fixed_in: Build? }
 data Report { line: Int, combination: Combination, tester: Text, trial: Trial, build: Build? }
@@ -285,89 +270,4 @@ fn cell(row: csv.Reader, column: Str) -> Text {
 
   // csv takes a ' off beside a tab where it wouldn't beside a space, which would split a name.
   unicode.trim(csv.unescape_formula(written.replace("\t", " ")))
-}
-
-// Whether a fleet's counts, written afresh, are small enough to open again.
-pub fn fits(rollout: Rollout) -> Bool { write(rollout).size <= max_bytes }
-
-// The counts to download for a fleet that was read from `original`, or is made up if that's none.
-pub fn counts_file(rollout: Rollout, original: Document?) -> Document {
-  // The counts of a file that was small enough to open are small enough to open again.
-  claim if original is some(file) and file.text.size <= max_bytes { result.text.size <= max_bytes }
-
-  // A fleet that has been changed always fits, so it never gets the original, which lacks the
-  // change.
-  claim if fits(rollout) {
-    result.text == write(rollout) and result.text.size <= max_bytes
-  }
-
-  // Writing can add quotes and line ends, so a file that opened may not fit.
-  text = write(rollout)
-  if text.size > max_bytes and original is some(file) { return file }
-  Document { name: "usage-counts.csv", text }
-}
-
-// Writes a file that `parse` reads back. Names are written as words, so that a spreadsheet doesn't
-// turn 10.10 into 10.1. The columns for builds are left out while they have nothing to say.
-fn write(rollout: Rollout) -> Text {
-  var out = csv.Writer.for_people(',', [:words, :words, :words, :words, :general, :words])
-  has_builds = rollout.groups.any(group => group.fixed_in is not none)
-    or rollout.devices.any((_, device) => device.latest_build > 1)
-  header = if has_builds { columns + build_columns } else { columns }
-  out.write_row(header)
-  for group in rollout.groups {
-    row = group.combination.values() + ["{group.devices}", "", "", "", "", fixed_in_cell(group)]
-    out.write_row(row[..header.size])
-  }
-
-  for name, device in rollout.devices {
-    for build, trial in device.trials {
-      for part in split_into_rows(trial) {
-        values = rollout.groups[device.group].combination.values()
-        row = values + ["", name, "{part.sign_ins}", "{part.failures}", "{build}", ""]
-        out.write_row(row[..header.size])
-      }
-    }
-  }
-
-  utf8_mark + out.take_text()
-}
-
-fn fixed_in_cell(group: Group) -> Text {
-  if group.fixed_in is some(build) { "{build}" } else { "" }
-}
-
-// A tester's rows can add up to more than any one row may hold.
-fn split_into_rows(total: Trial) -> List<Trial> {
-  var parts = List<Trial>(), sign_ins = total.sign_ins, failures = total.failures
-  while sign_ins > 0 {
-    part = Trial { sign_ins: min(sign_ins, max_count), failures: min(failures, max_count) }
-    parts.push(part)
-    sign_ins -= part.sign_ins
-    failures -= part.failures
-  }
-
-  parts
-}
-
-// Writes a wave as a list for whoever recruits its testers. Each retest has a row of its own.
-pub fn write_wave(wave: Wave) -> Text {
-  var out = csv.Writer.for_people(',', [
-    :words, :words, :words, :words, :general, :general, :general, :general, :words,
-  ])
-  out.write_row([
-    "system", "browser", "reader", "task", "devices", "testers", "new_testers", "fixed_in",
-    "retest",
-  ])
-  for ask in wave.asks {
-    for retest in ask.retests { out.write_row(wave_row(ask.group, 0, retest.name)) }
-    if ask.new_testers() > 0 { out.write_row(wave_row(ask.group, ask.new_testers(), "")) }
-  }
-
-  utf8_mark + out.take_text()
-}
-
-fn wave_row(group: Group, new_testers: Int, retest: Str) -> List<Text> {
-  counts = [group.devices, group.testers, new_testers].map(count => "{count}")
-  group.combination.values() + counts + [fixed_in_cell(group), retest]
 }

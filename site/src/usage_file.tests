@@ -1,8 +1,6 @@
-import ./samples { Sample }
 import ./testing/files {
-  counts_csv, counts_header, counts_refusal, fixed_counts, groups_in, on_mac, on_win,
+  counts_csv, counts_header, counts_refusal, fixed_counts, groups_in, on_mac, on_win, reopened,
 }
-import ./testing/rollouts { rollout_of }
 
 test "a device with no sign-ins isn't a tester, and a combination with no devices isn't a group" {
   expect groups_in(counts_csv(["a,b,c,d,9,,,", "a,b,c,d,,idle,0,0", "a,b,c,e,0,,,", ",,,,,,,"]))
@@ -50,17 +48,6 @@ test "there can be 1,000 combinations, and no more" {
   expect counts_refusal("{text}a,b,c,d,1,,,\n") == "There are more than 1,000 combinations."
 }
 
-test "what's written is read back" {
-  rollout = each(Sample.city.pilot(), rollout_of([(9, 4, 2), (3, 0, 0)]))
-  expect parse(write(rollout)) == rollout
-}
-
-test "a name can't run as a formula, and still reads back" {
-  rollout = parse(counts_csv([`=1+1,"b, c",c,d,2,,,`, `=1+1,"b, c",c,d,,@x,1,0`]))
-  expect write(rollout).contains("'=1+1")
-  expect parse(write(rollout)) == rollout
-}
-
 test "no rows make it panic" (rows: List<[u8; 8]>) {
   cells: List<Str> = ["", "", "", "0", "1", "2", "a", "A", "\"", "99999999999999999999"]
   var text = counts_csv(["a,a,a,a,2,,,"])
@@ -74,12 +61,6 @@ test "no rows make it panic" (rows: List<[u8; 8]>) {
 test "a busy device is still one tester when it reports again" {
   expect groups_in(counts_csv(["a,b,c,d,9,,,", "a,b,c,d,,k,6000,0", "a,b,c,d,,k,1,0"]))
     == [(9, 1, 0, 6001)]
-}
-
-test "a tester with more sign-ins than one row may hold survives a download" {
-  rollout = parse(counts_csv(["a,b,c,d,9,,,", "a,b,c,d,,k,1,1", "a,b,c,d,,k,10000000,10000000"]))
-  expect write(rollout).ends_with(",k,10000000,10000000\r\na,b,c,d,,k,1,1\r\n")
-  expect parse(write(rollout)) == rollout
 }
 
 // With only two groups and four devices, rows often name the same one.
@@ -126,53 +107,10 @@ test "any file's figures match a plain count of its rows, and survive a download
   text = counts_csv(["a,b,c,0,{first},,,", reports, "a,b,c,1,{second},,,"])
   if expected_figures([first, second], lines) is some(expected) {
     expect groups_in(text) == expected
-    expect parse(write(parse(text))) == parse(text)
+    expect reopened(parse(text)) == parse(text)
   } else {
     expect counts_refusal(text).starts_with("Line ")
   }
-}
-
-test "a spreadsheet is told that a download is UTF-8, and that 10.10 is a name" {
-  rollout = parse(counts_csv(["10.10,b,c,Écran,9,,,", "10.10,b,c,Écran,,356938035643809,1,0"]))
-  (counts, list) = (write(rollout), write_wave(wave.propose(rollout, 3, 10)))
-  expect counts.starts_with("\u{feff}") and list.starts_with("\u{feff}")
-  expect csv.rows(counts, ',')[1..].map(row => row.join("|"))
-    == ["'10.10|b|c|Écran|9|||", "'10.10|b|c|Écran||'356938035643809|1|0"]
-  expect csv.rows(list, ',')[1..].map(row => row.join("|")) == ["'10.10|b|c|Écran|9|1|3||"]
-  expect parse(counts) == rollout
-}
-
-test "a retest's name is safe from a spreadsheet too" {
-  testers: List<Text> = ["356938035643809", "10.10", "=1+1", `"Lee, J"`]
-  reports = testers.map(name => "a,b,c,d,,{name},1,1").join("\n")
-  var rollout = parse(counts_csv(["a,b,c,d,4,,,", reports]))
-  rollout.fix(0, 2)
-  expect csv.rows(write_wave(wave.propose(rollout, 100, 10)), ',')[1..].map(row => row[8])
-    == ["'356938035643809", "'10.10", "'=1+1", "Lee, J"]
-}
-
-test "any name survives a download, whatever a spreadsheet would make of it" (picks: List<u8>) {
-  pieces: List<Str> = [
-    "'",
-    "=",
-    "-",
-    "@",
-    "0",
-    "7",
-    ".",
-    "E",
-    "é",
-    "true",
-    " ",
-    ",",
-    ";",
-    "\t",
-    "\u{200b}",
-    `""`,
-  ]
-  name = `"` + picks.map(pick => pieces[pick % pieces.size]).join("") + `1"`
-  rollout = parse(counts_csv(["{name},b,c,{name},9,,,", "{name},b,c,{name},,{name},1,0"]))
-  expect parse(write(rollout)) == rollout
 }
 
 test "a byte-order mark makes no difference, however the file is laid out" {
@@ -313,29 +251,4 @@ test "a build is a whole number from 1 to 10,000,000, and is ignored on the othe
   expect counts_refusal(fixed_counts("1", fixed_in: typed)) == "Line 2: fixed_in {reason}"
   expect parse("{counts_header},build,fixed_in\na,b,c,d,9,,,,{typed},\na,b,c,d,,k,1,1,,{typed}")
     == parse(counts_csv(["a,b,c,d,9,,,", "a,b,c,d,,k,1,1"]))
-}
-
-test "a download has each device's builds, with those that are set aside, and each fix" {
-  rollout = parse(
-    fixed_counts("1") + """
-      {on_mac},,a,1,0,3,
-      Win,Edge,Slot,Desk,,P,1,0,1,
-      {on_mac},,A,2,1,1,
-      """
-  )
-  expect write(rollout).lines()[1..] == [
-    "{on_mac},40,,,,,2",
-    "Win,Edge,Slot,Desk,100,,,,,",
-    "{on_mac},,A,7,1,1,",
-    "{on_mac},,A,1,0,3,",
-    "{on_mac},,B,5,2,1,",
-    "{on_mac},,C,5,0,1,",
-    "Win,Edge,Slot,Desk,,P,1,0,1,",
-  ]
-  expect parse(write(rollout)) == rollout
-}
-
-test "a build with no fix survives a download, and so does a fix with no later build" {
-  rollout = parse(each(fixed_counts("2", fixed_in: ""), fixed_counts("1", fixed_in: "1")))
-  expect parse(write(rollout)) == rollout
 }

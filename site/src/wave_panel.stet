@@ -8,8 +8,8 @@ import ./evidence { Assessed }
 import ./results_dialog { ResultsDialog }
 import ./tally { Tally }
 import ./tester_list { Listed }
-import ./usage_file
 import ./wave { Ask }
+import ./wave_download
 import ./wave_limits { WaveLimits }
 import ./wording
 
@@ -120,5 +120,6 @@ view NamedRetests(retests: List<Listed>) {
 }
 
 fn download_wave() {
-  Files.download(File([usage_file.write_wave(dashboard.proposed)], "next-wave.csv"))
+  list = wave_download.wave_file(dashboard.proposed)
+  Files.download(File([list.text], list.name))
 }

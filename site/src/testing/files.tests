@@ -1,4 +1,5 @@
 // Writes the files that tests open, and says how one fares when it's read.
+import ../counts_download
 import ../follow_up
 import ../rollout { Rollout }
 import ../usage_file
@@ -68,3 +69,7 @@ pub fn results_refusal(rollout: Rollout, results: Str) -> Text {
   _ = follow_up.with_results(rollout, results) catch problem { return problem.message }
   "accepted"
 }
+
+pub fn downloaded(rollout: Rollout) -> Text { counts_download.counts_file(rollout, none).text }
+
+pub fn reopened(rollout: Rollout) -> Rollout { usage_file.parse(downloaded(rollout)) }
