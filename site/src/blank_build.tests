@@ -2,10 +2,10 @@
 import random
 import test_tabs { css }
 import ./follow_up
+import ./intake { parse }
 import ./ledger { Name, Row, with_rows }
 import ./rollout { Rollout }
 import ./tester_list
-import ./usage_file { parse }
 import ./testing/files {
   builds_and_fixes, counts_csv, counts_header, counts_refusal, failing_counts, fixed_counts,
   groups_in, mac_counts, on_mac, on_win, results_csv, results_header, results_refusal,

@@ -3,9 +3,9 @@ import csv
 import ./combination { Combination }
 import ./device { Build, Trial }
 import ./document { Document, max_bytes }
+import ./file_rows { max_count }
 import ./rollout { Rollout }
 import ./spreadsheet { Content, byte_order_mark, number_cell }
-import ./usage_file { max_count }
 
 // A column's name is its heading.
 table Column | content: Content | is_about_builds: Bool {

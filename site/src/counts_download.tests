@@ -1,5 +1,5 @@
+import ./intake { parse }
 import ./samples { Sample }
-import ./usage_file { parse }
 import ./testing/files { counts_csv, fixed_counts, on_mac }
 import ./testing/rollouts { rollout_of }
 

@@ -7,7 +7,7 @@ import ./document
 import ./problem { Problem }
 import ./rollout { Rollout }
 import ./samples { Outcome }
-import ./usage_file
+import ./intake
 
 // What a change did, for the page to report.
 pub type Change =
@@ -28,7 +28,7 @@ pub fn Change.found_failures(self) -> Bool {
 pub fn with_results(rollout: Rollout, text: Str) -> (Rollout, Added) fails Problem {
   claim if succeeds { counts_download.fits(result.0) }
 
-  (after, rows_set_aside) = usage_file.add_results(rollout, text)
+  (after, rows_set_aside) = intake.add_results(rollout, text)
   check_size(after)
   testers = after.groups.sum(it => it.testers) - rollout.groups.sum(it => it.testers)
   newly_failed = after.groups.sum(it => it.failed) - rollout.groups.sum(it => it.failed)

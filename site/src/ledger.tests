@@ -3,9 +3,9 @@
 import random
 import ./device { Build }
 import ./follow_up { Added }
+import ./intake
 import ./rollout { Rollout }
 import ./tester_list { Listed }
-import ./usage_file
 import ./testing/files { counts_csv, reopened, results_csv }
 
 // With so few devices and builds, rows often name the same ones.
@@ -136,7 +136,7 @@ test "in any order of results, fixes and downloads, a fleet agrees with a list o
 ) {
   var rng = random.new(seed)
   size = 3 + rng.below(3)
-  var rollout = usage_file.parse(counts_csv(["a,b,c,0,{size},,,", "a,b,c,1,1,,,"]))
+  var rollout = intake.parse(counts_csv(["a,b,c,0,{size},,,", "a,b,c,1,1,,,"]))
   var ledger = Ledger { sizes: [size, 1] }
   for step in 0..30 {
     if rng.below(2) == 0 {

@@ -1,7 +1,7 @@
 // Which spellings are one name, in counts, results and downloads.
 import random
 import test_tabs { css }
-import ./usage_file { parse }
+import ./intake { parse }
 import ./testing/files {
   counts_csv, counts_header, counts_refusal, downloaded, groups_in, mac_counts, on_mac, quoted,
   reopened, results_csv,
@@ -63,7 +63,7 @@ fn expect_one_name(first: Str, second: Str) {
   expect reopened(together) == together
 
   again = reopened(parse(counts))
-  expect usage_file.add_results(again, results_csv(["a,b,c,d,{second},1,0"])).0 == together
+  expect intake.add_results(again, results_csv(["a,b,c,d,{second},1,0"])).0 == together
   expect counts_refusal(counts_csv(["a,b,c,{first},2,,,", "a,b,c,{second},2,,,"]))
     == "Line 3: an earlier row already counts this combination's devices."
 }

@@ -5,7 +5,7 @@ import widgets/dialog
 import ./csv_chooser { CsvChooser }
 import ./dashboard
 import ./names
-import ./usage_file
+import ./intake
 
 const example = """
   system,browser,reader,task,devices,tester,sign_ins,failures
@@ -28,7 +28,7 @@ pub view OpenDialog(on.close) {
 
     {
       counts = await csv_chooser.read_document(file)
-      dashboard.open_file(counts, usage_file.parse(counts.text))
+      dashboard.open_file(counts, intake.parse(counts.text))
     } catch problem {
       @complaint = "{names.isolated(Files.name(file))} wasn't opened. {problem.message}"
       return

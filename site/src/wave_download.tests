@@ -1,4 +1,4 @@
-import ./usage_file { parse }
+import ./intake { parse }
 import ./testing/files { counts_csv }
 
 test "a spreadsheet is told that the list is UTF-8, and that 10.10 is a name" {

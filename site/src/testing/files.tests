@@ -2,7 +2,7 @@
 import ../counts_download
 import ../follow_up
 import ../rollout { Rollout }
-import ../usage_file
+import ../intake
 
 // These are typed out, and not taken from the code, so that a change to a heading fails a test.
 pub const counts_header = "system,browser,reader,task,devices,tester,sign_ins,failures"
@@ -57,11 +57,11 @@ pub fn mac_counts(rows: [Text]) -> Text {
 
 // Each group's devices, testers, failed testers and sign-ins.
 pub fn groups_in(counts: Str) -> List<(Int, Int, Int, Int)> {
-  usage_file.parse(counts).groups.map(it => (it.devices, it.testers, it.failed, it.sign_ins))
+  intake.parse(counts).groups.map(it => (it.devices, it.testers, it.failed, it.sign_ins))
 }
 
 pub fn counts_refusal(counts: Str) -> Text {
-  _ = usage_file.parse(counts) catch problem { return problem.message }
+  _ = intake.parse(counts) catch problem { return problem.message }
   "accepted"
 }
 
@@ -72,4 +72,4 @@ pub fn results_refusal(rollout: Rollout, results: Str) -> Text {
 
 pub fn downloaded(rollout: Rollout) -> Text { counts_download.counts_file(rollout, none).text }
 
-pub fn reopened(rollout: Rollout) -> Rollout { usage_file.parse(downloaded(rollout)) }
+pub fn reopened(rollout: Rollout) -> Rollout { intake.parse(downloaded(rollout)) }

@@ -1,10 +1,6 @@
+import ./intake { parse }
 import ./testing/files {
-  counts_csv, counts_header, counts_refusal, fixed_counts, groups_in, on_mac, on_win, reopened,
-}
-
-test "a device with no sign-ins isn't a tester, and a combination with no devices isn't a group" {
-  expect groups_in(counts_csv(["a,b,c,d,9,,,", "a,b,c,d,,idle,0,0", "a,b,c,e,0,,,", ",,,,,,,"]))
-    == [(9, 0, 0, 0)]
+  counts_csv, counts_header, counts_refusal, fixed_counts, groups_in, on_mac, on_win,
 }
 
 test "a spreadsheet's own way of saving is read" {
@@ -13,23 +9,14 @@ test "a spreadsheet's own way of saving is read" {
   expect parse(text).groups[0].combination.label() == "a · b · c · d"
 }
 
-test "a row that can't be right is refused, with its line" {
-  (row, reason) = each(
-    ("a,b,c,d,5,,,", "an earlier row already counts this combination's devices."),
-    ("a,b,c,e,,one,1,0", "an earlier row has this tester in another combination."),
-    ("a,b,c,d,,two,1,0", "this combination has more testers than devices."),
-    ("a,b,c,f,,two,1,0", "no row counts any devices for a · b · c · f."),
-    ("a,b,c,e,,two,1,2", "there are more failures than sign-ins."),
-    ("a,b,c,e,,two,1,", "failures has to be a whole number from 0 to 10,000,000."),
-    ("a,b,c,f,-1,,,", "devices has to be a whole number from 0 to 10,000,000."),
-    ("a,b,c,f,10000001,,,", "devices has to be a whole number from 0 to 10,000,000."),
-    ("a,b,c,f,5,,,3", "fill in either devices, or else tester, sign_ins and failures."),
-    ("a,b,c,f,,,,", "fill in either devices, or else tester, sign_ins and failures."),
-    ("a,b,c,e,,,1,0", "tester is blank."),
-    ("a, ,c,f,5,,,", "browser is blank."),
+test "a byte-order mark makes no difference, however the file is laid out" {
+  (separator, ending, quote) = (each(",", ";", "\t"), each("\n", "\r\n", "\r"), each("", "\""))
+  rows = [counts_header, "a,b,c,d,9,,,", "a,b,c,d,,k,2,1"].map(
+    row => quote + row.replace(",", "{quote}{separator}{quote}") + quote
   )
-  expect counts_refusal(counts_csv(["a,b,c,d,1,,,", "a,b,c,e,9,,,", "a,b,c,d,,one,1,0", row]))
-    == "Line 5: {reason}"
+  for start in ["", "\u{feff}", "\u{feff}{ending}"] {
+    expect groups_in(start + rows.join(ending)) == [(9, 1, 1, 2)]
+  }
 }
 
 test "a file that isn't usage counts is refused" {
@@ -41,11 +28,30 @@ test "a file that isn't usage counts is refused" {
   expect counts_refusal(counts_csv(["a,b,c"])).starts_with("Line 2: this isn't valid CSV")
 }
 
+test "a header that lacks a column is refused with its own line" {
+  expect counts_refusal("\n\n{counts_header.replace(",failures", "")}\n")
+    == "Line 3: the header lacks failures."
+}
+
 test "there can be 1,000 combinations, and no more" {
   var text = counts_csv([])
   for number in 0..1000 { text.add("a,b,c,{number},1,,,\n") }
   expect counts_refusal(text) == "accepted"
   expect counts_refusal("{text}a,b,c,d,1,,,\n") == "There are more than 1,000 combinations."
+}
+
+test "a device with no sign-ins isn't a tester, and a combination with no devices isn't a group" {
+  expect groups_in(counts_csv(["a,b,c,d,9,,,", "a,b,c,d,,idle,0,0", "a,b,c,e,0,,,", ",,,,,,,"]))
+    == [(9, 0, 0, 0)]
+}
+
+test "a build is a whole number from 1 to 10,000,000, and is ignored on the other kind of row" {
+  typed = each("0", "-1", "2.1", "v2", "10000001", "99999999999999999999")
+  reason = "has to be a whole number from 1 to 10,000,000."
+  expect counts_refusal(fixed_counts(typed)) == "Line 5: build {reason}"
+  expect counts_refusal(fixed_counts("1", fixed_in: typed)) == "Line 2: fixed_in {reason}"
+  expect parse("{counts_header},build,fixed_in\na,b,c,d,9,,,,{typed},\na,b,c,d,,k,1,1,,{typed}")
+    == parse(counts_csv(["a,b,c,d,9,,,", "a,b,c,d,,k,1,1"]))
 }
 
 test "no rows make it panic" (rows: List<[u8; 8]>) {
@@ -56,71 +62,6 @@ test "no rows make it panic" (rows: List<[u8; 8]>) {
   }
 
   expect not counts_refusal(text).is_empty()
-}
-
-test "a busy device is still one tester when it reports again" {
-  expect groups_in(counts_csv(["a,b,c,d,9,,,", "a,b,c,d,,k,6000,0", "a,b,c,d,,k,1,0"]))
-    == [(9, 1, 0, 6001)]
-}
-
-// With only two groups and four devices, rows often name the same one.
-type Device = ash | birch | cedar | elm
-type Devices = Int where 1 <= it <= 3
-type SignIns = Int where 0 <= it <= 10_000_000
-
-data Line { device: Device, is_shouted: Bool, strays: u8, sign_ins: SignIns, failures: SignIns }
-
-// Now and then a row has a device in the other group.
-fn Line.group(self) -> Int { (Int(@device == :elm) + Int(@strays == 7)) % 2 }
-
-fn Line.text(self) -> Text {
-  name = if @is_shouted { " {@device.name.upper_ascii()} " } else { "{@device.name}" }
-  "a,b,c,{@group()},,{name},{@sign_ins},{min(@failures, @sign_ins)}"
-}
-
-// The figures, or none if the file has to be refused, worked out from the README alone.
-fn expected_figures(sizes: [Int], lines: [Line]) -> List<(Int, Int, Int, Int)>? {
-  trials = lines.filter(line => line.sign_ins > 0)
-  if trials.any(a => trials.any(b => a.device == b.device and a.group() != b.group())) {
-    return none
-  }
-
-  var groups = List<(Int, Int, Int, Int)>()
-  for id, devices in sizes {
-    own = trials.filter(line => line.group() == id)
-    testers = Device.all.count(device => own.any(line => line.device == device))
-    failed =
-      Device.all.count(device => own.any(line => line.device == device and line.failures > 0))
-    if testers > devices { return none }
-    groups.push((devices, testers, failed, own.sum(line => line.sign_ins)))
-  }
-
-  groups
-}
-
-test "any file's figures match a plain count of its rows, and survive a download" (
-  first: Devices,
-  second: Devices,
-  lines: List<Line>,
-) {
-  reports = lines.map(line => line.text()).join("\n")
-  text = counts_csv(["a,b,c,0,{first},,,", reports, "a,b,c,1,{second},,,"])
-  if expected_figures([first, second], lines) is some(expected) {
-    expect groups_in(text) == expected
-    expect reopened(parse(text)) == parse(text)
-  } else {
-    expect counts_refusal(text).starts_with("Line ")
-  }
-}
-
-test "a byte-order mark makes no difference, however the file is laid out" {
-  (separator, ending, quote) = (each(",", ";", "\t"), each("\n", "\r\n", "\r"), each("", "\""))
-  rows = [counts_header, "a,b,c,d,9,,,", "a,b,c,d,,k,2,1"].map(
-    row => quote + row.replace(",", "{quote}{separator}{quote}") + quote
-  )
-  for start in ["", "\u{feff}", "\u{feff}{ending}"] {
-    expect groups_in(start + rows.join(ending)) == [(9, 1, 1, 2)]
-  }
 }
 
 const runs_over = "a cell runs over more than one line. Look for a stray quote."
@@ -194,11 +135,6 @@ test "a stray quote is blamed on its own line, whatever it does to the rows that
   expect counts_refusal(text) == "Line 3: {runs_over}"
 }
 
-test "a header that lacks a column is refused with its own line" {
-  expect counts_refusal("\n\n{counts_header.replace(",failures", "")}\n")
-    == "Line 3: the header lacks failures."
-}
-
 test "any refusal gives the line that's at fault, however many blank lines come before it" {
   (above, between) = (each(0, 1, 2, 30), each(0, 3))
   (ending, separator) = (each(Ending.all).text, each(",", ";"))
@@ -236,19 +172,4 @@ test "of several faults, a line break is refused first, then a bad row, a count 
     == "Line 4: an earlier row already counts this combination's devices."
   expect counts_refusal(counts_csv(rows[..2]))
     == "Line 3: no row counts any devices for Win · Edge · Slot · Desk."
-}
-
-test "the counts' own fix sets aside the rows of earlier builds" {
-  expect groups_in(fixed_counts("1"))[0] == (40, 0, 0, 0)
-  expect groups_in(fixed_counts(each("2", " 02 ", "10000000")))[0] == (40, 1, 1, 5)
-  expect groups_in(fixed_counts("1", fixed_in: "1"))[0] == (40, 3, 1, 15)
-}
-
-test "a build is a whole number from 1 to 10,000,000, and is ignored on the other kind of row" {
-  typed = each("0", "-1", "2.1", "v2", "10000001", "99999999999999999999")
-  reason = "has to be a whole number from 1 to 10,000,000."
-  expect counts_refusal(fixed_counts(typed)) == "Line 5: build {reason}"
-  expect counts_refusal(fixed_counts("1", fixed_in: typed)) == "Line 2: fixed_in {reason}"
-  expect parse("{counts_header},build,fixed_in\na,b,c,d,9,,,,{typed},\na,b,c,d,,k,1,1,,{typed}")
-    == parse(counts_csv(["a,b,c,d,9,,,", "a,b,c,d,,k,1,1"]))
 }
