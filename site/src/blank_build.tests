@@ -1,10 +1,8 @@
-// When a row may leave out its build, and that its failure is never lost if it does.
 import random
 import test_tabs { css }
 import ./follow_up
 import ./intake { parse }
 import ./ledger { Name, Row, with_rows }
-import ./rollout { Rollout }
 import ./tester_list
 import ./testing/files {
   builds_and_fixes, counts_csv, counts_header, counts_refusal, failing_counts, fixed_counts,

@@ -1,5 +1,5 @@
 // Puts a file's rows into a rollout, and refuses one that doesn't fit with the others.
-import ./device { Build }
+import ./blank_build
 import ./file_rows { Report }
 import ./problem { Problem, problem_at }
 import ./rollout { Refusal, Rollout }
@@ -46,7 +46,7 @@ fn record_all(edit rollout: Rollout, reports: [Report], kind: Kind) -> Int {
   }
 
   ids = Map.of(rollout.groups, group => (group.combination, group.id))
-  latest = latest_build(rollout, reports)
+  latest = blank_build.latest_build(rollout, reports)
   var set_aside = 0
   for at, report in reports {
     invariant every _, device in rollout.devices { device.latest_build <= latest }
@@ -61,21 +61,7 @@ fn record_all(edit rollout: Rollout, reports: [Report], kind: Kind) -> Int {
 
     id = ids.get(report.combination)
       else fail problem_at(report.line, "{no_such_group(kind)} {report.combination.label()}.")
-
-    // Taking this for build 1 could set a new failure aside.
-    if report.build is none and rollout.groups[id].fixed_in is some(fix) {
-      fail problem_at(report.line, "give the build, as this combination was fixed in build {fix}.")
-    }
-
-    // Or it could let a pass from before a failure stand as its retest.
-    if report.build is none and latest > 1 {
-      fail problem_at(
-        report.line,
-        "give the build, as other sign-ins ran on build {latest}, and these could be from before or after them.",
-      )
-    }
-
-    build = report.build else 1
+    build = blank_build.build_of(report, rollout.groups[id], latest)
     rollout.record(report.tester, id, report.trial, build: build) catch refusal {
       fail problem_at(report.line, explain(refusal, kind))
     }
@@ -84,16 +70,6 @@ fn record_all(edit rollout: Rollout, reports: [Report], kind: Kind) -> Int {
   }
 
   set_aside
-}
-
-// The highest build of any sign-in, whether or not it's set aside.
-fn latest_build(rollout: Rollout, reports: [Report]) -> Build {
-  claim every _, device in rollout.devices { device.latest_build <= result }
-  claim every report in reports { (report.build else 1) <= result }
-
-  builds = rollout.devices.map((_, device) => device.latest_build)
-    + reports.filter_map(report => report.build)
-  builds.max() else 1
 }
 
 table no_such_group(kind: Kind) -> Str {
