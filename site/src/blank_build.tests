@@ -69,7 +69,7 @@ fn expect_none_cleared(rollout: Rollout, rows: [Row]) {
   failures = rows.filter(row => row.given_build is none and row.failures > 0)
   if failures.is_empty() { return }
   failed_on = rollout.failed_on(0) else panic("a failure with no build was set aside")
-  awaiting = tester_list.retests(follow_up.with_fix(rollout, 0, failed_on + 1), 0).lines
+  awaiting = tester_list.awaiting_on_sheet(follow_up.with_fix(rollout, 0, failed_on + 1), 0).lines
   for row in failures { expect awaiting.any(line => line.name == row.name.name) }
 }
 

@@ -41,7 +41,7 @@ pub view GroupSheet(assessed: Assessed) {
     if @failed_on is some(build) { <FixForm id={@group.id} failed_on={build}/> }
     <Prospects assessed={assessed}/>
     if @group.testers > 0 { <Testers group={@group}/> }
-    if @group.fixed_in is not none { <Retests group={@group}/> }
+    if @group.fixed_in is not none { <Awaiting group={@group}/> }
   </dialog.Sheet>
 }
 
@@ -85,13 +85,13 @@ view Testers(group: Group) {
   </section>
 }
 
-view Retests(group: Group) {
-  live retests = tester_list.retests(dashboard.current, group.id)
+view Awaiting(group: Group) {
+  live list = tester_list.awaiting_on_sheet(dashboard.current, group.id)
 
-  if @retests.total > 0 {
+  if @list.total > 0 {
     <section class="retests">
-      <h3>{wording.awaiting(@retests.total)}</h3>
-      for line in @retests.lines {
+      <h3>{wording.awaiting(@list.total)}</h3>
+      for line in @list.lines {
         <div class="line">
           <span>{line.name}</span>
           <span class="muted">
@@ -99,7 +99,7 @@ view Retests(group: Group) {
           </span>
         </div>
       }
-      <p class="muted">{wording.listed_retests(@retests)}</p>
+      <p class="muted">{wording.listed_awaiting(@list)}</p>
     </section>
   }
 }

@@ -120,9 +120,9 @@ fn expect_agreement(rollout: Rollout, ledger: Ledger) {
     expect (rollout.failed_on(id) else 0)
       == (counted.filter(row => row.failures > 0).map(row => row.build()).max() else 0)
     expect plain(tester_list.choose(rollout, id)) == ledger.lines(ledger.testers(id), counted)
-    expect plain(tester_list.retests(rollout, id).lines)
+    expect plain(tester_list.awaiting_on_sheet(rollout, id).lines)
       == ledger.lines(ledger.awaiting(id), ledger.rows)
-    expect plain(tester_list.retests_by_group(rollout)[id])
+    expect plain(tester_list.awaiting_by_group(rollout)[id])
       == ledger.lines(ledger.awaiting(id), ledger.rows)
   }
 }

@@ -212,6 +212,11 @@ pub fn Rollout.retests(self) -> Int {
   @devices.count((_, device) => @groups[device.group].awaits_retest_of(device))
 }
 
+// How many devices await a retest in one group.
+pub spec fn Rollout.awaiting_count_in(self, group: Group) -> Int {
+  @devices.values().count(device => group.awaits_retest_of(device))
+}
+
 // The highest build on which a group has failed, or none if it isn't failing.
 pub fn Rollout.failed_on(self, id: Size) -> Build? {
   require id < @groups.size

@@ -59,11 +59,11 @@ test "a wave with room for only some retests runs on just those that it names" {
   rollout.fix(15, 2)
 
   // The sheet's order isn't the one in which these devices failed.
-  awaiting = tester_list.retests(rollout, 15).lines
+  awaiting = tester_list.awaiting_on_sheet(rollout, 15).lines
   expect awaiting != awaiting.sorted_by(line => line.name)
 
   for done in 1..=awaiting.size {
     expect Sample.city.run(edit rollout, wave.propose(rollout, 1, 10)).devices == 1
-    expect tester_list.retests(rollout, 15).lines == awaiting[done..]
+    expect tester_list.awaiting_on_sheet(rollout, 15).lines == awaiting[done..]
   }
 }

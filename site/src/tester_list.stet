@@ -1,8 +1,10 @@
-// Chooses the testers, and the devices that await a retest, that a group's sheet names.
+// Puts a group's devices in order, worst first: its testers for its sheet, and those that await a
+// retest for both its sheet and the wave.
 import ./device { Build, Device, Trial }
 import ./rollout { Group, Rollout }
 
-const max_failed = 50
+// Each of a sheet's two lists has at most this many lines. The wave isn't held to it.
+const max_lines = 50
 const usual_lines = 6
 
 pub data Listed { key name: Text, trial: Trial }
@@ -58,7 +60,7 @@ pub fn choose(rollout: Rollout, id: Size) -> List<Listed> {
 
   var lines = testers_of(rollout, id)
   lines.sort_by(rank)
-  lines.truncate(rollout.groups[id].failed.clamp(usual_lines, max_failed))
+  lines.truncate(rollout.groups[id].failed.clamp(usual_lines, max_lines))
   lines
 }
 
@@ -90,64 +92,26 @@ fn testers_of(rollout: Rollout, id: Size) -> List<Listed> {
   lines
 }
 
-// `lines` has the first of the `total` devices that await a retest.
-pub data Retests { lines: List<Listed>, total: Int }
-
-spec fn is_retests_line(rollout: Rollout, group: Group, line: Listed) -> Bool {
+// A line has a device that awaits a retest, with its own figures from the trials that are set
+// aside.
+spec fn is_awaiting_line(rollout: Rollout, group: Group, line: Listed) -> Bool {
   rollout.devices.get(line.name) is some(device)
     and group.awaits_retest_of(device)
     and is_total(line.trial, device, 1)
 }
 
-// They're ordered and limited as failed testers are, by their trials that are set aside.
-pub fn retests(rollout: Rollout, id: Size) -> Retests {
-  require id < rollout.groups.size
-  spec fixed = rollout.groups[id]
-  claim result.total == rollout.devices.values().count(device => fixed.awaits_retest_of(device))
-  claim result.lines.size == min(result.total, 50)
-  claim every line in result.lines { is_retests_line(rollout, fixed, line) }
-  claim every at in 1..result.lines.size {
-    ranks_no_lower(result.lines[at - 1].trial, result.lines[at].trial)
+spec fn are_distinct(lines: [Listed]) -> Bool {
+  every later in 0..lines.size {
+    every earlier in 0..later { lines[earlier].name != lines[later].name }
   }
-
-  claim every name, device in rollout.devices {
-    not fixed.awaits_retest_of(device)
-      or result.lines.any(line => line.name == name)
-      or result.lines.all(line => ranks_no_lower_than_device(line.trial, device, 1))
-  }
-
-  var lines = awaiting_in(rollout, rollout.groups[id])
-  total = lines.size
-  lines.sort_by(rank)
-  lines.truncate(max_failed)
-  Retests { lines, total }
 }
 
-// All of a group's devices that await a retest, in the order of their first reports.
-fn awaiting_in(rollout: Rollout, group: Group) -> List<Listed> {
-  claim every line in result { is_retests_line(rollout, group, line) }
-  claim every name, device in rollout.devices {
-    not group.awaits_retest_of(device) or result.any(line => line.name == name)
-  }
-
-  claim result.size == rollout.devices.values().count(device => group.awaits_retest_of(device))
-
-  var lines = List<Listed>()
-  for name, device in rollout.devices {
-    if group.awaits_retest_of(device) { lines.push(Listed { name, trial: device.total_since(1) }) }
-  }
-
-  lines
-}
-
-// The lines are a group's first retests in its sheet's order, and none is there twice.
-pub spec fn are_first_retests(rollout: Rollout, group: Group, lines: [Listed]) -> Bool {
-  (every line in lines { is_retests_line(rollout, group, line) })
+// The lines have the first of a group's devices that await a retest, in order, and none twice.
+pub spec fn are_first_awaiting(rollout: Rollout, group: Group, lines: [Listed]) -> Bool {
+  (every line in lines { is_awaiting_line(rollout, group, line) })
+    and are_distinct(lines)
     and (every later in 0..lines.size {
-      every earlier in 0..later {
-        lines[earlier].name != lines[later].name
-          and ranks_no_lower(lines[earlier].trial, lines[later].trial)
-      }
+      every earlier in 0..later { ranks_no_lower(lines[earlier].trial, lines[later].trial) }
     })
     and every name, device in rollout.devices {
       not group.awaits_retest_of(device)
@@ -156,66 +120,66 @@ pub spec fn are_first_retests(rollout: Rollout, group: Group, lines: [Listed]) -
     }
 }
 
-// All of each group's devices that await a retest, in its sheet's order. The fleet is only gone
-// through once, however many groups have been fixed.
-pub fn retests_by_group(rollout: Rollout) -> List<List<Listed>> {
-  claim result.size == rollout.groups.size
-  claim every id, group in rollout.groups { are_first_retests(rollout, group, result[id]) }
-  claim every name, device in rollout.devices {
-    not rollout.groups[device.group].awaits_retest_of(device)
-      or result[device.group].any(line => line.name == name)
+// No device of the group that awaits a retest is missing from the lines.
+pub spec fn has_all_awaiting(rollout: Rollout, group: Group, lines: [Listed]) -> Bool {
+  every name, device in rollout.devices {
+    not group.awaits_retest_of(device) or lines.any(line => line.name == name)
   }
-
-  claim every id, group in rollout.groups {
-    result[id].size == rollout.devices.values().count(device => group.awaits_retest_of(device))
-  }
-
-  awaiting_by_group(rollout).map(lines => lines.sorted_by(rank))
 }
 
-// The same, in the order of their first reports.
-fn awaiting_by_group(rollout: Rollout) -> List<List<Listed>> {
+// Each group's devices that await a retest, in the order of testers that failed. The wave wants
+// every group's, so the fleet is gone through just once. A sheet wants `only` its own group's, and
+// the other lists are then left empty.
+pub fn awaiting_by_group(rollout: Rollout, only: Size? = none) -> List<List<Listed>> {
   claim result.size == rollout.groups.size
   claim every id, group in rollout.groups {
-    result[id].size == rollout.devices.values().count(device => group.awaits_retest_of(device))
-      and result[id].all(line => is_retests_line(rollout, group, line))
-      and are_distinct(result[id])
-  }
-
-  claim every name, device in rollout.devices {
-    not rollout.groups[device.group].awaits_retest_of(device)
-      or result[device.group].any(line => line.name == name)
+    if only is none or only == id {
+      are_first_awaiting(rollout, group, result[id])
+        and has_all_awaiting(rollout, group, result[id])
+        and result[id].size == rollout.awaiting_count_in(group)
+    }
   }
 
   var found = List.filled(rollout.groups.size, List<Listed>())
   for name, device in rollout.devices {
     invariant found.size == rollout.groups.size
     invariant every id, group in rollout.groups {
-      found[id].size + _rest.entry_list().count(it => group.awaits_retest_of(it.value))
-        == rollout.devices.values().count(it => group.awaits_retest_of(it))
+      if only is none or only == id {
+        found[id].size + _rest.entry_list().count(it => group.awaits_retest_of(it.value))
+          == rollout.awaiting_count_in(group)
+      }
     }
 
     invariant every id, group in rollout.groups {
-      found[id].all(line => is_retests_line(rollout, group, line) and not _rest.has(line.name))
+      found[id].all(line => is_awaiting_line(rollout, group, line) and not _rest.has(line.name))
         and are_distinct(found[id])
     }
 
     invariant every done, it in rollout.devices {
-      _rest.has(done)
-        or not rollout.groups[it.group].awaits_retest_of(it)
-        or found[it.group].any(line => line.name == done)
+      if (only is none or only == it.group) and rollout.groups[it.group].awaits_retest_of(it) {
+        _rest.has(done) or found[it.group].any(line => line.name == done)
+      }
     }
 
-    if rollout.groups[device.group].awaits_retest_of(device) {
+    is_wanted = only is none or only == device.group
+    if is_wanted and rollout.groups[device.group].awaits_retest_of(device) {
       found[device.group].push(Listed { name, trial: device.total_since(1) })
     }
   }
 
-  found
+  found.map(lines => lines.sorted_by(rank))
 }
 
-spec fn are_distinct(lines: [Listed]) -> Bool {
-  every later in 0..lines.size {
-    every earlier in 0..later { lines[earlier].name != lines[later].name }
-  }
+// The first `lines` of a list that has `total` in all.
+pub data Excerpt { lines: List<Listed>, total: Int }
+
+pub fn awaiting_on_sheet(rollout: Rollout, id: Size) -> Excerpt {
+  require id < rollout.groups.size
+  claim result.total == rollout.awaiting_count_in(rollout.groups[id])
+  claim result.lines.size == min(result.total, 50)
+  claim are_first_awaiting(rollout, rollout.groups[id], result.lines)
+
+  lists = awaiting_by_group(rollout, only: id)
+  total = lists[id].size
+  Excerpt { lines: lists[id][..min(total, max_lines)], total }
 }

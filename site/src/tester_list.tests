@@ -57,8 +57,8 @@ test "each group's retests start as its sheet does, and go on past 50" {
   rollout.record("0-54", 0, Trial { sign_ins: 1, failures: 1 })
   for id in [0, 2] { rollout.fix(id, 2) }
 
-  found = retests_by_group(rollout)
-  expect found[0][..50] == retests(rollout, 0).lines
+  found = awaiting_by_group(rollout)
+  expect found[0][..50] == awaiting_on_sheet(rollout, 0).lines
   expect found.map(lines => lines.map(line => line.name))
     == [["0-54"] + List.filled_by(54, at => "0-{at}"), [], ["2-0", "2-1"]]
 }

@@ -85,14 +85,10 @@ spec fn may_be_listed_above(first: Ask, second: Ask) -> Bool {
 // from groups at least as large.
 spec fn has_its_retests(rollout: Rollout, group: Group, asks: [Ask], limit: Int) -> Bool {
   group.failed > 0
-    or awaiting_in(rollout, group) == 0
-    or asks.any(ask => ask.group == group and ask.retests.size == awaiting_in(rollout, group))
+    or rollout.awaiting_count_in(group) == 0
+    or asks.any(ask => ask.group == group and ask.retests.size == rollout.awaiting_count_in(group))
     or (asks.sum(ask => ask.retests.size) == limit
       and asks.all(ask => ask.group.devices >= group.devices))
-}
-
-spec fn awaiting_in(rollout: Rollout, group: Group) -> Int {
-  rollout.devices.values().count(device => group.awaits_retest_of(device))
 }
 
 // Asks for the retests, and then brings groups up to `target` testers each, in order of urgency,
@@ -137,7 +133,7 @@ pub fn propose(rollout: Rollout, limit: Limit, target: Target) -> Wave {
 
   // Retests are chosen first, from the larger groups first, and in each sheet's order.
   claim every ask in result.asks {
-    tester_list.are_first_retests(rollout, ask.group, ask.retests)
+    tester_list.are_first_awaiting(rollout, ask.group, ask.retests)
   }
 
   claim every group in rollout.groups { has_its_retests(rollout, group, result.asks, limit) }
@@ -250,10 +246,9 @@ fn ask_for_retests(rollout: Rollout, limit: Limit) -> List<Ask> {
     rollout.groups.get(ask.group.id) == ask.group
       and ask.group.failed == 0
       and ask.retests.size == ask.devices
-      and tester_list.are_first_retests(rollout, ask.group, ask.retests)
-      and (ask.devices < awaiting_in(rollout, ask.group) or every name, device in rollout.devices {
-        not ask.group.awaits_retest_of(device) or ask.retests.any(it => it.name == name)
-      })
+      and tester_list.are_first_awaiting(rollout, ask.group, ask.retests)
+      and (ask.devices < rollout.awaiting_count_in(ask.group)
+        or tester_list.has_all_awaiting(rollout, ask.group, ask.retests))
   }
 
   claim every later in 0..result.size {
@@ -265,7 +260,7 @@ fn ask_for_retests(rollout: Rollout, limit: Limit) -> List<Ask> {
 
   claim every group in rollout.groups { has_its_retests(rollout, group, result, limit) }
 
-  awaiting = tester_list.retests_by_group(rollout)
+  awaiting = tester_list.awaiting_by_group(rollout)
   var asks = List<Ask>(), room: Int = limit
   queue = rollout.groups.sorted_by(it => -it.devices)
   for at, group in queue {

@@ -71,6 +71,24 @@ test "a group that has failed again gets no retests until it's fixed again" {
   expect lines(rollout, 100, 10) == [(0, ["0-1", "0-0"], 10)]
 }
 
+// A group's devices that await a retest, worst first. This doesn't ask `tester_list`, since the
+// wave does. In these fleets, such a device has only tried build 1.
+fn expected_retests(rollout: Rollout, group: Group) -> List<Text> {
+  var names = List<Text>()
+  var left = rollout.devices.keys().filter(name => group.awaits_retest_of(rollout.devices[name]))
+  while not left.is_empty() {
+    var worst = 0
+    for at, name in left {
+      (ours, theirs) = (rollout.devices[name].trials[1], rollout.devices[left[worst]].trials[1])
+      if (ours.failures, ours.sign_ins) > (theirs.failures, theirs.sign_ins) { worst = at }
+    }
+
+    names.push(left.remove(worst))
+  }
+
+  names
+}
+
 // The wave as README.md words it, picked one device at a time.
 fn expected_lines(rollout: Rollout, limit: Int, target: Int) -> List<Line> {
   open = rollout.groups.filter(it => it.failed == 0).sorted_by(it => -it.devices)
@@ -78,9 +96,9 @@ fn expected_lines(rollout: Rollout, limit: Int, target: Int) -> List<Line> {
   var named = List.filled(rollout.groups.size, List<Text>())
   var added = List.filled(rollout.groups.size, 0), size = 0
   for group in open {
-    for line in tester_list.retests(rollout, group.id).lines {
+    for name in expected_retests(rollout, group) {
       if size == limit { break }
-      named[group.id].push(line.name)
+      named[group.id].push(name)
       size += 1
     }
   }

@@ -5,7 +5,7 @@ import ./names
 import ./rollout { Group }
 import ./samples { Outcome }
 import ./tally { Tally }
-import ./tester_list { Listed, Retests }
+import ./tester_list { Excerpt, Listed }
 import ./wave { Wave }
 
 // A share to the nearest percent. It's only 0% for none, and only 100% for all.
@@ -81,11 +81,11 @@ pub fn listed_testers(group: Group, lines: [Listed]) -> Text {
 }
 
 // Why a fixed group's devices are listed, and how many more there are.
-pub fn listed_retests(retests: Retests) -> Text {
+pub fn listed_awaiting(list: Excerpt) -> Text {
   reason = "A device is listed if it failed before the fix, and hasn't signed in on that build or a later one."
-  more = retests.total - retests.lines.size
+  more = list.total - list.lines.size
   if more == 0 { return reason }
-  "These are the {retests.lines.size} with the most failures. {more.with_commas()} more {if more == 1 { "awaits" } else { "await" }} a retest, and {named_in_counts(more)}. {reason}"
+  "These are the {list.lines.size} with the most failures. {more.with_commas()} more {if more == 1 { "awaits" } else { "await" }} a retest, and {named_in_counts(more)}. {reason}"
 }
 
 fn named_in_counts(devices: Int) -> Text {
