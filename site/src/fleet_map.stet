@@ -126,7 +126,11 @@ view Legend() {
       <span class="pin">"+"</span>
       <strong>"Next wave"</strong>
       <small>
-        if dashboard.proposed.retests() > 0 { "New testers and retests" } else { "New testers" }
+        if dashboard.proposed.retest_count() > 0 {
+          "New testers and retests"
+        } else {
+          "New testers"
+        }
       </small>
     </li>
   </ul>

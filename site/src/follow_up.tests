@@ -31,5 +31,5 @@ test "a device that has failed on 100,000 builds is one tester, and then one ret
   (after, added) = with_results(intake.parse(fixed_counts("1")), results)
   expect added == Added { testers: 1, newly_failed: 1, rows_set_aside: 0 }
   expect after.failed_on(1) == 100_000 and after.groups[1].sign_ins == 200_000
-  expect with_fix(after, 1, 100_001).retests() == after.retests() + 1
+  expect with_fix(after, 1, 100_001).awaiting_count() == after.awaiting_count() + 1
 }

@@ -4,8 +4,8 @@ import ./wording
 
 pub view Headline() {
   live fleet = dashboard.fleet
-  live retests = dashboard.current.retests()
-  live verdict = wording.verdict(@fleet, @retests)
+  live awaiting_count = dashboard.current.awaiting_count()
+  live verdict = wording.verdict(@fleet, @awaiting_count)
 
   <section class="headline">
     <h1>

@@ -111,7 +111,7 @@ fn plain(lines: [Listed]) -> List<(Text, Int, Int)> {
 }
 
 fn expect_agreement(rollout: Rollout, ledger: Ledger) {
-  expect rollout.retests() == ledger.awaiting(0).size + ledger.awaiting(1).size
+  expect rollout.awaiting_count() == ledger.awaiting(0).size + ledger.awaiting(1).size
   for id, group in rollout.groups {
     counted = ledger.counted(id)
     expect (group.fixed_in else 0) == ledger.fixes[id]

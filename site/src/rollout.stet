@@ -199,7 +199,7 @@ pub fn Rollout.record(edit self, name: Str, id: Size, trial: Trial, build: Build
 }
 
 // How many devices await a retest, in the whole fleet.
-pub fn Rollout.retests(self) -> Int {
+pub fn Rollout.awaiting_count(self) -> Int {
   claim result == @devices.values().count(device => @groups[device.group].awaits_retest_of(device))
 
   // No fix makes a failure vanish. The device is a tester, or is counted here until it's one.

@@ -29,12 +29,12 @@ test "a fix always works, and the next waves retest the devices that failed befo
   _ = sample.run(edit rollout, wave.propose(rollout, 10_000, 100))
   failing = rollout.groups.filter(group => group.failed > 0)
   for group in failing { rollout.fix(group.id, 7) }
-  expect rollout.retests() == failing.sum(group => group.failed)
+  expect rollout.awaiting_count() == failing.sum(group => group.failed)
 
   named = rollout.devices.size
   for target in [1, 40, 100] {
     expect sample.run(edit rollout, wave.propose(rollout, 10_000, target)).failed == 0
-    expect rollout.retests() == 0
+    expect rollout.awaiting_count() == 0
 
     // The retests came on top of the first of these waves' one new tester.
     expect failing.all(group => rollout.groups[group.id].testers == max(group.failed + 1, target))

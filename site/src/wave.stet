@@ -29,7 +29,7 @@ pub fn Wave.size(self) -> Int {
   @asks.sum(ask => ask.devices)
 }
 
-pub fn Wave.retests(self) -> Int {
+pub fn Wave.retest_count(self) -> Int {
   claim 0 <= result <= @size()
   claim (result == 0) == every ask in @asks { not ask.has_retests() }
 
@@ -120,14 +120,17 @@ pub fn propose(rollout: Rollout, limit: Limit, target: Target) -> Wave {
   }
 
   // With no retests, the claims below about new testers are about the whole wave.
-  claim every ask in result.asks { ask.new_testers() == ask.devices or rollout.retests() > 0 }
+  claim every ask in result.asks {
+    ask.new_testers() == ask.devices or rollout.awaiting_count() > 0
+  }
 
   // A wave with room to spare forgets no device whose failure was set aside, unless its group has
   // failed again.
   claim every name, device in rollout.devices {
     group = rollout.groups[device.group]
     if device.has_failed_since(1) and not group.has_tester(device) and group.failed == 0 {
-      result.retests() == limit or result.asks.any(ask => ask.retests.any(it => it.name == name))
+      result.retest_count() == limit
+        or result.asks.any(ask => ask.retests.any(it => it.name == name))
     }
   }
 

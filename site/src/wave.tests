@@ -66,7 +66,7 @@ test "a small group's retests and new testers together are no more than it has" 
 test "a group that has failed again gets no retests until it's fixed again" {
   var rollout = fixed_rollout([(40, 2, 2)])
   rollout.record("0-1", 0, Trial { sign_ins: 1, failures: 1 }, build: 2)
-  expect rollout.retests() == 1 and lines(rollout, 100, 10).is_empty()
+  expect rollout.awaiting_count() == 1 and lines(rollout, 100, 10).is_empty()
   rollout.fix(0, 3)
   expect lines(rollout, 100, 10) == [(0, ["0-1", "0-0"], 10)]
 }

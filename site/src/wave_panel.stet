@@ -22,7 +22,7 @@ pub view WavePanel() {
     <header>
       <hgroup>
         <h2 id="wave-title">"The next wave"</h2>
-        if @proposed.retests() > 0 {
+        if @proposed.retest_count() > 0 {
           <p>"Retests go first, and then the largest untested combinations."</p>
         } else {
           <p>"The largest untested combinations go first."</p>

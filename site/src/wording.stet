@@ -110,19 +110,19 @@ pub fn head_count(devices: Int, testers: Int, failed: Int) -> Text {
 }
 
 // The page's headline: how the pilot went, and then what it leaves open.
-pub fn verdict(fleet: Tally, retests: Int) -> (Text, Text) {
+pub fn verdict(fleet: Tally, awaiting_count: Int) -> (Text, Text) {
   claim (result.0 == "The pilot is clean.")
-    == (fleet.testers != 0 and fleet.failed == 0 and retests == 0)
+    == (fleet.testers != 0 and fleet.failed == 0 and awaiting_count == 0)
   claim (result.0 == "Nobody has tried the update.")
-    == (fleet.testers == 0 and fleet.failed == 0 and retests == 0)
-  claim if fleet.failed == 0 and retests != 0 { result.0 == "{awaiting(retests)}." }
+    == (fleet.testers == 0 and fleet.failed == 0 and awaiting_count == 0)
+  claim if fleet.failed == 0 and awaiting_count != 0 { result.0 == "{awaiting(awaiting_count)}." }
   claim (result.1 == "Every combination has at least one tester.")
     == (fleet.testers != 0 and fleet.unknown_devices == 0)
 
   outcome = if fleet.failed != 0 {
     "{fleet.failed.with_noun("tester")} failed."
-  } else if retests != 0 {
-    "{awaiting(retests)}."
+  } else if awaiting_count != 0 {
+    "{awaiting(awaiting_count)}."
   } else if fleet.testers == 0 {
     "Nobody has tried the update."
   } else {
@@ -154,14 +154,14 @@ pub fn wave_summary(wave: Wave) -> Text {
     else => "{first_trials}, and top up {topped_up.with_commas()} more"
   }
 
-  retests = match (wave.size(), wave.retests()) {
+  of_which = match (wave.size(), wave.retest_count()) {
     (_, 0) => ""
     (1, _) => ", which is a retest,"
     (_, 1) => ", of which 1 is a retest,"
     (_, several) => ", of which {several.with_commas()} are retests,"
   }
 
-  "{wave.size().with_noun("device")}{retests} would {effect}."
+  "{wave.size().with_noun("device")}{of_which} would {effect}."
 }
 
 pub fn change_summary(change: Change) -> Text {

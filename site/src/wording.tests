@@ -20,8 +20,8 @@ test "a failure rate is rounded up" {
   expect rate_for(12, 12) == "≤ 0.0%"
 }
 
-fn verdict_for(counts: [(Int, Int, Int)], retests: Int = 0) -> (Text, Text) {
-  verdict(Tally.of(evidence.assess_all(rollout_of(counts), :usual)), retests)
+fn verdict_for(counts: [(Int, Int, Int)], awaiting_count: Int = 0) -> (Text, Text) {
+  verdict(Tally.of(evidence.assess_all(rollout_of(counts), :usual)), awaiting_count)
 }
 
 test "the verdict's share is of the devices still to come, and not of the whole fleet" {
@@ -36,10 +36,10 @@ test "a pilot is only called clean if it has testers and none of them failed" {
 }
 
 test "retests come before a clean pilot or an empty one, and failed testers before retests" {
-  expect verdict_for([(80, 0, 0)], retests: 1)
+  expect verdict_for([(80, 0, 0)], awaiting_count: 1)
     == ("1 device awaits a retest.", "Every device is unknown.")
-  expect verdict_for([(80, 5, 0)], retests: 1911).0 == "1,911 devices await a retest."
-  expect verdict_for([(80, 5, 1)], retests: 2).0 == "1 tester failed."
+  expect verdict_for([(80, 5, 0)], awaiting_count: 1911).0 == "1,911 devices await a retest."
+  expect verdict_for([(80, 5, 1)], awaiting_count: 2).0 == "1 tester failed."
 }
 
 test "the verdict adds up the failed testers of every group" {
