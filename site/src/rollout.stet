@@ -145,8 +145,6 @@ pub fn Rollout.record(edit self, name: Str, id: Size, trial: Trial, build: Build
       and if was_tester or at != id { @groups[at].testers == before.testers }
   }
 
-  claim if succeeds and counts and trial.failures > 0 { @groups[id].failed > 0 }
-
   // The device is remembered under its own name, with these sign-ins added to its earlier ones on
   // that build, even if they're set aside.
   spec earlier = known?.trials.get(build)
