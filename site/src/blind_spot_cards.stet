@@ -1,7 +1,7 @@
 // The largest blind spots, each drawn as two circles with nobody where they overlap.
 import ./blind_spots { BlindSpot, Half }
 import ./dashboard
-import ./names
+import ./direction
 
 const shown_spots = 4
 
@@ -55,4 +55,4 @@ view Alone(half: Half) {
   <small>"{name_of(half)}: {half.testers.with_noun("tester")}"</small>
 }
 
-fn name_of(half: Half) -> Text { names.isolated(half.choice.value) }
+fn name_of(half: Half) -> Text { direction.isolated(half.choice.value) }

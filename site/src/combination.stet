@@ -1,6 +1,6 @@
 // The four things that tell one kind of device from another.
 import unicode
-import ./names
+import ./direction
 
 pub table Facet | label: Str {
   system        | "System"
@@ -25,4 +25,4 @@ pub fn is_long(value: Str) -> Bool { unicode.display_width(value) > 14 }
 
 pub fn Combination.values(self) -> List<Text> { [@system, @browser, @reader, @task] }
 
-pub fn Combination.label(self) -> Text { @values().map(names.isolated).join(" · ") }
+pub fn Combination.label(self) -> Text { @values().map(direction.isolated).join(" · ") }

@@ -1,5 +1,5 @@
 import ./combination { Combination }
-import ./names
+import ./direction
 
 // A combination's label, which wraps between its values and not inside them.
 pub view CombinationName(combination: Combination) {
@@ -7,7 +7,7 @@ pub view CombinationName(combination: Combination) {
     for at, value in combination.values() key at {
       if at > 0 { " " }
       <span>
-        {names.isolated(value)} if at < 3 { " ·" }
+        {direction.isolated(value)} if at < 3 { " ·" }
       </span>
     }
   </span>

@@ -3,7 +3,7 @@ import ./bars { StandingBar }
 import ./combination { Facet }
 import ./comparison
 import ./dashboard
-import ./names
+import ./direction
 import ./selection { Choice }
 import ./tally { Segment, Tally }
 import ./wording
@@ -66,7 +66,7 @@ view Chart(facet: Facet) {
 view Row(facet: Facet, row: Segment, whole: Tally) {
   live choice = Choice { facet, value: row.value }
   live part = Tally.of(row.groups)
-  live summary = wording.tally_summary(names.isolated(row.value), @part)
+  live summary = wording.tally_summary(direction.isolated(row.value), @part)
 
   <button
     class="plain chart-row"

@@ -2,8 +2,8 @@
 import browser
 import ./combination { Facet }
 import ./dashboard
+import ./direction
 import ./evidence { Assessed, Standing }
-import ./names
 import ./tally { Segment }
 import ./treemap { Rect }
 import ./wording
@@ -75,7 +75,7 @@ view Band(segment: Segment, facet: Facet) {
 
   <div class="band" style.flex-grow="{segment.devices()}">
     <h3>
-      {names.isolated(segment.value)} " " <small>{segment.devices().with_noun("device")}</small>
+      {direction.isolated(segment.value)} " " <small>{segment.devices().with_noun("device")}</small>
     </h3>
     <div class="tiles" style.height="{@height}px" on.mount={watch_height(element)}>
       for at, assessed in segment.groups key assessed.group.id {

@@ -4,7 +4,7 @@ import icons { Icon }
 import widgets/dialog
 import ./csv_chooser { CsvChooser }
 import ./dashboard
-import ./names
+import ./direction
 import ./intake
 
 const example = """
@@ -30,7 +30,7 @@ pub view OpenDialog(on.close) {
       counts = await csv_chooser.read_document(file)
       dashboard.open_file(counts, intake.parse(counts.text))
     } catch problem {
-      @complaint = "{names.isolated(Files.name(file))} wasn't opened. {problem.message}"
+      @complaint = "{direction.isolated(Files.name(file))} wasn't opened. {problem.message}"
       return
     }
 

@@ -3,7 +3,7 @@ import browser
 import widgets/dialog
 import ./csv_chooser { CsvChooser }
 import ./dashboard
-import ./names
+import ./direction
 
 const example = """
   system,browser,reader,task,tester,sign_ins,failures,build
@@ -30,7 +30,7 @@ pub view ResultsDialog(on.close) {
       if dashboard.fleets_opened != fleet { return }
       dashboard.add_results(results)
     } catch problem {
-      @complaint = "{names.isolated(Files.name(file))} wasn't added. {problem.message}"
+      @complaint = "{direction.isolated(Files.name(file))} wasn't added. {problem.message}"
       return
     }
 

@@ -1,7 +1,7 @@
 // The part of the fleet that the charts are narrowed to.
 import ./combination { Combination, Facet }
+import ./direction
 import ./evidence { Assessed }
-import ./names
 
 pub data Choice { facet: Facet, value: Text }
 
@@ -42,7 +42,7 @@ pub fn Selection.without(self, facet: Facet) -> Selection {
 // Such as "macOS or iPadOS · USB reader".
 pub fn Selection.label(self) -> Text {
   Facet.all
-    .map(facet => @values(facet).map(names.isolated).join(" or "))
+    .map(facet => @values(facet).map(direction.isolated).join(" or "))
     .filter(part => not part.is_empty())
     .join(" · ")
 }

@@ -1,7 +1,7 @@
 // Puts figures into words, without rounding a risk away.
+import ./direction
 import ./evidence { Assessed, Confidence }
 import ./follow_up { Added, Change }
-import ./names
 import ./rollout { Group }
 import ./samples { Outcome }
 import ./tally { Tally }
@@ -167,7 +167,7 @@ pub fn wave_summary(wave: Wave) -> Text {
 pub fn change_summary(change: Change) -> Text {
   match change {
     :wave(number, outcome) => outcome_summary(number, outcome)
-    :results(file_name, added) => "{names.isolated(file_name)}: {added_summary(added)}"
+    :results(file_name, added) => "{direction.isolated(file_name)}: {added_summary(added)}"
     :fix(combination, build) => "{combination.label()} is marked as fixed in build {build}."
   }
 }
