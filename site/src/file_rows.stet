@@ -2,6 +2,7 @@
 // combination's devices, or reports sign-ins by one tester.
 import csv
 import unicode
+import ./apostrophes
 import ./combination { Combination, Facet }
 import ./device { Build, Trial, max_build }
 import ./names
@@ -187,7 +188,5 @@ fn build_in(row: csv.Reader, column: Str) -> Build? {
 // A column that the header may leave out is blank if it does.
 fn cell(row: csv.Reader, column: Str) -> Text {
   written = row.get(column) else return ""
-
-  // csv takes a ' off beside a tab where it wouldn't beside a space, which would split a name.
-  unicode.trim(csv.unescape_formula(written.replace("\t", " ")))
+  unicode.trim(apostrophes.unescaped(written))
 }
