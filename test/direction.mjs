@@ -1,9 +1,7 @@
 #!/usr/bin/env node
 // No name moves or reverses the words and numbers around it.
 import assert from "node:assert/strict";
-import { withTab } from "./lib/tab.mjs";
-
-const header = "system,browser,reader,task,devices,tester,sign_ins,failures,build,fixed_in";
+import { countsHeader, withTab } from "./lib/tab.mjs";
 
 // These have no Latin letters or digits, so a name's characters can be told from the page's own.
 const names = [
@@ -58,7 +56,7 @@ async function expectWordsInOrder(tab, name) {
 
 async function openCounts(tab, name, rows) {
   await tab.click("button", "Open a file");
-  await tab.chooseFile(name, [header, ...rows].join("\n"));
+  await tab.chooseFile(name, [countsHeader, ...rows].join("\n"));
 }
 
 await withTab(async (tab) => {
@@ -87,9 +85,9 @@ await withTab(async (tab) => {
     await tab.click("dialog [aria-label=Close]");
 
     await tab.click("button", "Add results");
-    await tab.chooseFile(a, `${header}\n${b},${a},${a},${a},,${a},1,0,2,`);
+    await tab.chooseFile(a, `${countsHeader}\n${b},${a},${a},${a},,${a},1,0,2,`);
     await expectWordsInOrder(tab, a);
-    await tab.chooseFile(a, `${header}\n${failing},,${a},1,0,2,`);
+    await tab.chooseFile(a, `${countsHeader}\n${failing},,${a},1,0,2,`);
     await tab.waitFor("body:not(:has(dialog))");
     await expectWordsInOrder(tab, a);
 

@@ -2,8 +2,8 @@
 // or run, so it isn't part of the name in these two places, however many there are:
 //
 // - At the start of a name that has a digit, is "true" or "false", or starts a formula. So '7, ''7
-//   and 7 are one name, and so are 'LT-7 and LT-7, or '=x and =x. Spaces after it go too, but
-//   one before a signed number with no digits keeps it, so ' +% isn't +%.
+//   and 7 are one name, and so are 'LT-7 and LT-7, or '=x and =x. Spaces after the ' go with it,
+//   except before a signed number that has no digits, so ' +% isn't +%.
 // - Just before a formula that follows a comma or a semicolon. So A;''=1 and A;=1 are one name.
 //
 // A formula starts with =, +, -, @ or sep=. Any other ' is part of its name, so 't Zand isn't

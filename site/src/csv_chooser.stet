@@ -1,6 +1,7 @@
 // Takes one CSV file, which is chosen or dropped.
 import browser
 import uploads
+import ./direction
 import ./document { Document }
 import ./problem { Problem }
 
@@ -19,9 +20,18 @@ pub view CsvChooser(complaint: Text?, on.files: List<File>) {
   if complaint is some(message) { <p class="alert danger" role="alert">{message}</p> }
 }
 
-pub const one_file_only = "Choose just one file."
+// Reads the file that was chosen, and passes it to `use`. Returns what to complain of, if anything.
+// `verb` is what a refused file wasn't, such as "opened".
+pub fn use_file(files: [File], verb: Str, use: fn(Document) fails Problem) -> Text? {
+  [file] = files else return "Choose just one file."
+  use(await read_document(file)) catch problem {
+    return "{direction.isolated(Files.name(file))} wasn't {verb}. {problem.message}"
+  }
 
-pub fn read_document(file: File) -> Document {
+  none
+}
+
+fn read_document(file: File) -> Document {
   if Files.size(file) > document.max_bytes {
     fail Problem { message: "It's larger than {document.max_megabytes} MB." }
   }

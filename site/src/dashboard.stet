@@ -6,6 +6,7 @@ import ./device { Build }
 import ./document { Document }
 import ./evidence { Confidence }
 import ./follow_up { Change }
+import ./intake
 import ./rollout { Rollout }
 import ./samples { Sample }
 import ./selection { Choice, Selection }
@@ -85,7 +86,7 @@ pub fn open_sample(sample: Sample) {
   if @source != :sample(sample) { open(:sample(sample), sample.pilot()) }
 }
 
-pub fn open_file(file: Document, rollout: Rollout) { open(:file(file), rollout) }
+pub fn open_file(file: Document) { open(:file(file), intake.parse(file.text)) }
 
 fn open(chosen: Source, rollout: Rollout) {
   @source = chosen

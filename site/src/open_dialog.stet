@@ -4,8 +4,6 @@ import icons { Icon }
 import widgets/dialog
 import ./csv_chooser { CsvChooser }
 import ./dashboard
-import ./direction
-import ./intake
 
 const example = """
   system,browser,reader,task,devices,tester,sign_ins,failures
@@ -17,24 +15,13 @@ const example = """
 pub view OpenDialog(on.close) {
   var complaint: Text? = none
 
+  // Counts replace the whole fleet, so only the last file that was chosen matters.
   action open(files: List<File>) {
     restart if running
 
     @complaint = none
-    [file] = files else {
-      @complaint = csv_chooser.one_file_only
-      return
-    }
-
-    {
-      counts = await csv_chooser.read_document(file)
-      dashboard.open_file(counts, intake.parse(counts.text))
-    } catch problem {
-      @complaint = "{direction.isolated(Files.name(file))} wasn't opened. {problem.message}"
-      return
-    }
-
-    await on.close()
+    @complaint = await csv_chooser.use_file(files, "opened", counts => dashboard.open_file(counts))
+    if @complaint is none { await on.close() }
   }
 
   <dialog.Dialog class="reading" aria-labelledby="open-title" on.close={on.close()}>

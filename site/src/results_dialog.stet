@@ -3,7 +3,6 @@ import browser
 import widgets/dialog
 import ./csv_chooser { CsvChooser }
 import ./dashboard
-import ./direction
 
 const example = """
   system,browser,reader,task,tester,sign_ins,failures,build
@@ -13,28 +12,18 @@ const example = """
 pub view ResultsDialog(on.close) {
   var complaint: Text? = none
 
+  // Results add up, so a file that's chosen while another is being read mustn't cancel it.
   action add(files: List<File>) {
     queue if running
 
+    // If another fleet is opened while a slow file is read, the file is dropped.
+    fleet = dashboard.fleets_opened
     @complaint = none
-    [file] = files else {
-      @complaint = csv_chooser.one_file_only
-      return
-    }
+    @complaint = await csv_chooser.use_file(files, "added", results => {
+      if dashboard.fleets_opened == fleet { dashboard.add_results(results) }
+    })
 
-    {
-      fleet = dashboard.fleets_opened
-      results = await csv_chooser.read_document(file)
-
-      // Another fleet may have been opened while a slow file was read.
-      if dashboard.fleets_opened != fleet { return }
-      dashboard.add_results(results)
-    } catch problem {
-      @complaint = "{direction.isolated(Files.name(file))} wasn't added. {problem.message}"
-      return
-    }
-
-    await on.close()
+    if @complaint is none and dashboard.fleets_opened == fleet { await on.close() }
   }
 
   <dialog.Dialog class="reading" aria-labelledby="results-title" on.close={on.close()}>

@@ -9,6 +9,9 @@ import { extname, join } from "node:path";
 const types = { ".html": "text/html", ".js": "text/javascript", ".css": "text/css" };
 const timeLimit = 240_000;
 
+export const countsHeader =
+  "system,browser,reader,task,devices,tester,sign_ins,failures,build,fixed_in";
+
 export async function withTab(test) {
   const server = createServer(async (request, response) => {
     const path = request.url === "/" ? "index.html" : request.url;
@@ -89,8 +92,8 @@ class Tab {
     return result.value;
   }
 
-  async waitFor(selector) {
-    while ((await this.texts(selector)).length === 0) {
+  async waitFor(selector, text = "") {
+    while (!(await this.texts(selector)).some((it) => it.includes(text))) {
       await new Promise((resolve) => setTimeout(resolve, 20));
     }
   }
@@ -128,15 +131,20 @@ class Tab {
     }, selector, text);
   }
 
-  // Gives a file to the dialog that's open, and waits until it's taken or refused.
-  async chooseFile(name, text) {
-    await this.run((name, text) => {
+  // Gives a file to the dialog that's open.
+  offerFile(name, text) {
+    return this.run((name, text) => {
       const chosen = new DataTransfer();
       chosen.items.add(new File([text], name));
       const field = document.querySelector("input[type=file]");
       field.files = chosen.files;
       field.dispatchEvent(new Event("change", { bubbles: true }));
     }, name, text);
+  }
+
+  // The same, and waits until it's taken or refused.
+  async chooseFile(name, text) {
+    await this.offerFile(name, text);
     await this.waitFor("dialog .alert, body:not(:has(dialog))");
   }
 }
