@@ -11,7 +11,7 @@ import ./rollout { Rollout }
 import ./samples { Sample }
 import ./selection { Choice, Selection }
 import ./tally { Tally }
-import ./wave
+import ./wave { Wave }
 import ./wave_limits
 
 pub type Source = sample(Sample) | file(Document)
@@ -55,9 +55,10 @@ pub live inspected = @groups.first_where(it => it.group.id == @inspected_id)
 pub live fleet = Tally.of(@groups)
 pub live selected_groups = @selected.narrow(@groups)
 
+// There's no wave while either of its fields is blank or wrong.
 pub live proposed = match (wave_limits.limit, wave_limits.target) {
   (some(limit), some(target)) => wave.propose(@current, limit, target)
-  else => wave.propose(@current, 0, 1)
+  else => Wave.empty()
 }
 
 pub live forecast = @proposed.if_all_pass(@groups, @confidence)

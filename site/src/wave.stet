@@ -26,6 +26,8 @@ pub type Wave { pub readonly limit: Limit, pub readonly asks: List<Ask> }
     every earlier in 0..later { @asks[earlier].group.id != @asks[later].group.id }
   }
 
+pub fn Wave.empty() -> Wave { Wave { limit: 0, asks: [] } }
+
 pub fn Wave.size(self) -> Int {
   claim @asks.size <= result <= @limit
 
