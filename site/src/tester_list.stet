@@ -167,7 +167,8 @@ pub fn awaiting_by_group(rollout: Rollout, only: Size? = none) -> List<List<List
     }
   }
 
-  found.map(lines => lines.sorted_by(rank))
+  for edit lines in found { lines.sort_by(rank) }
+  found
 }
 
 // The first `lines` of a list that has `total` in all.
