@@ -1,151 +1,162 @@
 # Who the Pilot Missed
 
-A rollout dashboard that compares the early users of new sign-in software with the whole fleet. It shows which combinations of system, browser, card reader and task a clean pilot says nothing about, and proposes a small next wave to find out. Then it follows the rollout through its results, fixes and retests. It runs in the browser, and saves and sends nothing, so a reload starts it over.
+A pilot of new sign-in software can be clean just because it never reached the devices on which the software fails. This page shows a release manager which combinations of system, browser, card reader and task the pilot says nothing about, and proposes a small next wave to find out. It then follows the rollout through its results, fixes and retests.
 
-It's written in Stet, whose pages are experimental. It has only been tried in Chromium.
+It runs in the browser, and saves and sends nothing, so a reload starts it over. It's written in Stet, whose pages are experimental, and has only been tried in Chromium.
 
-    stet run --watch    # serves it at http://127.0.0.1:8080
-    stet release        # writes the site to site/dist
-    stet prove --thorough && stet test --thorough --scripts
+## Find out who a pilot missed
 
-The tests need Chromium, and the scripts in `test` need Node too.
+Run `stet run --watch`, and go to http://127.0.0.1:8080. Save these counts as `pilot.csv`, and choose that under "Open a file". The first four rows count each combination's devices, and the rest report testers' sign-ins.
 
-## Using it
+```csv
+system,browser,reader,task,devices,tester,sign_ins,failures
+Windows,Edge,Built-in slot,Desk sign-in,400,,,
+macOS,Safari,USB reader,Desk sign-in,120,,,
+iPadOS,Safari,Tap pad,Field visit,60,,,
+Linux,Firefox,USB reader,Shared counter,4,,,
+Windows,Edge,Built-in slot,Desk sign-in,,PC-1,300,0
+Windows,Edge,Built-in slot,Desk sign-in,,PC-1,150,0
+Windows,Edge,Built-in slot,Desk sign-in,,PC-2,30,0
+Windows,Edge,Built-in slot,Desk sign-in,,PC-3,20,0
+```
 
-- **Read the map.** Each tile is one combination, or *group*. Its number is how high its failure rate could still be, and a hatched tile is unknown. Click one to see its testers.
-- **Narrow it down.** Choose rows in "The pilot and everyone", or a pair in "Tried apart, never together". The charts, the map and the table follow. The headline and the wave are always about the whole fleet.
-- **Plan a wave.** Set its size limit and the testers per combination, and download the list. Devices that await a retest go first, by name. Then come untested groups, largest first, and spare room tops up those with few testers.
-- **Run it.** The two made-up fleets have hidden faults for "Run this wave" to find, and Undo takes back the last 1,000 changes, one at a time. A fleet from a file is never given made-up results.
-- **Open your own counts,** as a CSV file of up to 5 MB and 1,000 combinations. A row either counts a combination's devices, testers included, or reports one tester's sign-ins.
+The page then says:
 
-      system,browser,reader,task,devices,tester,sign_ins,failures
-      macOS,Safari,USB reader,Desk sign-in,540,,,
-      macOS,Safari,USB reader,Desk sign-in,,MAC-017,26,0
+> The pilot is clean. Nothing is known about 32% of the devices still to come.
 
-  A tester's row may give the `build` that its sign-ins ran on, and a count's row may give the build that its combination was last `fixed_in`. Each is a whole number from 1 to 10,000,000, and is ignored on the other kind of row. A blank or missing build is 1, but is refused for a fixed combination, or if any sign-in is on a later build.
-- **Add results** to a fleet from a file, with the button in "The next wave". They're a file of testers' rows, which needs no `devices` column. The page says how many testers were added, how many newly failed, and how many rows were set aside.
-- **Mark a failing group as fixed,** in its sheet. Its trials from earlier builds are set aside, and the devices that failed await a retest. Undo takes back results and fixes as it does waves.
-- **Download the counts,** from "Open a file", to keep them or to add to them in a spreadsheet. They hold every result, build and fix, and the page says when a file's fleet has changes that haven't been downloaded. In both downloads, a name that looks like a number or a formula gets a `'` in front, which the page takes off again. If nothing has changed and the counts would come to more than 5 MB, you get the file that you opened.
+The 500 clean sign-ins came from just 3 testers, all on Windows. That combination reads "≤ 63%", which is its *ceiling*: how high its failure rate could still be. The other three, with 184 devices, are unknown. Under "The next wave", it says:
 
-**A fix is taken on your word.** The page can't tell that a build mends anything. It sets the failures aside as soon as you say so, and only retests can show that you were right. **And a new build could break a group whose older evidence still counts.** A fix sets aside only its own group's trials, so every other group keeps its ceiling, even if none of its testers has run the new build.
+> 31 devices would give 3 combinations a first trial, and top up 1 more.
 
-### Limits
+"Download list" gives you that wave. It brings each combination up to 10 testers, starting with the largest untested one, but Linux has only 4 devices to ask for.
 
+```csv
+system,browser,reader,task,devices,testers,new_testers,fixed_in,retest
+macOS,Safari,USB reader,Desk sign-in,120,0,10,,
+iPadOS,Safari,Tap pad,Field visit,60,0,10,,
+Linux,Firefox,USB reader,Shared counter,4,0,4,,
+Windows,Edge,Built-in slot,Desk sign-in,400,3,7,,
+```
+
+If you lower "Size limit" to 15, the wave asks only for 10 devices on macOS and 5 on iPadOS.
+
+### What to do next
+
+- **Look closer.** Each tile of the map is one combination, or *group*, and a hatched tile is unknown. Click one to open its *sheet*, which lists its testers. Choose rows in "The pilot and everyone", or a pair in "Tried apart, never together", and the charts, the map and the table follow. The headline and the wave are always about the whole fleet.
+- **Add the wave's results** with "Add results". They're a file of testers' rows, which needs no `devices` column. The page says how many testers were added, how many newly failed, and how many rows were set aside.
+- **Mark a failing group as fixed** in its sheet. Its trials from earlier builds are set aside, and the next wave retests the devices that failed.
+- **Download the counts** from "Open a file", to keep your results and fixes, or to add to them in a spreadsheet.
+- **Practice on a made-up fleet.** There are two, and each has hidden faults for "Run this wave" to find.
+
+## The rules
+
+The first three are from SPEC.md.
+
+1. **A group with no trials is always shown as unknown.**
+2. **Repeated sign-ins by one device count as one tester,** however many files and builds name it.
+3. **The proposed wave never exceeds its size limit, or asks for more devices than a group contains.** Its retests count toward both.
+
+### Ceilings
+
+- **A failure rate is a share of devices.** A device has failed if any of its sign-ins did, apart from those that are set aside.
+- **A ceiling is the exact one-sided hypergeometric bound,** at 90%, 95% or 99% confidence for each group alone, and is rounded toward caution. It allows for at least one more failure while any device is still to come.
+- **A group is classed "Failures seen" if a tester has failed.** Any other with testers is "Well tested" up to a ceiling of 10%, "Partly tested" up to 30%, and "Barely tested" over that.
+- **Ceilings are never pooled,** since a rate for all of macOS would let its tested groups vouch for its untested ones. A total shows how its devices divide by evidence.
+
+### The wave
+
+- **Retests are chosen first,** from the larger groups first, and within a group in its sheet's order, which goes on past the sheet's 50. A device that the wave names awaits a retest, and is named only once.
+- **New testers get the room that's left.** Untested groups come before tested ones, and the larger first among each. Each is brought up to the testers per combination, as far as it has the devices. Here and for retests, groups of one size keep the order of the counts.
+- **Retests come on top of the testers per combination,** so a group that has enough testers still gets them. Once a device has been retested, it's a tester like any other.
+- **A wave never goes where the update is known to fail.** So a group that has failed again gets no retests until it's fixed again, though its sheet still names them.
+- **The list has one line for each group.** Its number includes the retests, as it does everywhere on the page. Groups with retests head the list, larger first. A line names up to five, each in a box of its own, and says how many more the wave has there.
+- **The downloaded list has a row for each retest,** with its name under `retest` and 0 under `new_testers`. Those come just before the group's usual row, which is left out if it's asked for no new testers.
+
+### Files
+
+- **A row either counts a combination's devices, testers included, or reports one tester's sign-ins.** A row with no devices or no sign-ins adds nothing, so it isn't matched, set aside or asked for a build.
+- **A device belongs to one combination,** with its usual browser and main task, even once its trials are set aside. A file that has a tester in two is refused, with the line, and so is one that names more devices than a group contains.
+- **If a file opens, every line of it that reports a failure has been counted,** or set aside by a fix. So a line break inside any cell is refused, with the line on which its row starts, even in the header or in a column that isn't read. Real notes of several lines can't be told from two stray quotes that have swallowed a row.
+- **Results are added whole, or not at all.** They're read by the rules for counts, and their names are matched with the fleet's. A count of devices, even of 0, a combination that isn't in the fleet, or a file with no sign-ins is refused. Adding a file twice adds its sign-ins twice.
+- **The downloaded counts open as the same fleet,** with the same fixes and retests. They have a row for each device and build, and have the columns `build` and `fixed_in` once there's a fix or a build other than 1. Results or a fix that would take them over 5 MB are refused. If nothing has changed and they'd be over 5 MB, you get the file that you opened.
+
+### Names
+
+- **Case, spacing and invisible characters never make one name into two.** That goes for testers, systems, browsers, readers, tasks and headings. The spaces around a name are ignored, any run of white space counts as one space, and an accent may be typed as one character or two. The invisible characters are those that Unicode ignores by default, such as a zero-width space or a soft hyphen, and the control characters that aren't white space. A name with nothing left is blank.
+- **The `'` that a spreadsheet needs before a number or a formula isn't part of a name.** Both downloads add it, and the page takes it off again. So `'7` is `7`, and `A;''=1` is `A;=1`. `site/src/apostrophes.stet` gives the exact rule.
+- **Nothing else is merged.** `LT 7`, `LT7` and `LT-7` are three testers, and so are names whose letters only look alike. If they're really one device, its group's ceiling will be too low.
+- **A name is shown and downloaded as it was first spelled.** On the page, it never moves or reverses the words and numbers around it, even if it's written from right to left, or has a character that turns text around. Nor does a file's name.
+
+### Builds and fixes
+
+- **A tester's row may give the `build` that it ran on, and a count's row the build that its group was last `fixed_in`.** Each is a whole number from 1 to 10,000,000, and is ignored on the other kind of row.
+- **A blank or missing build is 1, unless that could hide a failure.** It's refused for a fixed group. It's also refused if any sign-in in that file, or in the fleet that it's added to, is on a build above 1, whatever its group and even if it's set aside. Another group's fix isn't enough by itself. The refusal gives the first line that lacks its build. So a failure with no build is never cleared by a pass that was already there.
+- **A trial counts unless it's from a build before its own group's fix,** in whatever order results and fixes arrive. One that's *set aside*, whether it passed or failed, counts in no figure, chart, ceiling or wave, and its device may test again.
+- **A fix is in a higher build than any on which its group has failed,** and the next one is offered. So a group that has failed on build 10,000,000 can't be fixed. A `fixed_in` in the counts is taken as it stands, and failures on that build or later count.
+- **A device awaits a retest** if it failed before its group's fix, and has no trial on that build or later. The headline begins with how many there are, unless a tester has failed.
+- **Only a made-up fleet is given made-up results, and there a fix always works.** The group's later waves run on that build, and pass. They go to the retests that the wave names, then to the other devices whose trials were set aside, and then to new ones.
+
+### The page
+
+- **A sheet never names a tester that passed while it leaves out one that failed.** Testers are in order of most failures, then most sign-ins, then first report. It lists up to 50 that failed, and says how many more the downloaded counts name. If fewer than six failed, the busiest of the others fill it up to six lines. Its bars are sign-ins, to the scale of the busiest that's listed. It also names up to 50 devices that await a retest, in the same order, going by their trials that are set aside.
+- **A chart shows each name whole, and says when it goes on.** If one of its names is long, they all go above their bars. It shows its seven largest rows and any that are chosen, and a button shows the rest. A map that has more bands than fit scrolls and says so, and beside taller charts it grows to their height. In the table, a long name wraps, but keeps room to fit on about two lines.
+- **Tiles, bars and legends keep their colors and hatching** when they're printed without backgrounds, and in forced colors, and their words stay readable.
+- **Undo takes back one wave, file of results or fix at a time,** for the last 1,000, and is only offered while it can. A double click takes back one, and two separate clicks or key presses take back two.
+- **The page doesn't ask before it drops a fleet,** on a reload or for another fleet. A made-up fleet gives the same results again. A file's fleet has a notice for as long as it differs from what was last opened or downloaded, so an Undo after a download counts as a change too.
+
+## Limits
+
+- **A file can have up to 5 MB, 1,000 combinations, and 10 million devices in a group.** A download's columns and line ends take room, so a file that's close to 5 MB may open and then take no changes.
+- **A ceiling assumes that a group's testers are a random pick of it.** Retests are picked because they failed, but count like any other tester.
+- **A fix is taken on your word.** The page sets the failures aside as soon as you say so, and only retests can show that you were right.
+- **A new build could break a group whose older evidence still counts.** A fix sets aside only its own group's trials, so every other group keeps its ceiling, even if none of its testers has run the new build.
 - **A mistyped fix** is put right by Undo, or by editing `fixed_in` in the counts.
 - **After a fix, a small group's "new testers"** may have to be devices whose trials were set aside.
 - **A name such as `DEC-01`** is downloaded with no `'`, so a spreadsheet may turn it into a date.
 - **Case is matched by Unicode's default,** so `IŞIK` and `Işık` are two names.
-- **A very small band of the map** isn't to scale.
-
-## The rules that it keeps
-
-### Files, names and what's shown
-
-- **Spacing, invisible characters and control characters never make one device into two testers, or one combination into two.** Testers, systems, browsers, readers, tasks and headings are matched without regard to case, the spaces around them, or invisible characters. Those are the ones that Unicode ignores by default, such as a zero-width space or a soft hyphen, and the control characters that aren't white space. Any run of white space counts as one space. A name with nothing left is blank, and a name is shown as it was first spelled.
-- **Nothing else is merged.** `LT 7`, `LT7` and `LT-7` are three testers, and so are names whose letters only look alike. If they're really one device, its group's ceiling will be too low. An accent may be typed as one character or two, and the `'` that a spreadsheet puts before a number or a formula isn't part of a name, so `'7` is `7`, and `A;''=1` is `A;=1`.
-- **A device belongs to one combination,** with its usual browser and main task. A file that has a tester in two is refused, with the line.
-- **If a file opens, every line of it that reports a failure has been counted,** or set aside by a fix. So a file with a line break inside any cell is refused, with the line on which that row starts. That includes the header, and columns that aren't read. Real notes of several lines are refused too, since they can't be told from two stray quotes that have swallowed a row.
-- **A group's sheet never names a tester that passed while it leaves out one that failed.** Testers that failed come first: most failures first, then most sign-ins, then in the order of their first reports. It lists up to 50 of them, and says how many more the downloaded counts name. If fewer than six failed, the busiest of the others fill it up to six lines. Its bars are sign-ins, to the scale of the busiest that's listed.
-- **A chart shows each name whole, and says when it goes on.** If one of its names is long, they all go above their bars. It shows its seven largest rows and any that are chosen, and a button shows the rest. A map that has more bands than fit scrolls, and says so. Beside taller charts, the map grows to their height. In the table, a long name wraps, but keeps room to fit on about two lines.
-- **No name moves or reverses the words and numbers around it,** even if it's written from right to left, or has a character that turns text around. That goes for files' names too. The downloads have each name as it was first spelled.
-- **Tiles, bars and legends keep their colors and hatching** when they're printed without backgrounds, and in forced colors, and their words stay readable.
-- **A double click on Undo takes back one change.** Two separate clicks, or two key presses, take back two. Undo is only offered while it can take something back.
-- **The page doesn't ask before it drops a fleet,** on a reload or for another fleet. A made-up fleet gives the same results again. A file's fleet has a notice for as long as it differs from what was last opened or downloaded, so an Undo after a download counts as a change too.
-
-### Results, builds and fixes
-
-- **A trial counts unless it's from a build before its own group's fix,** in whatever order results and fixes arrive. One that's *set aside*, whether it passed or failed, counts in no figure, chart, ceiling or wave. A group with no other trials is unknown.
-- **A failure with no build is never cleared by a pass that was already in its fleet or its file.** So counts or results are refused if a sign-in has a blank or missing build, and any sign-in in that file, or in the fleet that it's added to, is on a build above 1. That goes for any combination's sign-ins, set aside or not, and the refusal gives the first line that lacks its build. Rows with no sign-ins, and a `fixed_in` by itself, don't count toward this.
-- **However many files and builds name it, a device is at most one tester.** One whose trials are set aside may test again, but still belongs to its combination, which can't have more named devices than it contains.
-- **The downloaded counts open as the same fleet, with the same fixes and retests.** They have a row for each device and build, and have the columns `build` and `fixed_in` once there's a fix or a build other than 1. Results or a fix that would take them over 5 MB are refused. Those columns and the download's line ends take room, so a file that's close to 5 MB may open and then take no changes.
-- **Results are added whole, or not at all.** They're read by the rules for counts, and their names are matched with the fleet's. A count of devices, even of 0, a combination that isn't in the fleet, or a file with no sign-ins is refused. As in the counts, a row with no sign-ins adds nothing, so it isn't matched or set aside. Adding a file twice adds its sign-ins twice.
-- **A fix is in a higher build than any on which its group has failed,** and the next one is offered. So a group that has failed on build 10,000,000 can't be fixed. A `fixed_in` in the counts is taken as it stands, and failures on that build or later count.
-- **A device awaits a retest** if it failed before its group's fix, and has no trial on that build or later. The sheet names up to 50, in the order of testers that failed, going by their trials that are set aside. The headline begins with how many there are, unless a tester has failed.
-- **In a made-up fleet a fix always works.** The group's later waves run on its build, and pass. They go first to the retests that the wave names, then to the other devices whose trials were set aside, and then to new ones.
-
-### Retests in the wave
-
-- **A device that the wave names awaits a retest, and is named only once.** Retests are chosen first, from the larger groups first, and within a group in its sheet's order, which goes on past the sheet's 50. Groups of one size keep the order of the counts.
-- **Retests come on top of the testers per combination,** so a group that has enough testers still gets them. They do count toward the size limit, and toward the devices that a group contains, so a small group is asked for fewer new testers. Once a device has been retested, it's a tester like any other.
-- **A group that has failed again gets no retests until it's fixed again,** since a wave never goes where the update is known to fail. Its sheet still names them.
-- **While no device awaits a retest, the wave asks only for new testers, just as it always did.** Otherwise they're chosen in the same order, from the room that the retests leave.
-- **The list has one line for each group,** and its number includes the retests, as it does on the map, in the table, in the sheet and in the forecast. Groups with retests head the list, larger first. A line names up to five, each in a box of its own, and says how many more the wave has there.
-- **The downloaded list has a row for each retest,** with its name in the last column, `retest`, and 0 in `new_testers`. Those come just before the group's usual row, which is left out if it's asked for no new testers.
+- **A very small band of the map** isn't to scale, and a tiny group's tile can be too small to see.
 
 ## What's proved, and what's only tested
 
-The gaps that several rules share are given once, under "Where the proofs stop".
+The proofs start from rows that have already been read, and end before anything is drawn. Between those points, these are proved for every call that returns.
 
-### Testers and totals
+- **The three rules from SPEC.md hold,** and the number of sign-ins never changes a ceiling.
+- **The figures are those of the trials that count,** for each group and for the whole fleet, in any order of results and fixes. A report changes only its own device and group. The headline calls a pilot clean exactly when it has testers, none has failed and no device awaits a retest.
+- **A ceiling never flatters a group,** and nor does its label or its class. That it's no higher than it has to be is only tested, against exact counting.
+- **The wave chooses its retests and new testers as its rules say,** and avoids known failures. Its forecast gives each group just the testers that it's asked for.
+- **A fix forgets no failure.** One that's made on the page is in a higher build than any that failed there, and a device that failed awaits a retest until it has a trial on that build or later. A failure with no build isn't cleared by an earlier pass. Which files are refused for a blank build is only tested.
+- **A sheet lists the worst devices first,** with their own figures and the right number of lines. That it lists none twice is only tested.
+- **Splitting groups for a chart leaves none out,** and the pairs that were only tried apart are all found.
+- **The downloaded counts of a file that opened are at most 5 MB.** That's checked each time that results or a fix are added. That they read back as the same fleet is only tested.
 
-| Rule | Proved | Only tested |
-|-|-|-|
-| A group with no trials is shown as unknown | A group has no rate, is classed as unknown and is labeled "Unknown" exactly when it has no testers. The totals of unknown groups and devices count just those groups. | |
-| Repeated sign-ins by one device are one tester | A device is remembered under its own name, with its sign-ins and failures added up for each build, and a group's testers and failed testers are counts of those names. If it's a tester already, another report in its group adds no tester, on any build, and is never refused as one tester too many. The number of sign-ins never changes a ceiling. | That different spellings of its name are one device. Generated files, some with random spaces, invisible characters and control characters, are compared with a plain count of their rows, and are written out and read back. Generated names of signs and `'`s are retyped in counts, results and downloads. |
-| Every line that reports a failure is counted | | Generated files with stray quotes are compared with a count of their lines, and a line break is tried in every column and the header. |
-| Downloaded counts open again | If the file that you opened was at most 5 MB, so is its fleet's download. That size is checked each time that results or a fix are added, so after a change you never get the old file back in its place. | That it reads back as the same fleet, with the same fixes and retests. That a change that fits isn't refused for its size. The size of a made-up fleet's counts after a wave. |
-| A report changes only its own device | Only a device's first failure that counts adds a failed tester, so a clean trial never does, and none takes a failure back. Every other device and group, and every fix, stays as it was, and a refused report changes nothing. | |
-| A group's sheet shows who failed | Each line is one of the group's testers, with its own figures from the trials that count. If one that passed is listed, so is every one that failed. They're in order of failures and then sign-ins, and nobody who's left out ranks above any of them. It has as many lines as testers that failed, up to 50, but at least six if the group has that many testers. | That none is listed twice, and the sentence below them. |
-| The headline counts the whole fleet | Its testers, failed testers and sign-ins are those of all the named devices, each counted once, from its own group's fix on. It says "The pilot is clean" exactly when there are testers, none has failed and no device awaits a retest, and "Every combination has at least one tester" only when that's so. | That it's given the whole fleet, and the numbers in its sentences. |
-| No group is left off a chart | Splitting groups by system, browser, reader or task puts each under its own value, and adds none. A share reads 0% only for none, and 100% only for all. | That each value has just one row, which groups a selection keeps, which rows are folded away, the other shares, and the sizes of bars and tiles. A tiny group's tile can be too small to see. |
-| The pairs that were tried apart are all found | A pair is listed exactly when it's in use and each half has testers, but no tester has both. Each is listed once, with the right counts, and those with the most devices come first. | That the cards show the first four. |
+Everything else is only tested. That includes:
 
-### Fixes and retests
+- Reading files, matching names, writing the downloads, Undo, the notice of changes and the made-up fleets.
+- The order of groups or devices that tie, which groups a selection keeps, and that nothing panics, up to the largest file.
+- All that a view draws, and that the page joins the parts up. The six `tested claim`s in `dashboard` say that the totals, ceilings, wave and forecast follow the open fleet and the settings on screen.
+- Three lookups that the proofs take on trust: which of a group's names is its system, browser, reader or task, which percent each confidence stands for, and each class's words and color. No test checks a color but a failing tile's red and an unknown one's hatching.
 
-| Rule | Proved | Only tested |
-|-|-|-|
-| A trial counts unless it's from before its own group's fix | Whatever has been recorded or fixed, in any order, a group's testers, failed testers and sign-ins are those of its devices' trials on the build of its fix and later ones. A trial from an earlier build is kept, and changes no group's figures. | That each row is given its build, and each group its `fixed_in`. Generated runs of results, fixes and downloads are compared with a plain list of their rows, in `site/src/ledger.tests`. |
-| A fix is in a higher build than any that has failed | Apart from the 5 MB limit, a group can be marked as fixed exactly when it's failing, and none of its devices has failed on that build or a later one. A `fixed_in` in the counts isn't held to this. The fix forgets no trial, brings back none that was set aside, and changes no other group. | That the sheet offers the next build, and passes on the one that's typed. |
-| A set-aside device still belongs to its group | No group has more named devices than it contains, and a named device is refused in any other group. | |
-| A device that failed awaits a retest until it has tried the fix | It awaits one exactly when it failed on a build before its group's fix, and has no trial on that build or later. The fleet's retests are a count of those, so if there are none, every device that ever failed is a tester. Only build numbers decide this, so a pass on the fix's build or a higher one will do, even if it was reported before the failure. | That the headline is given that count, and its words for it. |
-| A failure with no build is never cleared by an earlier pass | Once a file has been accepted, each device that failed in it with no build is a failed tester, and has failed on the latest build that it has tried. So a fix of its group leaves it awaiting a retest, unless it has reported again. | Which files are refused for a blank build, with which line, and that the others are accepted. |
-| A group's sheet shows who awaits a retest | It has as many lines as such devices, up to 50. Each is one of them, with its own figures, in order of failures and then sign-ins, and nobody who's left out ranks above any of them. | That none is listed twice, and the sentence below them. |
-| Results, Undo and made-up fixes do what the rules above say | | Which results are refused, that a refusal changes nothing, the three numbers that are reported, Undo, the notice of changes, and a made-up fleet's waves after a fix. One fleet is followed through them in `site/src/story.tests`. |
+## Working on it
 
-### Ceilings
+    stet prove --thorough && stet test --thorough --scripts
+    stet release        # writes the site to site/dist
 
-| Rule | Proved | Only tested |
-|-|-|-|
-| A ceiling never flatters a group | Every higher number of faulty devices is ruled out: with that many, more than 90%, 95% or 99% of the ways to pick the testers would have found more failures. As a rate, it's never below the testers' own. | That it's no higher than it has to be. It's compared with exact counting for every group of up to 25 devices, and for hand-picked and generated groups of up to 10 million. |
-| A ceiling stays within the facts | It's at least the failures seen, and at most those plus the devices still to come. It's zero only if every device has passed. | |
-| Its label and class don't flatter either | The label is the ceiling rounded up, to a whole percent or a tenth. A group is classed "Failures seen" exactly when a tester has failed. Any other with testers is "Well tested" up to 10%, "Partly tested" up to 30%, and "Barely tested" over that. | Which of the two roundings is used, and the sentence in a group's sheet. |
+The tests need Chromium, and the scripts in `test` need Node too. The code is in `site/src`.
 
-### Waves
+| To find | Look in |
+|-|-|
+| How a file is read | `file_rows`, and then `intake` and `blank_build` |
+| Which spellings are one name | `names` and `apostrophes` |
+| Testers, fixes and who awaits a retest | `device`, `rollout`, `follow_up` and `tester_list` |
+| Ceilings and totals | `evidence`, `chance`, `tally` and `blind_spots` |
+| The wave | `wave`, whose rules are named in `wave_rules` |
+| The downloads | `counts_download` and `wave_download` |
+| The page | `dashboard` and `wave_limits` for its state, `wording` for its sentences, and `app` for its views |
 
-| Rule | Proved | Only tested |
-|-|-|-|
-| A wave never exceeds its size limit | Its requests, retests included, add up to no more than the limit that it was given. | That it's given the limit on screen, and that the list, its total and the download match it. |
-| A wave never asks for more devices than a group contains | It asks each group at most once, and its retests and new testers there come to no more than the devices that aren't testers yet. | |
-| A device that the wave names awaits a retest, and is named only once | Each name is that of a device that awaits a retest, on its own group's line, and no name is in the wave twice. | That the list and the download show those names, and that a made-up fleet's wave runs on them. |
-| Retests are chosen first | Unless its group has failed again, a device that awaits a retest is only left out of a wave that's full of retests, all from groups at least as large. Groups with retests head the list, larger first. A group's retests are in order of failures and then sign-ins, and nobody who's left out ranks above any of them. | |
-| New testers go to the largest untested groups first | The rest of the list has untested groups before tested ones, and the larger first among each. A group that isn't failing gets just enough new testers to reach the testers per combination, not counting its retests, or all of its other devices if it has too few. It only gets fewer if the wave is full, and then no new tester goes to a group that's lower in that order. | |
-| While no device awaits a retest, the wave asks only for new testers | It names nobody, so the row above is about the whole wave. Of the groups on its list, only the last can be cut short. | |
-| A wave avoids known failures | It includes no group in which a tester has failed, even for retests, unless a fix has set that failure aside. | |
-| The forecast ("If they all pass") promises only what the wave would show | Each group in the wave gains just the testers that it's asked for, retests included, and gets the ceiling that those would give. Every other group stays as it is, so the unknown devices fall by just those of the groups that get a first trial. | That it matches recording a pass for each of the wave's devices, on generated fleets. |
+A module's tests are beside it, under the same name. Rules that span several modules are tested in `fixes`, `retests` and `undo`. `story` follows one fleet through its results and fixes, `ledger` compares generated ones with a plain list of rows, and `readme` runs the example above. The tests' shared helpers and fleets are in `testing`. The scripts in `test` check what a page test can't: print and forced colors, the order in which words are drawn, slow files and the end of Undo.
 
-### Where the proofs stop
+The page uses Stet's look, data table, dialogs, menus, tooltips, uploads, icons and undo. Stet has no part for charts, so those are drawn here. Three parts that might have fitted were left:
 
-- **They're about calls that return.** That nothing panics is only tested, up to the largest file. A ceiling's arithmetic would overflow at about 3 billion devices in a group, and a file with over 10 million in one is refused.
-- **They start from rows that have already been read.** Reading a file is only tested, and so is which spellings are one name, in one file or across several.
-- **They don't order ties.** The order of groups or devices that tie is only tested. Generated sheets and waves are compared with ones that are picked a device at a time.
-- **None is about what a view draws.** Page tests read back the figures, bars and lists for a small fleet that's worked out in `site/src/clinic.tests`, and for waves with retests in `site/src/retests.tests`. Scripts in `test` check the built site's fills and their words' contrast in print and in forced colors, the order in which words are drawn beside awkward names, and that Undo goes after 1,000 steps.
-- **None is about how the page joins the parts up.** The six `tested claim`s in `dashboard` say that the totals, ceilings, wave and forecast follow the open fleet and the settings on screen. The page tests check them after each event, random clicks included.
-- **They take three small lookups on trust:** which of a group's four names is its system, browser, reader or task, which percent each confidence stands for, and which words and color each class is shown in. Only the tests would catch a slip in those, and no test checks the words "Partly tested", or any color but a failing tile's red and an unknown one's hatching.
-- **Two rules are checked at run time:** a forecast panics if its wave was planned for other groups, and results or a fix are refused if the counts that they'd give are too large.
-- **The proof of a ceiling counts ways to pick testers,** so it only speaks for a group whose testers are a random pick of it. Retests are picked because they failed, but count in a ceiling like any other tester.
-
-## Choices where the brief was silent
-
-- **A failure rate is a share of devices,** and a device has failed if any of its sign-ins did that aren't set aside.
-- **A ceiling is the exact one-sided hypergeometric bound,** at 90%, 95% or 99% confidence, but allows for at least one more failure while any device is still to come. It's worked out in whole numbers, rounded toward caution. It assumes that a group's testers are a random pick of it, and the confidence is for each group alone.
-- **Ceilings are never pooled.** A rate for all of macOS would let its tested groups vouch for its untested ones, so a total shows how its devices divide by evidence.
-
-## The code
-
-It's all in `site/src`. The proved rules are in `device`, `rollout`, `follow_up`, `evidence`, `wave`, `tally`, `blind_spots`, `tester_list`, `wording` and `usage_file`. `names` says when two names match, and keeps a name from turning the words beside it. `chance` has the counting behind a ceiling, and its lemmas are in `proofs/chance`. The shared state is in `dashboard` and `wave_limits`, and `app` puts the views together, most of which have a style sheet and tests beside them.
-
-It uses Stet's look, data table, dialogs, menus, tooltips, uploads, icons and undo. Stet has no part for charts, so those are drawn here. Three parts that might have fitted were left:
-
-- **Toasts,** since what a wave, results or a fix did should stay, with its Undo, until the next change.
-- **MultiSelect,** since the charts' own rows are the filter.
-- **Zoomable,** since every tile, however small, has a row in the table.
+- **Toasts** were left because what a wave, results or a fix did should stay, with its Undo, until the next change.
+- **MultiSelect** was left because the charts' own rows are the filter.
+- **Zoomable** was left because every tile, however small, has a row in the table.
