@@ -1,7 +1,7 @@
 // Writes a fleet's counts, as a file that opens again as the same fleet.
 import csv
 import ./combination { Combination }
-import ./device { Build, Trial }
+import ./device { Trial }
 import ./document { Document, max_bytes }
 import ./file_rows { max_count }
 import ./rollout { Rollout }
@@ -24,12 +24,13 @@ table Column | content: Content | is_about_builds: Bool {
 // A row either counts a combination's devices or reports a tester's sign-ins, and leaves the other
 // kind's cells blank.
 data Row {
-  combination: read Combination,
-  devices: Int? = none,
-  fixed_in: Build? = none,
-  tester: Str = "",
-  trial: Trial? = none,
-  build: Build? = none,
+  combination: Combination,
+  devices: Text = "",
+  fixed_in: Text = "",
+  tester: Text = "",
+  sign_ins: Text = "",
+  failures: Text = "",
+  build: Text = "",
 }
 
 fn Row.cell(self, column: Column) -> Text {
@@ -38,13 +39,20 @@ fn Row.cell(self, column: Column) -> Text {
     :browser => @combination.browser
     :reader => @combination.reader
     :task => @combination.task
-    :devices => number_cell(@devices)
+    :devices => @devices
     :tester => @tester
-    :sign_ins => number_cell(@trial?.sign_ins)
-    :failures => number_cell(@trial?.failures)
-    :build => number_cell(@build)
-    :fixed_in => number_cell(@fixed_in)
+    :sign_ins => @sign_ins
+    :failures => @failures
+    :build => @build
+    :fixed_in => @fixed_in
   }
+}
+
+// A list that starts at its full size is quicker than `map`, and there can be 250,000 rows.
+fn Row.cells(self, columns: [Column]) -> List<Text> {
+  var cells: List<Text> = List.filled(columns.size, "")
+  for at, column in columns { cells[at] = @cell(column) }
+  cells
 }
 
 // Whether a fleet's counts, written afresh, are small enough to open again.
@@ -72,16 +80,28 @@ fn write(rollout: Rollout) -> Text {
   var out = csv.Writer.for_people(',', columns.map(column => column.content.format))
   out.write_row(columns.map(column => Text(column.name)))
   for group in rollout.groups {
-    row = Row { combination: group.combination, devices: group.devices, fixed_in: group.fixed_in }
-    out.write_row(columns.map(column => row.cell(column)))
+    row = Row {
+      combination: group.combination,
+      devices: "{group.devices}",
+      fixed_in: number_cell(group.fixed_in),
+    }
+
+    out.write_row(row.cells(columns))
   }
 
   for tester, device in rollout.devices {
     combination = rollout.groups[device.group].combination
     for build, total in device.trials {
       for trial in split_into_rows(total) {
-        row = Row { combination, tester, trial, build }
-        out.write_row(columns.map(column => row.cell(column)))
+        row = Row {
+          combination,
+          tester,
+          sign_ins: "{trial.sign_ins}",
+          failures: "{trial.failures}",
+          build: "{build}",
+        }
+
+        out.write_row(row.cells(columns))
       }
     }
   }

@@ -19,7 +19,7 @@ table Column  | content: Content {
 }
 
 // A row either names one of a group's retests, or asks it for new testers.
-data Row { group: read Group, retest: Str = "", new_testers: Int = 0 }
+data Row { group: read Group, retest: Text = "", new_testers: Int = 0 }
 
 fn Row.cell(self, column: Column) -> Text {
   match column {
