@@ -74,7 +74,7 @@ The first three are from SPEC.md.
 
 ### Files
 
-- **A row either counts a combination's devices, testers included, or reports one tester's sign-ins.** A row with no devices or no sign-ins adds nothing, so it isn't matched, set aside or asked for a build.
+- **A row either counts a combination's devices, testers included, or reports one tester's sign-ins.** A row of 0 devices or 0 sign-ins adds nothing, so it isn't matched, set aside or asked for a build.
 - **A device belongs to one combination,** with its usual browser and main task, even once its trials are set aside. A file that has a tester in two is refused, with the line, and so is one that names more devices than a group contains.
 - **If a file opens, every line of it that reports a failure has been counted,** or set aside by a fix. So a line break inside any cell is refused, with the line on which its row starts, even in the header or in a column that isn't read. Real notes of several lines can't be told from two stray quotes that have swallowed a row.
 - **Results are added whole, or not at all.** They're read by the rules for counts, and their names are matched with the fleet's. A count of devices, even of 0, a combination that isn't in the fleet, or a file with no sign-ins is refused. Adding a file twice adds its sign-ins twice.
@@ -90,10 +90,10 @@ The first three are from SPEC.md.
 ### Builds and fixes
 
 - **A tester's row may give the `build` that it ran on, and a count's row the build that its group was last `fixed_in`.** Each is a whole number from 1 to 10,000,000, and is ignored on the other kind of row.
-- **A blank or missing build is 1, unless that could hide a failure.** It's refused for a fixed group. It's also refused if any sign-in in that file, or in the fleet that it's added to, is on a build above 1, whatever its group and even if it's set aside. Another group's fix isn't enough by itself. The refusal gives the first line that lacks its build. So a failure with no build is never cleared by a pass that was already there.
+- **A blank or missing build is 1, unless that could hide a failure.** It's refused for a fixed group. It's also refused if any sign-in in that file, or in the fleet that it's added to, is on a build above 1, whatever its group and even if it's set aside. A fix of another group doesn't count toward this. The refusal gives the first line that lacks its build. So a failure with no build is never cleared by a pass that was already there.
 - **A trial counts unless it's from a build before its own group's fix,** in whatever order results and fixes arrive. One that's *set aside*, whether it passed or failed, counts in no figure, chart, ceiling or wave, and its device may test again.
 - **A fix is in a higher build than any on which its group has failed,** and the next one is offered. So a group that has failed on build 10,000,000 can't be fixed. A `fixed_in` in the counts is taken as it stands, and failures on that build or later count.
-- **A device awaits a retest** if it failed before its group's fix, and has no trial on that build or later. The headline begins with how many there are, unless a tester has failed.
+- **A device awaits a retest** if it failed before its group's fix, and has no trial on that build or later. Only build numbers decide this, so a pass on such a build will do, even if it was reported before the failure. The headline begins with how many there are, unless a tester has failed.
 - **Only a made-up fleet is given made-up results, and there a fix always works.** The group's later waves run on that build, and pass. They go to the retests that the wave names, then to the other devices whose trials were set aside, and then to new ones.
 
 ### The page
@@ -122,8 +122,8 @@ The proofs start from rows that have already been read, and end before anything 
 
 - **The three rules from SPEC.md hold,** and the number of sign-ins never changes a ceiling.
 - **The figures are those of the trials that count,** for each group and for the whole fleet, in any order of results and fixes. A report changes only its own device and group. The headline calls a pilot clean exactly when it has testers, none has failed and no device awaits a retest.
-- **A ceiling never flatters a group,** and nor does its label or its class. That it's no higher than it has to be is only tested, against exact counting.
-- **The wave chooses its retests and new testers as its rules say,** and avoids known failures. Its forecast gives each group just the testers that it's asked for.
+- **A ceiling never flatters a group** whose testers are a random pick of it, and nor does its label or its class. That it's no higher than it has to be is only tested, against exact counting.
+- **The wave chooses its retests and new testers as its rules say,** and avoids known failures. Its forecast gives each group just the testers that it's asked for. That the wave was planned for those groups is checked on every call.
 - **A fix forgets no failure.** One that's made on the page is in a higher build than any that failed there, and a device that failed awaits a retest until it has a trial on that build or later. A failure with no build isn't cleared by an earlier pass. Which files are refused for a blank build is only tested.
 - **A sheet lists the worst devices first,** with their own figures and the right number of lines. That it lists none twice is only tested.
 - **Splitting groups for a chart leaves none out,** and the pairs that were only tried apart are all found.
