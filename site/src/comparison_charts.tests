@@ -11,7 +11,7 @@ fn chart(tab: BrowserTab, facet: Str) -> List<Text> {
   parts.chunks(3).map(row => row.join(" "))
 }
 
-fn choose(tab: BrowserTab, value: Str) { tab.click(css(".chart-row .name", text: value)) }
+fn choose_row(tab: BrowserTab, value: Str) { tab.click(css(".chart-row .name", text: value)) }
 
 test "each chart sets the share of testers against the share of devices" {
   tab = open_clinic()
@@ -34,7 +34,7 @@ test "the bars are as long as their figures say" {
 
 test "choosing a row narrows the other charts and the map" {
   tab = open_clinic()
-  choose(tab, "USB")
+  choose_row(tab, "USB")
   expect chart(tab, "system") == ["Win 20% 44%", "Mac 80% 56%", "Pad none none"]
   expect chart(tab, "reader") == ["Slot 83% 54%", "USB 17% 45%", "Sled none 1%"]
   windows = "[data-facet=system] .chart-row:first-child"
@@ -43,14 +43,14 @@ test "choosing a row narrows the other charts and the map" {
   expect tab.count(css(".tile:not(.faded)")) == 3
   expect tab.is_visible("USB: 90 devices, 5 testers, 1 failed. 33% of the devices are unknown.")
 
-  choose(tab, "Sled")
-  choose(tab, "Counter")
+  choose_row(tab, "Sled")
+  choose_row(tab, "Counter")
   expect tab.is_visible(
     "USB or Sled · Counter: 32 devices, no testers. 100% of the devices are unknown."
   )
   expect chart(tab, "system") == ["Win none none", "Mac none 94%", "Pad none 6%"]
 
-  choose(tab, "USB")
+  choose_row(tab, "USB")
   expect tab.count(css(".tile:not(.faded)")) == 1
   tab.click("Show everyone")
   expect tab.count(css(".tile:not(.faded)")) == 6
@@ -58,8 +58,8 @@ test "choosing a row narrows the other charts and the map" {
 
 test "a selection can match nothing, and doesn't outlive its fleet" {
   tab = open_clinic()
-  choose(tab, "Pad")
-  choose(tab, "Edge")
+  choose_row(tab, "Pad")
+  choose_row(tab, "Edge")
   expect tab.is_visible("Pad · Edge: no devices")
 
   choose_fleet(tab, "Harbor City staff")
@@ -82,7 +82,7 @@ test "a chart says that it has a ninth system, which can be read and chosen" {
   expect tab.texts(css("[data-facet=system] .name")) == real_systems
   expect not tab.overflows_horizontally(css(".chart-row .name", text: real_systems[8]))
 
-  choose(tab, real_systems[8])
+  choose_row(tab, real_systems[8])
   expect tab.texts(css("tbody td:first-child")) == [real_systems[8]]
 }
 
@@ -126,7 +126,7 @@ test "folding a chart keeps a chosen row and its button in view, and a new fleet
   tab = open_counts(counts_for_systems(systems))
   tab.resize(390, 800)
   tab.click("Show 53 more")
-  choose(tab, "System 59")
+  choose_row(tab, "System 59")
   tab.click("Show fewer")
   expect tab.texts(css("[data-facet=system] .name")) == systems[..7] + ["System 59"]
   expect 0.0 <= tab.bounding_box("Show 52 more").y < 800.0

@@ -10,7 +10,7 @@ import ./testing/page {
 with test_tabs
 
 // C and B await a retest, in that order.
-const counts = """
+const two_retests = """
   {counts_header}{builds_and_fixes}
   Mac,Safari,USB,Desk,40,,,,,2
   Win,Edge,Slot,Desk,100,,,,,
@@ -21,7 +21,7 @@ const counts = """
 
 // The Mac group also has D1, D2 and so on, each of which failed its one sign-in.
 fn counts_with_failures(devices: Int) -> Text {
-  counts + List.filled_by(devices, at => "\n{on_mac},,D{at + 1},1,1,1,").join("")
+  two_retests + List.filled_by(devices, at => "\n{on_mac},,D{at + 1},1,1,1,").join("")
 }
 
 // Each line of the list, as its number, its system and its retests.
@@ -33,7 +33,7 @@ fn listed(tab: BrowserTab) -> List<Text> {
 }
 
 test "retests head the list by name, and count in every number for their group" {
-  tab = open_counts(counts)
+  tab = open_counts(two_retests)
   expect listed(tab) == ["+12 Mac Retest C B", "+10 Win"]
   expect promise(tab)
     == "22 devices, of which 2 are retests, would give 2 combinations a first trial."
@@ -54,7 +54,7 @@ test "retests head the list by name, and count in every number for their group" 
 }
 
 test "a device leaves the wave once it's retested, and Undo brings it back" {
-  tab = open_counts(counts)
+  tab = open_counts(two_retests)
   expect add_results(tab, ["{on_mac},C,1,0,2"]) == ""
   expect listed(tab) == ["+10 Mac Retest B", "+10 Win"]
   expect promise(tab).starts_with("20 devices, of which 1 is a retest, would")
@@ -70,7 +70,7 @@ test "a device leaves the wave once it's retested, and Undo brings it back" {
 }
 
 test "a group that has enough testers still gets its retests" {
-  tab = open_counts(counts)
+  tab = open_counts(two_retests)
   expect add_results(tab, List.filled_by(10, at => "{on_mac},P{at + 1},1,0,2")) == ""
   expect listed(tab) == ["+2 Mac Retest C B", "+10 Win"]
   expect download(tab, "Download list")[1..] == [
@@ -81,7 +81,9 @@ test "a group that has enough testers still gets its retests" {
 }
 
 test "the larger group's retests come first" {
-  tab = open_counts("{counts}\nPad,Safari,Sled,Field,60,,,,,3\nPad,Safari,Sled,Field,,Q,1,1,2,")
+  tab = open_counts(
+    "{two_retests}\nPad,Safari,Sled,Field,60,,,,,3\nPad,Safari,Sled,Field,,Q,1,1,2,"
+  )
   expect listed(tab) == ["+11 Pad Retest Q", "+12 Mac Retest C B", "+10 Win"]
   expect promise(tab).starts_with("33 devices, of which 3 are retests, would")
 }
@@ -176,7 +178,9 @@ test "running a made-up fleet's wave retests the devices that it names" {
 }
 
 test "two retests whose names have commas are shown as two names" {
-  tab = open_counts(counts.replace(",B,5,1", `,"Lee, Ann",5,5`).replace(",C,5,2", `,"Kay, Bo",5,5`))
+  tab = open_counts(
+    two_retests.replace(",B,5,1", `,"Lee, Ann",5,5`).replace(",C,5,2", `,"Kay, Bo",5,5`)
+  )
   expect tab.texts(css(".asks .named > .retest")) == ["Lee, Ann", "Kay, Bo"]
   expect download(tab, "Download list")[1..3]
     == [`Mac,Safari,USB,Desk,40,0,0,2,"Lee, Ann"`, `Mac,Safari,USB,Desk,40,0,0,2,"Kay, Bo"`]
@@ -185,7 +189,7 @@ test "two retests whose names have commas are shown as two names" {
 test "whatever is in the names of retests, each is drawn whole, in a box of its own" {
   names: List<Text> = ["a, b", "c and 4 more", `d", "e`, "f” “g", "Retest ".repeat(20) + "h", "i"]
   rows = names.map(name => "\n{on_mac},,{quoted(name)},9,9,1,").join("")
-  tab = open_counts(counts + rows)
+  tab = open_counts(two_retests + rows)
   tab.resize(each(320, 1440), 900)
   expect tab.texts(css(".named > *")) == ["Retest"] + names[..5] + ["and 3 more"]
   expect not tab.overflows_horizontally(css(".asks"))

@@ -1,4 +1,5 @@
-const office = Combination { system: "Windows", browser: "Edge", reader: "Slot", task: "Desk" }
+import ./testing/rollouts { office }
+
 const kiosk = Combination { system: "Linux", browser: "Firefox", reader: "Pad", task: "Counter" }
 const passed = Trial { sign_ins: 1, failures: 0 }
 const failed = Trial { sign_ins: 1, failures: 1 }

@@ -45,30 +45,30 @@ fn fixed_rollout(counts: [(Int, Int, Int)]) -> Rollout {
 // An ask, as its group's id, the names of its retests and its number of new testers.
 type Line = (Int, List<Text>, Int)
 
-fn lines(rollout: Rollout, limit: Limit, target: Target) -> List<Line> {
+fn wave_lines(rollout: Rollout, limit: Limit, target: Target) -> List<Line> {
   propose(rollout, limit, target).asks
     .map(ask => (Int(ask.group.id), ask.retests.map(it => it.name), ask.new_testers()))
 }
 
 test "every group's retests are chosen before any new tester, and count toward the limit" {
   rollout = fixed_rollout([(40, 2, 2), (100, 0, 0), (60, 3, 1)])
-  expect lines(rollout, 0, 10).is_empty()
-  expect lines(rollout, 2, 10) == [(2, ["2-0"], 0), (0, ["0-0"], 0)]
-  expect lines(rollout, 5, 10) == [(2, ["2-0"], 0), (0, ["0-0", "0-1"], 0), (1, [], 2)]
-  expect lines(rollout, 17, 10) == [(2, ["2-0"], 4), (0, ["0-0", "0-1"], 0), (1, [], 10)]
+  expect wave_lines(rollout, 0, 10).is_empty()
+  expect wave_lines(rollout, 2, 10) == [(2, ["2-0"], 0), (0, ["0-0"], 0)]
+  expect wave_lines(rollout, 5, 10) == [(2, ["2-0"], 0), (0, ["0-0", "0-1"], 0), (1, [], 2)]
+  expect wave_lines(rollout, 17, 10) == [(2, ["2-0"], 4), (0, ["0-0", "0-1"], 0), (1, [], 10)]
 }
 
 test "a small group's retests and new testers together are no more than it has" {
-  expect lines(fixed_rollout([(3, 3, 1), (2, 2, 2)]), 100, 10)
+  expect wave_lines(fixed_rollout([(3, 3, 1), (2, 2, 2)]), 100, 10)
     == [(0, ["0-0"], 2), (1, ["1-0", "1-1"], 0)]
 }
 
 test "a group that has failed again gets no retests until it's fixed again" {
   var rollout = fixed_rollout([(40, 2, 2)])
   rollout.record("0-1", 0, Trial { sign_ins: 1, failures: 1 }, build: 2)
-  expect rollout.awaiting_count() == 1 and lines(rollout, 100, 10).is_empty()
+  expect rollout.awaiting_count() == 1 and wave_lines(rollout, 100, 10).is_empty()
   rollout.fix(0, 3)
-  expect lines(rollout, 100, 10) == [(0, ["0-1", "0-0"], 10)]
+  expect wave_lines(rollout, 100, 10) == [(0, ["0-1", "0-0"], 10)]
 }
 
 // A group's devices that await a retest, worst first. This doesn't ask `tester_list`, since the
@@ -90,7 +90,7 @@ fn expected_retests(rollout: Rollout, group: Group) -> List<Text> {
 }
 
 // The wave as README.md words it, picked one device at a time.
-fn expected_lines(rollout: Rollout, limit: Int, target: Int) -> List<Line> {
+fn expected_wave(rollout: Rollout, limit: Int, target: Int) -> List<Line> {
   open = rollout.groups.filter(it => it.failed == 0).sorted_by(it => -it.devices)
   queue = open.filter(it => it.testers == 0) + open.filter(it => it.testers > 0)
   var named = List.filled(rollout.groups.size, List<Text>())
@@ -139,7 +139,7 @@ test "any wave matches one that's picked a device at a time" (seed: u32) {
   rollout = drawn_rollout(seed)
   for limit in 0..=30 {
     for target in [1, 2, 5, 10] {
-      expect lines(rollout, limit, target) == expected_lines(rollout, limit, target)
+      expect wave_lines(rollout, limit, target) == expected_wave(rollout, limit, target)
     }
   }
 }
@@ -163,10 +163,10 @@ test "a forecast counts each retest as a tester" (seed: u32, limit: u8) {
     == evidence.assess_all(rollout, :usual).map(without_sign_ins)
 }
 
-type Few = Int where 0 <= it <= 12
+type UpToTwelve = Int where 0 <= it <= 12
 
 test "a forecast is what the page would show once the wave's devices had passed" (
-  shapes: List<(Few, Few, Bool)>,
+  shapes: List<(UpToTwelve, UpToTwelve, Bool)>,
   limit: u8,
   target: Target,
   confidence: Confidence,

@@ -3,7 +3,7 @@ import ../combination { Combination }
 import ../device { Trial }
 import ../rollout { Group, Rollout }
 
-const office = Combination { system: "Windows", browser: "Edge", reader: "Slot", task: "Desk" }
+pub const office = Combination { system: "Windows", browser: "Edge", reader: "Slot", task: "Desk" }
 
 pub fn group_of(devices: Int, testers: Int, failed: Int = 0) -> Group {
   Group { id: 0, combination: office, devices, testers, failed, sign_ins: testers }
